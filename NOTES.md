@@ -1,0 +1,38 @@
+# Notes
+
+## Open questions about the spec
+
+- **Where does the durian start?** Under the smuggler's seat or one next to it, by lot. If it were always their own seat, the first sniff would usually name them.
+- **Does the fruit slide at the fourth stop too?** Yes, as at every stop, so it moves once after the last readings. Even perfect detectives are then left with two to four seats, which favors the smuggler.
+- **Must it slide?** Yes: one seat forward, back, left or right, whether or not someone sits there. The aisle isn't a step.
+- **Does the smuggler vote?** Yes, and it counts. Anything else would give them away.
+- **What if the vote is tied?** One of the tied seats is drawn by lot.
+- **Is the fruit's location a secret for ever?** No. Once the search is over, everyone on that bus is shown the smuggler and the fruit's whole trail.
+
+## Rules that must always hold
+
+Who may see and do what:
+
+- A visitor can read the rules, make an account and sign in.
+- Anyone who is signed in can host a ride, or board one that hasn't left if they have its code.
+- Only the people on a bus can see it or act on it.
+- Only the host seats people, takes someone else off, cancels the ride or starts it. The host plays too, and knows no more than anyone else.
+- Until the search, only the smuggler is shown where the fruit is, or who the smuggler is.
+- Until the search, nobody is shown what someone else really smelled.
+
+The game:
+
+- A true reading is four minus the row and column steps to the fruit, and never below zero.
+- No two people ever have the same seat.
+- Nobody gets on or off once the bus has left.
+- A ride has one smuggler, who is on the bus and never changes.
+- Everyone has one turn at each stop, and may announce any reading from 0 to 4. The smuggler's turn looks like anyone else's.
+- The fruit slides exactly one seat at each stop, and its past is never rewritten.
+- Nobody announces, moves or votes for another person, and nobody takes back a turn or a vote.
+- The vote comes after four stops, and the seat that's searched is one with the most votes.
+- The smuggler wins if that seat is bare, and everyone else wins if it isn't. A result never changes.
+
+## Other rules
+
+- The bus has five rows of four seats, and carries 3 to 10 passengers.
+- An account is a name and a password. The app sends no mail, and has no staff.
