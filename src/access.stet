@@ -1,8 +1,41 @@
 // Who may see and do what. Queries and mutations get their rows from these functions, and don't
 // test the user themselves.
+import calls
 import server/backend { User }
+import ./ride { Ride }
 import ./state { State }
 
 pub fn own_name(db: State, user: User) -> Text {
   db.names.get(user.id) else panic("joining saves a name")
+}
+
+// ## Rides
+
+// Only the people on a bus can see it or act on it.
+pub fn ride(db: State, user: User, code: Str) -> Ride {
+  claim if succeeds { result.carries(user.id) }
+
+  if db.rides.get(code) is some(found) and found.carries(user.id) { return found }
+  fail calls.not_found("You aren't on this bus. It may have been canceled, or left without you.")
+}
+
+pub fn is_host(hosted: Ride, user: User) -> Bool { hosted.host_id == user.id }
+
+pub fn hosted_ride(db: State, user: User, code: Str) -> Ride {
+  found = ride(db, user, code)
+  if not is_host(found, user) { fail calls.forbidden("Only the host can do that.") }
+  found
+}
+
+// The code is the invitation, so anyone who has it may ask to board.
+pub fn ride_to_board(db: State, code: Str) -> Ride {
+  db.rides.get(code) else fail calls.invalid("No bus has that code.")
+}
+
+// A screen's work mustn't grow with someone's whole history.
+const history_length = 50
+
+// The user's own rides, with their codes, newest first.
+pub fn latest_rides(db: State, user: User) -> List<(Text, Ride)> {
+  db.rides.all_by(it => it.passenger).under(user.id).reversed().limit(history_length).to_list()
 }

@@ -1,5 +1,7 @@
 // Getting a bus ready to leave.
 import server/backend { Tx, User }
+import ../share/bus { Seat }
+import ./access
 import ./ride { Ride }
 import ./state { State }
 
@@ -17,6 +19,49 @@ fn random_code() -> Text {
 export mutation host(user: User, edit db: State, edit tx: Tx) -> Text {
   var code = random_code()
   while db.rides.has(code) { code = random_code() }
-  db.rides.insert(code, Ride { host_id: user.id, opened_at: tx.now })
+
+  var ride = Ride { host_id: user.id, opened_at: tx.now }
+  ride.board(user.id, access.own_name(db, user))
+  db.rides.insert(code, ride)
   code
+}
+
+// Takes the code as it was typed, and returns it as it's saved.
+export mutation board(user: User, edit db: State, code: Text) -> Text {
+  tidy_code = code.trim().upper_ascii()
+  var ride = access.ride_to_board(db, tidy_code)
+  ride.board(user.id, access.own_name(db, user))
+  db.rides.put(tidy_code, ride)
+  tidy_code
+}
+
+export mutation get_off(user: User, edit db: State, code: Text) {
+  var ride = access.ride(db, user, code)
+  ride.let_off(user.id)
+  db.rides.put(code, ride)
+}
+
+// ## For the host
+
+export mutation assign_seat(
+  user: User,
+  edit db: State,
+  code: Text,
+  passenger_id: Text,
+  seat: Seat,
+) {
+  var ride = access.hosted_ride(db, user, code)
+  ride.assign_seat(passenger_id, seat)
+  db.rides.put(code, ride)
+}
+
+export mutation take_off(user: User, edit db: State, code: Text, passenger_id: Text) {
+  var ride = access.hosted_ride(db, user, code)
+  ride.let_off(passenger_id)
+  db.rides.put(code, ride)
+}
+
+export mutation cancel(user: User, edit db: State, code: Text) {
+  _ = access.hosted_ride(db, user, code)
+  db.rides.remove(code)
 }

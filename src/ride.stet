@@ -1,3 +1,42 @@
 // One game, as everyone on its bus sees it. Nothing in here is a secret from any of them.
+import calls
+import ../share/bus { Seat, all_seats, max_passengers, steps }
+import ../share/passenger { Passenger }
 
-pub data Ride { host_id: Text, opened_at: Moment }
+// The passengers are in the order that they boarded, and an index into them is called a place.
+pub data Ride { host_id: Text, opened_at: Moment, passengers: List<Passenger> = [] }
+
+pub fn Ride.carries(self, id: Str) -> Bool { @passengers.any(it => it.id == id) }
+
+pub fn Ride.place_of(self, id: Str) -> Size {
+  @passengers.find_where(it => it.id == id) else fail calls.invalid("They've got off the bus.")
+}
+
+// Seats a newcomer as far from the others as it can, until the host says otherwise.
+pub fn Ride.board(edit self, id: Str, name: Str) {
+  if @carries(id) { return }
+  if @passengers.size >= max_passengers { fail calls.invalid("That bus is full.") }
+
+  free_seats = all_seats.filter(seat => @passengers.all(it => it.seat != seat))
+  seat = free_seats.max_by(seat => @passengers.map(it => steps(seat, it.seat)).min() else 0)
+    else panic("there are more seats than passengers")
+  @passengers.push(Passenger { id, name, seat })
+}
+
+pub fn Ride.let_off(edit self, id: Str) {
+  if id == @host_id {
+    fail calls.invalid("The host can't get off, but can cancel the ride.")
+  }
+
+  @passengers.retain(it => it.id != id)
+}
+
+// If someone else has the seat, the two of them swap.
+pub fn Ride.assign_seat(edit self, id: Str, seat: Seat) {
+  place = @place_of(id)
+  if @passengers.find_where(it => it.seat == seat) is some(other) {
+    @passengers[other].seat = @passengers[place].seat
+  }
+
+  @passengers[place].seat = seat
+}

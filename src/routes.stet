@@ -3,6 +3,7 @@ import server/backend
 import server/http
 import ./account
 import ./boarding
+import ./rides
 import ./state { database }
 
 pub fn config() -> http.Config { http.Config {} }
@@ -11,6 +12,7 @@ pub fn config() -> http.Config { http.Config {} }
 pub fn add(edit router: backend.Router) {
   account.add_routes(edit router)
   boarding.add_routes(edit router)
+  rides.add_routes(edit router)
   backend.add_sign_out(edit router, database)
 }
 

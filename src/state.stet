@@ -9,9 +9,17 @@ import ./ride { Ride }
 pub type UserName = Text
   where not it.is_blank() and it.char_count() <= 16, "Enter a name of up to 16 characters."
 
+pub data RideIndexes { passenger: store.Index<(Text, Moment)> }
+
+pub RideIndexes is store.Indexes<Text, Ride> {
+  fn add_keys(edit self, _code: Text, ride: Ride) {
+    for passenger in ride.passengers { @passenger.add((passenger.id, ride.opened_at)) }
+  }
+}
+
 pub type State {
-  pub names: store.Table<Text, UserName> = store.Table(),  // by user id
-  pub rides: store.Table<Text, Ride> = store.Table(),      // by code
+  pub names: store.Table<Text, UserName> = store.Table(),                           // by user id
+  pub rides: store.Table<Text, Ride, store.InMemory, RideIndexes> = store.Table(),  // by code
 }
 
 pub State is store.Tables
