@@ -1,4 +1,5 @@
 // A group of friends on one bus, for scenes to play with.
+import test_tabs { BrowserTab, css }
 import server/scenarios { TestClient }
 import ./account { joined }
 import ./boarding
@@ -26,3 +27,8 @@ pub fn Party.id(self, name: Str) -> Text { @view(name).me.id }
 pub fn Party.seating(self) -> List<Text> {
   @view(@names[0]).passengers.map(it => "{it.name} {it.seat.label()}")
 }
+
+pub fn Party.open(self, name: Str) -> BrowserTab { @client(name).open_tab("/rides/{@code}") }
+
+// The target for a seat on the diagram, whoever is in it.
+pub fn seat_button(label: Str) -> Text { css(".seat", text: label) }

@@ -3,6 +3,7 @@ import calls { CallError }
 import ./layout { Layout }
 import ./account_screen
 import ./home_screen
+import ./ride_screen
 import ./sign_in { SignInForm }
 
 // This takes a screen's place if there's no such address, or if a query that the screen awaits is

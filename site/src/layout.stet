@@ -1,6 +1,8 @@
 // What the screens share.
 import avatar { Avatar }
+import widgets/dialog
 import widgets/menus
+import widgets/toasts
 import ../../src/account
 import ./sign_in { SignInAgain }
 
@@ -24,7 +26,7 @@ pub view Shell(children: view()) in Layout {
 
   <div class="shell">
     <header>
-      <a class="brand" href="/">"Who Brought the Durian"</a>
+      <a class="brand" href="/"><img src="/durian.svg" alt=""/>"Who Brought the Durian"</a>
       <div class="row end">
         <menus.Menu class="ghost" aria-label="{@name}'s menu">
           view label() {
@@ -38,6 +40,8 @@ pub view Shell(children: view()) in Layout {
     </header>
     children()
   </div>
+  <dialog.ConfirmDialog/>
+  <toasts.ToastList/>
 }
 
 // An input and its label. If what's typed is refused, Stet puts the reason after the label, inside

@@ -1,0 +1,37 @@
+import test_tabs { css }
+import server/scenarios { becomes_true }
+import ./main { play }
+import ./party { Party, seat_button }
+
+with scenarios, test_tabs
+
+test "the host seats a friend on the diagram, and the friend sees it" {
+  play(() => {
+    party = Party(["Ann", "Bo"])
+    (ann, bo) = (party.open("Ann"), party.open("Bo"))
+    ann.click("5D, Bo")
+    expect ann.is_visible("Now pick a seat for Bo.")
+    ann.click(seat_button("2C"))
+    expect becomes_true(2s, () => bo.name_of(seat_button("2C")) == "2C, Bo")
+    expect bo.texts(css(".list small")) == ["Seat 1A", "Seat 2C"]
+    expect bo.attribute(css(".rider.me"), "style") == "left: 65%; top: 30%;"
+    expect bo.is_disabled("1A, Ann") and not bo.is_visible("Cancel ride")
+  })
+}
+
+test "one friend gets off, one is taken off, and the host cancels on the last" {
+  play(() => {
+    party = Party(["Ann", "Bo", "Cy", "Di"])
+    (ann, bo, di) = (party.open("Ann"), party.open("Bo"), party.open("Di"))
+    ann.click("Take Cy off the bus")
+    bo.click("Get off")
+    expect bo.address() == "/"
+    scenarios.wait(2s)
+    expect ann.is_visible("2 of 10")
+
+    ann.click("Cancel ride")
+    ann.click("Yes, cancel it")
+    expect ann.address() == "/"
+    expect becomes_true(5s, () => di.has_text(css("body"), "It may have been canceled"))
+  })
+}
