@@ -32,6 +32,24 @@
 .brand img { width: 2rem; height: 2rem }
 .eyebrow { font: 700 0.75rem var(--font-sans); letter-spacing: 0.07em; text-transform: uppercase; opacity: 0.8 }
 
+/* A reading, which gets darker and hotter as the smell gets stronger. */
+.smell {
+  display: inline-grid;
+  flex: none;
+  place-items: center;
+  width: 1.7em;
+  height: 1.7em;
+  border-radius: 50%;
+  color: #22260f;
+  font-weight: 700;
+  line-height: 1;
+}
+.smell-0 { background: #e2e6e1 }
+.smell-1 { background: #d3e88f }
+.smell-2 { background: #f6d743 }
+.smell-3 { background: #f59a38 }
+.smell-4 { background: #c2341d; color: #fff }
+
 /* Signing in */
 .signed-out { visibility: hidden }
 .sign-in-again { width: 26rem; border: 0; background: none; box-shadow: none }

@@ -4,18 +4,18 @@ import ./layout { Layout }
 import ./account_screen
 import ./home_screen
 import ./ride_screen
-import ./sign_in { SignInForm }
+import ./welcome { Welcome }
 
 // This takes a screen's place if there's no such address, or if a query that the screen awaits is
 // refused.
 view ErrorPage(error: CallError) at else in Layout {
-  <main class="flow narrow">
-    // If a session has just ended, the layout is already offering a sign-in.
-    if error.kind is :signed_out and not Server.session_ended {
-      <SignInForm first={:joining}/>
-    } else {
+  // If a session has just ended, the layout is already offering a sign-in.
+  if error.kind is :signed_out and not Server.session_ended {
+    <Welcome/>
+  } else {
+    <main class="flow narrow">
       <h1>{error.message}</h1>
       <a href="/">"Back to the bus stop"</a>
-    }
-  </main>
+    </main>
+  }
 }

@@ -4,6 +4,7 @@ import widgets/dialog
 import widgets/menus
 import widgets/toasts
 import ../../src/account
+import ./how_to_play { HowToPlayButton }
 import ./sign_in { SignInAgain }
 
 // Goes around every screen, including the sign-in form.
@@ -28,6 +29,7 @@ pub view Shell(children: view()) in Layout {
     <header>
       <a class="brand" href="/"><img src="/durian.svg" alt=""/>"Who Brought the Durian"</a>
       <div class="row end">
+        <HowToPlayButton/>
         <menus.Menu class="ghost" aria-label="{@name}'s menu">
           view label() {
             <Avatar name={@name}/>

@@ -13,7 +13,7 @@ pub table WayIn | label: Str {
 pub view SignInForm(first: WayIn) {
   var way_in = first
 
-  <div class="card stack sign-in">
+  <div class="card stack">
     <tabs.Tabs
       id="way-in"
       aria-label="Account"

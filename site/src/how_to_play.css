@@ -1,0 +1,9 @@
+.rules { width: 44rem }
+.how-to-play { display: flex; flex-wrap: wrap; align-items: center; justify-content: center; gap: 1.5rem 2rem }
+
+ol { display: grid; flex: 1 1 18rem; gap: 0.9rem; padding-inline-start: 1.5rem }
+li::marker { color: var(--primary-text); font-weight: 700 }
+strong { display: block }
+
+figure { display: grid; justify-items: center; gap: 0.6rem; width: 13rem; margin: 0 }
+.example { display: grid; grid-template-columns: repeat(4, auto); gap: 0.3rem; font-size: 1.1rem }

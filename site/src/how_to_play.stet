@@ -1,0 +1,60 @@
+// The rules, for a visitor and for anyone who has forgotten them in the middle of a ride.
+import icons { Icon }
+import widgets/dialog
+import ../../share/bus { Seat, all_seats, true_reading }
+import ./smell { SmellChip }
+
+pub view HowToPlay() {
+  <div class="how-to-play">
+    <ol>
+      <li>
+        <strong>"One of you is the smuggler."</strong>
+        "Their durian starts under their own seat or the next one. Only they are shown where."
+      </li>
+      <li>
+        <strong>"At each stop, sniff and speak up."</strong>
+        "You learn in private how strong the smell is. Announce any number you like, and change seats if you want."
+      </li>
+      <li>
+        <strong>"The fruit keeps moving."</strong>
+        "After every sniff, even the last, the smuggler slides it one seat forward, back, left or right."
+      </li>
+      <li>
+        <strong>"After four stops, vote."</strong>
+        "The seat with the most votes is searched, and a tie is settled by lot. If it's bare, the smuggler wins."
+      </li>
+    </ol>
+    <SmellExample/>
+  </div>
+}
+
+view SmellExample() {
+  <figure>
+    <div class="example" role="img" aria-label="The smell fades from 4 to 0 around the fruit">
+      for seat in all_seats key seat.label() {
+        <SmellChip reading={true_reading(seat, Seat { row: 1, column: 1 })}/>
+      }
+    </div>
+    <figcaption class="caption">
+      "The smell is 4 over the fruit, and 1 less for each row or column away. The aisle doesn't count."
+    </figcaption>
+  </figure>
+}
+
+pub view HowToPlayButton() {
+  var is_open = false
+
+  <button class="ghost" aria-label="How to play" on.click={@is_open = true}>
+    <Icon name={icons.book_open}/>
+    <span class="wide-only">"How to play"</span>
+  </button>
+  if @is_open {
+    <dialog.Dialog class="rules" aria-label="The rules" on.close={@is_open = false}>
+      <div class="stack">
+        <h2>"How to play"</h2>
+        <HowToPlay/>
+        <button class="primary" on.click={@is_open = false}>"Got it"</button>
+      </div>
+    </dialog.Dialog>
+  }
+}
