@@ -2,6 +2,7 @@
 // test the user themselves.
 import calls
 import server/backend { User }
+import ./durian { Secrets }
 import ./ride { Ride }
 import ./state { State }
 
@@ -38,4 +39,13 @@ const history_length = 50
 // The user's own rides, with their codes, newest first.
 pub fn latest_rides(db: State, user: User) -> List<(Text, Ride)> {
   db.rides.all_by(it => it.passenger).under(user.id).reversed().limit(history_length).to_list()
+}
+
+// ## The durian
+
+// This is the only way for a query to learn anything about a durian.
+pub fn secrets(db: State, user: User, code: Str) -> Secrets {
+  found = ride(db, user, code)
+  durian = db.uncover_durian(code) else return Secrets {}
+  durian.shown_to(found.passengers[found.place_of(user.id)], found)
 }

@@ -2,6 +2,7 @@
 import server/backend { Tx, User }
 import ../share/bus { Seat }
 import ./access
+import ./durian { Durian }
 import ./ride { Ride }
 import ./state { State }
 
@@ -62,6 +63,13 @@ export mutation take_off(user: User, edit db: State, code: Text, passenger_id: T
 }
 
 export mutation cancel(user: User, edit db: State, code: Text) {
-  _ = access.hosted_ride(db, user, code)
+  access.hosted_ride(db, user, code).check_is_boarding()
   db.rides.remove(code)
+}
+
+export mutation depart(user: User, edit db: State, code: Text) {
+  var ride = access.hosted_ride(db, user, code)
+  ride.depart()
+  db.hide_durian(code, Durian.deal(ride))
+  db.rides.put(code, ride)
 }

@@ -23,6 +23,8 @@ pub fn Party.host(self) -> TestClient { @clients[0] }
 pub fn Party.view(self, name: Str) -> RideView { @client(name).send(Server.rides.show(@code)) }
 pub fn Party.id(self, name: Str) -> Text { @view(name).me.id }
 
+pub fn Party.depart(self) { @host().send(Server.boarding.depart(@code)) }
+
 // Returns a line such as "Ann 1A" for each passenger.
 pub fn Party.seating(self) -> List<Text> {
   @view(@names[0]).passengers.map(it => "{it.name} {it.seat.label()}")

@@ -1,10 +1,16 @@
 // One game, as everyone on its bus sees it. Nothing in here is a secret from any of them.
 import calls
-import ../share/bus { Seat, all_seats, max_passengers, steps }
+import ../share/bus { Seat, all_seats, max_passengers, min_passengers, steps }
 import ../share/passenger { Passenger }
+import ../share/route { Stage }
 
 // The passengers are in the order that they boarded, and an index into them is called a place.
-pub data Ride { host_id: Text, opened_at: Moment, passengers: List<Passenger> = [] }
+pub data Ride {
+  host_id: Text,
+  opened_at: Moment,
+  stage: Stage = :boarding,
+  passengers: List<Passenger> = [],
+}
 
 pub fn Ride.carries(self, id: Str) -> Bool { @passengers.any(it => it.id == id) }
 
@@ -12,9 +18,16 @@ pub fn Ride.place_of(self, id: Str) -> Size {
   @passengers.find_where(it => it.id == id) else fail calls.invalid("They've got off the bus.")
 }
 
+// ## Boarding
+
+pub fn Ride.check_is_boarding(self) {
+  if @stage != :boarding { fail calls.invalid("The bus has already left.") }
+}
+
 // Seats a newcomer as far from the others as it can, until the host says otherwise.
 pub fn Ride.board(edit self, id: Str, name: Str) {
   if @carries(id) { return }
+  @check_is_boarding()
   if @passengers.size >= max_passengers { fail calls.invalid("That bus is full.") }
 
   free_seats = all_seats.filter(seat => @passengers.all(it => it.seat != seat))
@@ -24,6 +37,7 @@ pub fn Ride.board(edit self, id: Str, name: Str) {
 }
 
 pub fn Ride.let_off(edit self, id: Str) {
+  @check_is_boarding()
   if id == @host_id {
     fail calls.invalid("The host can't get off, but can cancel the ride.")
   }
@@ -33,10 +47,20 @@ pub fn Ride.let_off(edit self, id: Str) {
 
 // If someone else has the seat, the two of them swap.
 pub fn Ride.assign_seat(edit self, id: Str, seat: Seat) {
+  @check_is_boarding()
   place = @place_of(id)
   if @passengers.find_where(it => it.seat == seat) is some(other) {
     @passengers[other].seat = @passengers[place].seat
   }
 
   @passengers[place].seat = seat
+}
+
+pub fn Ride.depart(edit self) {
+  @check_is_boarding()
+  if @passengers.size < min_passengers {
+    fail calls.invalid("The bus needs at least {min_passengers} passengers.")
+  }
+
+  @stage = :at_stop(0)
 }

@@ -1,7 +1,9 @@
 // What the page is shown of a ride.
 import server/backend { User }
 import ../share/passenger { Passenger }
+import ../share/route { Stage }
 import ./access
+import ./durian { Secrets }
 import ./state { State }
 
 pub data RideView {
@@ -10,6 +12,8 @@ pub data RideView {
   is_host: Bool,
   me: Passenger,
   passengers: List<Passenger>,
+  stage: Stage,
+  secrets: Secrets,
 }
 
 pub data RideSummary { key code: Text, opened_at: Moment, names: List<Text> }
@@ -22,6 +26,8 @@ export query show(user: User, db: State, code: Text) -> RideView {
     is_host: access.is_host(ride, user),
     me: ride.passengers[ride.place_of(user.id)],
     passengers: ride.passengers,
+    stage: ride.stage,
+    secrets: access.secrets(db, user, code),
   }
 }
 

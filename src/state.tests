@@ -1,21 +1,64 @@
 // These tests break each rule in `State.rules` on purpose. The mutations never do, so nothing else
 // would notice if a rule were weakened or removed.
+import ../share/bus { seat }
+import ../share/route { Stage }
+import ./ride { sample_ride }
 
-// Returns the name of the rule that `user_id` would break by this edit, if any.
-fn broken_by(user_id: Str, before: State, make_edit: fn(edit State)) -> Text? {
+// Returns the name of the rule that `user_id` would break by this edit, or "" if there's none. The
+// edit is made to the sample ride, on which Bo has the durian under 2B once the bus has left.
+fn broken_by(user_id: Str, stage: Stage, make_edit: fn(edit State)) -> Text {
+  var before = State {}
+  before.rides.put("BUS", sample_ride(stage))
+  if stage != :boarding { put_durian(edit before, "bo", ["2B"]) }
+
   var after = copy before, tx = saved_state.fake_tx(user_id, Moment.epoch())
   make_edit(edit after)
   saved_state.run_rules(before, after, edit tx)
-  tx.broken_rule.map(rule => "{rule.text()}")
+  tx.broken_rule.map(rule => "{rule.text()}") else ""
+}
+
+fn broken_on_ride(user_id: Str, stage: Stage, make_edit: fn(edit Ride)) -> Text {
+  broken_by(user_id, stage, db => { _ = db.rides.update("BUS", ride => make_edit(edit ride)) })
+}
+
+fn put_durian(edit db: State, smuggler_id: Str, trail: [Str]) {
+  db.durians.put("BUS", Private("BUS", Durian { smuggler_id, trail: trail.map(it => seat(it)) }))
 }
 
 test "nobody can set someone else's name" {
-  expect broken_by("ann", State {}, db => db.names.put("ann", "Ann")) is none
-  expect broken_by("bo", State {}, db => db.names.put("ann", "Ann")) is not none
+  expect broken_by("ann", :boarding, db => db.names.put("ann", "Ann")) == ""
+  expect broken_by("bo", :boarding, db => db.names.put("ann", "Ann")).contains("else's name")
 }
 
 test "a ride's host is whoever opened it" {
-  anns_ride = Ride { host_id: "ann", opened_at: Moment.epoch() }
-  expect broken_by("ann", State {}, db => db.rides.put("BUS", anns_ride)) is none
-  expect broken_by("bo", State {}, db => db.rides.put("BUS", anns_ride)) is not none
+  expect broken_on_ride("ann", :boarding, ride => { ride.host_id = "bo" })
+    .contains("whoever opened")
+}
+
+test "no two people have the same seat" {
+  expect broken_on_ride("ann", :boarding, ride => { ride.passengers[2].seat = seat("1B") }) == ""
+  expect broken_on_ride("ann", :boarding, ride => { ride.passengers[2].seat = seat("1A") })
+    .contains("same seat")
+}
+
+test "only the host arranges, starts or cancels a ride" {
+  rule = "only the host"
+  expect broken_on_ride("cy", :boarding, ride => ride.passengers.truncate(2)) == ""
+  expect broken_on_ride("bo", :boarding, ride => ride.passengers.truncate(2)).contains(rule)
+  expect broken_on_ride("bo", :boarding, ride => { ride.passengers[2].seat = seat("1B") })
+    .contains(rule)
+  expect broken_on_ride("bo", :boarding, ride => { ride.stage = :at_stop(0) }).contains(rule)
+  expect broken_by("bo", :boarding, db => db.rides.remove("BUS")).contains(rule)
+}
+
+test "nobody gets on or off once the bus has left" {
+  rule = "on or off"
+  expect broken_on_ride("cy", :at_stop(0), ride => ride.passengers.truncate(2)).contains(rule)
+  expect broken_on_ride("ann", :at_stop(0), ride => { ride.passengers[2].id = "di" }).contains(rule)
+  expect broken_by("ann", :at_stop(0), db => db.rides.remove("BUS")).contains(rule)
+}
+
+test "the smuggler is on the bus, and never changes" {
+  expect broken_by("ann", :boarding, db => put_durian(edit db, "di", ["2B"])).contains("smuggler")
+  expect broken_by("bo", :at_stop(0), db => put_durian(edit db, "cy", ["2B"])).contains("smuggler")
 }

@@ -1,0 +1,56 @@
+import server/scenarios
+import ../share/bus { seat, steps }
+import ./boarding
+import ./main { play }
+import ./party { Party }
+import ./account { joined }
+import ./ride { sample_ride }
+
+test "anyone may be dealt the durian, and it starts within their reach" {
+  ride = sample_ride(:at_stop(0))
+  deals = List.filled_by(400, _ => Durian.deal(ride))
+  starts = Set.of(deals.map(it => "{it.smuggler_id} {it.trail[0].label()}"))
+  expect starts == Set.of<Text>([
+    "ann 1A", "ann 1B", "ann 2A",
+    "bo 3B", "bo 2B", "bo 4B", "bo 3A", "bo 3C",
+    "cy 5D", "cy 4D", "cy 5C",
+  ])
+}
+
+test "everyone smells the fruit, but only the smuggler is shown it" {
+  (ride, durian) = (sample_ride(:at_stop(0)), Durian { smuggler_id: "bo", trail: [seat("2B")] })
+  expect ride.passengers.map(it => durian.shown_to(it, ride))
+    == [Secrets { readings: [2] }, Secrets { readings: [3], durian }, Secrets { readings: [0] }]
+}
+
+test "a bus needs three people to leave, and leaves once, with one smuggler" with scenarios {
+  play(() => {
+    pair = Party(["Di", "Ed"])
+    expect pair.depart() fails e and e.message == "The bus needs at least 3 passengers."
+
+    party = Party(["Ann", "Bo", "Cy"])
+    party.depart()
+    expect party.names.count(name => party.view(name).secrets.durian is not none) == 1
+    expect party.depart() fails e and e.message == "The bus has already left."
+  })
+}
+
+test "once the bus has left, nobody gets on or off, and the host can't move anyone" with scenarios {
+  play(() => {
+    party = Party(["Ann", "Bo", "Cy"])
+    party.depart()
+    (code, bo) = (party.code, party.id("Bo"))
+    replies = [
+      joined("Di").post_call(Server.boarding.board(code)),
+      party.client("Bo").post_call(Server.boarding.get_off(code)),
+      party.host().post_call(Server.boarding.take_off(code, bo)),
+      party.host().post_call(Server.boarding.assign_seat(code, bo, seat("3C"))),
+      party.host().post_call(Server.boarding.cancel(code)),
+    ]
+
+    expect replies.all(it => it.contains("The bus has already left."))
+
+    // The link still brings a passenger back to their own ride.
+    expect party.client("Bo").send(Server.boarding.board(code)) == code
+  })
+}
