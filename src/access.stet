@@ -2,6 +2,7 @@
 // test the user themselves.
 import calls
 import server/backend { User }
+import ../share/bus { Seat }
 import ./durian { Secrets }
 import ./ride { Ride }
 import ./state { State }
@@ -48,4 +49,11 @@ pub fn secrets(db: State, user: User, code: Str) -> Secrets {
   found = ride(db, user, code)
   durian = db.uncover_durian(code) else return Secrets {}
   durian.shown_to(found.passengers[found.place_of(user.id)], found)
+}
+
+// The row is saved at everyone's turn, so that the server does the same work for each of them.
+pub fn slide_durian(edit db: State, user: User, code: Str, to: Seat?) {
+  var durian = db.uncover_durian(code) else panic("a bus that has left has a durian")
+  durian.slide(user.id, to)
+  db.hide_durian(code, durian)
 }

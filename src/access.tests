@@ -1,9 +1,11 @@
 import server/access_test { Customer }
-import server/scenarios
+import server/scenarios { anonymous }
+import server/two_worlds
 import ./account { joined }
 import ./main { play }
-import ./party { Party }
+import ./party { Party, on_the_road }
 import ./boarding
+import ./turns
 
 // This finds each export by itself, and fails if a user can see or change what's another's.
 test "each route keeps users apart" with scenarios {
@@ -14,11 +16,44 @@ test "each route keeps users apart" with scenarios {
   ])
 }
 
+// This plays a scene twice, changing only the slide, and fails if any route then sends an outsider
+// anything different.
+test "nobody else can tell which way the smuggler has slid the fruit" with scenarios {
+  set_time_limit(5m)
+  two_worlds.run(play, worlds => {
+    party = on_the_road()
+    name = party.smuggler()
+    (smuggler, own_seat) = (party.client(name), party.view(name).me.seat)
+    innocents = party.innocents().map(it => party.client(it))
+
+    // The outsiders also wait on a second bus, where they can try the calls that are for boarding.
+    other = Party(["Mal"])
+    for innocent in innocents { _ = innocent.send(Server.boarding.board(other.code)) }
+
+    ways = party.trail()[0].neighbors()
+    _ = worlds.secretly_either(
+      owner: smuggler,
+      outsiders: innocents + [other.host(), anonymous()],
+      () => smuggler.post_call(Server.turns.take_turn(party.code, 0, 2, own_seat, ways[0])),
+      () => smuggler.post_call(Server.turns.take_turn(party.code, 0, 2, own_seat, ways[1])),
+    )
+  })
+}
+
 // This is called for each of two users, on one server.
 fn set_up_users(name: Str) -> Customer {
   party = Party([name, "{name}-bo", "{name}-cy"])
   party.client("{name}-cy").send(Server.boarding.get_off(party.code))
   _ = party.client("{name}-cy").send(Server.boarding.board(party.code))
+
+  // A second ride is under way, for the calls that need one.
+  moving = Party { ..party, code: party.host().send(Server.boarding.host()) }
+  for client in party.clients { _ = client.send(Server.boarding.board(moving.code)) }
+  moving.depart()
+  for i, passenger in moving.view(name).passengers {
+    // The set-up can't depend on the deal, so nobody slides, and the smuggler's turn is refused.
+    _ = party.clients[i].post_call(Server.turns.take_turn(moving.code, 0, 0, passenger.seat, none))
+  }
 
   signed_out = joined("old-{name}")
   expect signed_out.post("/_calls/sign_out", "").status() == 204

@@ -1,12 +1,14 @@
 // A ride's secret, and how much of it each passenger is shown.
+import calls
 import json { Json }
-import ../share/bus { Reading, Seat, true_reading }
+import ../share/bus { Reading, Seat, steps, true_reading }
 import ../share/passenger { Passenger }
 import ./lots
 import ./ride { Ride }
 
-// The trail has the seat that the fruit is under at each stop.
-pub data Durian { smuggler_id: Text, trail: List<Seat> }
+// The trail has the seat that the fruit is under at each stop, and then the one where it ends up. A
+// slide only adds to it, so nobody's reading changes when the smuggler takes their turn.
+pub data Durian { smuggler_id: Text, trail: List<Seat> } where trail.size > 0
 
 // Whoever may see a durian may see all of it.
 pub Durian is Json
@@ -21,13 +23,33 @@ pub fn Durian.deal(ride: Ride) -> Durian {
   Durian { smuggler_id: smuggler.id, trail: [hiding_place] }
 }
 
+pub fn Durian.seat(self) -> Seat { @trail[@trail.size - 1] }
+
+// The secret part of a turn. A refusal tells a passenger nothing but their own role.
+pub fn Durian.slide(edit self, passenger_id: Str, to: Seat?) {
+  if passenger_id != @smuggler_id {
+    if to is not none {
+      fail calls.forbidden("Only the smuggler can slide the durian.")
+    }
+
+    return
+  }
+
+  seat = to else fail calls.invalid("Choose where to slide the durian.")
+  if steps(@seat(), seat) != 1 {
+    fail calls.invalid("The durian has to slide exactly one seat.")
+  }
+
+  @trail.push(seat)
+}
+
 pub fn Durian.shown_to(self, passenger: Passenger, ride: Ride) -> Secrets {
   claim (result.durian is not none) == (passenger.id == @smuggler_id)
 
   Secrets {
     readings: List.filled_by(
       ride.stage.stops_reached(),
-      stop => true_reading(passenger.seat, @trail[stop]),
+      stop => true_reading(passenger.seat_at(stop), @trail[stop]),
     ),
     durian: if passenger.id == @smuggler_id { self } else { none },
   }

@@ -17,7 +17,11 @@ import ./routes
 import ./state { database }
 
 // Nothing else can look at a saved durian, including code that's added later.
-claim never uses private_rows.read_as except [access.secrets, state.State.rules]
+claim never uses private_rows.read_as except [
+  access.secrets,
+  access.slide_durian,
+  state.State.rules,
+]
 
 fn main() {
   system.private_file_modes()  // so that this machine's other users can't read what it saves

@@ -1,9 +1,12 @@
 // A group of friends on one bus, for scenes to play with.
+import calls { ExportCall }
 import test_tabs { BrowserTab, css }
 import server/scenarios { TestClient }
+import ../share/bus { Reading, Seat, seat }
 import ./account { joined }
 import ./boarding
 import ./rides { RideView }
+import ./turns
 
 pub data Party { code: Text, names: List<Text>, clients: List<TestClient> }
 
@@ -29,6 +32,54 @@ pub fn Party.depart(self) { @host().send(Server.boarding.depart(@code)) }
 pub fn Party.seating(self) -> List<Text> {
   @view(@names[0]).passengers.map(it => "{it.name} {it.seat.label()}")
 }
+
+// ## Playing
+
+// Ann, Bo and Cy are at the first stop, in 1A, 5D and 1D.
+pub fn on_the_road() -> Party {
+  party = Party(["Ann", "Bo", "Cy"])
+  party.depart()
+  party
+}
+
+pub fn Party.smuggler(self) -> Text {
+  @names.first_where(name => @view(name).secrets.durian?.smuggler_id == @id(name))
+    else panic("nobody has it")
+}
+
+pub fn Party.innocents(self) -> List<Text> {
+  smuggler = @smuggler()
+  @names.filter(name => name != smuggler)
+}
+
+pub fn Party.trail(self) -> List<Seat> { @view(@smuggler()).secrets.durian?.trail else [] }
+
+// Their turn at this stop. If they're the smuggler, it slides the fruit toward the front left.
+pub fn Party.turn(self, name: Str, announced: Reading = 0, move_to: Str? = none) -> ExportCall<()> {
+  seen = @view(name)
+  slide = seen.secrets.durian.map(it => it.seat().neighbors()[0])
+  next_seat = move_to.map(label => seat(label)) else seen.me.seat
+  Server.turns.take_turn(@code, seen.me.turns.size, announced, next_seat, slide)
+}
+
+pub fn Party.take_turn(self, name: Str, announced: Reading = 0, move_to: Str? = none) {
+  @client(name).send(@turn(name, announced, move_to))
+}
+
+// Everyone stays put and announces 0, for this many stops.
+pub fn Party.pass_stops(self, count: Int) {
+  for _ in 0..count {
+    for name in @names { @take_turn(name) }
+  }
+}
+
+// Works out a reading from two seats' labels, with none of the app's code.
+pub fn smell_between(one: Str, other: Str) -> Int {
+  distance = (Int(one[0]) - other[0]).abs() + (Int(one[1]) - other[1]).abs()
+  [4, 3, 2, 1, 0, 0, 0, 0][distance]
+}
+
+// ## Through the page
 
 pub fn Party.open(self, name: Str) -> BrowserTab { @client(name).open_tab("/rides/{@code}") }
 

@@ -1,8 +1,8 @@
 // One game, as everyone on its bus sees it. Nothing in here is a secret from any of them.
 import calls
-import ../share/bus { Seat, all_seats, max_passengers, min_passengers, steps }
-import ../share/passenger { Passenger }
-import ../share/route { Stage }
+import ../share/bus { Reading, Seat, all_seats, max_passengers, min_passengers, steps }
+import ../share/passenger { Passenger, Turn }
+import ../share/route { Stage, Stop, stop_count }
 
 // The passengers are in the order that they boarded, and an index into them is called a place.
 pub data Ride {
@@ -63,4 +63,30 @@ pub fn Ride.depart(edit self) {
   }
 
   @stage = :at_stop(0)
+}
+
+// ## At the stops
+
+// This is all of a turn that's public. It isn't told who the smuggler is, so can't treat them
+// differently.
+pub fn Ride.take_turn(edit self, place: Size, stop: Stop, announced: Reading, seat: Seat) {
+  if @stage != :at_stop(stop) { fail calls.invalid("The bus isn't at that stop now.") }
+  if @passengers[place].turns.size != stop {
+    fail calls.invalid("You've already had your turn at this stop.")
+  }
+
+  sniffed_at = @passengers[place].seat
+  if seat != sniffed_at and @passengers.first_where(it => it.holds(seat, stop)) is some(holder) {
+    fail calls.invalid("{holder.name} has taken {seat.label()}. Pick another seat, or stay put.")
+  }
+
+  @passengers[place].turns.push(Turn { seat: sniffed_at, announced })
+  @passengers[place].seat = seat
+}
+
+pub fn Ride.drive_on_if_ready(edit self) {
+  :at_stop(stop) = @stage else return
+  if @passengers.all(it => it.turns.size > stop) {
+    @stage = if stop + 1 < stop_count { :at_stop(stop + 1) } else { :voting }
+  }
 }

@@ -1,15 +1,15 @@
 import ../share/bus { seat }
 
-// Ann is the host, in 1A. Bo is in 3B, and Cy is in 5D.
+// Ann is the host, in 1A. Bo is in 3B, and Cy is in 5D. They've all announced 0 at any earlier
+// stop.
 pub fn sample_ride(stage: Stage) -> Ride {
-  Ride {
-    host_id: "ann",
-    opened_at: Moment.epoch(),
-    stage,
-    passengers: [
-      Passenger { id: "ann", name: "Ann", seat: seat("1A") },
-      Passenger { id: "bo", name: "Bo", seat: seat("3B") },
-      Passenger { id: "cy", name: "Cy", seat: seat("5D") },
-    ],
-  }
+  turn_count = if stage is :at_stop(stop) { stop } else { stage.stops_reached() }
+  passengers = [("Ann", "1A"), ("Bo", "3B"), ("Cy", "5D")].map(((name, label)) => Passenger {
+    id: name.lower_ascii(),
+    name,
+    seat: seat(label),
+    turns: List.filled(turn_count, Turn { seat: seat(label), announced: 0 }),
+  })
+
+  Ride { host_id: "ann", opened_at: Moment.epoch(), stage, passengers }
 }

@@ -1,5 +1,7 @@
 // What `State.rules` asks of each change to a ride or its durian. These don't call the code that
 // makes the changes, so that a mistake there isn't repeated here.
+import ../share/bus { steps }
+import ../share/passenger { Passenger }
 import ./durian { Durian }
 import ./ride { Ride }
 
@@ -24,6 +26,39 @@ pub fn keeps_doors_shut(was: Ride, now: Ride?) -> Bool {
   ride.stage != :boarding
     and ride.passengers.size == was.passengers.size
     and every i in 0..was.passengers.size { ride.passengers[i].id == was.passengers[i].id }
+}
+
+pub fn keeps_turns_personal(was: Ride, now: Ride, user_id: Str) -> Bool {
+  was.stage == :boarding or every i in 0..min(was.passengers.size, now.passengers.size) {
+    now.passengers[i] == was.passengers[i]
+      or (was.passengers[i].id == user_id
+        and has_played_once(was.passengers[i], now.passengers[i], was))
+  }
+}
+
+fn has_played_once(was: Passenger, now: Passenger, ride: Ride) -> Bool {
+  :at_stop(stop) = ride.stage else return false
+  was.turns.size == stop and now.turns.size == stop + 1 and now.turns[..stop] == was.turns
+}
+
+// The bus calls at each stop in order, and leaves none before everyone has had their turn.
+pub fn follows_route(was: Ride, now: Ride) -> Bool {
+  if now.stage == was.stage { return true }
+  match (was.stage, now.stage) {
+    (:boarding, :at_stop(0)) => true
+    (:at_stop(stop), :at_stop(next)) =>
+      next == stop + 1 and now.passengers.all(it => it.turns.size > stop)
+    (:at_stop(3), :voting) => now.passengers.all(it => it.turns.size >= 4)
+    else => false
+  }
+}
+
+pub fn slides_one_seat(was: Durian, now: Durian) -> Bool {
+  size = was.trail.size
+  now.trail == was.trail
+    or (now.trail.size == size + 1
+      and now.trail[..size] == was.trail
+      and steps(now.trail[size - 1], now.trail[size]) == 1)
 }
 
 pub fn keeps_one_smuggler(was: Durian?, now: Durian?, ride: Ride?) -> Bool {

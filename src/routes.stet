@@ -5,6 +5,7 @@ import ./account
 import ./boarding
 import ./rides
 import ./state { database }
+import ./turns
 
 pub fn config() -> http.Config { http.Config {} }
 
@@ -13,6 +14,7 @@ pub fn add(edit router: backend.Router) {
   account.add_routes(edit router)
   boarding.add_routes(edit router)
   rides.add_routes(edit router)
+  turns.add_routes(edit router)
   backend.add_sign_out(edit router, database)
 }
 

@@ -80,6 +80,21 @@ pub State is saved_state.Stored {
 
     tx.guard_rule("nobody gets on or off once the bus has left", doors_stay_shut)
 
+    turns_are_personal = rides.all_changes(before.rides, (_, was, now) => {
+      ride_rules.keeps_turns_personal(was else return true, now else return true, tx.user_id)
+    })
+
+    tx.guard_rule(
+      "nobody plays twice, plays for someone else or takes a turn back",
+      turns_are_personal,
+    )
+
+    follows_route = rides.all_changes(before.rides, (_, was, now) => {
+      ride_rules.follows_route(was else return true, now else return true)
+    })
+
+    tx.guard_rule("the vote comes after everyone's turn at four stops", follows_route)
+
     has_one_smuggler = durians.all_changes(before.durians, (code, _, _) => {
       ride_rules.keeps_one_smuggler(
         before.uncover_durian(code),
@@ -89,5 +104,12 @@ pub State is saved_state.Stored {
     })
 
     tx.guard_rule("the smuggler is on the bus, and never changes", has_one_smuggler)
+
+    slides_one_seat = durians.all_changes(before.durians, (code, _, _) => {
+      was = before.uncover_durian(code) else return true
+      ride_rules.slides_one_seat(was, after.uncover_durian(code) else return true)
+    })
+
+    tx.guard_rule("the fruit slides one seat at a time", slides_one_seat)
   }
 }

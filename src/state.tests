@@ -1,6 +1,7 @@
 // These tests break each rule in `State.rules` on purpose. The mutations never do, so nothing else
 // would notice if a rule were weakened or removed.
 import ../share/bus { seat }
+import ../share/passenger { Turn }
 import ../share/route { Stage }
 import ./ride { sample_ride }
 
@@ -61,4 +62,32 @@ test "nobody gets on or off once the bus has left" {
 test "the smuggler is on the bus, and never changes" {
   expect broken_by("ann", :boarding, db => put_durian(edit db, "di", ["2B"])).contains("smuggler")
   expect broken_by("bo", :at_stop(0), db => put_durian(edit db, "cy", ["2B"])).contains("smuggler")
+}
+
+test "nobody plays twice, plays for someone else or takes a turn back" {
+  (rule, turn) = ("plays twice", Turn { seat: seat("1A"), announced: 2 })
+  expect broken_on_ride("ann", :at_stop(0), ride => ride.passengers[0].turns.push(turn)) == ""
+  expect broken_on_ride("bo", :at_stop(0), ride => ride.passengers[0].turns.push(turn))
+    .contains(rule)
+  expect broken_on_ride("ann", :at_stop(0), ride => ride.passengers[0].turns.extend([turn, turn]))
+    .contains(rule)
+  expect broken_on_ride("ann", :at_stop(1), ride => { ride.passengers[0].turns[0] = turn })
+    .contains(rule)
+  expect broken_on_ride("ann", :at_stop(1), ride => { ride.passengers[0].seat = seat("1B") })
+    .contains(rule)
+}
+
+test "the vote comes after everyone's turn at four stops" {
+  expect broken_on_ride("ann", :at_stop(0), ride => { ride.stage = :at_stop(1) })
+    .contains("four stops")
+  expect broken_on_ride("ann", :at_stop(each(2, 3)), ride => { ride.stage = :voting })
+    .contains("four stops")
+}
+
+test "the fruit slides one seat at a time" {
+  rule = "one seat at a time"
+  expect broken_by("bo", :at_stop(0), db => put_durian(edit db, "bo", [
+    "2B", each("2B", "3C", "2D"),
+  ])).contains(rule)
+  expect broken_by("bo", :at_stop(0), db => put_durian(edit db, "bo", ["2C"])).contains(rule)
 }

@@ -1,0 +1,25 @@
+// What passengers do once the bus has left.
+import server/backend { User }
+import ../share/bus { Reading, Seat }
+import ../share/route { Stop }
+import ./access
+import ./state { State }
+
+// Everyone makes this same call, and the others see only `announced` and `seat`. Only the smuggler
+// passes a `slide`. `stop` is the one that their screen showed, so that a late turn can't land on
+// the next.
+export mutation take_turn(
+  user: User,
+  edit db: State,
+  code: Text,
+  stop: Stop,
+  announced: Reading,
+  seat: Seat,
+  slide: Seat?,
+) {
+  var ride = access.ride(db, user, code)
+  ride.take_turn(ride.place_of(user.id), stop, announced, seat)
+  access.slide_durian(edit db, user, code, slide)
+  ride.drive_on_if_ready()
+  db.rides.put(code, ride)
+}
