@@ -37,4 +37,5 @@ The game:
 - The bus has five rows of four seats, and carries 3 to 10 passengers.
 - Turns at a stop are taken in any order, and each is shown as soon as it's taken.
 - You can move to any seat that nobody is in or has asked for at this stop. You get there as the bus leaves.
+- Votes are a show of hands: each is seen as it's cast. A vote may also name a suspect, which doesn't affect who wins.
 - An account is a name and a password. The app sends no mail, and has no staff.

@@ -1,12 +1,22 @@
 // What everyone on a bus knows about each of the others. The page is sent these whole, so a secret
 // never belongs here.
 import ./bus { Reading, Seat }
+import ./route { Stage }
 
 // `seat` is where they sniffed, before any move.
 pub data Turn { seat: Seat, announced: Reading }
 
+// Only the seat decides the game. Naming a suspect is for the glory of it.
+pub data Vote { seat: Seat, suspect_id: Text? }
+
 // `seat` is the latest that they've chosen, and `turns` has one for each stop so far.
-pub data Passenger { key id: Text, name: Text, seat: Seat, turns: List<Turn> = [] }
+pub data Passenger {
+  key id: Text,
+  name: Text,
+  seat: Seat,
+  turns: List<Turn> = [],
+  vote: Vote? = none,
+}
 
 // Where they sit at a stop. A move takes effect as the bus leaves it.
 pub fn Passenger.seat_at(self, stop: Int) -> Seat { @turns.get(stop)?.seat else @seat }
@@ -14,4 +24,17 @@ pub fn Passenger.seat_at(self, stop: Int) -> Seat { @turns.get(stop)?.seat else 
 // Someone who is moving holds both seats until the bus leaves the stop.
 pub fn Passenger.holds(self, seat: Seat, stop: Int) -> Bool {
   @seat == seat or @seat_at(stop) == seat
+}
+
+// Whether the bus is waiting for their turn or their vote.
+pub fn Passenger.is_awaited(self, stage: Stage) -> Bool {
+  match stage {
+    :at_stop(stop) => @turns.size <= stop
+    :voting => @vote is none
+    :boarding | :over(_) => false
+  }
+}
+
+pub fn votes_for(seat: Seat, passengers: [Passenger]) -> Int {
+  passengers.count(it => it.vote?.seat == seat)
 }

@@ -44,13 +44,21 @@ pub fn Durian.slide(edit self, passenger_id: Str, to: Seat?) {
 }
 
 pub fn Durian.shown_to(self, passenger: Passenger, ride: Ride) -> Secrets {
-  claim (result.durian is not none) == (passenger.id == @smuggler_id)
+  claim (result.durian is not none) == (passenger.id == @smuggler_id or ride.stage is :over(_))
 
   Secrets {
     readings: List.filled_by(
       ride.stage.stops_reached(),
       stop => true_reading(passenger.seat_at(stop), @trail[stop]),
     ),
-    durian: if passenger.id == @smuggler_id { self } else { none },
+    durian: if passenger.id == @smuggler_id or ride.stage is :over(_) { self } else { none },
   }
+}
+
+// The smuggler wins if the seat is bare, and everyone else wins if it isn't.
+pub fn Durian.is_win_for(self, passenger_id: Str, searched: Seat) -> Bool {
+  claim if passenger_id == @smuggler_id { result == (@trail.last() != searched) }
+  claim if passenger_id != @smuggler_id { result == (@trail.last() == searched) }
+
+  (passenger_id == @smuggler_id) == (@seat() != searched)
 }

@@ -73,6 +73,10 @@ pub fn Party.pass_stops(self, count: Int) {
   }
 }
 
+pub fn Party.vote(self, name: Str, choice: Seat, suspect: Str? = none) {
+  @client(name).send(Server.turns.vote(@code, choice, suspect.map(it => @id(it))))
+}
+
 // Works out a reading from two seats' labels, with none of the app's code.
 pub fn smell_between(one: Str, other: Str) -> Int {
   distance = (Int(one[0]) - other[0]).abs() + (Int(one[1]) - other[1]).abs()

@@ -1,8 +1,9 @@
 // One game, as everyone on its bus sees it. Nothing in here is a secret from any of them.
 import calls
 import ../share/bus { Reading, Seat, all_seats, max_passengers, min_passengers, steps }
-import ../share/passenger { Passenger, Turn }
+import ../share/passenger { Passenger, Turn, Vote, votes_for }
 import ../share/route { Stage, Stop, stop_count }
+import ./lots
 
 // The passengers are in the order that they boarded, and an index into them is called a place.
 pub data Ride {
@@ -84,9 +85,36 @@ pub fn Ride.take_turn(edit self, place: Size, stop: Stop, announced: Reading, se
   @passengers[place].seat = seat
 }
 
+// ## At the end of the line
+
+pub fn Ride.cast_vote(edit self, place: Size, vote: Vote) {
+  if @stage != :voting { fail calls.invalid("The vote isn't open.") }
+  if @passengers[place].vote is not none { fail calls.invalid("You've already voted.") }
+  if vote.suspect_id is some(id) and (id == @passengers[place].id or not @carries(id)) {
+    fail calls.invalid("Your suspect has to be someone else on this bus.")
+  }
+
+  @passengers[place].vote = vote
+}
+
+// A tie is settled by lot, since any fixed order could be played for.
+fn Ride.seat_to_search(self) -> Seat {
+  claim every seat in all_seats {
+    votes_for(seat, @passengers) <= votes_for(result, @passengers)
+  }
+
+  most_votes = all_seats.map(seat => votes_for(seat, @passengers)).max() else 0
+  lots.draw(all_seats.filter(seat => votes_for(seat, @passengers) == most_votes))
+}
+
+// ## Moving on
+
 pub fn Ride.drive_on_if_ready(edit self) {
-  :at_stop(stop) = @stage else return
-  if @passengers.all(it => it.turns.size > stop) {
-    @stage = if stop + 1 < stop_count { :at_stop(stop + 1) } else { :voting }
+  if @passengers.any(it => it.is_awaited(@stage)) { return }
+  match @stage {
+    :at_stop(stop) if stop + 1 < stop_count => @stage = :at_stop(stop + 1)
+    :at_stop(_) => @stage = :voting
+    :voting => @stage = :over(@seat_to_search())
+    :boarding | :over(_) => {}
   }
 }

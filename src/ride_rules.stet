@@ -1,6 +1,6 @@
 // What `State.rules` asks of each change to a ride or its durian. These don't call the code that
 // makes the changes, so that a mistake there isn't repeated here.
-import ../share/bus { steps }
+import ../share/bus { all_seats, steps }
 import ../share/passenger { Passenger }
 import ./durian { Durian }
 import ./ride { Ride }
@@ -37,8 +37,9 @@ pub fn keeps_turns_personal(was: Ride, now: Ride, user_id: Str) -> Bool {
 }
 
 fn has_played_once(was: Passenger, now: Passenger, ride: Ride) -> Bool {
+  if ride.stage == :voting { return Passenger { ..now, vote: none } == was }
   :at_stop(stop) = ride.stage else return false
-  was.turns.size == stop and now.turns.size == stop + 1 and now.turns[..stop] == was.turns
+  now.turns.size == stop + 1 and now.turns[..stop] == was.turns and now.vote == was.vote
 }
 
 // The bus calls at each stop in order, and leaves none before everyone has had their turn.
@@ -49,8 +50,16 @@ pub fn follows_route(was: Ride, now: Ride) -> Bool {
     (:at_stop(stop), :at_stop(next)) =>
       next == stop + 1 and now.passengers.all(it => it.turns.size > stop)
     (:at_stop(3), :voting) => now.passengers.all(it => it.turns.size >= 4)
+    (:voting, :over(_)) => now.passengers.all(it => it.vote is not none)
     else => false
   }
+}
+
+pub fn searches_top_seat(was: Ride, now: Ride) -> Bool {
+  if was.stage is :over(_) { return now.stage == was.stage }
+  :over(searched) = now.stage else return true
+  votes = now.passengers.count(it => it.vote?.seat == searched)
+  all_seats.all(seat => now.passengers.count(it => it.vote?.seat == seat) <= votes)
 }
 
 pub fn slides_one_seat(was: Durian, now: Durian) -> Bool {

@@ -14,12 +14,19 @@ pub data RideView {
   passengers: List<Passenger>,
   stage: Stage,
   secrets: Secrets,
+  is_win: Bool?,  // This is none until the search.
 }
 
 pub data RideSummary { key code: Text, opened_at: Moment, names: List<Text> }
 
+fn is_win_for(passenger_id: Str, stage: Stage, secrets: Secrets) -> Bool? {
+  :over(searched) = stage else return none
+  secrets.durian?.is_win_for(passenger_id, searched)
+}
+
 export query show(user: User, db: State, code: Text) -> RideView {
   ride = access.ride(db, user, code)
+  secrets = access.secrets(db, user, code)
   RideView {
     code,
     host_id: ride.host_id,
@@ -27,7 +34,8 @@ export query show(user: User, db: State, code: Text) -> RideView {
     me: ride.passengers[ride.place_of(user.id)],
     passengers: ride.passengers,
     stage: ride.stage,
-    secrets: access.secrets(db, user, code),
+    secrets,
+    is_win: is_win_for(user.id, ride.stage, secrets),
   }
 }
 

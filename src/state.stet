@@ -95,6 +95,12 @@ pub State is saved_state.Stored {
 
     tx.guard_rule("the vote comes after everyone's turn at four stops", follows_route)
 
+    searches_top_seat = rides.all_changes(before.rides, (_, was, now) => {
+      ride_rules.searches_top_seat(was else return true, now else return true)
+    })
+
+    tx.guard_rule("one seat is searched, and none has more votes", searches_top_seat)
+
     has_one_smuggler = durians.all_changes(before.durians, (code, _, _) => {
       ride_rules.keeps_one_smuggler(
         before.uncover_durian(code),

@@ -1,7 +1,7 @@
 // These tests break each rule in `State.rules` on purpose. The mutations never do, so nothing else
 // would notice if a rule were weakened or removed.
 import ../share/bus { seat }
-import ../share/passenger { Turn }
+import ../share/passenger { Turn, Vote }
 import ../share/route { Stage }
 import ./ride { sample_ride }
 
@@ -90,4 +90,24 @@ test "the fruit slides one seat at a time" {
     "2B", each("2B", "3C", "2D"),
   ])).contains(rule)
   expect broken_by("bo", :at_stop(0), db => put_durian(edit db, "bo", ["2C"])).contains(rule)
+}
+
+test "nobody votes early, late or for someone else" {
+  vote = Vote { seat: seat("1A"), suspect_id: none }
+  expect broken_on_ride("ann", :voting, ride => { ride.passengers[0].vote = vote }) == ""
+  expect broken_on_ride("bo", :voting, ride => { ride.passengers[0].vote = vote })
+    .contains("someone else")
+  stage = each(Stage.at_stop(3), Stage.over(seat("1A")))
+  expect broken_on_ride("ann", stage, ride => { ride.passengers[0].vote = vote })
+    .contains("plays twice")
+}
+
+test "one seat is searched, and none has more votes" {
+  (label, is_allowed) = each(("2B", true), ("1A", false), ("5A", false))
+  broken = broken_on_ride("ann", :voting, ride => {
+    ride.passengers[0].vote = Vote { seat: seat("1A"), suspect_id: none }
+    ride.stage = :over(seat(label))
+  })
+
+  expect if is_allowed { broken == "" } else { broken.contains("none has more votes") }
 }

@@ -1,6 +1,7 @@
 // What passengers do once the bus has left.
 import server/backend { User }
 import ../share/bus { Reading, Seat }
+import ../share/passenger { Vote }
 import ../share/route { Stop }
 import ./access
 import ./state { State }
@@ -20,6 +21,14 @@ export mutation take_turn(
   var ride = access.ride(db, user, code)
   ride.take_turn(ride.place_of(user.id), stop, announced, seat)
   access.slide_durian(edit db, user, code, slide)
+  ride.drive_on_if_ready()
+  db.rides.put(code, ride)
+}
+
+// The smuggler votes too. The last vote brings on the search.
+export mutation vote(user: User, edit db: State, code: Text, seat: Seat, suspect_id: Text?) {
+  var ride = access.ride(db, user, code)
+  ride.cast_vote(ride.place_of(user.id), Vote { seat, suspect_id })
   ride.drive_on_if_ready()
   db.rides.put(code, ride)
 }
