@@ -16,3 +16,12 @@ pub fn Stage.stops_reached(self) -> Size {
     :voting | :over(_) => stop_count
   }
 }
+
+// How far along the route the bus is. The legs are the four stops, and then the end of the line.
+pub fn Stage.leg(self) -> Size {
+  match self {
+    :boarding => 0
+    :at_stop(stop) => stop
+    :voting | :over(_) => stop_count
+  }
+}

@@ -87,5 +87,12 @@ pub fn smell_between(one: Str, other: Str) -> Int {
 
 pub fn Party.open(self, name: Str) -> BrowserTab { @client(name).open_tab("/rides/{@code}") }
 
+// Opens their page, and turns their ticket over.
+pub fn Party.peek(self, name: Str) -> BrowserTab {
+  tab = @open(name)
+  tab.click("Take a peek")
+  tab
+}
+
 // The target for a seat on the diagram, whoever is in it.
-pub fn seat_button(label: Str) -> Text { css(".seat", text: label) }
+pub fn seat_button(label: Str) -> Text { css(".seat[aria-label^='{label}']") }

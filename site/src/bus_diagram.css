@@ -92,6 +92,14 @@
 }
 .me .name { background: var(--foreground); color: var(--background) }
 
+.fruit {
+  position: absolute;
+  width: 12cqw;
+  translate: -100% -45%;
+  filter: drop-shadow(0 0 1.2cqw #d9f04a);
+  pointer-events: none;
+}
+
 @media (prefers-reduced-motion: no-preference) {
-  .rider { transition: left 0.6s ease-in-out, top 0.6s ease-in-out }
+  .rider, .fruit { transition: left 0.6s ease-in-out, top 0.6s ease-in-out }
 }

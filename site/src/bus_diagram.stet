@@ -18,7 +18,7 @@ fn across(seat: Seat) -> Int { [13, 35, 65, 87][seat.column] }
 fn down(seat: Seat) -> Int { 10 + 20 * seat.row }
 
 // `notes` tell a screen reader what's drawn on the seat.
-pub view SeatButton(seat: Seat, notes: List<Text>, ...button) {
+pub view SeatButton(seat: Seat, notes: List<Text>, children: view(), ...button) {
   <button
     type="button"
     class="plain seat"
@@ -27,7 +27,8 @@ pub view SeatButton(seat: Seat, notes: List<Text>, ...button) {
     style.top="{down(seat)}%"
     ...
   >
-    {seat.label()}
+    <span>{seat.label()}</span>
+    children()
   </button>
 }
 
@@ -38,4 +39,14 @@ pub view Rider(passenger: Passenger, seat: Seat, is_me: Bool, children: view()) 
     <span class="name">{passenger.name}</span>
     children()
   </div>
+}
+
+pub view Fruit(seat: Seat) {
+  <img
+    class="fruit"
+    src="/durian.svg"
+    alt=""
+    style.left="{across(seat)}%"
+    style.top="{down(seat)}%"
+  />
 }

@@ -5,7 +5,7 @@ import icons { Icon }
 import router
 import widgets/dialog
 import widgets/toasts
-import ../../share/bus { Seat, all_seats, max_passengers }
+import ../../share/bus { Seat, all_seats, max_passengers, min_passengers }
 import ../../share/passenger { Passenger }
 import ../../src/boarding
 import ../../src/rides { RideView }
@@ -120,7 +120,19 @@ view HostButtons(ride: RideView) {
     }
   }
 
+  missing = min_passengers - ride.passengers.size
+
+  if missing > 0 {
+    <p class="muted">"The bus can leave with {missing} more on board."</p>
+  }
   <div class="row">
+    <button
+      class="primary"
+      disabled={missing > 0}
+      on.click={await Server.boarding.depart(ride.code)}
+    >
+      "Start the ride"
+    </button>
     <button class="ghost end" on.click={cancel()}>"Cancel ride"</button>
   </div>
 }

@@ -2,13 +2,21 @@
 import ../../src/rides
 import ./layout { Shell }
 import ./lobby { Lobby }
+import ./route_sign { RouteSign }
+import ./trip { Trip }
 
 view RideScreen(code: Text) at "/rides/{code}" in Shell {
   live ride = await Server.rides.show(code)
+  live progress = route_sign.describe(@ride.stage)
+  var is_peeking = false
 
-  <title>"Bus {@ride.code}"</title>
+  <title>"{@progress} · Bus {@ride.code}"</title>
   <main class="ride">
-    <header class="route-sign"><h1>"Now boarding"</h1></header>
-    <Lobby ride={@ride}/>
+    <RouteSign stage={@ride.stage}/>
+    if @ride.stage == :boarding {
+      <Lobby ride={@ride}/>
+    } else {
+      <Trip ride={@ride} is_peeking={edit @is_peeking} key={@progress}/>
+    }
   </main>
 }

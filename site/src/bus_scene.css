@@ -1,0 +1,24 @@
+.bus-bay :global([role=tablist]) { justify-content: center }
+.bus-bay :global([role=tabpanel]) { margin: 0; padding: 0 }
+
+.speech { position: absolute; top: -1.5cqw; right: -1.5cqw; font-size: 4.8cqw; line-height: 0 }
+.speech :global(.smell) { border-bottom-left-radius: 15%; box-shadow: 0 0 0 0.6cqw var(--card) }
+
+.next-up {
+  position: absolute;
+  inset: 5.5cqw 1.2cqw 5cqw;
+  align-content: center;
+  overflow: hidden;
+  border: 0.4cqw dashed;
+  border-radius: 2cqw;
+  font-weight: 500;
+  line-height: 1.15;
+  text-align: center;
+  text-overflow: ellipsis;
+  white-space: normal;
+}
+
+@media (prefers-reduced-motion: no-preference) {
+  .speech { animation: pop 0.3s ease-out; transform-origin: bottom left }
+}
+@keyframes pop { from { scale: 0 } 70% { scale: 1.2 } }

@@ -1,0 +1,64 @@
+// The bus during a ride: who sat where, what they said, and the fruit for those who may see it.
+import widgets/tabs
+import ../../share/bus { Seat, all_seats }
+import ../../share/passenger { Passenger }
+import ../../share/route { stop_count }
+import ../../src/durian { Secrets }
+import ../../src/rides { RideView }
+import ./bus_diagram { Bus, Fruit, Rider, SeatButton }
+import ./smell { SmellChip }
+
+// `secrets` is empty while the ticket is face down.
+pub view BusScene(ride: RideView, secrets: Secrets) {
+  var leg = ride.stage.leg()
+  live fruit = secrets.durian?.trail.get(@leg)
+
+  <section class="bus-bay">
+    <tabs.Tabs
+      id="legs"
+      aria-label="Look back"
+      items={List.filled_by(ride.stage.leg() + 1, it => it)}
+      selected={@leg}
+      on.select={@leg = value}
+    >
+      view label(it) {
+        if it < stop_count { "Stop {it + 1}" } else { "Depot" }
+      }
+    </tabs.Tabs>
+    <tabs.Panel id="legs">
+      <Bus>
+        for seat in all_seats key seat.label() {
+          notes = seat_notes(ride, seat, @leg) + if @fruit == seat { ["the durian"] } else { [] }
+          <SeatButton seat={seat} notes={notes} disabled>
+            if mover_to(ride, seat, @leg) is some(mover) {
+              <span class="next-up">"{mover.name} next"</span>
+            }
+          </SeatButton>
+        }
+        for it in ride.passengers {
+          <Rider passenger={it} seat={it.seat_at(@leg)} is_me={it.id == ride.me.id}>
+            if it.turns.get(@leg)?.announced is some(reading) {
+              <span class="speech"><SmellChip reading={reading}/></span>
+            }
+          </Rider>
+        }
+        if @fruit is some(seat) { <Fruit seat={seat}/> }
+      </Bus>
+    </tabs.Panel>
+  </section>
+}
+
+fn mover_to(ride: RideView, seat: Seat, leg: Int) -> Passenger? {
+  ride.passengers.first_where(it => it.seat_at(leg) != seat and it.seat_at(leg + 1) == seat)
+}
+
+fn seat_notes(ride: RideView, seat: Seat, leg: Int) -> List<Text> {
+  var notes = List<Text>()
+  if ride.passengers.first_where(it => it.seat_at(leg) == seat) is some(sitter) {
+    announced = sitter.turns.get(leg)?.announced
+    notes.push(announced.map(reading => "{sitter.name} says {reading}") else sitter.name)
+  }
+
+  if mover_to(ride, seat, leg) is some(mover) { notes.push("{mover.name} is moving here") }
+  notes
+}

@@ -1,0 +1,53 @@
+// What only this passenger may know. Friends often play in one room, so it starts face down.
+import icons { Icon }
+import ../../src/rides { RideView }
+import ./smell { SmellChip }
+
+pub view Ticket(ride: RideView, edit is_peeking: Bool) {
+  <section class="ticket stack" aria-label="Your secret ticket">
+    <div class="row">
+      <h2 class="eyebrow">"For your nose only"</h2>
+      if @is_peeking {
+        <button class="ghost small end" on.click={@is_peeking = false}>
+          <Icon name={icons.eye_off}/>"Hide"
+        </button>
+      }
+    </div>
+    if @is_peeking {
+      <Role ride={ride}/>
+      <Whiff ride={ride}/>
+    } else {
+      <div class="row">
+        <p>"Make sure that nobody can see your screen."</p>
+        <button class="primary end" on.click={@is_peeking = true}>
+          <Icon name={icons.eye}/>"Take a peek"
+        </button>
+      </div>
+    }
+  </section>
+}
+
+view Role(ride: RideView) {
+  <p class="role">
+    if ride.secrets.durian is some(durian) {
+      <strong>"You brought the durian."</strong>
+      " It's under {durian.trail[ride.stage.leg()].label()}. You win if the search at the Depot misses it."
+    } else {
+      <strong>"You're an innocent passenger."</strong>
+      " You win if the search at the Depot finds the durian."
+    }
+  </p>
+}
+
+view Whiff(ride: RideView) {
+  leg = ride.stage.leg()
+  reading = ride.secrets.readings.get(leg) else return
+
+  <div class="whiff">
+    <SmellChip reading={reading}/>
+    <p>
+      <strong>{smell.describe(reading)}</strong>
+      "The fruit is {smell.distance(reading)} {ride.me.seat_at(leg).label()}."
+    </p>
+  </div>
+}

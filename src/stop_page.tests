@@ -1,0 +1,71 @@
+import test_tabs { css }
+import server/scenarios { becomes_true }
+import ./main { play }
+import ./party { Party, on_the_road, seat_button, smell_between }
+
+with scenarios, test_tabs
+
+test "the host can start once there are three passengers, and everyone's screen follows" {
+  play(() => {
+    expect Party(["Di", "Ed"]).open("Di").is_disabled("Start the ride")
+
+    party = Party(["Ann", "Bo", "Cy"])
+    bo = party.open("Bo")
+    party.open("Ann").click("Start the ride")
+    expect becomes_true(2s, () => bo.is_visible("Stop 1 of 4"))
+  })
+}
+
+test "each ticket has its owner's role and true reading, and only one diagram has the fruit" {
+  play(() => {
+    party = on_the_road()
+    party.pass_stops(1)
+    (smuggler, fruit) = (party.smuggler(), party.trail()[1].label())
+    for (name, own_seat) in [("Ann", "1A"), ("Bo", "5D"), ("Cy", "1D")] {
+      (tab, reading) = (party.peek(name), smell_between(own_seat, fruit))
+      distance = [
+        "4 or more steps from",
+        "3 steps from",
+        "2 steps from",
+        "1 step from",
+        "right under",
+      ]
+      expect tab.texts(css(".whiff .smell")) == ["{reading}"]
+      expect tab.has_text(css(".whiff"), "{distance[reading]} {own_seat}.")
+      expect tab.has_text(css(".role"), "It's under {fruit}.") == (name == smuggler)
+      expect tab.name_of(seat_button(fruit)).contains("the durian") == (name == smuggler)
+      expect tab.is_visible(css(".fruit")) == (name == smuggler)
+    }
+  })
+}
+
+test "a ticket starts face down, and hiding it takes the fruit off the diagram" {
+  play(() => {
+    party = on_the_road()
+    (tab, secret_parts) = (party.open(party.smuggler()), css(".fruit, .whiff, .role"))
+    expect tab.count(secret_parts) == 0
+    tab.click("Take a peek")
+    expect tab.count(secret_parts) == 3
+    tab.click("Hide")
+    expect tab.count(secret_parts) == 0
+  })
+}
+
+test "the diagram shows announcements and moves, at this stop and at earlier ones" {
+  play(() => {
+    party = on_the_road()
+    party.take_turn("Ann", announced: 3, move_to: "2B")
+    party.take_turn("Bo", announced: 1)
+    party.take_turn("Cy", announced: 0)
+    party.take_turn("Ann", announced: 4)
+
+    cy = party.open("Cy")
+    expect cy.texts(css(".route-sign [aria-current]")) == ["Temple Street"]
+    expect cy.is_visible("2B, Ann says 4") and cy.is_visible("5D, Bo")
+    expect cy.texts(css(".speech")) == ["4"]
+
+    cy.click(css("[role=tab]", text: "Stop 1"))
+    expect cy.is_visible("1A, Ann says 3") and cy.is_visible("2B, Ann is moving here")
+    expect cy.texts(css(".speech")) == ["3", "1", "0"]
+  })
+}
