@@ -94,3 +94,9 @@
     var(--ticket);
 }
 .ride-code { font: 700 2rem/1.2 var(--font-sign); letter-spacing: 0.15em }
+
+/* One line of a turn or a vote: what to choose, and then the choices. */
+.choice { display: flex; flex-wrap: wrap; align-items: center; gap: 0.5rem }
+.choice > p { flex: 1 1 100%; font-weight: 600 }
+.choice small { margin-inline-start: 0.5rem; color: var(--muted-foreground); font-weight: 400 }
+.choice select { width: 12rem }

@@ -69,3 +69,59 @@ test "the diagram shows announcements and moves, at this stop and at earlier one
     expect cy.texts(css(".speech")) == ["3", "1", "0"]
   })
 }
+
+test "a passenger lies and changes seats, even though the reply is lost" {
+  play(() => {
+    party = on_the_road()
+    name = party.innocents()[0]
+    tab = party.peek(name)
+    expect tab.is_disabled("Take my turn") and tab.is_disabled(seat_button("1A"))
+    expect not tab.is_visible(css(".slide"))
+
+    lie = (party.view(name).secrets.readings[0] + 2) % 5
+    tab.click("Announce {lie}")
+    tab.click(seat_button("3C"))
+    expect tab.value("Next seat") == "3C"
+    tab.set_network(:lost_reply(1))
+    tab.click("Take my turn")
+    scenarios.wait(10s)
+
+    me = party.view(name).me
+    expect me.turns.size == 1 and me.turns[0].announced == lie and me.seat.label() == "3C"
+    expect tab.is_visible("Waiting for {party.names.filter(it => it != name).join(", ")}")
+  })
+}
+
+test "the smuggler has to pick a slide, and the next stop starts with a fresh form" {
+  play(() => {
+    party = on_the_road()
+    for name in party.innocents() { party.take_turn(name) }
+    (tab, ways) = (party.peek(party.smuggler()), party.trail()[0].neighbors())
+    tab.click("Announce 0")
+    tab.type("Next seat", "3B")
+    expect tab.is_disabled("Take my turn") and tab.count(css(".slide")) == ways.size
+    tab.click("Slide to {ways[1].label()}")
+    tab.click("Take my turn")
+
+    expect tab.is_visible("Stop 2 of 4") and tab.has_text(css(".role"), "under {ways[1].label()}")
+    expect tab.is_disabled("Take my turn") and tab.value("Next seat") == ""
+    expect tab.has_text(css(".whiff"), "3B.")
+  })
+}
+
+test "someone whose seat is taken while they think is told so, and picks again" {
+  play(() => {
+    party = on_the_road()
+    [slow, quick] = party.innocents() else never
+    tab = party.peek(slow)
+    tab.click("Announce 1")
+    tab.click(seat_button("3C"))
+    party.take_turn(quick, move_to: "3C")
+    scenarios.wait(2s)
+    tab.click("Take my turn")
+    expect tab.is_visible("{quick} has taken 3C. Pick another seat, or stay put.")
+    tab.click(seat_button("4C"))
+    tab.click("Take my turn")
+    expect party.view(slow).me.seat.label() == "4C"
+  })
+}

@@ -9,7 +9,7 @@ import ./bus_diagram { Bus, Fruit, Rider, SeatButton }
 import ./smell { SmellChip }
 
 // `secrets` is empty while the ticket is face down.
-pub view BusScene(ride: RideView, secrets: Secrets) {
+pub view BusScene(ride: RideView, secrets: Secrets, choices: List<Seat>, edit picked: Seat?) {
   var leg = ride.stage.leg()
   live fruit = secrets.durian?.trail.get(@leg)
 
@@ -29,7 +29,13 @@ pub view BusScene(ride: RideView, secrets: Secrets) {
       <Bus>
         for seat in all_seats key seat.label() {
           notes = seat_notes(ride, seat, @leg) + if @fruit == seat { ["the durian"] } else { [] }
-          <SeatButton seat={seat} notes={notes} disabled>
+          <SeatButton
+            seat={seat}
+            notes={notes}
+            disabled={not choices.has(seat)}
+            aria-pressed={if choices.has(seat) { @picked == seat }}
+            on.click={@picked = if @picked == seat { none } else { seat }}
+          >
             if mover_to(ride, seat, @leg) is some(mover) {
               <span class="next-up">"{mover.name} next"</span>
             }

@@ -1,0 +1,78 @@
+// A turn at a stop. It's the same form for everyone, with one more choice for the smuggler.
+import ../../share/bus { Reading, Seat, all_seats }
+import ../../share/route { Stop }
+import ../../src/rides { RideView }
+import ../../src/turns
+import ./seat_select { SeatSelect }
+import ./smell { SmellChip }
+
+// `picked` is the seat to move to, which can also be chosen on the diagram.
+pub view TurnForm(ride: RideView, stop: Stop, edit picked: Seat?) {
+  var announced: Reading? = none
+  var slide: Seat? = none
+  live fruit = ride.secrets.durian?.trail.last()
+  live is_ready = @announced is not none and (@fruit is none or @slide is not none)
+
+  <form
+    class="card"
+    data-never-store=""
+    on.submit={
+      reading = @announced else return
+      await Server.turns.take_turn(ride.code, stop, reading, @picked else ride.me.seat, @slide)
+    }
+  >
+    <h2>"Your turn"</h2>
+    <div class="choice" role="group" aria-label="Announce a reading">
+      <p>"Announce a reading" <small>"It needn't be true."</small></p>
+      for reading in 0..=4 {
+        <button
+          type="button"
+          class="plain reading"
+          aria-label="Announce {reading}"
+          aria-pressed={@announced == reading}
+          on.click={@announced = reading}
+        >
+          <SmellChip reading={reading}/>
+        </button>
+      }
+    </div>
+    <div class="choice">
+      <p>"Choose your next seat" <small>"Or pick one on the bus."</small></p>
+      <SeatSelect
+        label="Next seat"
+        blank="Stay in {ride.me.seat.label()}"
+        seats={free_seats(ride, stop)}
+        picked={edit @picked}
+      />
+    </div>
+    if @fruit is some(from) { <SlideChoice from={from} slide={edit @slide}/> }
+    <button class="primary" disabled={not @is_ready}>"Take my turn"</button>
+  </form>
+}
+
+pub fn free_seats(ride: RideView, stop: Stop) -> List<Seat> {
+  all_seats.filter(seat => not ride.passengers.any(it => it.holds(seat, stop)))
+}
+
+view SlideChoice(from: Seat, edit slide: Seat?) {
+  <div class="choice" role="group" aria-label="Slide the durian">
+    <p>"Slide the durian from {from.label()}" <small>"Nobody else sees this."</small></p>
+    for seat in from.neighbors() key seat.label() {
+      <button
+        type="button"
+        class="slide"
+        aria-label="Slide to {seat.label()}"
+        aria-pressed={@slide == seat}
+        on.click={@slide = seat}
+      >
+        "{arrow(from, seat)} {seat.label()}"
+      </button>
+    }
+  </div>
+}
+
+fn arrow(from: Seat, to: Seat) -> Text {
+  if to.row < from.row { return "↑" }
+  if to.row > from.row { return "↓" }
+  if to.column < from.column { "←" } else { "→" }
+}
