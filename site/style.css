@@ -97,6 +97,6 @@
 
 /* One line of a turn or a vote: what to choose, and then the choices. */
 .choice { display: flex; flex-wrap: wrap; align-items: center; gap: 0.5rem }
-.choice > p { flex: 1 1 100%; font-weight: 600 }
+.choice > p { flex: 1 1 100%; margin: 0; font-weight: 600 }
 .choice small { margin-inline-start: 0.5rem; color: var(--muted-foreground); font-weight: 400 }
 .choice select { width: 12rem }

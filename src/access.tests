@@ -1,6 +1,7 @@
 import server/access_test { Customer }
 import server/scenarios { anonymous }
 import server/two_worlds
+import ../share/bus { Seat, all_seats, seat }
 import ./account { joined }
 import ./main { play }
 import ./party { Party, on_the_road }
@@ -50,12 +51,24 @@ fn set_up_users(name: Str) -> Customer {
   moving = Party { ..party, code: party.host().send(Server.boarding.host()) }
   for client in party.clients { _ = client.send(Server.boarding.board(moving.code)) }
   moving.depart()
-  for i, passenger in moving.view(name).passengers {
-    // The set-up can't depend on the deal, so nobody slides, and the smuggler's turn is refused.
-    _ = party.clients[i].post_call(Server.turns.take_turn(moving.code, 0, 0, passenger.seat, none))
-  }
+  ride_to_the_vote(moving)
+  moving.vote(name, seat("1A"))
 
   signed_out = joined("old-{name}")
   expect signed_out.post("/_calls/sign_out", "").status() == 204
   Customer { people: party.clients, refused: [(signed_out, "/_calls/account/my_name")] }
+}
+
+// The set-up has to send the same requests whoever is dealt the durian. So everyone tries every
+// slide, and just one of each person's tries counts.
+fn ride_to_the_vote(party: Party) {
+  slides: List<Seat?> = [none] + all_seats.map(it => some(it))
+  passengers = party.view(party.names[0]).passengers
+  for stop in 0..4 {
+    for i, client in party.clients {
+      for slide in slides {
+        _ = client.post_call(Server.turns.take_turn(party.code, stop, 0, passengers[i].seat, slide))
+      }
+    }
+  }
 }

@@ -73,6 +73,7 @@
 .seat:enabled { cursor: pointer }
 .seat:enabled:hover { filter: brightness(1.07) }
 .seat[aria-pressed=true] { box-shadow: inset 0 -3.5cqw 0 #0002, 0 0 0 0.9cqw var(--foreground) }
+.seat.searched { box-shadow: inset 0 -3.5cqw 0 #0002, 0 0 0 1.2cqw #d23c2e }
 
 .rider { display: grid; place-items: center; pointer-events: none }
 .rider :global(.avatar) { width: 11cqw; height: 11cqw; font-size: 4.6cqw; box-shadow: 0 0 0 0.6cqw var(--card) }
@@ -95,7 +96,7 @@
 .fruit {
   position: absolute;
   width: 12cqw;
-  translate: -100% -45%;
+  translate: -90% -40%;
   filter: drop-shadow(0 0 1.2cqw #d9f04a);
   pointer-events: none;
 }

@@ -4,6 +4,21 @@
 .speech { position: absolute; top: -1.5cqw; right: -1.5cqw; font-size: 4.8cqw; line-height: 0 }
 .speech :global(.smell) { border-bottom-left-radius: 15%; box-shadow: 0 0 0 0.6cqw var(--card) }
 
+.tally {
+  position: absolute;
+  top: -1.5cqw;
+  right: -1cqw;
+  z-index: 1;
+  display: flex;
+  align-items: center;
+  gap: 0.5cqw;
+  padding: 1cqw 1.8cqw;
+  border-radius: 4cqw;
+  background: var(--foreground);
+  color: var(--background);
+  font-size: 4.2cqw;
+}
+
 .next-up {
   position: absolute;
   inset: 5.5cqw 1.2cqw 5cqw;

@@ -1,7 +1,8 @@
 // The bus during a ride: who sat where, what they said, and the fruit for those who may see it.
+import icons { Icon }
 import widgets/tabs
 import ../../share/bus { Seat, all_seats }
-import ../../share/passenger { Passenger }
+import ../../share/passenger { Passenger, votes_for }
 import ../../share/route { stop_count }
 import ../../src/durian { Secrets }
 import ../../src/rides { RideView }
@@ -32,12 +33,17 @@ pub view BusScene(ride: RideView, secrets: Secrets, choices: List<Seat>, edit pi
           <SeatButton
             seat={seat}
             notes={notes}
+            class.searched={@leg == stop_count and ride.stage == :over(seat)}
             disabled={not choices.has(seat)}
             aria-pressed={if choices.has(seat) { @picked == seat }}
             on.click={@picked = if @picked == seat { none } else { seat }}
           >
             if mover_to(ride, seat, @leg) is some(mover) {
               <span class="next-up">"{mover.name} next"</span>
+            }
+            votes = votes_for(seat, ride.passengers)
+            if @leg == stop_count and votes > 0 {
+              <span class="tally"><Icon name={icons.hand}/>"{votes}"</span>
             }
           </SeatButton>
         }
@@ -66,5 +72,10 @@ fn seat_notes(ride: RideView, seat: Seat, leg: Int) -> List<Text> {
   }
 
   if mover_to(ride, seat, leg) is some(mover) { notes.push("{mover.name} is moving here") }
+  if leg < stop_count { return notes }
+
+  votes = votes_for(seat, ride.passengers)
+  if votes > 0 { notes.push(votes.with_noun("vote", "votes")) }
+  if ride.stage == :over(seat) { notes.push("searched") }
   notes
 }

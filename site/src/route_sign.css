@@ -12,6 +12,7 @@
 
 h1 {
   flex: 0 1 23rem;
+  margin: 0;
   color: var(--lamp);
   font: 700 1.5rem var(--font-sign);
   letter-spacing: 0.1em;

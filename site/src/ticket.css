@@ -1,4 +1,4 @@
-.ticket { --gap: 0.5rem }
+.ticket { --gap: 0.7rem }
 .whiff { display: flex; align-items: center; gap: 0.9rem }
 .whiff :global(.smell) { font-size: 1.9rem; box-shadow: 0 0 0 3px var(--card) }
 .whiff strong { display: block; font: 700 1.2rem var(--font-heading) }

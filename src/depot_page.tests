@@ -1,0 +1,54 @@
+import test_tabs { css }
+import server/scenarios { becomes_true }
+import ./main { play }
+import ./party { on_the_road, seat_button }
+
+with scenarios, test_tabs
+
+test "a vote on the diagram catches the smuggler, and everyone is shown the fruit's trail" {
+  play(() => {
+    party = on_the_road()
+    party.pass_stops(4)
+    [first, second] = party.innocents() else never
+    (smuggler, trail) = (party.smuggler(), party.trail())
+    (fruit, bare) = (trail[4].label(), trail[3].label())
+    party.vote(smuggler, trail[3], suspect: first)
+    party.vote(first, trail[4], suspect: second)
+
+    (tab, smugglers_tab) = (party.open(second), party.open(smuggler))
+    expect tab.is_disabled("Cast my vote") and not tab.is_visible(css(".fruit"))
+    tab.click(seat_button(fruit))
+    tab.type("Suspect", smuggler)
+    tab.click("Cast my vote")
+    expect tab.texts(css(".verdict p, .verdict h2")) == [
+      "You win!",
+      "{smuggler} is caught!",
+      "The conductor searched {fruit}, and there was the durian.",
+      "Named by {second}.",
+    ]
+    expect tab.name_of(seat_button(fruit)).ends_with("2 votes, searched, the durian")
+    expect tab.name_of(seat_button(bare)).ends_with("1 vote")
+    expect tab.texts(css(".tally")).sorted() == ["1", "2"]
+    expect becomes_true(2s, () => smugglers_tab.is_visible("You lose"))
+
+    for stop in 0..4 {
+      tab.click(css("[role=tab]", text: "Stop {stop + 1}"))
+      expect tab.name_of(seat_button(trail[stop].label())).ends_with("the durian")
+    }
+  })
+}
+
+test "a bare seat lets the smuggler get away" {
+  play(() => {
+    party = on_the_road()
+    party.pass_stops(4)
+    (smuggler, trail) = (party.smuggler(), party.trail())
+    for name in party.names { party.vote(name, trail[3]) }
+    expect party.open(smuggler).texts(css(".verdict p, .verdict h2")) == [
+      "You win!",
+      "{smuggler} got away with it!",
+      "The conductor searched {trail[3].label()}, but the durian was under {trail[4].label()}.",
+      "Nobody named the smuggler.",
+    ]
+  })
+}
