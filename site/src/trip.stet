@@ -3,6 +3,7 @@ import ../../share/bus { Seat, all_seats }
 import ../../src/durian { Secrets }
 import ../../src/rides { RideView }
 import ./bus_scene { BusScene }
+import ./logbook { Logbook }
 import ./ticket { Ticket }
 import ./turn_form { TurnForm, free_seats }
 import ./verdict { Verdict }
@@ -31,6 +32,7 @@ pub view Trip(ride: RideView, edit is_peeking: Bool) {
         <strong>"It's your turn."</strong> " Peek at your ticket to take it."
       </p>
     }
+    <Logbook ride={ride}/>
   </section>
 }
 
