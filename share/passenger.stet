@@ -3,8 +3,9 @@
 import ./bus { Reading, Seat }
 import ./route { Stage }
 
-// `seat` is where they sniffed, before any move.
-pub data Turn { seat: Seat, announced: Reading }
+// `seat` is where they sniffed, before any move. They announced nothing if the bus went on without
+// them.
+pub data Turn { seat: Seat, announced: Reading? }
 
 // Only the seat decides the game. Naming a suspect is for the glory of it.
 pub data Vote { seat: Seat, suspect_id: Text? }

@@ -1,12 +1,13 @@
 import server/access_test { Customer }
 import server/scenarios { anonymous }
 import server/two_worlds
-import ../share/bus { Seat, all_seats, seat }
+import ../share/bus { seat }
 import ./account { joined }
 import ./main { play }
 import ./party { Party, on_the_road }
 import ./boarding
 import ./turns
+import ./bell
 
 // This finds each export by itself, and fails if a user can see or change what's another's.
 test "each route keeps users apart" with scenarios {
@@ -14,7 +15,38 @@ test "each route keeps users apart" with scenarios {
   access_test.run(play, set_up_users, [
     :shared("/_calls/account/join"),
     :shared("/_calls/boarding/board"),  // A code works for whoever has it.
+
+    // Both set-ups have to send the same requests, but turns depend on the deal. So the next test
+    // covers these.
+    :untested("/_calls/turns/* /_calls/bell/ring /_calls/bell/drive_on"),
   ])
+}
+
+test "a stranger can't play, vote or use the bell, at a moment when a passenger could"
+    with scenarios {
+  play(() => {
+    (party, stranger) = (on_the_road(), Party(["Mal"]).host())
+    if each(false, true) {
+      party.pass_stops(4)
+      party.vote("Ann", seat("1A"))
+    } else {
+      party.take_turn("Ann")
+    }
+
+    party.host().send(Server.bell.ring(party.code))
+    scenarios.wait(1m)
+    attempts = [
+      Server.turns.take_turn(party.code, 0, 0, seat("3B"), none),
+      Server.turns.vote(party.code, seat("3B"), none),
+      Server.bell.ring(party.code),
+      Server.bell.drive_on(party.code),
+    ]
+
+    for call in attempts {
+      expect stranger.send(call) fails e and e.kind is :not_found
+      expect anonymous().send(call) fails e and e.kind is :signed_out
+    }
+  })
 }
 
 // This plays a scene twice, changing only the slide, and fails if any route then sends an outsider
@@ -38,6 +70,10 @@ test "nobody else can tell which way the smuggler has slid the fruit" with scena
       () => smuggler.post_call(Server.turns.take_turn(party.code, 0, 2, own_seat, ways[0])),
       () => smuggler.post_call(Server.turns.take_turn(party.code, 0, 2, own_seat, ways[1])),
     )
+
+    party.take_turn(party.innocents()[0])
+    innocents[0].send(Server.bell.ring(party.code))
+    expect innocents[0].send(Server.bell.drive_on(party.code)) fails _
   })
 }
 
@@ -51,24 +87,8 @@ fn set_up_users(name: Str) -> Customer {
   moving = Party { ..party, code: party.host().send(Server.boarding.host()) }
   for client in party.clients { _ = client.send(Server.boarding.board(moving.code)) }
   moving.depart()
-  ride_to_the_vote(moving)
-  moving.vote(name, seat("1A"))
 
   signed_out = joined("old-{name}")
   expect signed_out.post("/_calls/sign_out", "").status() == 204
   Customer { people: party.clients, refused: [(signed_out, "/_calls/account/my_name")] }
-}
-
-// The set-up has to send the same requests whoever is dealt the durian. So everyone tries every
-// slide, and just one of each person's tries counts.
-fn ride_to_the_vote(party: Party) {
-  slides: List<Seat?> = [none] + all_seats.map(it => some(it))
-  passengers = party.view(party.names[0]).passengers
-  for stop in 0..4 {
-    for i, client in party.clients {
-      for slide in slides {
-        _ = client.post_call(Server.turns.take_turn(party.code, stop, 0, passengers[i].seat, slide))
-      }
-    }
-  }
 }

@@ -13,6 +13,7 @@ import server/http
 import server/private_rows
 import server/saved_state
 import ./access
+import ./driver
 import ./routes
 import ./state { database }
 
@@ -20,6 +21,7 @@ import ./state { database }
 claim never uses private_rows.read_as except [
   access.secrets,
   access.slide_durian,
+  driver.shake_durian,
   state.State.rules,
 ]
 

@@ -11,6 +11,7 @@ pub data Ride {
   opened_at: Moment,
   stage: Stage = :boarding,
   passengers: List<Passenger> = [],
+  deadline: Moment? = none,  // The bell sets this, for the present stage only.
 }
 
 pub fn Ride.carries(self, id: Str) -> Bool { @passengers.any(it => it.id == id) }
@@ -110,11 +111,48 @@ fn Ride.seat_to_search(self) -> Seat {
 // ## Moving on
 
 pub fn Ride.drive_on_if_ready(edit self) {
-  if @passengers.any(it => it.is_awaited(@stage)) { return }
+  if not @passengers.any(it => it.is_awaited(@stage)) { @drive_on() }
+}
+
+fn Ride.drive_on(edit self) {
+  @deadline = none
   match @stage {
     :at_stop(stop) if stop + 1 < stop_count => @stage = :at_stop(stop + 1)
     :at_stop(_) => @stage = :voting
     :voting => @stage = :over(@seat_to_search())
     :boarding | :over(_) => {}
+  }
+}
+
+const bell_time = 45s
+
+fn Ride.check_is_kept_waiting(self, place: Size) {
+  if @stage is :boarding | :over(_) { fail calls.invalid("The bus isn't waiting for anyone.") }
+  if @passengers[place].is_awaited(@stage) { fail calls.invalid("The bus is waiting for you too.") }
+}
+
+pub fn Ride.ring_bell(edit self, place: Size, now: Moment) {
+  @check_is_kept_waiting(place)
+  if @deadline is none { @deadline = now + bell_time }
+}
+
+// Whoever hasn't played stays in their seat and says nothing.
+pub fn Ride.leave_stragglers(edit self, place: Size, now: Moment) {
+  @check_is_kept_waiting(place)
+  deadline = @deadline else fail calls.invalid("Ring the bell first, to warn the others.")
+  if now < deadline { fail calls.invalid("The others still have time.") }
+
+  if @stage is :at_stop(stop) {
+    @passengers = @passengers.map(it => silent_if_late(it, stop))
+  }
+
+  @drive_on()
+}
+
+fn silent_if_late(passenger: Passenger, stop: Stop) -> Passenger {
+  if passenger.turns.size != stop { return passenger }
+  Passenger {
+    ..passenger,
+    turns: passenger.turns + [Turn { seat: passenger.seat, announced: none }],
   }
 }

@@ -28,12 +28,24 @@ pub fn keeps_doors_shut(was: Ride, now: Ride?) -> Bool {
     and every i in 0..was.passengers.size { ride.passengers[i].id == was.passengers[i].id }
 }
 
-pub fn keeps_turns_personal(was: Ride, now: Ride, user_id: Str) -> Bool {
+pub fn keeps_turns_personal(was: Ride, now: Ride, user_id: Str, time: Moment) -> Bool {
   was.stage == :boarding or every i in 0..min(was.passengers.size, now.passengers.size) {
     now.passengers[i] == was.passengers[i]
       or (was.passengers[i].id == user_id
         and has_played_once(was.passengers[i], now.passengers[i], was))
+      or (is_overdue(was, time) and has_missed_turn(was.passengers[i], now.passengers[i], was))
   }
+}
+
+fn is_overdue(ride: Ride, time: Moment) -> Bool {
+  ride.deadline is some(deadline) and deadline <= time
+}
+
+fn has_missed_turn(was: Passenger, now: Passenger, ride: Ride) -> Bool {
+  ride.stage != :voting
+    and has_played_once(was, now, ride)
+    and now.seat == was.seat
+    and now.turns.last()?.announced is none
 }
 
 fn has_played_once(was: Passenger, now: Passenger, ride: Ride) -> Bool {
@@ -43,14 +55,14 @@ fn has_played_once(was: Passenger, now: Passenger, ride: Ride) -> Bool {
 }
 
 // The bus calls at each stop in order, and leaves none before everyone has had their turn.
-pub fn follows_route(was: Ride, now: Ride) -> Bool {
+pub fn follows_route(was: Ride, now: Ride, time: Moment) -> Bool {
   if now.stage == was.stage { return true }
   match (was.stage, now.stage) {
     (:boarding, :at_stop(0)) => true
     (:at_stop(stop), :at_stop(next)) =>
       next == stop + 1 and now.passengers.all(it => it.turns.size > stop)
     (:at_stop(3), :voting) => now.passengers.all(it => it.turns.size >= 4)
-    (:voting, :over(_)) => now.passengers.all(it => it.vote is not none)
+    (:voting, :over(_)) => now.passengers.all(it => it.vote is not none) or is_overdue(was, time)
     else => false
   }
 }

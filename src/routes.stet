@@ -2,6 +2,7 @@
 import server/backend
 import server/http
 import ./account
+import ./bell
 import ./boarding
 import ./rides
 import ./state { database }
@@ -12,6 +13,7 @@ pub fn config() -> http.Config { http.Config {} }
 // A file's add_routes serves its queries and mutations.
 pub fn add(edit router: backend.Router) {
   account.add_routes(edit router)
+  bell.add_routes(edit router)
   boarding.add_routes(edit router)
   rides.add_routes(edit router)
   turns.add_routes(edit router)

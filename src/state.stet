@@ -81,7 +81,12 @@ pub State is saved_state.Stored {
     tx.guard_rule("nobody gets on or off once the bus has left", doors_stay_shut)
 
     turns_are_personal = rides.all_changes(before.rides, (_, was, now) => {
-      ride_rules.keeps_turns_personal(was else return true, now else return true, tx.user_id)
+      ride_rules.keeps_turns_personal(
+        was else return true,
+        now else return true,
+        tx.user_id,
+        tx.now,
+      )
     })
 
     tx.guard_rule(
@@ -90,7 +95,7 @@ pub State is saved_state.Stored {
     )
 
     follows_route = rides.all_changes(before.rides, (_, was, now) => {
-      ride_rules.follows_route(was else return true, now else return true)
+      ride_rules.follows_route(was else return true, now else return true, tx.now)
     })
 
     tx.guard_rule("the vote comes after everyone's turn at four stops", follows_route)

@@ -111,3 +111,11 @@ test "one seat is searched, and none has more votes" {
 
   expect if is_allowed { broken == "" } else { broken.contains("none has more votes") }
 }
+
+test "without a bell, nobody is marked as silent or loses their vote" {
+  silence = Turn { seat: seat("1A"), announced: none }
+  expect broken_on_ride("bo", :at_stop(0), ride => ride.passengers[0].turns.push(silence))
+    .contains("someone else")
+  expect broken_on_ride("bo", :voting, ride => { ride.stage = :over(seat("2B")) })
+    .contains("everyone's turn")
+}

@@ -49,15 +49,17 @@ pub view Logbook(ride: RideView) {
 }
 
 view TurnCell(turn: Turn?, fruit: Seat?) {
-  if turn is some(taken) {
+  if turn is some(taken) and taken.announced is some(announced) {
     <span class="said">
-      <SmellChip reading={taken.announced}/> <small>" {taken.seat.label()}"</small>
+      <SmellChip reading={announced}/> <small>" {taken.seat.label()}"</small>
     </span>
-    if fruit.map(it => true_reading(taken.seat, it)) is some(truth) and truth != taken.announced {
+    if fruit.map(it => true_reading(taken.seat, it)) is some(truth) and truth != announced {
       <small class="note danger">" really {truth}"</small>
     }
   } else {
-    <span class="muted">"…"</span>
+    <span class="muted">
+      if turn is none { "…" } else { "silent" }
+    </span>
   }
 }
 

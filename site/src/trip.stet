@@ -8,7 +8,7 @@ import ./ticket { Ticket }
 import ./turn_form { TurnForm, free_seats }
 import ./verdict { Verdict }
 import ./vote_form { VoteForm }
-import ./waiting { Waiting }
+import ./waiting { BellNotice, Waiting }
 
 pub view Trip(ride: RideView, edit is_peeking: Bool) {
   var picked: Seat? = none
@@ -21,6 +21,7 @@ pub view Trip(ride: RideView, edit is_peeking: Bool) {
   }
   <BusScene ride={ride} secrets={@secrets} choices={seat_choices(ride)} picked={edit @picked}/>
   <section class="controls stack">
+    if ride.has_bell_rung { <BellNotice ride={ride}/> }
     match ride.stage {
       :boarding | :over(_) => {}
       _ if not ride.me.is_awaited(ride.stage) => <Waiting ride={ride}/>

@@ -1,4 +1,8 @@
-// What a passenger sees between their own turn and everyone else's.
+// What a passenger sees between their own turn and everyone else's, and the bell that hurries the
+// others up.
+import icons { Icon }
+import widgets/toasts
+import ../../src/bell
 import ../../src/rides { RideView }
 
 pub view Waiting(ride: RideView) {
@@ -6,5 +10,37 @@ pub view Waiting(ride: RideView) {
 
   <div class="card row">
     <p role="status">"Waiting for " <strong>{@awaited.join(", ")}</strong></p>
+    if not ride.has_bell_rung {
+      <button class="end" on.click={await Server.bell.ring(ride.code)}>
+        <Icon name={icons.bell}/>"Ring the bell"
+      </button>
+    }
+  </div>
+}
+
+pub view BellNotice(ride: RideView) {
+  live seconds_left = Server.bell.seconds_left(ride.code)
+
+  // On a phone, this notice may be scrolled out of sight.
+  task warn {
+    if ride.me.is_awaited(ride.stage) {
+      toasts.show("Ding! The bus is waiting for you.", duration: 10s)
+    }
+  }
+
+  seconds = @seconds_left else return
+
+  <div class="alert warning row bell">
+    <Icon name={icons.bell_ring}/>
+    if seconds > 0 {
+      <p role="timer">"Ding! The bus can leave in {seconds.with_noun("second", "seconds")}."</p>
+    } else if ride.me.is_awaited(ride.stage) {
+      <p role="alert">"Hurry! The others can now go on without you."</p>
+    } else {
+      <p role="status">"Their time is up."</p>
+      <button class="primary end" on.click={await Server.bell.drive_on(ride.code)}>
+        "Go on without them"
+      </button>
+    }
   </div>
 }

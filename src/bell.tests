@@ -1,0 +1,96 @@
+import tasks
+import test_tabs { css }
+import server/scenarios { kill, start, wait }
+import ../share/bus { seat, steps }
+import ./logbook_page { logbook_column }
+import ./main { play }
+import ./party { on_the_road }
+
+with scenarios
+
+test "nobody is left behind before a bell has given them their time" {
+  play(() => {
+    party = on_the_road()
+    (ann, bo) = (party.client("Ann"), party.client("Bo"))
+    (ringing, driving_on) = (Server.bell.ring(party.code), Server.bell.drive_on(party.code))
+    expect ann.send(ringing) fails e and e.message == "The bus is waiting for you too."
+
+    party.take_turn("Ann")
+    wait(1h)
+    expect ann.send(driving_on) fails e and e.message == "Ring the bell first, to warn the others."
+    ann.send(ringing)
+    wait(44s)
+    expect ann.send(driving_on) fails e and e.message == "The others still have time."
+
+    // Neither a second ring nor a restart moves the deadline.
+    ann.send(ringing)
+    kill()
+    start([])
+    wait(1s)
+    expect bo.send(driving_on) fails e and e.message == "The bus is waiting for you too."
+    ann.send(driving_on)
+
+    party.take_turn("Ann")
+    expect ann.send(driving_on) fails e and e.message.starts_with("Ring the bell first")
+  })
+}
+
+test "a ride can be finished without its smuggler, and the fruit still slides at each stop" {
+  play(() => {
+    party = on_the_road()
+    present = party.innocents()
+    ringer = party.client(present[0])
+    for leg in 0..5 {
+      for name in present {
+        if leg < 4 { party.take_turn(name) } else { party.vote(name, seat("2B")) }
+      }
+
+      ringer.send(Server.bell.ring(party.code))
+      wait(45s)
+      ringer.send(Server.bell.drive_on(party.code))
+    }
+
+    trail = party.trail()
+    expect party.view("Ann").stage == :over(seat("2B")) and trail.size == 5
+    for stop in 0..4 { expect steps(trail[stop], trail[stop + 1]) == 1 }
+    expect ringer.send(Server.bell.ring(party.code)) fails e
+      and e.message == "The bus isn't waiting for anyone."
+  })
+}
+
+test "if two people drive on just as the last one plays, the bus goes one stop" {
+  play(() => {
+    simulate(only: [], () => {
+      party = on_the_road()
+      for name in ["Ann", "Bo"] { party.take_turn(name) }
+      party.host().send(Server.bell.ring(party.code))
+      wait(45s)
+      racing = [
+        Server.bell.drive_on(party.code),
+        Server.bell.drive_on(party.code),
+        party.turn("Cy"),
+      ]
+      replies = tasks.map_index(3, i => party.clients[i].post_call(racing[i]))
+      expect replies.count(it => it.status() == 200) == 1
+      expect party.view("Ann").stage == :at_stop(1) and party.trail().size == 2
+    })
+  })
+}
+
+test "everyone sees the bell count down, and a missed turn is logged as silent" with test_tabs {
+  play(() => {
+    party = on_the_road()
+    for name in ["Bo", "Cy"] { party.take_turn(name, announced: 2) }
+    (ann, bo) = (party.open("Ann"), party.open("Bo"))
+    expect not ann.is_visible("Ring the bell")
+    bo.click("Ring the bell")
+    expect bo.is_visible("Ding! The bus can leave in 45 seconds.")
+    wait(40s)
+    expect ann.is_visible(css("[role=timer]")) and not bo.is_visible("Go on without them")
+    wait(10s)
+    expect ann.is_visible("Hurry! The others can now go on without you.")
+    bo.click("Go on without them")
+    expect bo.is_visible("Stop 2 of 4") and not bo.is_visible(css(".bell"))
+    expect logbook_column(bo, 2) == ["silent", "2 5D", "2 1D"]
+  })
+}
