@@ -11,7 +11,8 @@
   --bus-paint: #f5b921;
   --bus-floor: #fffaea;
   --windshield: #a9d8e0;
-  --seat: #c5dde0;
+  --seat: #cfdde3;
+  --seat-possible: #a9d14e;
   --seat-text: #2c4c52;
   --ticket: #fdeeb8;
 }
@@ -22,7 +23,8 @@
     --bus-paint: #b9861a;
     --bus-floor: #25241c;
     --windshield: #37606a;
-    --seat: #35494d;
+    --seat: #323f47;
+    --seat-possible: #476a12;
     --seat-text: #d3e6e9;
     --ticket: #36301a;
   }

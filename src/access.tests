@@ -50,31 +50,35 @@ test "a stranger can't play, vote or use the bell, at a moment when a passenger 
 }
 
 // This plays a scene twice, changing only the slide, and fails if any route then sends an outsider
-// anything different.
+// anything different. Driving on is left out, since the next stop's readings are meant to differ.
 test "nobody else can tell which way the smuggler has slid the fruit" with scenarios {
   set_time_limit(5m)
-  two_worlds.run(play, worlds => {
-    party = on_the_road()
-    name = party.smuggler()
-    (smuggler, own_seat) = (party.client(name), party.view(name).me.seat)
-    innocents = party.innocents().map(it => party.client(it))
+  two_worlds.run(
+    play,
+    worlds => {
+      party = on_the_road()
+      name = party.smuggler()
+      (smuggler, own_seat) = (party.client(name), party.view(name).me.seat)
+      innocents = party.innocents().map(it => party.client(it))
 
-    // The outsiders also wait on a second bus, where they can try the calls that are for boarding.
-    other = Party(["Mal"])
-    for innocent in innocents { _ = innocent.send(Server.boarding.board(other.code)) }
+      // The outsiders also wait on a second bus, where they can try the calls that are for
+      // boarding.
+      other = Party(["Mal"])
+      for innocent in innocents { _ = innocent.send(Server.boarding.board(other.code)) }
 
-    ways = party.trail()[0].neighbors()
-    _ = worlds.secretly_either(
-      owner: smuggler,
-      outsiders: innocents + [other.host(), anonymous()],
-      () => smuggler.post_call(Server.turns.take_turn(party.code, 0, 2, own_seat, ways[0])),
-      () => smuggler.post_call(Server.turns.take_turn(party.code, 0, 2, own_seat, ways[1])),
-    )
+      ways = party.trail()[0].neighbors()
+      _ = worlds.secretly_either(
+        owner: smuggler,
+        outsiders: innocents + [other.host(), anonymous()],
+        () => smuggler.post_call(Server.turns.take_turn(party.code, 0, 2, own_seat, ways[0])),
+        () => smuggler.post_call(Server.turns.take_turn(party.code, 0, 2, own_seat, ways[1])),
+      )
 
-    party.take_turn(party.innocents()[0])
-    innocents[0].send(Server.bell.ring(party.code))
-    expect innocents[0].send(Server.bell.drive_on(party.code)) fails _
-  })
+      party.take_turn(party.innocents()[0])
+      innocents[0].send(Server.bell.ring(party.code))
+    },
+    except: ["POST /_calls/bell/drive_on"],
+  )
 }
 
 // This is called for each of two users, on one server.

@@ -4,15 +4,23 @@ import widgets/tabs
 import ../../share/bus { Seat, all_seats }
 import ../../share/passenger { Passenger, votes_for }
 import ../../share/route { stop_count }
-import ../../src/durian { Secrets }
 import ../../src/rides { RideView }
 import ./bus_diagram { Bus, Fruit, Rider, SeatButton }
+import ./notebook { Notebook, suspected_seats }
 import ./smell { SmellChip }
 
-// `secrets` is empty while the ticket is face down.
-pub view BusScene(ride: RideView, secrets: Secrets, choices: List<Seat>, edit picked: Seat?) {
+pub view BusScene(
+  ride: RideView,
+  is_peeking: Bool,
+  choices: List<Seat>,
+  edit picked: Seat?,
+  edit believed: Set<Text>,
+) {
   var leg = ride.stage.leg()
-  live fruit = secrets.durian?.trail.get(@leg)
+  live is_over = ride.stage is :over(_)
+  live fruit = if is_peeking or @is_over { ride.secrets.durian?.trail.get(@leg) } else { none }
+  live has_notebook = is_peeking and not @is_over
+  live suspected = if @has_notebook { suspected_seats(ride, @believed, @leg) } else { List<Seat>() }
 
   <section class="bus-bay">
     <tabs.Tabs
@@ -29,10 +37,13 @@ pub view BusScene(ride: RideView, secrets: Secrets, choices: List<Seat>, edit pi
     <tabs.Panel id="legs">
       <Bus>
         for seat in all_seats key seat.label() {
-          notes = seat_notes(ride, seat, @leg) + if @fruit == seat { ["the durian"] } else { [] }
+          notes = seat_notes(ride, seat, @leg)
+            + (if @suspected.has(seat) { ["fits what you know"] } else { [] })
+            + if @fruit == seat { ["the durian"] } else { [] }
           <SeatButton
             seat={seat}
             notes={notes}
+            class.possible={@suspected.has(seat)}
             class.searched={@leg == stop_count and ride.stage == :over(seat)}
             disabled={not choices.has(seat)}
             aria-pressed={if choices.has(seat) { @picked == seat }}
@@ -57,6 +68,9 @@ pub view BusScene(ride: RideView, secrets: Secrets, choices: List<Seat>, edit pi
         if @fruit is some(seat) { <Fruit seat={seat}/> }
       </Bus>
     </tabs.Panel>
+    if @has_notebook {
+      <Notebook ride={ride} seat_count={@suspected.size} believed={edit @believed}/>
+    }
   </section>
 }
 

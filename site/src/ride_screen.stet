@@ -9,6 +9,7 @@ view RideScreen(code: Text) at "/rides/{code}" in Shell {
   live ride = await Server.rides.show(code)
   live progress = route_sign.describe(@ride.stage)
   var is_peeking = false
+  var believed = Set<Text>()
 
   <title>"{@progress} · Bus {@ride.code}"</title>
   <main class="ride">
@@ -16,7 +17,7 @@ view RideScreen(code: Text) at "/rides/{code}" in Shell {
     if @ride.stage == :boarding {
       <Lobby ride={@ride}/>
     } else {
-      <Trip ride={@ride} is_peeking={edit @is_peeking} key={@progress}/>
+      <Trip ride={@ride} is_peeking={edit @is_peeking} believed={edit @believed} key={@progress}/>
     }
   </main>
 }

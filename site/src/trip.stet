@@ -1,6 +1,5 @@
 // A ride once it has left. Its screen starts this over at each stage, which clears any choices.
 import ../../share/bus { Seat, all_seats }
-import ../../src/durian { Secrets }
 import ../../src/rides { RideView }
 import ./bus_scene { BusScene }
 import ./logbook { Logbook }
@@ -10,16 +9,21 @@ import ./verdict { Verdict }
 import ./vote_form { VoteForm }
 import ./waiting { BellNotice, Waiting }
 
-pub view Trip(ride: RideView, edit is_peeking: Bool) {
+pub view Trip(ride: RideView, edit is_peeking: Bool, edit believed: Set<Text>) {
   var picked: Seat? = none
-  live secrets = if @is_peeking or ride.stage is :over(_) { ride.secrets } else { Secrets {} }
 
   if ride.stage is :over(searched) {
     <Verdict ride={ride} searched={searched}/>
   } else {
     <Ticket ride={ride} is_peeking={edit @is_peeking}/>
   }
-  <BusScene ride={ride} secrets={@secrets} choices={seat_choices(ride)} picked={edit @picked}/>
+  <BusScene
+    ride={ride}
+    is_peeking={@is_peeking}
+    believed={edit @believed}
+    choices={seat_choices(ride)}
+    picked={edit @picked}
+  />
   <section class="controls stack">
     if ride.has_bell_rung { <BellNotice ride={ride}/> }
     match ride.stage {

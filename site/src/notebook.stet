@@ -1,0 +1,38 @@
+// A private aid that does the arithmetic. Whom to believe is still the player's call.
+import ../../share/bus { Seat }
+import ../../share/clues
+import ../../src/rides { RideView }
+
+// A passenger always believes their own nose, and never their own announcements.
+pub fn suspected_seats(ride: RideView, believed: Set<Text>, leg: Size) -> List<Seat> {
+  hearsay = ride.passengers.filter(it => believed.has(it.id)).flat_map(clues.announced_by)
+  clues.possible_seats(clues.smelled_by(ride.me, ride.secrets.readings) + hearsay, leg)
+}
+
+pub view Notebook(ride: RideView, seat_count: Int, edit believed: Set<Text>) {
+  <div class="notebook">
+    <p class="caption" class.danger={seat_count == 0} role="status">
+      match seat_count {
+        0 => "No seat fits. Someone you believe is lying!"
+        1 => "Only the green seat fits what you know."
+        else => "The {seat_count} green seats fit what you know."
+      }
+    </p>
+    <div class="row" role="group" aria-label="Whom you believe">
+      <strong>"Believe"</strong>
+      for other in ride.passengers if other.id != ride.me.id {
+        <label>
+          <input
+            type="checkbox"
+            aria-label="Believe {other.name}"
+            checked={@believed.has(other.id)}
+            on.change={
+              if checked { @believed.add(other.id) } else { @believed.swap_remove(other.id) }
+            }
+          />
+          {other.name}
+        </label>
+      }
+    </div>
+  </div>
+}

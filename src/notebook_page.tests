@@ -1,0 +1,35 @@
+import test_tabs { BrowserTab, css }
+import server/scenarios
+import ../share/bus { all_seats }
+import ./main { play }
+import ./party { on_the_road, smell_between }
+
+with scenarios, test_tabs
+
+fn green_seats(tab: BrowserTab) -> List<Text> { tab.texts(css(".seat.possible > :first-child")) }
+
+test "the green seats follow your own nose and whoever you believe, and show up a lie" {
+  play(() => {
+    party = on_the_road()
+    fruit = party.trail()[0].label()
+    (anns, bos) = (smell_between("1A", fruit), smell_between("5D", fruit))
+    party.take_turn("Ann", announced: (anns + 1) % 5)
+    party.take_turn("Bo", announced: bos)
+
+    ann = party.open("Ann")
+    expect green_seats(ann).is_empty()
+    ann.click("Take a peek")
+    by_nose = all_seats.map(it => it.label()).filter(it => smell_between("1A", it) == anns)
+    expect green_seats(ann) == by_nose
+    ann.click("Believe Bo")
+    expect green_seats(ann) == by_nose.filter(it => smell_between("5D", it) == bos)
+
+    // One slide can't change a reading by two.
+    party.take_turn("Cy")
+    party.take_turn("Bo", announced: if bos < 2 { bos + 2 } else { bos - 2 })
+    scenarios.wait(2s)
+    expect ann.is_visible("No seat fits. Someone you believe is lying!")
+    ann.click("Believe Bo")
+    expect green_seats(ann).has(party.trail()[1].label())
+  })
+}
