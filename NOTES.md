@@ -39,4 +39,5 @@ The game:
 - You can move to any seat that nobody is in or has asked for at this stop. You get there as the bus leaves.
 - Votes are a show of hands: each is seen as it's cast. A vote may also name a suspect, which doesn't affect who wins.
 - Anyone who has had their turn or voted can ring the bell, and 45 seconds later can go on without the rest. Those stay put and announce nothing, or lose their vote, and can play again at the next stop. If the smuggler is among them, the fruit rolls one seat by lot.
+- Each bus has a chat, which keeps its latest 200 messages.
 - An account is a name and a password. The app sends no mail, and has no staff.

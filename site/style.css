@@ -74,13 +74,18 @@
 
 @media (min-width: 48rem) {
   .ride {
-    grid-template: "sign sign" "bus ticket" "bus controls" 1fr / minmax(19rem, 25rem) minmax(24rem, 1fr);
+    grid-template: "sign sign" "bus ticket" "bus controls" "bus chatter" 1fr / minmax(19rem, 25rem) minmax(24rem, 1fr);
     column-gap: 1.5rem;
   }
   .route-sign { grid-area: sign }
   .ride > .ticket { grid-area: ticket }
   .bus-bay { grid-area: bus }
   .controls { grid-area: controls }
+  .chatter { grid-area: chatter }
+}
+
+@media (min-width: 76rem) {
+  .ride { grid-template: "sign sign sign" "bus ticket chatter" "bus controls chatter" 1fr / 24rem minmax(0, 1fr) 18rem }
 }
 
 .bus-bay { display: grid; gap: 0.75rem }

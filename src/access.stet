@@ -5,7 +5,7 @@ import server/backend { User }
 import ../share/bus { Seat }
 import ./durian { Secrets }
 import ./ride { Ride }
-import ./state { State }
+import ./state { Message, State }
 
 pub fn own_name(db: State, user: User) -> Text {
   db.names.get(user.id) else panic("joining saves a name")
@@ -40,6 +40,12 @@ const history_length = 50
 // The user's own rides, with their codes, newest first.
 pub fn latest_rides(db: State, user: User) -> List<(Text, Ride)> {
   db.rides.all_by(it => it.passenger).under(user.id).reversed().limit(history_length).to_list()
+}
+
+// What's been said on a bus, oldest first.
+pub fn messages(db: State, user: User, code: Str) -> List<((Text, Int), Message)> {
+  _ = ride(db, user, code)
+  db.messages.all().under(code).to_list()
 }
 
 // ## The durian

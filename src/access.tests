@@ -8,6 +8,7 @@ import ./party { Party, on_the_road }
 import ./boarding
 import ./turns
 import ./bell
+import ./chat
 
 // This finds each export by itself, and fails if a user can see or change what's another's.
 test "each route keeps users apart" with scenarios {
@@ -86,6 +87,7 @@ fn set_up_users(name: Str) -> Customer {
   party = Party([name, "{name}-bo", "{name}-cy"])
   party.client("{name}-cy").send(Server.boarding.get_off(party.code))
   _ = party.client("{name}-cy").send(Server.boarding.board(party.code))
+  party.host().send(Server.chat.say(party.code, "Hello from {name}"))
 
   // A second ride is under way, for the calls that need one.
   moving = Party { ..party, code: party.host().send(Server.boarding.host()) }

@@ -4,6 +4,7 @@ import server/http
 import ./account
 import ./bell
 import ./boarding
+import ./chat
 import ./rides
 import ./state { database }
 import ./turns
@@ -15,6 +16,7 @@ pub fn add(edit router: backend.Router) {
   account.add_routes(edit router)
   bell.add_routes(edit router)
   boarding.add_routes(edit router)
+  chat.add_routes(edit router)
   rides.add_routes(edit router)
   turns.add_routes(edit router)
   backend.add_sign_out(edit router, database)

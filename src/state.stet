@@ -12,6 +12,11 @@ import ./ride_rules
 pub type UserName = Text
   where not it.is_blank() and it.char_count() <= 16, "Enter a name of up to 16 characters."
 
+pub type MessageText = Text
+  where not it.is_blank() and it.char_count() <= 280, "Say something, in up to 280 characters."
+
+pub data Message { author_id: Text, text: MessageText }
+
 pub data RideIndexes { passenger: store.Index<(Text, Moment)> }
 
 pub RideIndexes is store.Indexes<Text, Ride> {
@@ -23,6 +28,9 @@ pub RideIndexes is store.Indexes<Text, Ride> {
 pub type State {
   pub names: store.Table<Text, UserName> = store.Table(),                           // by user id
   pub rides: store.Table<Text, Ride, store.InMemory, RideIndexes> = store.Table(),  // by code
+
+  // By the ride's code, and then a number that counts up.
+  pub messages: store.Table<(Text, Int), Message> = store.Table(),
 
   // By the ride's code. Any code can read a row's owner, so that's the ride and not the smuggler.
   durians: store.Table<Text, Private<Durian>> = store.Table(),
@@ -54,10 +62,16 @@ pub State is saved_state.Stored {
   // This runs after every change, whichever mutation made it. If a rule is broken, nothing is
   // saved.
   fn rules(before: State, after: State, edit tx: saved_state.Tx) {
-    State { names, rides, durians } = after
+    State { names, rides, messages, durians } = after
 
     only_own_name = names.all_changes(before.names, (id, _, _) => id == tx.user_id)
     tx.guard_rule("nobody can set someone else's name", only_own_name)
+
+    is_author = messages.all_changes(
+      before.messages,
+      (_, _, now) => now is none or now?.author_id == tx.user_id,
+    )
+    tx.guard_rule("nobody can put words in someone else's mouth", is_author)
 
     is_host = rides.all_new_values(before.rides, ride => ride.host_id, id => id == tx.user_id)
     tx.guard_rule("a ride's host is whoever opened it", is_host)

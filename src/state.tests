@@ -31,6 +31,12 @@ test "nobody can set someone else's name" {
   expect broken_by("bo", :boarding, db => db.names.put("ann", "Ann")).contains("else's name")
 }
 
+test "nobody can put words in someone else's mouth" {
+  message = Message { author_id: "ann", text: "It was me." }
+  expect broken_by("ann", :boarding, db => db.messages.put(("BUS", 1), message)) == ""
+  expect broken_by("bo", :boarding, db => db.messages.put(("BUS", 1), message)).contains("mouth")
+}
+
 test "a ride's host is whoever opened it" {
   expect broken_on_ride("ann", :boarding, ride => { ride.host_id = "bo" })
     .contains("whoever opened")

@@ -1,5 +1,7 @@
 // One ride, from boarding to the search.
+import ../../src/chat
 import ../../src/rides
+import ./chat_panel { ChatPanel }
 import ./layout { Shell }
 import ./lobby { Lobby }
 import ./route_sign { RouteSign }
@@ -7,6 +9,7 @@ import ./trip { Trip }
 
 view RideScreen(code: Text) at "/rides/{code}" in Shell {
   live ride = await Server.rides.show(code)
+  live messages = await Server.chat.messages(code)
   live progress = route_sign.describe(@ride.stage)
   var is_peeking = false
   var believed = Set<Text>()
@@ -19,5 +22,6 @@ view RideScreen(code: Text) at "/rides/{code}" in Shell {
     } else {
       <Trip ride={@ride} is_peeking={edit @is_peeking} believed={edit @believed} key={@progress}/>
     }
+    <ChatPanel code={@ride.code} messages={@messages}/>
   </main>
 }
