@@ -40,4 +40,5 @@ The game:
 - Votes are a show of hands: each is seen as it's cast. A vote may also name a suspect, which doesn't affect who wins.
 - Anyone who has had their turn or voted can ring the bell, and 45 seconds later can go on without the rest. Those stay put and announce nothing, or lose their vote, and can play again at the next stop. If the smuggler is among them, the fruit rolls one seat by lot.
 - Each bus has a chat, which keeps its latest 200 messages.
+- The host can add regulars, whom the app plays. One may be the smuggler, and each knows only what a person in their seat would. They take their turns first, and vote just after the first person does.
 - An account is a name and a password. The app sends no mail, and has no staff.

@@ -1,6 +1,6 @@
 // What everyone on a bus knows about each of the others. The page is sent these whole, so a secret
 // never belongs here.
-import ./bus { Reading, Seat }
+import ./bus { Reading, Seat, all_seats }
 import ./route { Stage }
 
 // `seat` is where they sniffed, before any move. They announced nothing if the bus went on without
@@ -14,6 +14,7 @@ pub data Vote { seat: Seat, suspect_id: Text? }
 pub data Passenger {
   key id: Text,
   name: Text,
+  is_regular: Bool = false,  // The app plays a regular.
   seat: Seat,
   turns: List<Turn> = [],
   vote: Vote? = none,
@@ -34,6 +35,10 @@ pub fn Passenger.is_awaited(self, stage: Stage) -> Bool {
     :voting => @vote is none
     :boarding | :over(_) => false
   }
+}
+
+pub fn free_seats(passengers: [Passenger], stop: Int) -> List<Seat> {
+  all_seats.filter(seat => not passengers.any(it => it.holds(seat, stop)))
 }
 
 pub fn votes_for(seat: Seat, passengers: [Passenger]) -> Int {

@@ -21,6 +21,5 @@ export query seconds_left(user: User, db: State, now: Now, code: Text) -> Int {
 export mutation drive_on(user: User, edit db: State, edit tx: Tx, code: Text) {
   var ride = access.ride(db, user, code)
   ride.leave_stragglers(ride.place_of(user.id), tx.now)
-  driver.shake_durian(edit db, code, ride)
-  db.rides.put(code, ride)
+  driver.arrive(edit db, code, ride)
 }

@@ -2,7 +2,9 @@
 import server/backend { Tx, User }
 import ../share/bus { Seat }
 import ./access
+import ./driver
 import ./durian { Durian }
+import ./regulars
 import ./ride { Ride }
 import ./state { State }
 
@@ -56,6 +58,13 @@ export mutation assign_seat(
   db.rides.put(code, ride)
 }
 
+export mutation add_regular(user: User, edit db: State, code: Text) {
+  var ride = access.hosted_ride(db, user, code)
+  name = regulars.next_name(ride)
+  ride.board("regular:{name}", name, is_regular: true)
+  db.rides.put(code, ride)
+}
+
 export mutation take_off(user: User, edit db: State, code: Text, passenger_id: Text) {
   var ride = access.hosted_ride(db, user, code)
   ride.let_off(passenger_id)
@@ -72,5 +81,5 @@ export mutation depart(user: User, edit db: State, code: Text) {
   var ride = access.hosted_ride(db, user, code)
   ride.depart()
   db.hide_durian(code, Durian.deal(ride))
-  db.rides.put(code, ride)
+  driver.arrive(edit db, code, ride)
 }

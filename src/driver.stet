@@ -1,16 +1,42 @@
-// What the app does for players who aren't there to do it. These functions can look at the durian,
-// so none of them returns anything.
+// What the app does for the regulars, and for players who aren't there. These functions can look at
+// the durian, so they save the ride themselves, and return nothing.
 import ./lots
+import ./regulars
 import ./ride { Ride }
 import ./state { State }
 
-// If the smuggler missed the last stop, the fruit rolls one seat by itself. Were it to stay put,
-// the next readings would show that a silent passenger has it.
-pub fn shake_durian(edit db: State, code: Str, ride: Ride) {
+// Call this whenever the bus may have come to a new stop.
+pub fn arrive(edit db: State, code: Str, take ride: Ride) {
   var durian = db.uncover_durian(code) else panic("a bus that has left has a durian")
+
+  // If the smuggler missed their turn, the fruit rolls by itself. Were it to stay put, the next
+  // readings would show that a silent passenger has it.
   if durian.trail.size <= ride.stage.leg() {
     durian.slide(copy durian.smuggler_id, lots.draw(durian.seat().neighbors()))
   }
 
+  if ride.stage is :at_stop(stop) {
+    for place, regular in copy ride.passengers {
+      if not regular.is_regular or not regular.is_awaited(ride.stage) { continue }
+      secrets = durian.shown_to(regular, ride)
+      announced = regulars.choose_reading(regular, secrets, stop)
+      ride.take_turn(place, stop, announced, regulars.choose_seat(regular, ride, stop))
+      durian.slide(regular.id, regulars.choose_slide(secrets))
+    }
+  }
+
   db.hide_durian(code, durian)
+  db.rides.put(code, ride)
+}
+
+// Call this after a person's vote. The regulars wait for the first of those, so that people lead.
+pub fn count_votes(edit db: State, code: Str, take ride: Ride) {
+  durian = db.uncover_durian(code) else panic("a bus that has left has a durian")
+  for place, regular in copy ride.passengers {
+    if not regular.is_regular or not regular.is_awaited(ride.stage) { continue }
+    ride.cast_vote(place, regulars.choose_vote(regular, durian.shown_to(regular, ride), ride))
+  }
+
+  ride.drive_on_if_ready()
+  db.rides.put(code, ride)
 }

@@ -45,6 +45,7 @@ test "once the bus has left, nobody gets on or off, and the host can't move anyo
       party.client("Bo").post_call(Server.boarding.get_off(code)),
       party.host().post_call(Server.boarding.take_off(code, bo)),
       party.host().post_call(Server.boarding.assign_seat(code, bo, seat("3C"))),
+      party.host().post_call(Server.boarding.add_regular(code)),
       party.host().post_call(Server.boarding.cancel(code)),
     ]
 

@@ -21,7 +21,8 @@ import ./state { database }
 claim never uses private_rows.read_as except [
   access.secrets,
   access.slide_durian,
-  driver.shake_durian,
+  driver.arrive,
+  driver.count_votes,
   state.State.rules,
 ]
 

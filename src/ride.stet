@@ -27,7 +27,7 @@ pub fn Ride.check_is_boarding(self) {
 }
 
 // Seats a newcomer as far from the others as it can, until the host says otherwise.
-pub fn Ride.board(edit self, id: Str, name: Str) {
+pub fn Ride.board(edit self, id: Str, name: Str, is_regular: Bool = false) {
   if @carries(id) { return }
   @check_is_boarding()
   if @passengers.size >= max_passengers { fail calls.invalid("That bus is full.") }
@@ -35,7 +35,7 @@ pub fn Ride.board(edit self, id: Str, name: Str) {
   free_seats = all_seats.filter(seat => @passengers.all(it => it.seat != seat))
   seat = free_seats.max_by(seat => @passengers.map(it => steps(seat, it.seat)).min() else 0)
     else panic("there are more seats than passengers")
-  @passengers.push(Passenger { id, name, seat })
+  @passengers.push(Passenger { id, name, is_regular, seat })
 }
 
 pub fn Ride.let_off(edit self, id: Str) {

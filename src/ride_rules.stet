@@ -31,6 +31,7 @@ pub fn keeps_doors_shut(was: Ride, now: Ride?) -> Bool {
 pub fn keeps_turns_personal(was: Ride, now: Ride, user_id: Str, time: Moment) -> Bool {
   was.stage == :boarding or every i in 0..min(was.passengers.size, now.passengers.size) {
     now.passengers[i] == was.passengers[i]
+      or was.passengers[i].is_regular
       or (was.passengers[i].id == user_id
         and has_played_once(was.passengers[i], now.passengers[i], was))
       or (is_overdue(was, time) and has_missed_turn(was.passengers[i], now.passengers[i], was))

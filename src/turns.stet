@@ -4,6 +4,7 @@ import ../share/bus { Reading, Seat }
 import ../share/passenger { Vote }
 import ../share/route { Stop }
 import ./access
+import ./driver
 import ./state { State }
 
 // Everyone makes this same call, and the others see only `announced` and `seat`. Only the smuggler
@@ -22,13 +23,12 @@ export mutation take_turn(
   ride.take_turn(ride.place_of(user.id), stop, announced, seat)
   access.slide_durian(edit db, user, code, slide)
   ride.drive_on_if_ready()
-  db.rides.put(code, ride)
+  driver.arrive(edit db, code, ride)
 }
 
 // The smuggler votes too. The last vote brings on the search.
 export mutation vote(user: User, edit db: State, code: Text, seat: Seat, suspect_id: Text?) {
   var ride = access.ride(db, user, code)
   ride.cast_vote(ride.place_of(user.id), Vote { seat, suspect_id })
-  ride.drive_on_if_ready()
-  db.rides.put(code, ride)
+  driver.count_votes(edit db, code, ride)
 }

@@ -91,6 +91,9 @@ view PassengerRow(ride: RideView, passenger: Passenger) {
   <li>
     <Avatar name={passenger.name}/>
     <div>{passenger.name}<small>"Seat {passenger.seat.label()}"</small></div>
+    if passenger.is_regular {
+      <span class="badge"><Icon name={icons.bot}/>"Regular"</span>
+    }
     if passenger.id == ride.host_id {
       <span class="badge">"Host"</span>
     } else if ride.is_host {
@@ -123,7 +126,9 @@ view HostButtons(ride: RideView) {
   missing = min_passengers - ride.passengers.size
 
   if missing > 0 {
-    <p class="muted">"The bus can leave with {missing} more on board."</p>
+    <p class="muted">
+      "The bus can leave with {missing} more on board. Short of friends? Add a regular, whom the app will play."
+    </p>
   }
   <div class="row">
     <button
@@ -132,6 +137,12 @@ view HostButtons(ride: RideView) {
       on.click={await Server.boarding.depart(ride.code)}
     >
       "Start the ride"
+    </button>
+    <button
+      disabled={ride.passengers.size >= max_passengers}
+      on.click={await Server.boarding.add_regular(ride.code)}
+    >
+      <Icon name={icons.bot}/>"Add a regular"
     </button>
     <button class="ghost end" on.click={cancel()}>"Cancel ride"</button>
   </div>

@@ -1,10 +1,11 @@
 // A ride once it has left. Its screen starts this over at each stage, which clears any choices.
 import ../../share/bus { Seat, all_seats }
+import ../../share/passenger { free_seats }
 import ../../src/rides { RideView }
 import ./bus_scene { BusScene }
 import ./logbook { Logbook }
 import ./ticket { Ticket }
-import ./turn_form { TurnForm, free_seats }
+import ./turn_form { TurnForm }
 import ./verdict { Verdict }
 import ./vote_form { VoteForm }
 import ./waiting { BellNotice, Waiting }
@@ -44,5 +45,5 @@ pub view Trip(ride: RideView, edit is_peeking: Bool, edit believed: Set<Text>) {
 // The seats that can be picked on the diagram.
 fn seat_choices(ride: RideView) -> List<Seat> {
   if not ride.me.is_awaited(ride.stage) { return [] }
-  if ride.stage is :at_stop(stop) { free_seats(ride, stop) } else { all_seats }
+  if ride.stage is :at_stop(stop) { free_seats(ride.passengers, stop) } else { all_seats }
 }

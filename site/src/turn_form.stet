@@ -1,5 +1,6 @@
 // A turn at a stop. It's the same form for everyone, with one more choice for the smuggler.
-import ../../share/bus { Reading, Seat, all_seats }
+import ../../share/bus { Reading, Seat }
+import ../../share/passenger { free_seats }
 import ../../share/route { Stop }
 import ../../src/rides { RideView }
 import ../../src/turns
@@ -41,17 +42,13 @@ pub view TurnForm(ride: RideView, stop: Stop, edit picked: Seat?) {
       <SeatSelect
         label="Next seat"
         blank="Stay in {ride.me.seat.label()}"
-        seats={free_seats(ride, stop)}
+        seats={free_seats(ride.passengers, stop)}
         picked={edit @picked}
       />
     </div>
     if @fruit is some(from) { <SlideChoice from={from} slide={edit @slide}/> }
     <button class="primary" disabled={not @is_ready}>"Take my turn"</button>
   </form>
-}
-
-pub fn free_seats(ride: RideView, stop: Stop) -> List<Seat> {
-  all_seats.filter(seat => not ride.passengers.any(it => it.holds(seat, stop)))
 }
 
 view SlideChoice(from: Seat, edit slide: Seat?) {

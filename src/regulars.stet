@@ -1,0 +1,73 @@
+// Regulars are passengers that the app plays, so that one or two people can fill a bus. Each is
+// given only the secrets that a person in their seat would be shown.
+import calls
+import ../share/bus { Reading, Seat, all_seats, column_count, true_reading }
+import ../share/clues
+import ../share/passenger { Passenger, Vote, free_seats, votes_for }
+import ../share/route { Stop, stop_count }
+import ./durian { Secrets }
+import ./lots
+import ./ride { Ride }
+
+// There's one for every place on the bus, so one is always free.
+const names: List<Text> = [
+  "Auntie Mei", "Uncle Raj", "Pak Din", "Mrs Tan", "Kak Siti", "Old Lim", "Nurse Joy", "Chef Boon",
+  "Lola Bea", "Dr Nair",
+]
+
+pub fn next_name(ride: Ride) -> Text {
+  names.first_where(name => ride.passengers.all(it => it.name != name))
+    else fail calls.invalid("That bus is full.")
+}
+
+// The smuggler pretends that the fruit is in the mirror image of its seat. That moves one seat at a
+// time too, so their story holds together.
+fn decoy(fruit: Seat) -> Seat {
+  Seat { row: fruit.row, column: column_count - 1 - fruit.column }
+}
+
+pub fn choose_reading(me: Passenger, secrets: Secrets, stop: Stop) -> Reading {
+  durian = secrets.durian else return secrets.readings[stop]
+  true_reading(me.seat, decoy(durian.seat()))
+}
+
+pub fn choose_seat(me: Passenger, ride: Ride, stop: Stop) -> Seat {
+  nearby = free_seats(ride.passengers, stop).filter(seat => me.seat.neighbors().has(seat))
+  lots.draw(nearby + [me.seat])
+}
+
+pub fn choose_slide(secrets: Secrets) -> Seat? {
+  lots.draw((try secrets.durian).seat().neighbors())
+}
+
+// Of the votes that suit them, they side with one that's already popular.
+pub fn choose_vote(me: Passenger, secrets: Secrets, ride: Ride) -> Vote {
+  others = ride.passengers.filter(it => it.id != me.id)
+  choices = match secrets.durian {
+    some(durian) => bluffs(durian.seat(), others)
+    none => theories(clues.smelled_by(me, secrets.readings), others)
+  }
+
+  most_votes = choices.map(it => votes_for(it.seat, others)).max()
+  lots.draw(choices.filter(it => votes_for(it.seat, others) == most_votes))
+}
+
+fn bluffs(fruit: Seat, others: [Passenger]) -> List<Vote> {
+  scapegoat = lots.draw(others)
+  all_seats
+    .filter(seat => seat == decoy(fruit) or (seat != fruit and votes_for(seat, others) > 0))
+    .map(seat => Vote { seat, suspect_id: scapegoat.id })
+}
+
+// Each theory supposes that all but one of the others told the truth. If several have lied, it's
+// back to their own nose.
+fn theories(smelled: List<clues.Clue>, others: [Passenger]) -> List<Vote> {
+  found = others.flat_map(suspect => {
+    hearsay = others.filter(it => it.id != suspect.id).flat_map(clues.announced_by)
+    clues.possible_seats(smelled + hearsay, stop_count)
+      .map(seat => Vote { seat, suspect_id: suspect.id })
+  })
+
+  if not found.is_empty() { return found }
+  clues.possible_seats(smelled, stop_count).map(seat => Vote { seat, suspect_id: none })
+}

@@ -1,0 +1,74 @@
+import test_tabs { css }
+import server/scenarios
+import ../share/bus { seat }
+import ./boarding
+import ./durian { Durian }
+import ./main { play }
+import ./party { Party }
+import ./ride { sample_ride }
+
+// Bo has taken the fruit along 1A, 2A, 2B, 1B and 1C. Bo always said 0, and Cy really smelled 0.
+fn at_the_vote() -> (Ride, Durian) {
+  var ride = sample_ride(:voting)
+  for edit passenger in ride.passengers { passenger.vote = none }
+  (ride, Durian { smuggler_id: "bo", trail: ["1A", "2A", "2B", "1B", "1C"].map(it => seat(it)) })
+}
+
+// Returns every vote that the passenger in this place might cast.
+fn votes_of(place: Size, ride: Ride, durian: Durian) -> List<Vote> {
+  me = ride.passengers[place]
+  List.filled_by(60, _ => choose_vote(me, durian.shown_to(me, ride), ride))
+}
+
+fn labels(votes: [Vote]) -> List<Text> {
+  all_seats.filter(it => votes.any(vote => vote.seat == it)).map(it => it.label())
+}
+
+test "an innocent regular blames the liar, and follows a vote only if it could be right" {
+  (start, durian) = at_the_vote()
+  expect votes_of(0, start, durian).all(it => it.suspect_id == "bo")
+  expect labels(votes_of(0, start, durian)) == ["1A", "1C", "2B", "3A"]
+
+  var ride = copy start
+  ride.passengers[1].vote = Vote { seat: seat("5A"), suspect_id: none }
+  ride.passengers[2].vote = Vote { seat: seat("2B"), suspect_id: none }
+  expect labels(votes_of(0, ride, durian)) == ["2B"]
+}
+
+test "a regular who is the smuggler never votes for the fruit's seat" {
+  (start, durian) = at_the_vote()
+  var ride = copy start
+  ride.passengers[0].vote = Vote { seat: seat("1C"), suspect_id: none }
+  expect labels(votes_of(1, ride, durian)) == ["1B"]
+}
+
+test "an innocent regular tells the truth, and the smuggler describes the mirror image" {
+  (ride, durian) = (sample_ride(:at_stop(0)), Durian { smuggler_id: "bo", trail: [seat("3A")] })
+  expect ride.passengers.map(it => choose_reading(it, durian.shown_to(it, ride), 0)) == [2, 2, 0]
+}
+
+test "one person plays a whole ride with regulars, on a small bus or a full one" with scenarios {
+  play(() => {
+    party = Party(["Ann"])
+    for _ in 0..each(2, 3, 4, 9) { party.host().send(Server.boarding.add_regular(party.code)) }
+    party.depart()
+    party.pass_stops(4)
+    expect party.view("Ann").passengers.all(it => it.turns.size == 4 and it.vote is none)
+    party.vote("Ann", seat("3B"))
+    expect party.view("Ann").stage is :over(_) and party.view("Ann").secrets.durian?.trail.size == 5
+  })
+}
+
+test "the host fills the bus with regulars, and takes one off again" with scenarios, test_tabs {
+  play(() => {
+    party = Party(["Ann"])
+    adding = Server.boarding.add_regular(party.code)
+    for _ in 0..8 { party.host().send(adding) }
+    ann = party.open("Ann")
+    ann.click("Add a regular")
+    expect ann.is_visible("10 of 10") and ann.is_disabled("Add a regular")
+    expect party.host().send(adding) fails e and e.message == "That bus is full."
+    ann.click("Take Uncle Raj off the bus")
+    expect ann.count(css(".rider")) == 9
+  })
+}
