@@ -3,7 +3,7 @@
 ## Open questions about the spec
 
 - **Where does the durian start?** Under the smuggler's seat or one next to it, by lot. If it were always their own seat, the first sniff would usually name them.
-- **Does the fruit slide at the fourth stop too?** Yes, as at every stop, so it moves once after the last readings. Even perfect detectives are then left with two to four seats, which favors the smuggler.
+- **Does the fruit slide at the fourth stop too?** Yes, as at every stop, so it moves once after the last readings. Even perfect detectives are then left with two to four seats, which favors the smuggler. So the host may switch on a house rule, "one last whiff", which gives everyone a fifth private reading before the vote. It's off unless they do.
 - **Must it slide?** Yes: one seat forward, back, left or right, whether or not someone sits there. The aisle isn't a step.
 - **Does the smuggler vote?** Yes, and it counts. Anything else would give them away.
 - **What if the vote is tied?** One of the tied seats is drawn by lot.

@@ -65,6 +65,13 @@ export mutation add_regular(user: User, edit db: State, code: Text) {
   db.rides.put(code, ride)
 }
 
+export mutation set_last_whiff(user: User, edit db: State, code: Text, is_on: Bool) {
+  var ride = access.hosted_ride(db, user, code)
+  ride.check_is_boarding()
+  ride.has_last_whiff = is_on
+  db.rides.put(code, ride)
+}
+
 export mutation take_off(user: User, edit db: State, code: Text, passenger_id: Text) {
   var ride = access.hosted_ride(db, user, code)
   ride.let_off(passenger_id)

@@ -45,6 +45,7 @@ test "a passenger can't do the host's job, and a stranger can't find the bus" {
       Server.boarding.assign_seat(code, cy, seat("2B")),
       Server.boarding.take_off(code, cy),
       Server.boarding.add_regular(code),
+      Server.boarding.set_last_whiff(code, true),
       Server.boarding.cancel(code),
       Server.boarding.depart(code),
     ]

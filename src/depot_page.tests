@@ -1,7 +1,7 @@
 import test_tabs { css }
 import server/scenarios { becomes_true }
 import ./main { play }
-import ./party { on_the_road, seat_button }
+import ./party { Party, on_the_road, seat_button, smell_between }
 
 with scenarios, test_tabs
 
@@ -50,5 +50,21 @@ test "a bare seat lets the smuggler get away" {
       "The conductor searched {trail[3].label()}, but the durian was under {trail[4].label()}.",
       "Nobody named the smuggler.",
     ]
+  })
+}
+
+test "there's a reading at the vote only if the host has chosen the house rule" {
+  play(() => {
+    (party, is_on) = (Party(["Ann", "Bo", "Cy"]), each(false, true))
+    if is_on { party.open("Ann").click("One last whiff") }
+    party.depart()
+    party.pass_stops(3)
+    expect party.view("Bo").secrets.readings.size == 4
+    party.take_turn("Bo", move_to: "2B")
+    for name in ["Ann", "Cy"] { party.take_turn(name) }
+
+    reading = smell_between("2B", party.trail()[4].label())
+    shown = party.peek("Bo").texts(css(".whiff .smell"))
+    expect if is_on { shown == ["{reading}"] } else { shown.is_empty() }
   })
 }

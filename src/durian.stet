@@ -46,10 +46,12 @@ pub fn Durian.slide(edit self, passenger_id: Str, to: Seat?) {
 pub fn Durian.shown_to(self, passenger: Passenger, ride: Ride) -> Secrets {
   claim (result.durian is not none) == (passenger.id == @smuggler_id or ride.stage is :over(_))
 
+  has_extra = ride.has_last_whiff and ride.stage is :voting | :over(_)
+  reading_count = ride.stage.stops_reached() + if has_extra { 1 } else { 0 }
   Secrets {
     readings: List.filled_by(
-      ride.stage.stops_reached(),
-      stop => true_reading(passenger.seat_at(stop), @trail[stop]),
+      reading_count,
+      leg => true_reading(passenger.seat_at(leg), @trail[leg]),
     ),
     durian: if passenger.id == @smuggler_id or ride.stage is :over(_) { self } else { none },
   }

@@ -46,6 +46,7 @@ test "once the bus has left, nobody gets on or off, and the host can't move anyo
       party.host().post_call(Server.boarding.take_off(code, bo)),
       party.host().post_call(Server.boarding.assign_seat(code, bo, seat("3C"))),
       party.host().post_call(Server.boarding.add_regular(code)),
+      party.host().post_call(Server.boarding.set_last_whiff(code, true)),
       party.host().post_call(Server.boarding.cancel(code)),
     ]
 

@@ -9,6 +9,7 @@ import ./lots
 pub data Ride {
   host_id: Text,
   opened_at: Moment,
+  has_last_whiff: Bool = false,  // This house rule adds a private reading before the vote.
   stage: Stage = :boarding,
   passengers: List<Passenger> = [],
   deadline: Moment? = none,  // The bell sets this, for the present stage only.

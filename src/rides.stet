@@ -13,6 +13,7 @@ pub data RideView {
   me: Passenger,
   passengers: List<Passenger>,
   stage: Stage,
+  has_last_whiff: Bool,
   has_bell_rung: Bool,
   secrets: Secrets,
   is_win: Bool?,  // This is none until the search.
@@ -35,6 +36,7 @@ export query show(user: User, db: State, code: Text) -> RideView {
     me: ride.passengers[ride.place_of(user.id)],
     passengers: ride.passengers,
     stage: ride.stage,
+    has_last_whiff: ride.has_last_whiff,
     has_bell_rung: ride.deadline is not none,
     secrets,
     is_win: is_win_for(user.id, ride.stage, secrets),

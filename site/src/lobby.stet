@@ -19,6 +19,7 @@ pub view Lobby(ride: RideView) {
     <ul class="list">
       for passenger in ride.passengers { <PassengerRow ride={ride} passenger={passenger}/> }
     </ul>
+    <HouseRule ride={ride}/>
     if ride.is_host { <HostButtons ride={ride}/> } else { <GuestButtons code={ride.code}/> }
   </section>
 }
@@ -106,6 +107,23 @@ view PassengerRow(ride: RideView, passenger: Passenger) {
       </button>
     }
   </li>
+}
+
+view HouseRule(ride: RideView) {
+  live is_on = Server.boarding.set_last_whiff.pending_for(ride.code)?.is_on else ride.has_last_whiff
+
+  <label>
+    <input
+      type="checkbox"
+      role="switch"
+      aria-label="One last whiff"
+      checked={@is_on}
+      disabled={not ride.is_host}
+      on.change={Server.boarding.set_last_whiff(ride.code, checked)}
+    />
+    <span>"House rule: one last whiff"</span>
+    <small>"Everyone sniffs once more before the vote. Try it if smugglers keep winning."</small>
+  </label>
 }
 
 view HostButtons(ride: RideView) {
