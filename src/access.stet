@@ -34,6 +34,12 @@ pub fn ride_to_board(db: State, code: Str) -> Ride {
   db.rides.get(code) else fail calls.invalid("No bus has that code.")
 }
 
+// The code of a ride's rematch, for as long as that can be boarded.
+pub fn open_rematch(db: State, finished: Ride) -> Text? {
+  code = try finished.rematch_code
+  if db.rides.get(code)?.stage == :boarding { code } else { none }
+}
+
 // A screen's work mustn't grow with someone's whole history.
 const history_length = 50
 

@@ -20,6 +20,7 @@ test "each route keeps users apart" with scenarios {
     // Both set-ups have to send the same requests, but turns depend on the deal. So the next test
     // covers these.
     :untested("/_calls/turns/* /_calls/bell/ring /_calls/bell/drive_on"),
+    :untested("/_calls/boarding/ride_again"),  // rematch.tests covers this.
   ])
 }
 

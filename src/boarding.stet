@@ -1,4 +1,5 @@
 // Getting a bus ready to leave.
+import calls
 import server/backend { Tx, User }
 import ../share/bus { Seat }
 import ./access
@@ -12,21 +13,45 @@ import ./state { State }
 const code_letters = "BCDFGHJKLMNPQRSTVWXZ"
 const code_length = 6
 
-fn random_code() -> Text {
-  var code = ""
-  for _ in 0..code_length { code.push(code_letters[Random.below(code_letters.size)]) }
-  code
+fn unused_code(db: State) -> Text {
+  loop {
+    var code = ""
+    for _ in 0..code_length { code.push(code_letters[Random.below(code_letters.size)]) }
+    if not db.rides.has(code) { return code }
+  }
 }
 
 // Opens a new ride, and returns the code that friends board it with.
 export mutation host(user: User, edit db: State, edit tx: Tx) -> Text {
-  var code = random_code()
-  while db.rides.has(code) { code = random_code() }
-
   var ride = Ride { host_id: user.id, opened_at: tx.now }
   ride.board(user.id, access.own_name(db, user))
+  code = unused_code(db)
   db.rides.insert(code, ride)
   code
+}
+
+// The first to ask hosts the rematch, with the same regulars and house rule, and the rest board it.
+export mutation ride_again(user: User, edit db: State, edit tx: Tx, code: Text) -> Text {
+  var finished = access.ride(db, user, code)
+  if finished.stage is not :over(_) { fail calls.invalid("This ride isn't over yet.") }
+  if access.open_rematch(db, finished) is some(waiting) { return board(user, edit db, waiting) }
+
+  var rematch = Ride {
+    host_id: user.id,
+    opened_at: tx.now,
+    has_last_whiff: finished.has_last_whiff,
+  }
+
+  rematch.board(user.id, access.own_name(db, user))
+  for regular in finished.passengers.filter(it => it.is_regular) {
+    rematch.board(regular.id, regular.name, is_regular: true)
+  }
+
+  new_code = unused_code(db)
+  finished.rematch_code = new_code
+  db.rides.insert(new_code, rematch)
+  db.rides.put(code, finished)
+  new_code
 }
 
 // Takes the code as it was typed, and returns it as it's saved.

@@ -77,6 +77,13 @@ pub fn Party.vote(self, name: Str, choice: Seat, suspect: Str? = none) {
   @client(name).send(Server.turns.vote(@code, choice, suspect.map(it => @id(it))))
 }
 
+// Plays a whole ride, in which everyone votes for the fruit's seat or for a bare one.
+pub fn Party.play_out(self, is_found: Bool) {
+  @pass_stops(4)
+  choice = @trail()[if is_found { 4 } else { 3 }]
+  for name in @names { @vote(name, choice) }
+}
+
 // Works out a reading from two seats' labels, with none of the app's code.
 pub fn smell_between(one: Str, other: Str) -> Int {
   distance = (Int(one[0]) - other[0]).abs() + (Int(one[1]) - other[1]).abs()

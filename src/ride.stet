@@ -13,6 +13,7 @@ pub data Ride {
   stage: Stage = :boarding,
   passengers: List<Passenger> = [],
   deadline: Moment? = none,  // The bell sets this, for the present stage only.
+  rematch_code: Text? = none,
 }
 
 pub fn Ride.carries(self, id: Str) -> Bool { @passengers.any(it => it.id == id) }

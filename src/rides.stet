@@ -15,6 +15,7 @@ pub data RideView {
   stage: Stage,
   has_last_whiff: Bool,
   has_bell_rung: Bool,
+  has_open_rematch: Bool,
   secrets: Secrets,
   is_win: Bool?,  // This is none until the search.
 }
@@ -38,6 +39,7 @@ export query show(user: User, db: State, code: Text) -> RideView {
     stage: ride.stage,
     has_last_whiff: ride.has_last_whiff,
     has_bell_rung: ride.deadline is not none,
+    has_open_rematch: access.open_rematch(db, ride) is not none,
     secrets,
     is_win: is_win_for(user.id, ride.stage, secrets),
   }

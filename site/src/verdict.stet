@@ -1,5 +1,7 @@
 // How the search turned out. This takes the ticket's place once nothing is secret.
+import router
 import ../../share/bus { Seat }
+import ../../src/boarding
 import ../../src/rides { RideView }
 
 pub view Verdict(ride: RideView, searched: Seat) {
@@ -34,6 +36,15 @@ pub view Verdict(ride: RideView, searched: Seat) {
           "Named by {accusers.join(", ")}."
         }
       </p>
+      <button
+        class="primary"
+        on.click={
+          code = await Server.boarding.ride_again(ride.code)
+          router.push("/rides/{code}")
+        }
+      >
+        if ride.has_open_rematch { "Join the next ride" } else { "Ride again" }
+      </button>
     </div>
     <img src="/durian.svg" alt="" class.caught={fruit == searched}/>
   </section>

@@ -1,0 +1,47 @@
+import tasks
+import test_tabs
+import server/scenarios
+import ../share/bus { seat }
+import ./account { joined }
+import ./boarding
+import ./main { play }
+import ./party { Party, on_the_road }
+
+with scenarios
+
+test "friends who all ask for a rematch at once end up on one bus, and a stranger doesn't" {
+  play(() => {
+    party = on_the_road()
+    again = Server.boarding.ride_again(party.code)
+    expect party.host().send(again) fails e and e.message == "This ride isn't over yet."
+
+    party.play_out(is_found: true)
+    codes = tasks.map_index(3, i => party.clients[i].send(again))
+    expect Set.of(codes).size == 1 and codes[0] != party.code
+    expect joined("Mal").send(again) fails e and e.kind is :not_found
+    expect Party { ..party, code: codes[0] }.seating().size == 3
+  })
+}
+
+test "a rematch keeps the regulars and the house rule, and is offered to the others"
+    with test_tabs {
+  play(() => {
+    party = Party(["Ann", "Bo"])
+    party.host().send(Server.boarding.add_regular(party.code))
+    party.host().send(Server.boarding.set_last_whiff(party.code, true))
+    party.depart()
+    party.pass_stops(4)
+    for name in party.names { party.vote(name, seat("1A")) }
+
+    // One that's been canceled doesn't stand in the way of another.
+    party.host()
+      .send(Server.boarding.cancel(party.host().send(Server.boarding.ride_again(party.code))))
+
+    (ann, bo) = (party.open("Ann"), party.open("Bo"))
+    bo.click("Ride again")
+    expect bo.is_checked("One last whiff") and bo.is_visible("Take Auntie Mei off the bus")
+    scenarios.wait(2s)
+    ann.click("Join the next ride")
+    expect ann.address() == bo.address() and ann.is_visible("3 of 10")
+  })
+}
