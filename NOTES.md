@@ -42,4 +42,5 @@ The game:
 - Each bus has a chat, which keeps its latest 200 messages.
 - The host can add regulars, whom the app plays. One may be the smuggler, and each knows only what a person in their seat would. They take their turns first, and vote just after the first person does.
 - After the search, the first to press "Ride again" hosts a new ride, with the same regulars and house rule. The others are offered a place on it until it leaves.
+- The first screen lists someone's latest 50 rides, and ranks the people on the finished ones by wins.
 - An account is a name and a password. The app sends no mail, and has no staff.

@@ -20,7 +20,14 @@ pub data RideView {
   is_win: Bool?,  // This is none until the search.
 }
 
-pub data RideSummary { key code: Text, opened_at: Moment, names: List<Text> }
+pub data RideSummary {
+  key code: Text,
+  opened_at: Moment,
+  names: List<Text>,
+  stage: Stage,
+  is_my_turn: Bool,
+  is_win: Bool?,
+}
 
 fn is_win_for(passenger_id: Str, stage: Stage, secrets: Secrets) -> Bool? {
   :over(searched) = stage else return none
@@ -50,5 +57,8 @@ export query mine(user: User, db: State) -> List<RideSummary> {
     code,
     opened_at: ride.opened_at,
     names: ride.passengers.map(it => it.name),
+    stage: ride.stage,
+    is_my_turn: ride.passengers[ride.place_of(user.id)].is_awaited(ride.stage),
+    is_win: is_win_for(user.id, ride.stage, access.secrets(db, user, code)),
   })
 }

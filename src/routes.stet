@@ -6,6 +6,7 @@ import ./bell
 import ./boarding
 import ./chat
 import ./rides
+import ./standings
 import ./state { database }
 import ./turns
 
@@ -18,6 +19,7 @@ pub fn add(edit router: backend.Router) {
   boarding.add_routes(edit router)
   chat.add_routes(edit router)
   rides.add_routes(edit router)
+  standings.add_routes(edit router)
   turns.add_routes(edit router)
   backend.add_sign_out(edit router, database)
 }

@@ -4,10 +4,14 @@ import router
 import widgets/relative_time { RelativeTime }
 import ../../src/boarding
 import ../../src/rides { RideSummary }
+import ../../src/standings
 import ./layout { Shell }
+import ./route_sign
+import ./standings_table { StandingsTable }
 
 view HomeScreen() at "/" in Shell {
   live my_rides = await Server.rides.mine()
+  live friends = await Server.standings.among_friends()
 
   <main class="flow">
     <header>
@@ -25,6 +29,14 @@ view HomeScreen() at "/" in Shell {
         <ul class="list">
           for ride in @my_rides { <RideRow ride={ride}/> }
         </ul>
+      </section>
+      <section>
+        <h2>"Best noses"</h2>
+        if @friends.is_empty() {
+          <p class="empty">"Finish a ride to see how you and your friends compare."</p>
+        } else {
+          <StandingsTable rows={@friends}/>
+        }
       </section>
     </div>
   </main>
@@ -81,6 +93,12 @@ view RideRow(ride: RideSummary) {
       <a href="/rides/{ride.code}">{ride.names.join(", ")}</a>
       <small>"Bus {ride.code} · " <RelativeTime at={ride.opened_at} is_past={true}/></small>
     </div>
+    match ride.is_win {
+      some(true) => <span class="badge success">"Won"</span>
+      some(false) => <span class="badge">"Lost"</span>
+      none if ride.is_my_turn => <span class="badge warning">"Your turn"</span>
+      none => <span class="badge">{route_sign.describe(ride.stage)}</span>
+    }
   </li>
 }
 

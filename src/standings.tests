@@ -1,0 +1,47 @@
+import test_tabs { css }
+import server/scenarios
+import ./boarding
+import ./main { play }
+import ./party { Party, on_the_road }
+
+with scenarios, test_tabs
+
+fn next_ride(party: Party) -> Party {
+  scenarios.wait(1m)
+  codes = party.clients.map(it => it.send(Server.boarding.ride_again(party.code)))
+  rematch = Party { ..party, code: codes[0] }
+  rematch.depart()
+  rematch
+}
+
+test "the first screen counts a catch and a getaway, but not a ride that's under way" {
+  play(() => {
+    caught = on_the_road()
+    caught.pass_stops(4)
+    [sleuth, bystander] = caught.innocents() else never
+    (culprit, fruit) = (caught.smuggler(), caught.trail()[4])
+    for (name, suspect) in [(sleuth, culprit), (bystander, sleuth), (culprit, sleuth)] {
+      caught.vote(name, fruit, suspect: suspect)
+    }
+
+    escaped = next_ride(caught)
+    escaped.play_out(is_found: false)
+    next_ride(escaped).pass_stops(1)
+
+    ann = caught.host().open_tab("/")
+    rows = ann.texts(css(".standings tbody tr > *")).chunks(5).map(it => it.join(" "))
+    expected = caught.names.map(name => {
+      getaways = if name == escaped.smuggler() { 1 } else { 0 }
+      wins = getaways + if name == culprit { 0 } else { 1 }
+      "{name} 2 {wins} {getaways} {if name == sleuth { 1 } else { 0 }}"
+    })
+
+    expect rows.sorted() == expected
+    expect ann.texts(css(".list .badge")) == [
+      "Your turn",
+      if escaped.smuggler() == "Ann" { "Won" } else { "Lost" },
+      if culprit == "Ann" { "Lost" } else { "Won" },
+    ]
+    expect Party(["Mal"]).host().send(Server.standings.among_friends()).is_empty()
+  })
+}
