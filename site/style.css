@@ -12,7 +12,7 @@
   --bus-floor: #fffaea;
   --windshield: #a9d8e0;
   --seat: #cfdde3;
-  --seat-possible: #a9d14e;
+  --seat-possible: #b5da62;
   --seat-text: #2c4c52;
   --ticket: #fdeeb8;
 }
@@ -32,6 +32,7 @@
 
 .list > li { align-items: center; gap: 0.75rem }
 .brand img { width: 2rem; height: 2rem }
+.badge { flex: none }
 .eyebrow { font: 700 0.75rem var(--font-sans); letter-spacing: 0.07em; text-transform: uppercase; opacity: 0.8 }
 
 /* A reading, which gets darker and hotter as the smell gets stronger. */
@@ -68,6 +69,7 @@
   gap: 1rem;
   width: 100%;
   max-width: 82rem;
+  scroll-margin-top: 5rem;
   margin-inline: auto;
   padding: 1rem;
 }

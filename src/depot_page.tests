@@ -24,7 +24,7 @@ test "a vote on the diagram catches the smuggler, and everyone is shown the frui
       "You win!",
       "{smuggler} is caught!",
       "The conductor searched {fruit}, and there was the durian.",
-      "Named by {second}.",
+      "{second} knew it all along.",
     ]
     expect tab.name_of(seat_button(fruit)).ends_with("2 votes, searched, the durian")
     expect tab.name_of(seat_button(bare)).ends_with("1 vote")
@@ -50,6 +50,15 @@ test "a bare seat lets the smuggler get away" {
       "The conductor searched {trail[3].label()}, but the durian was under {trail[4].label()}.",
       "Nobody named the smuggler.",
     ]
+  })
+}
+
+test "a tie is explained" {
+  play(() => {
+    party = on_the_road()
+    party.pass_stops(4)
+    for name in party.names { party.vote(name, party.view(name).me.seat) }
+    expect party.open("Ann").has_text(css(".verdict"), "The vote was tied, so lots were drawn.")
   })
 }
 

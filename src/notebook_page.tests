@@ -21,6 +21,7 @@ test "the green seats follow your own nose and whoever you believe, and show up 
     ann.click("Take a peek")
     by_nose = all_seats.map(it => it.label()).filter(it => smell_between("1A", it) == anns)
     expect green_seats(ann) == by_nose
+    expect ann.has_text(css(".notebook"), "{by_nose.size} green seat")
     ann.click("Believe Bo")
     expect green_seats(ann) == by_nose.filter(it => smell_between("5D", it) == bos)
 

@@ -64,7 +64,7 @@ fn bluffs(fruit: Seat, others: [Passenger]) -> List<Vote> {
 fn theories(smelled: List<clues.Clue>, others: [Passenger]) -> List<Vote> {
   found = others.flat_map(suspect => {
     hearsay = others.filter(it => it.id != suspect.id).flat_map(clues.announced_by)
-    clues.possible_seats(hearsay + smelled, stop_count)
+    clues.possible_seats(hearsay + copy smelled, stop_count)
       .map(seat => Vote { seat, suspect_id: suspect.id })
   })
 

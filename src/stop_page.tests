@@ -32,6 +32,8 @@ test "each ticket has its owner's role and true reading, and only one diagram ha
       ]
       expect tab.texts(css(".whiff .smell")) == ["{reading}"]
       expect tab.has_text(css(".whiff"), "{distance[reading]} {own_seat}.")
+      first_reading = smell_between(own_seat, party.trail()[0].label())
+      expect tab.texts(css(".earlier > span")) == ["{first_reading} {own_seat}"]
       expect tab.has_text(css(".role"), "It's under {fruit}.") == (name == smuggler)
       expect tab.name_of(seat_button(fruit)).contains("the durian") == (name == smuggler)
       expect tab.is_visible(css(".fruit")) == (name == smuggler)
@@ -106,6 +108,10 @@ test "the smuggler has to pick a slide, and the next stop starts with a fresh fo
     expect tab.is_visible("Stop 2 of 4") and tab.has_text(css(".role"), "under {ways[1].label()}")
     expect tab.is_disabled("Take my turn") and tab.value("Next seat") == ""
     expect tab.has_text(css(".whiff"), "3B.")
+
+    party.take_turn(party.smuggler())
+    next = party.trail()[2].label()
+    expect becomes_true(2s, () => tab.has_text(css(".role"), "It will slide to {next}"))
   })
 }
 

@@ -81,12 +81,12 @@
 .name {
   position: absolute;
   bottom: -0.5cqw;
-  max-width: 100%;
-  padding: 0 1.8cqw;
+  max-width: 108%;
+  padding: 0 1.2cqw;
   overflow: hidden;
   border-radius: 3cqw;
   background: var(--card);
-  font-size: 3.6cqw;
+  font-size: 3.4cqw;
   font-weight: 600;
   line-height: 1.45;
   text-overflow: ellipsis;
@@ -98,7 +98,7 @@
   position: absolute;
   width: 12cqw;
   translate: -90% -40%;
-  filter: drop-shadow(0 0 1.2cqw #d9f04a);
+  filter: drop-shadow(0 0 0.4cqw #fff) drop-shadow(0 0 0.8cqw #fff);
   pointer-events: none;
 }
 

@@ -17,7 +17,7 @@ pub view HowToPlay() {
       </li>
       <li>
         <strong>"The fruit keeps moving."</strong>
-        "After every sniff, even the last, the smuggler slides it one seat forward, back, left or right."
+        "As the bus leaves each stop, even the last, the smuggler slides it one seat forward, back, left or right."
       </li>
       <li>
         <strong>"After four stops, vote."</strong>

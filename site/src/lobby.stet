@@ -38,7 +38,7 @@ view Invitation(code: Text) {
 
   <section class="ticket row">
     <div>
-      <h2 class="eyebrow">"Friends board with this code"</h2>
+      <h2 class="eyebrow">"Boarding code"</h2>
       <p class="ride-code">{code}</p>
     </div>
     <button class="end" on.click={copy_link()}><Icon name={icons.link}/>"Copy link"</button>

@@ -14,8 +14,15 @@ view RideScreen(code: Text) at "/rides/{code}" in Shell {
   var is_peeking = false
   var believed = Set<Text>()
 
+  // On a phone, the form for a turn is a long way below the next stage's news.
+  task show_news {
+    restart on @progress
+
+    Window.scroll_to("ride")
+  }
+
   <title>"{@progress} · Bus {@ride.code}"</title>
-  <main class="ride">
+  <main id="ride" class="ride">
     <RouteSign stage={@ride.stage}/>
     if @ride.stage == :boarding {
       <Lobby ride={@ride}/>

@@ -9,7 +9,7 @@ pub view StandingsTable(rows: List<Standing>) {
     data_table.column("getaways", "Got away"),
     data_table.column("unmaskings", "Named"),
   ]
-  live table = data_table.table(rows, row => row.name, @columns, default_sort: "-wins,name")
+  live table = data_table.table(rows, row => row.name, @columns, default_sort: "-wins")
 
   <data_table.Table table={@table} label="Standings" cards={false} class="standings"/>
   if @table.page_count > 1 { <data_table.Footer table={@table}/> }

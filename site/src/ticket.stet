@@ -16,6 +16,7 @@ pub view Ticket(ride: RideView, edit is_peeking: Bool) {
     if @is_peeking {
       <Role ride={ride}/>
       <Whiff ride={ride}/>
+      if ride.stage.leg() > 0 { <EarlierWhiffs ride={ride}/> }
     } else {
       <div class="row">
         <p>"Make sure that nobody can see your screen."</p>
@@ -31,7 +32,11 @@ view Role(ride: RideView) {
   <p class="role">
     if ride.secrets.durian is some(durian) {
       <strong>"You brought the durian."</strong>
-      " It's under {durian.trail[ride.stage.leg()].label()}. You win if the search at the Depot misses it."
+      " It's under {durian.trail[ride.stage.leg()].label()}."
+      if durian.trail.get(ride.stage.leg() + 1) is some(next) {
+        " It will slide to {next.label()} as the bus leaves."
+      }
+      " You win if the search at the Depot misses it."
     } else {
       <strong>"You're an innocent passenger."</strong>
       " You win if the search at the Depot finds the durian."
@@ -50,4 +55,14 @@ view Whiff(ride: RideView) {
       "The fruit is {smell.distance(reading)} {ride.me.seat_at(leg).label()}."
     </p>
   </div>
+}
+
+// The logbook has only what they announced, which may not be what they smelled.
+view EarlierWhiffs(ride: RideView) {
+  <p class="earlier">
+    "Earlier:"
+    for stop, reading in ride.secrets.readings[..ride.stage.leg()] key stop {
+      <span><SmellChip reading={reading}/> " {ride.me.seat_at(stop).label()}"</span>
+    }
+  </p>
 }

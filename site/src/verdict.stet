@@ -1,6 +1,7 @@
 // How the search turned out. This takes the ticket's place once nothing is secret.
 import router
-import ../../share/bus { Seat }
+import ../../share/bus { Seat, all_seats }
+import ../../share/passenger { votes_for }
 import ../../src/boarding
 import ../../src/rides { RideView }
 
@@ -8,6 +9,8 @@ pub view Verdict(ride: RideView, searched: Seat) {
   durian = ride.secrets.durian else return
   fruit = durian.trail.last() else return
   smuggler = ride.passengers.first_where(it => it.id == durian.smuggler_id) else return
+  top_count = votes_for(searched, ride.passengers)
+  is_tie = all_seats.count(seat => votes_for(seat, ride.passengers) == top_count) > 1
   accusers = ride.passengers.filter(it => it.vote?.suspect_id == smuggler.id).map(it => it.name)
 
   <section class="ticket verdict">
@@ -23,6 +26,7 @@ pub view Verdict(ride: RideView, searched: Seat) {
         }
       </h2>
       <p>
+        if is_tie { "The vote was tied, so lots were drawn. " }
         if fruit == searched {
           "The conductor searched {searched.label()}, and there was the durian."
         } else {
@@ -33,7 +37,7 @@ pub view Verdict(ride: RideView, searched: Seat) {
         if accusers.is_empty() {
           "Nobody named the smuggler."
         } else {
-          "Named by {accusers.join(", ")}."
+          "{accusers.join(", ")} knew it all along."
         }
       </p>
       <button
