@@ -28,6 +28,7 @@ pub fn possible_seats(clues: [Clue], leg: Size) -> List<Seat> {
   )
   if leg == 0 { return fitting }
 
+  // allow(may-not-terminate): It counts down to the first of five legs.
   earlier = possible_seats(clues, leg - 1)
   fitting.filter(fruit => earlier.any(it => steps(it, fruit) == 1))
 }

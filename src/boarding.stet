@@ -112,6 +112,6 @@ export mutation cancel(user: User, edit db: State, code: Text) {
 export mutation depart(user: User, edit db: State, code: Text) {
   var ride = access.hosted_ride(db, user, code)
   ride.depart()
-  db.hide_durian(code, Durian.deal(ride))
+  db.add_durian(code, Durian.deal(ride))
   driver.arrive(edit db, code, ride)
 }

@@ -1,8 +1,11 @@
 // What the app does for the regulars, and for players who aren't there. These functions can look at
 // the durian, so they save the ride themselves, and return nothing.
+import ../share/route { Stop }
+import ./durian { Durian }
 import ./lots
 import ./regulars
 import ./ride { Ride }
+import ./ride_rules
 import ./state { State }
 
 // Call this whenever the bus may have come to a new stop.
@@ -15,18 +18,24 @@ pub fn arrive(edit db: State, code: Str, take ride: Ride) {
     durian.slide(copy durian.smuggler_id, lots.draw(durian.seat().neighbors()))
   }
 
-  if ride.stage is :at_stop(stop) {
-    for place, regular in copy ride.passengers {
-      if not regular.is_regular or not regular.is_awaited(ride.stage) { continue }
-      secrets = durian.shown_to(regular, ride)
-      announced = regulars.choose_reading(regular, secrets, stop)
-      ride.take_turn(place, stop, announced, regulars.choose_seat(regular, ride, stop))
-      durian.slide(regular.id, regulars.choose_slide(secrets))
-    }
-  }
-
+  if ride.stage is :at_stop(stop) { play_regulars(edit ride, edit durian, stop) }
   db.hide_durian(code, durian)
   db.rides.put(code, ride)
+}
+
+fn play_regulars(edit ride: Ride, edit durian: Durian, stop: Stop) {
+  on_arrival = copy ride.passengers
+  for place, regular in on_arrival {
+    invariant ride.passengers.size == on_arrival.size
+    invariant every i, it in on_arrival { it.is_regular or ride.passengers[i] == it }
+    invariant ride_rules.slides_one_seat(old durian, durian)
+
+    if not regular.is_regular or not regular.is_awaited(ride.stage) { continue }
+    secrets = durian.shown_to(regular, ride)
+    announced = regulars.choose_reading(regular, secrets, stop)
+    ride.take_turn(place, stop, announced, regulars.choose_seat(regular, ride, stop))
+    durian.slide(regular.id, regulars.choose_slide(secrets))
+  }
 }
 
 // Call this after a person's vote. The regulars wait for the first of those, so that people lead.

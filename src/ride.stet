@@ -28,16 +28,20 @@ pub fn Ride.check_is_boarding(self) {
   if @stage != :boarding { fail calls.invalid("The bus has already left.") }
 }
 
-// Seats a newcomer as far from the others as it can, until the host says otherwise.
 pub fn Ride.board(edit self, id: Str, name: Str, is_regular: Bool = false) {
   if @carries(id) { return }
   @check_is_boarding()
   if @passengers.size >= max_passengers { fail calls.invalid("That bus is full.") }
+  @passengers.push(Passenger { id, name, is_regular, seat: @loneliest_seat() })
+}
 
-  free_seats = all_seats.filter(seat => @passengers.all(it => it.seat != seat))
-  seat = free_seats.max_by(seat => @passengers.map(it => steps(seat, it.seat)).min() else 0)
+// A newcomer sits as far from the others as they can, until the host says otherwise.
+fn Ride.loneliest_seat(self) -> Seat {
+  claim every it in @passengers { it.seat != result }
+
+  empty_seats = all_seats.filter(seat => @passengers.all(it => it.seat != seat))
+  empty_seats.max_by(seat => @passengers.map(it => steps(seat, it.seat)).min() else 0)
     else panic("there are more seats than passengers")
-  @passengers.push(Passenger { id, name, is_regular, seat })
 }
 
 pub fn Ride.let_off(edit self, id: Str) {
@@ -152,7 +156,8 @@ pub fn Ride.leave_stragglers(edit self, place: Size, now: Moment) {
 }
 
 fn silent_if_late(passenger: Passenger, stop: Stop) -> Passenger {
-  if passenger.turns.size != stop { return passenger }
+  if passenger.turns.size > stop { return passenger }
+  if passenger.turns.size < stop { panic("everyone has a turn for each earlier stop") }
   Passenger {
     ..passenger,
     turns: passenger.turns + [Turn { seat: passenger.seat, announced: none }],

@@ -77,10 +77,14 @@ pub fn searches_top_seat(was: Ride, now: Ride) -> Bool {
 
 pub fn slides_one_seat(was: Durian, now: Durian) -> Bool {
   size = was.trail.size
-  now.trail == was.trail
-    or (now.trail.size == size + 1
-      and now.trail[..size] == was.trail
-      and steps(now.trail[size - 1], now.trail[size]) == 1)
+  now.trail.size >= size
+    and (every i in 0..size { now.trail[i] == was.trail[i] })
+    and (every i in size..now.trail.size { steps(now.trail[i - 1], now.trail[i]) == 1 })
+}
+
+pub fn slides_once_a_turn(ride: Ride, durian: Durian?) -> Bool {
+  fruit = durian else return ride.stage == :boarding
+  ride.passengers.any(it => it.id == fruit.smuggler_id and fruit.trail.size == it.turns.size + 1)
 }
 
 pub fn keeps_one_smuggler(was: Durian?, now: Durian?, ride: Ride?) -> Bool {

@@ -38,6 +38,11 @@ pub type State {
 
 pub State is store.Tables
 
+// This panics if the ride already has one.
+pub fn State.add_durian(edit self, code: Str, take durian: Durian) {
+  @durians.insert(code, Private(code, durian))
+}
+
 pub fn State.hide_durian(edit self, code: Str, take durian: Durian) {
   @durians.put(code, Private(code, durian))
 }
@@ -59,42 +64,49 @@ pub const store_options: saved_state.Options = saved_state.Options {
 pub State is saved_state.Stored {
   keeps_members = true
 
-  // This runs after every change, whichever mutation made it. If a rule is broken, nothing is
-  // saved.
+  // This runs after every change, whichever mutation made it, and nothing is saved if a rule is
+  // broken. Each `proved require` has the prover show that no mutation can break that rule.
   fn rules(before: State, after: State, edit tx: saved_state.Tx) {
     State { names, rides, messages, durians } = after
 
     only_own_name = names.all_changes(before.names, (id, _, _) => id == tx.user_id)
-    tx.guard_rule("nobody can set someone else's name", only_own_name)
+    kept_names = tx.keeps_rule("nobody can set someone else's name", only_own_name)
+    proved require kept_names
 
-    is_author = messages.all_changes(
-      before.messages,
-      (_, _, now) => now is none or now?.author_id == tx.user_id,
-    )
-    tx.guard_rule("nobody can put words in someone else's mouth", is_author)
+    is_author = messages.all_changes(before.messages, (_, _, now) => {
+      now is none or now?.author_id == tx.user_id
+    })
+
+    kept_authors = tx.keeps_rule("nobody can put words in someone else's mouth", is_author)
+    proved require kept_authors
 
     is_host = rides.all_new_values(before.rides, ride => ride.host_id, id => id == tx.user_id)
-    tx.guard_rule("a ride's host is whoever opened it", is_host)
+    kept_hosts = tx.keeps_rule("a ride's host is whoever opened it", is_host)
+    proved require kept_hosts
 
-    seats_are_apart = rides.all_changes(before.rides, (_, was, now) => {
+    // A proof starts from any rows at all, so this lets off a ride that was already wrong.
+    are_apart = rides.all_changes(before.rides, (_, was, now) => {
       now.map(ride_rules.has_a_seat_each) != false or was.map(ride_rules.has_a_seat_each) == false
     })
 
-    tx.guard_rule("no two people have the same seat", seats_are_apart)
+    kept_seats = tx.keeps_rule("no two people have the same seat", are_apart)
+    proved require kept_seats
 
     host_arranges = rides.all_changes(before.rides, (_, was, now) => {
       ride_rules.leaves_seating_to_host(was else return true, now, tx.user_id)
     })
 
-    tx.guard_rule("only the host arranges, starts or cancels a ride", host_arranges)
+    kept_seating = tx.keeps_rule("only the host arranges, starts or cancels a ride", host_arranges)
+    proved require kept_seating
 
     doors_stay_shut = rides.all_changes(before.rides, (_, was, now) => {
       ride_rules.keeps_doors_shut(was else return true, now)
     })
 
-    tx.guard_rule("nobody gets on or off once the bus has left", doors_stay_shut)
+    kept_doors = tx.keeps_rule("nobody gets on or off once the bus has left", doors_stay_shut)
+    proved require kept_doors
 
-    turns_are_personal = rides.all_changes(before.rides, (_, was, now) => {
+    is_own_turn = rides.all_changes(before.rides, (_, was, now) => {
       ride_rules.keeps_turns_personal(
         was else return true,
         now else return true,
@@ -103,38 +115,46 @@ pub State is saved_state.Stored {
       )
     })
 
-    tx.guard_rule(
-      "nobody plays twice, plays for someone else or takes a turn back",
-      turns_are_personal,
-    )
+    kept_turns =
+      tx.keeps_rule("nobody plays twice, plays for someone else or takes a turn back", is_own_turn)
+    proved require kept_turns
 
     follows_route = rides.all_changes(before.rides, (_, was, now) => {
       ride_rules.follows_route(was else return true, now else return true, tx.now)
     })
 
-    tx.guard_rule("the vote comes after everyone's turn at four stops", follows_route)
+    kept_route = tx.keeps_rule("the vote comes after everyone's turn at four stops", follows_route)
+    proved require kept_route
 
-    searches_top_seat = rides.all_changes(before.rides, (_, was, now) => {
+    is_top_seat = rides.all_changes(before.rides, (_, was, now) => {
       ride_rules.searches_top_seat(was else return true, now else return true)
     })
 
-    tx.guard_rule("one seat is searched, and none has more votes", searches_top_seat)
+    kept_search = tx.keeps_rule("one seat is searched, and none has more votes", is_top_seat)
+    proved require kept_search
 
-    has_one_smuggler = durians.all_changes(before.durians, (code, _, _) => {
-      ride_rules.keeps_one_smuggler(
-        before.uncover_durian(code),
-        after.uncover_durian(code),
-        rides.get(code),
-      )
+    has_smuggler = durians.all_changes(before.durians, (code, _, _) => {
+      (was, now) = (before.uncover_durian(code), after.uncover_durian(code))
+      ride_rules.keeps_one_smuggler(was, now, rides.get(code))
     })
 
-    tx.guard_rule("the smuggler is on the bus, and never changes", has_one_smuggler)
+    kept_smuggler = tx.keeps_rule("the smuggler is on the bus, and never changes", has_smuggler)
+    proved require kept_smuggler
 
     slides_one_seat = durians.all_changes(before.durians, (code, _, _) => {
-      was = before.uncover_durian(code) else return true
-      ride_rules.slides_one_seat(was, after.uncover_durian(code) else return true)
+      (was, now) = (before.uncover_durian(code), after.uncover_durian(code))
+      ride_rules.slides_one_seat(was else return true, now else return true)
     })
 
-    tx.guard_rule("the fruit slides one seat at a time", slides_one_seat)
+    kept_slides = tx.keeps_rule("the fruit slides one seat at a time", slides_one_seat)
+    proved require kept_slides
+
+    is_in_step = rides.all_changes(before.rides, (code, _, _) => after.is_in_step(code))
+      and durians.all_changes(before.durians, (code, _, _) => after.is_in_step(code))
+    tx.guard_rule("the fruit slides once for each of the smuggler's turns", is_in_step)
   }
+}
+
+fn State.is_in_step(self, code: Str) -> Bool {
+  ride_rules.slides_once_a_turn(@rides.get(code) else return true, @uncover_durian(code))
 }

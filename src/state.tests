@@ -6,11 +6,13 @@ import ../share/route { Stage }
 import ./ride { sample_ride }
 
 // Returns the name of the rule that `user_id` would break by this edit, or "" if there's none. The
-// edit is made to the sample ride, on which Bo has the durian under 2B once the bus has left.
+// edit is made to the sample ride, on which Bo has the durian, starting under 2B.
 fn broken_by(user_id: Str, stage: Stage, make_edit: fn(edit State)) -> Text {
   var before = State {}
   before.rides.put("BUS", sample_ride(stage))
-  if stage != :boarding { put_durian(edit before, "bo", ["2B"]) }
+  if stage != :boarding {
+    put_durian(edit before, "bo", ["2B", "2C", "2B", "2C", "2B"][..stage.leg() + 1])
+  }
 
   var after = copy before, tx = saved_state.fake_tx(user_id, Moment.epoch())
   make_edit(edit after)
@@ -124,4 +126,11 @@ test "without a bell, nobody is marked as silent or loses their vote" {
     .contains("someone else")
   expect broken_on_ride("bo", :voting, ride => { ride.stage = :over(seat("2B")) })
     .contains("everyone's turn")
+}
+
+test "the fruit slides once for each of the smuggler's turns" {
+  (rule, turn) = ("once for each", Turn { seat: seat("3B"), announced: 0 })
+  expect broken_by("bo", :at_stop(0), db => put_durian(edit db, "bo", ["2B", "2C"])).contains(rule)
+  expect broken_on_ride("bo", :at_stop(0), ride => ride.passengers[1].turns.push(turn))
+    .contains(rule)
 }
