@@ -19,6 +19,8 @@ pub const all_seats: List<Seat> = List.filled_by(row_count * column_count, index
   column: index % column_count,
 })
 
+pub proof fn is_listed(seat: Seat) { claim all_seats.has(seat) }
+
 // The name that's printed on the seat, from 1A to 5D.
 pub fn Seat.label(self) -> Text { "{@row + 1}{Char("ABCD"[@column])}" }
 

@@ -45,6 +45,9 @@ pub fn Durian.slide(edit self, passenger_id: Str, to: Seat?) {
 
 pub fn Durian.shown_to(self, passenger: Passenger, ride: Ride) -> Secrets {
   claim (result.durian is not none) == (passenger.id == @smuggler_id or ride.stage is :over(_))
+  claim every leg, reading in result.readings {
+    reading == true_reading(passenger.seat_at(leg), @trail[leg])
+  }
 
   has_extra = ride.has_last_whiff and ride.stage is :voting | :over(_)
   reading_count = ride.stage.stops_reached() + if has_extra { 1 } else { 0 }

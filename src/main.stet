@@ -15,6 +15,7 @@ import server/saved_state
 import ./access
 import ./driver
 import ./routes
+import ./secrecy  // so that its proof is checked
 import ./state { database }
 
 // Nothing else can look at a saved durian, including code that's added later.

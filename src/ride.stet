@@ -78,6 +78,12 @@ pub fn Ride.depart(edit self) {
 // This is all of a turn that's public. It isn't told who the smuggler is, so can't treat them
 // differently.
 pub fn Ride.take_turn(edit self, place: Size, stop: Stop, announced: Reading, seat: Seat) {
+  require place < @passengers.size
+
+  // Nobody is refused for what they announce, so anyone whose turn it is can lie and stay put.
+  spec me = old @passengers[place]
+  claim if old @stage == :at_stop(stop) and me.turns.size == stop and seat == me.seat { succeeds }
+
   if @stage != :at_stop(stop) { fail calls.invalid("The bus isn't at that stop now.") }
   if @passengers[place].turns.size != stop {
     fail calls.invalid("You've already had your turn at this stop.")
