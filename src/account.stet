@@ -3,6 +3,7 @@ import calls
 import unicode
 import server/backend { Password, Session, User }
 import ./access
+import ./regulars
 import ./state { database, State }
 
 pub type UserName = state.UserName
@@ -12,6 +13,8 @@ export query my_name(user: User, db: State) -> Text { access.own_name(db, user) 
 // The name that someone signs in with is also what the others see, so no two players share one.
 export mutation join(edit session: Session, name: UserName, password: Password) by anyone {
   trimmed = UserName.of(unicode.trim(name)) else fail calls.invalid("Enter a name.", field: "name")
+  if regulars.is_regulars_name(trimmed) { fail calls.invalid("That name is taken.", field: "name") }
+
   backend.sign_up(edit session, trimmed, password, database, (draft, user) => {
     draft.state.names.insert(user.id, trimmed)
   })

@@ -41,7 +41,7 @@ test "signing in takes the right password, which its owner can change" with scen
 test "a name that's taken is refused, whatever its case or spaces" with scenarios, test_tabs {
   play(() => {
     (_, tab) = (joined("Ann"), open_tab("/"))
-    join_by_form(tab, " ANN ")
+    join_by_form(tab, each(" ANN ", "auntie mei"))
     expect tab.is_visible("That name is taken.")
     join_by_form(tab, "Ann Lee")
     expect tab.is_visible("Ann Lee's menu")

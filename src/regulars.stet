@@ -1,6 +1,6 @@
 // Regulars are passengers that the app plays, so that one or two people can fill a bus. Each is
 // given only the secrets that a person in their seat would be shown.
-import calls
+import unicode
 import ../share/bus { Reading, Seat, all_seats, column_count, true_reading }
 import ../share/clues
 import ../share/passenger { Passenger, Vote, free_seats, votes_for }
@@ -9,15 +9,19 @@ import ./durian { Secrets }
 import ./lots
 import ./ride { Ride }
 
-// There's one for every place on the bus, so one is always free.
+// There's one for every place on the bus, and no person can take one.
 const names: List<Text> = [
   "Auntie Mei", "Uncle Raj", "Pak Din", "Mrs Tan", "Kak Siti", "Old Lim", "Nurse Joy", "Chef Boon",
   "Lola Bea", "Dr Nair",
 ]
 
+pub fn is_regulars_name(name: Str) -> Bool {
+  names.any(it => unicode.name_key(it) == unicode.name_key(name))
+}
+
 pub fn next_name(ride: Ride) -> Text {
   names.first_where(name => ride.passengers.all(it => it.name != name))
-    else fail calls.invalid("That bus is full.")
+    else panic("the host isn't a regular, so a name is left")
 }
 
 // The smuggler pretends that the fruit is in the mirror image of its seat. That moves one seat at a
