@@ -7,27 +7,14 @@
   --radius: 0.75rem;
   --font-heading: ui-rounded, "Arial Rounded MT Bold", var(--font-sans);
   --font-sign: ui-monospace, "DejaVu Sans Mono", Menlo, Consolas, monospace;
-  --background: #faf7ec;
-  --bus-paint: #f5b921;
-  --bus-floor: #fffaea;
-  --windshield: #a9d8e0;
-  --seat: #cfdde3;
-  --seat-possible: #b5da62;
-  --seat-text: #2c4c52;
-  --ticket: #fdeeb8;
-}
-
-@media (prefers-color-scheme: dark) {
-  :root {
-    --background: #15150f;
-    --bus-paint: #b9861a;
-    --bus-floor: #25241c;
-    --windshield: #37606a;
-    --seat: #323f47;
-    --seat-possible: #476a12;
-    --seat-text: #d3e6e9;
-    --ticket: #36301a;
-  }
+  --background: light-dark(#faf7ec, #15150f);
+  --bus-paint: light-dark(#f5b921, #b9861a);
+  --bus-floor: light-dark(#fffaea, #25241c);
+  --windshield: light-dark(#a9d8e0, #37606a);
+  --seat: light-dark(#cfdde3, #323f47);
+  --seat-possible: light-dark(#b5da62, #476a12);
+  --seat-text: light-dark(#2c4c52, #d3e6e9);
+  --ticket: light-dark(#fdeeb8, #36301a);
 }
 
 .list > li { align-items: center; gap: 0.75rem }
