@@ -43,6 +43,8 @@ test "a name that's taken is refused, whatever its case or spaces" with scenario
     (_, tab) = (joined("Ann"), open_tab("/"))
     join_by_form(tab, each(" ANN ", "auntie mei"))
     expect tab.is_visible("That name is taken.")
+    join_by_form(tab, "Ann/Lee")
+    expect tab.is_visible("Try a name with just letters, digits and spaces.")
     join_by_form(tab, "Ann Lee")
     expect tab.is_visible("Ann Lee's menu")
   })

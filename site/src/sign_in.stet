@@ -56,6 +56,10 @@ view JoinForm() {
       }
 
       if error.code == "taken" { fail calls.invalid("That name is taken.", field: "name") }
+      if error.code == "bad-name" {
+        fail calls.invalid("Try a name with just letters, digits and spaces.", field: "name")
+      }
+
       fail error
     }
   }
