@@ -1,0 +1,90 @@
+#!/usr/bin/env python3
+"""Ten people play a whole ride on the built server, all at once, and it's killed at every stop."""
+import json
+import os
+import subprocess
+import time
+import urllib.request
+import uuid
+from concurrent.futures import ThreadPoolExecutor
+from contextlib import contextmanager
+
+URL = os.environ["URL"].rstrip("/")
+
+
+def new_browser():
+    no_proxy = urllib.request.ProxyHandler({})
+    return urllib.request.build_opener(no_proxy, urllib.request.HTTPCookieProcessor())
+
+
+def wait_until_ready():
+    for _ in range(300):
+        try:
+            return new_browser().open(f"{URL}/healthz", timeout=5).close()
+        except OSError:
+            time.sleep(0.1)
+    raise TimeoutError("The server didn't start.")
+
+
+@contextmanager
+def running_server():
+    server = subprocess.Popen([os.environ["PROGRAM"]])
+    try:
+        wait_until_ready()
+        yield
+    finally:
+        server.kill()
+        server.wait()
+
+
+class Player:
+    def __init__(self, name):
+        self.browser = new_browser()
+        self.call("account/join", name=name, password="a-password")
+
+    def call(self, export, **arguments):
+        headers = {"Content-Type": "application/json", "Idempotency-Key": str(uuid.uuid4())}
+        body = json.dumps(arguments).encode()
+        request = urllib.request.Request(f"{URL}/_calls/{export}", body, headers)
+        with self.browser.open(request, timeout=30) as reply:
+            return json.load(reply)
+
+    def take_turn(self, code, stop):
+        view = self.call("rides/show", code=code)
+        secrets, slide = view["secrets"], None
+        if secrets.get("durian"):
+            fruit = secrets["durian"]["trail"][stop]
+            slide = {**fruit, "row": abs(fruit["row"] - 1)}
+        turn = {"announced": secrets["readings"][stop], "seat": view["me"]["seat"], "slide": slide}
+        self.call("turns/take_turn", code=code, stop=stop, **turn)
+        return slide
+
+
+def all_at_once(players, act):
+    with ThreadPoolExecutor(len(players)) as pool:
+        return list(pool.map(act, players))
+
+
+def check_readings(view):
+    for turn, fruit in zip(view["me"]["turns"], view["secrets"]["durian"]["trail"]):
+        steps = sum(abs(turn["seat"][axis] - fruit[axis]) for axis in ("row", "column"))
+        assert turn["announced"] == max(0, 4 - steps)
+
+
+with running_server():
+    players = [Player(f"Player {number}") for number in range(10)]
+    code = players[0].call("boarding/host")
+    all_at_once(players, lambda player: player.call("boarding/board", code=code))
+    players[0].call("boarding/depart", code=code)
+
+for stop in range(4):
+    with running_server():
+        [last_slide] = filter(None, all_at_once(players, lambda player: player.take_turn(code, stop)))
+
+with running_server():
+    all_at_once(players, lambda player: player.call("turns/vote", code=code, seat=last_slide))
+    views = [player.call("rides/show", code=code) for player in players]
+
+assert sum(view["is_win"] for view in views) == 9
+for view in views:
+    check_readings(view)
