@@ -42,6 +42,8 @@ test "the rules can be read from any screen" {
     ann = Party(["Ann"]).open("Ann")
     ann.click("How to play")
     expect ann.texts(css(".example .smell")).join("") == "23213432232112100100"
+    ann.resize(390, 800)
+    expect not ann.overflows_horizontally(css("dialog"))
     ann.click("Got it")
     expect not ann.is_visible("After four stops, vote.")
   })

@@ -42,6 +42,8 @@ test "the first screen counts a catch and a getaway, but not a ride that's under
       if escaped.smuggler() == "Ann" { "Won" } else { "Lost" },
       if culprit == "Ann" { "Lost" } else { "Won" },
     ]
+    ann.resize(390, 800)
+    expect not ann.overflows_horizontally(css(".standings"))
     expect Party(["Mal"]).host().send(Server.standings.among_friends()).is_empty()
   })
 }

@@ -1,4 +1,5 @@
-.rules { width: 44rem }
+/* The dialog is drawn inside the top bar, whose text doesn't wrap. */
+.rules { width: 44rem; white-space: normal }
 .how-to-play { display: flex; flex-wrap: wrap; align-items: center; justify-content: center; gap: 1.5rem 2rem }
 
 ol { display: grid; flex: 1 1 18rem; gap: 0.9rem; padding-inline-start: 1.5rem }

@@ -3,7 +3,7 @@ import ../../src/standings { Standing }
 
 pub view StandingsTable(rows: List<Standing>) {
   live columns = [
-    data_table.column("name", "Name"),
+    data_table.column("name", "Name", cell_class: "wrap"),
     data_table.column("rides", "Rides"),
     data_table.column("wins", "Wins"),
     data_table.column("getaways", "Got away"),
