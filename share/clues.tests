@@ -1,4 +1,5 @@
 import ./bus { seat }
+import ./passenger { Turn }
 
 fn possible(leg: Size, readings: [(Int, Str, Reading)]) -> Text {
   clues = readings.map(((at, label, reading)) => Clue { leg: at, seat: seat(label), reading })
@@ -21,3 +22,14 @@ test "readings that can't all be true leave no seat, from then on" {
 }
 
 test "with no clues, it could be anywhere" { expect possible_seats([], each(0..5)) == all_seats }
+
+test "a clue is tied to the seat that it came from, and a silent turn gives none" {
+  turns: List<Turn> = [
+    Turn { seat: seat("1A"), announced: none },
+    Turn { seat: seat("2B"), announced: 3 },
+  ]
+  ann = Passenger { id: "ann", name: "Ann", seat: seat("5D"), turns }
+  expect announced_by(ann) == [Clue { leg: 1, seat: seat("2B"), reading: 3 }]
+  expect smelled_by(ann, [4, 1, 0]).map(it => "{it.seat.label()} {it.reading}")
+    == ["1A 4", "2B 1", "5D 0"]
+}

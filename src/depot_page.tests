@@ -1,7 +1,7 @@
 import test_tabs { css }
 import server/scenarios { becomes_true }
 import ./main { play }
-import ./party { Party, on_the_road, seat_button, smell_between }
+import ./party { Party, is_drawn_on, on_the_road, seat_button, smell_between }
 
 with scenarios, test_tabs
 
@@ -29,11 +29,13 @@ test "a vote on the diagram catches the smuggler, and everyone is shown the frui
     expect tab.name_of(seat_button(fruit)).ends_with("2 votes, searched, the durian")
     expect tab.name_of(seat_button(bare)).ends_with("1 vote")
     expect tab.texts(css(".tally")).sorted() == ["1", "2"]
+    expect tab.texts(css(".searched > :first-child")) == [fruit]
     expect becomes_true(2s, () => smugglers_tab.is_visible("You lose"))
 
     for stop in 0..4 {
       tab.click(css("[role=tab]", text: "Stop {stop + 1}"))
       expect tab.name_of(seat_button(trail[stop].label())).ends_with("the durian")
+      expect is_drawn_on(tab, css(".fruit"), trail[stop].label())
     }
   })
 }

@@ -103,3 +103,8 @@ pub fn Party.peek(self, name: Str) -> BrowserTab {
 
 // The target for a seat on the diagram, whoever is in it.
 pub fn seat_button(label: Str) -> Text { css(".seat[aria-label^='{label}']") }
+
+// Whether a rider or the fruit is drawn on this seat.
+pub fn is_drawn_on(tab: BrowserTab, target: Str, label: Str) -> Bool {
+  tab.attribute(target, "style") == tab.attribute(seat_button(label), "style")
+}

@@ -37,6 +37,8 @@ test "the first screen counts a catch and a getaway, but not a ride that's under
     })
 
     expect rows.sorted() == expected
+    wins_shown = ann.texts(css(".standings tbody tr > :nth-child(3)"))
+    expect wins_shown == wins_shown.sorted().reversed()
     expect ann.texts(css(".list .badge")) == [
       "Your turn",
       if escaped.smuggler() == "Ann" { "Won" } else { "Lost" },

@@ -1,7 +1,7 @@
 import test_tabs { css }
 import server/scenarios { becomes_true }
 import ./main { play }
-import ./party { Party, on_the_road, seat_button, smell_between }
+import ./party { Party, is_drawn_on, on_the_road, seat_button, smell_between }
 
 with scenarios, test_tabs
 
@@ -61,14 +61,17 @@ test "the diagram shows announcements and moves, at this stop and at earlier one
     party.take_turn("Cy", announced: 0)
     party.take_turn("Ann", announced: 4)
 
-    cy = party.open("Cy")
+    (cy, anns_rider) = (party.open("Cy"), css(".rider", showing: "Ann"))
     expect cy.texts(css(".route-sign [aria-current]")) == ["Temple Street"]
     expect cy.is_visible("2B, Ann says 4") and cy.is_visible("5D, Bo")
     expect cy.texts(css(".speech")) == ["4"]
+    expect is_drawn_on(cy, anns_rider, "2B")
 
     cy.click(css("[role=tab]", text: "Stop 1"))
     expect cy.is_visible("1A, Ann says 3") and cy.is_visible("2B, Ann is moving here")
     expect cy.texts(css(".speech")) == ["3", "1", "0"]
+    expect is_drawn_on(cy, anns_rider, "1A")
+    expect party.peek("Ann").has_text(css(".earlier"), "1A")
   })
 }
 
@@ -102,6 +105,14 @@ test "the smuggler has to pick a slide, and the next stop starts with a fresh fo
     tab.click("Announce 0")
     tab.type("Next seat", "3B")
     expect tab.is_disabled("Take my turn") and tab.count(css(".slide")) == ways.size
+    from = party.trail()[0]
+    for way in ways {
+      arrow = [["", "↑", ""], ["←", "", "→"], ["", "↓", ""]][way.row - from.row + 1][way.column
+        - from.column
+        + 1]
+      expect tab.texts(css(".slide")).has("{arrow} {way.label()}")
+    }
+
     tab.click("Slide to {ways[1].label()}")
     tab.click("Take my turn")
 
