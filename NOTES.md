@@ -16,7 +16,7 @@ Who may see and do what:
 - A visitor can read the rules, make an account and sign in.
 - Anyone who is signed in can host a ride, or board one that hasn't left if they have its code.
 - Only the people on a bus can see it or act on it.
-- Only the host seats people, takes someone else off, cancels the ride or starts it. The host plays too, and knows no more than anyone else.
+- Only the host seats people, takes someone else off, adds regulars, sets the house rule, cancels the ride or starts it. The host plays too, and knows no more than anyone else.
 - Until the search, only the smuggler is shown where the fruit is, or who the smuggler is.
 - Until the search, nobody is shown what someone else really smelled.
 
@@ -43,4 +43,6 @@ The game:
 - The host can add regulars, whom the app plays. One may be the smuggler, and each knows only what a person in their seat would. They take their turns first, and vote just after the first person does.
 - After the search, the first to press "Ride again" hosts a new ride, with the same regulars and house rule. The others are offered a place on it until it leaves.
 - The first screen lists someone's latest 50 rides, and ranks the people on the finished ones by wins.
-- An account is a name and a password. The app sends no mail, and has no staff.
+- A newcomer is put as far from the others as possible, until the host moves them. Someone whom the host takes off can board again with the code.
+- A ticket, with its role and readings, starts face down each time the ride's page is opened.
+- An account is a name of up to 16 characters, which can't be a regular's, and a password. The app sends no mail, and has no staff.
