@@ -23,7 +23,7 @@ These hold for every mutation (`State.rules` in src/state.stet):
 
 So do these:
 
-- Until the search, the query behind a ride's screen tells an innocent passenger nothing about the fruit or the smuggler but their own readings, and tells a stranger nothing about them at all (src/secrecy.stet). This doesn't cover timing, or what players and regulars choose to announce. The compiler also checks that only five listed functions can look at a saved durian.
+- Until the search, the query behind a ride's screen tells an innocent passenger nothing about the fruit or the smuggler but their own readings, and tells a stranger nothing about them at all (src/secrecy.stet). This doesn't cover timing, or what players and regulars choose to announce, and it's only tested that a turn copies no secret into the public part of a ride. The compiler also checks that only five listed functions can look at a saved durian.
 - A true reading is four minus the row and column steps to the fruit, and never below zero. Which seats you and the fruit were in at that stop is only tested.
 - The function that decides a game gives it to the smuggler just when the searched seat is bare, and otherwise to everyone else.
 - The public half of a turn is never refused for the reading that it announces, if you stay put.
