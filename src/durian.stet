@@ -45,8 +45,18 @@ pub fn Durian.slide(edit self, passenger_id: Str, to: Seat?) {
 
 pub fn Durian.shown_to(self, passenger: Passenger, ride: Ride) -> Secrets {
   claim (result.durian is not none) == (passenger.id == @smuggler_id or ride.stage is :over(_))
+
+  // A reading comes from the seat in that stop's turn, or until they've had it, from their own.
   claim every leg, reading in result.readings {
-    reading == true_reading(passenger.seat_at(leg), @trail[leg])
+    sat_in = if leg < passenger.turns.size { passenger.turns[leg].seat } else { passenger.seat }
+    reading == true_reading(sat_in, @trail[leg])
+  }
+
+  // There's one for each stop so far, and a fifth only by the house rule.
+  claim result.readings.size == match ride.stage {
+    :boarding => 0
+    :at_stop(stop) => stop + 1
+    :voting | :over(_) => if ride.has_last_whiff { 5 } else { 4 }
   }
 
   has_extra = ride.has_last_whiff and ride.stage is :voting | :over(_)

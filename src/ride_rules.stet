@@ -55,6 +55,19 @@ fn has_played_once(was: Passenger, now: Passenger, ride: Ride) -> Bool {
   now.turns.size == stop + 1 and now.turns[..stop] == was.turns and now.vote == was.vote
 }
 
+// True readings are worked out from the seat in each turn, so that has to be where they sat. Nor
+// may they change seats without a turn, since the next one would then record the wrong seat.
+pub fn records_true_seats(was: Ride, now: Ride) -> Bool {
+  now.stage == :boarding or every i in 0..min(was.passengers.size, now.passengers.size) {
+    records_true_seat(was.passengers[i], now.passengers[i])
+  }
+}
+
+fn records_true_seat(was: Passenger, now: Passenger) -> Bool {
+  new_turn = now.turns.get(was.turns.size) else return now.seat == was.seat
+  new_turn.seat == was.seat
+}
+
 // The bus calls at each stop in order, and leaves none before everyone has had their turn.
 pub fn follows_route(was: Ride, now: Ride, time: Moment) -> Bool {
   if now.stage == was.stage { return true }

@@ -119,6 +119,13 @@ pub State is saved_state.Stored {
       tx.keeps_rule("nobody plays twice, plays for someone else or takes a turn back", is_own_turn)
     proved require kept_turns
 
+    has_true_seats = rides.all_changes(before.rides, (_, was, now) => {
+      ride_rules.records_true_seats(was else return true, now else return true)
+    })
+
+    kept_records = tx.keeps_rule("a turn records the seat that it was taken in", has_true_seats)
+    proved require kept_records
+
     follows_route = rides.all_changes(before.rides, (_, was, now) => {
       ride_rules.follows_route(was else return true, now else return true, tx.now)
     })

@@ -85,6 +85,16 @@ test "nobody plays twice, plays for someone else or takes a turn back" {
     .contains(rule)
 }
 
+test "a turn records the seat that it was taken in" {
+  (recorded, moved_to) = (each("1A", "4B"), each("1A", "4B"))
+  broken = broken_on_ride("ann", :at_stop(each(0, 3)), ride => {
+    ride.passengers[0].turns.push(Turn { seat: seat(recorded), announced: 2 })
+    ride.passengers[0].seat = seat(moved_to)
+  })
+
+  expect if recorded == "1A" { broken == "" } else { broken.contains("records the seat") }
+}
+
 test "the vote comes after everyone's turn at four stops" {
   expect broken_on_ride("ann", :at_stop(0), ride => { ride.stage = :at_stop(1) })
     .contains("four stops")
