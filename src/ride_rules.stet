@@ -2,6 +2,7 @@
 // makes the changes, so that a mistake there isn't repeated here.
 import ../share/bus { all_seats, steps }
 import ../share/passenger { Passenger }
+import ../share/route { Stage }
 import ./durian { Durian }
 import ./ride { Ride }
 
@@ -20,22 +21,41 @@ pub fn leaves_seating_to_host(was: Ride, now: Ride?, user_id: Str) -> Bool {
     and ride.passengers.all(it => it.id == user_id or was.passengers.has(it))
 }
 
+// This covers the change in which the bus leaves, too.
 pub fn keeps_doors_shut(was: Ride, now: Ride?) -> Bool {
-  if was.stage == :boarding { return true }
-  ride = now else return false
+  ride = now else return was.stage == :boarding
+  if was.stage == :boarding and ride.stage == :boarding { return true }
   ride.stage != :boarding
     and ride.passengers.size == was.passengers.size
     and every i in 0..was.passengers.size { ride.passengers[i].id == was.passengers[i].id }
 }
 
+// Anyone's change may play for a regular, so a person who became one would lose their turns.
+pub fn keeps_identities(was: Ride, now: Ride) -> Bool {
+  now.stage == :boarding or every i in 0..min(was.passengers.size, now.passengers.size) {
+    now.passengers[i].is_regular == was.passengers[i].is_regular
+      and now.passengers[i].name == was.passengers[i].name
+  }
+}
+
 pub fn keeps_turns_personal(was: Ride, now: Ride, user_id: Str, time: Moment) -> Bool {
-  was.stage == :boarding or every i in 0..min(was.passengers.size, now.passengers.size) {
+  now.stage == :boarding or every i in 0..min(was.passengers.size, now.passengers.size) {
     now.passengers[i] == was.passengers[i]
-      or was.passengers[i].is_regular
+      or (was.passengers[i].is_regular
+        and has_kept_pace(was.passengers[i], now.passengers[i], was.stage, now.stage))
       or (was.passengers[i].id == user_id
         and has_played_once(was.passengers[i], now.passengers[i], was))
       or (is_overdue(was, time) and has_missed_turn(was.passengers[i], now.passengers[i], was))
   }
+}
+
+// A regular plays in the change that brings the bus to a stop, so their turn may be for that one.
+fn has_kept_pace(was: Passenger, now: Passenger, from: Stage, to: Stage) -> Bool {
+  if from == :voting { return Passenger { ..now, vote: none } == was }
+  :at_stop(stop) = to else return false
+  was.turns.size < now.turns.size <= stop + 1
+    and now.turns[..was.turns.size] == was.turns
+    and now.vote == was.vote
 }
 
 fn is_overdue(ride: Ride, time: Moment) -> Bool {

@@ -106,6 +106,13 @@ pub State is saved_state.Stored {
     kept_doors = tx.keeps_rule("nobody gets on or off once the bus has left", doors_stay_shut)
     proved require kept_doors
 
+    are_same_people = rides.all_changes(before.rides, (_, was, now) => {
+      ride_rules.keeps_identities(was else return true, now else return true)
+    })
+
+    kept_people = tx.keeps_rule("nobody becomes someone else during a ride", are_same_people)
+    proved require kept_people
+
     is_own_turn = rides.all_changes(before.rides, (_, was, now) => {
       ride_rules.keeps_turns_personal(
         was else return true,

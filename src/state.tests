@@ -1,17 +1,17 @@
 // These tests break each rule in `State.rules` on purpose. The mutations never do, so nothing else
 // would notice if a rule were weakened or removed.
 import ../share/bus { seat }
-import ../share/passenger { Turn, Vote }
+import ../share/passenger { Passenger, Turn, Vote }
 import ../share/route { Stage }
 import ./ride { sample_ride }
 
 // Returns the name of the rule that `user_id` would break by this edit, or "" if there's none. The
-// edit is made to the sample ride, on which Bo has the durian, starting under 2B.
-fn broken_by(user_id: Str, stage: Stage, make_edit: fn(edit State)) -> Text {
+// edit is made at the epoch. Once the ride has left, Bo has the durian, starting under 2B.
+fn broken_from(start: Ride, user_id: Str, make_edit: fn(edit State)) -> Text {
   var before = State {}
-  before.rides.put("BUS", sample_ride(stage))
-  if stage != :boarding {
-    put_durian(edit before, "bo", ["2B", "2C", "2B", "2C", "2B"][..stage.leg() + 1])
+  before.rides.put("BUS", start)
+  if start.stage != :boarding {
+    put_durian(edit before, "bo", ["2B", "2C", "2B", "2C", "2B"][..start.stage.leg() + 1])
   }
 
   var after = copy before, tx = saved_state.fake_tx(user_id, Moment.epoch())
@@ -20,8 +20,36 @@ fn broken_by(user_id: Str, stage: Stage, make_edit: fn(edit State)) -> Text {
   tx.broken_rule.map(rule => "{rule.text()}") else ""
 }
 
+fn broken_on(start: Ride, user_id: Str, make_edit: fn(edit Ride)) -> Text {
+  broken_from(start, user_id, db => edit_ride(edit db, make_edit))
+}
+
+// These two start from the sample ride.
+fn broken_by(user_id: Str, stage: Stage, make_edit: fn(edit State)) -> Text {
+  broken_from(sample_ride(stage), user_id, make_edit)
+}
+
 fn broken_on_ride(user_id: Str, stage: Stage, make_edit: fn(edit Ride)) -> Text {
-  broken_by(user_id, stage, db => { _ = db.rides.update("BUS", ride => make_edit(edit ride)) })
+  broken_on(sample_ride(stage), user_id, make_edit)
+}
+
+// Ann starts the sample ride, and makes this edit in the same change.
+fn broken_on_leaving(make_edit: fn(edit Ride)) -> Text {
+  broken_by("ann", :boarding, db => {
+    put_durian(edit db, "bo", ["2B"])
+    edit_ride(edit db, ride => { ride.stage = :at_stop(0) })
+    edit_ride(edit db, make_edit)
+  })
+}
+
+fn edit_ride(edit db: State, make_edit: fn(edit Ride)) {
+  _ = db.rides.update("BUS", ride => make_edit(edit ride))
+}
+
+fn with_cy_as_regular(stage: Stage) -> Ride {
+  var ride = sample_ride(stage)
+  ride.passengers[2].is_regular = true
+  ride
 }
 
 fn put_durian(edit db: State, smuggler_id: Str, trail: [Str]) {
@@ -143,4 +171,44 @@ test "the fruit slides once for each of the smuggler's turns" {
   expect broken_by("bo", :at_stop(0), db => put_durian(edit db, "bo", ["2B", "2C"])).contains(rule)
   expect broken_on_ride("bo", :at_stop(0), ride => ride.passengers[1].turns.push(turn))
     .contains(rule)
+}
+
+test "nobody becomes someone else during a ride" {
+  (rule, turn) = ("becomes someone else", Turn { seat: seat("1A"), announced: 2 })
+  (name, is_regular) = each(("Ann", true), ("Bo", false))
+  expect broken_on_ride("ann", :at_stop(0), ride => {
+    ride.passengers[0] = Passenger { ..ride.passengers[0], name, is_regular, turns: [turn] }
+  }).contains(rule)
+
+  expect broken_on_leaving(ride => { ride.passengers[2].is_regular = true }).contains(rule)
+
+  start = with_cy_as_regular(:at_stop(0))
+  expect broken_on(start, "ann", ride => { ride.passengers[2].is_regular = false }).contains(rule)
+}
+
+test "a regular has one turn at each stop, from their own seat, and can't take it back" {
+  (start, turn) = (with_cy_as_regular(:at_stop(1)), Turn { seat: seat("5D"), announced: 2 })
+  expect broken_on(start, "ann", ride => ride.passengers[2].turns.push(turn)) == ""
+  expect broken_on(start, "ann", ride => ride.passengers[2].turns.extend([turn, turn]))
+    .contains("plays twice")
+  expect broken_on(start, "ann", ride => {
+    ride.passengers[2].turns = List.filled(each(0..3), turn)
+  }).contains("takes a turn back")
+
+  misplaced = Turn { ..turn, seat: seat("4B") }
+  expect broken_on(start, "ann", ride => ride.passengers[2].turns.push(misplaced))
+    .contains("records the seat")
+}
+
+test "a regular can't vote early or late, or change their vote" {
+  start = with_cy_as_regular(each(Stage.at_stop(3), Stage.voting, Stage.over(seat("1A"))))
+  vote = Vote { seat: seat("1A"), suspect_id: none }
+  expect broken_on(start, "ann", ride => { ride.passengers[2].vote = vote }).contains("plays twice")
+}
+
+test "the host can't drop someone, or play for them, as the bus leaves" {
+  turn = Turn { seat: seat("5D"), announced: 2 }
+  expect broken_on_leaving(_ => {}) == ""
+  expect broken_on_leaving(ride => ride.passengers.truncate(2)).contains("on or off")
+  expect broken_on_leaving(ride => ride.passengers[2].turns.push(turn)).contains("plays for")
 }
