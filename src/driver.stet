@@ -1,5 +1,6 @@
 // What the app does for the regulars, and for players who aren't there. These functions can look at
 // the durian, so they save the ride themselves, and return nothing.
+import ../share/passenger { Passenger }
 import ../share/route { Stop }
 import ./durian { Durian }
 import ./lots
@@ -27,7 +28,11 @@ fn play_regulars(edit ride: Ride, edit durian: Durian, stop: Stop) {
   on_arrival = copy ride.passengers
   for place, regular in on_arrival {
     invariant ride.passengers.size == on_arrival.size
-    invariant every i, it in on_arrival { it.is_regular or ride.passengers[i] == it }
+    invariant every i, was in on_arrival {
+      now = ride.passengers[i]
+      identical(now, was) or (i < place and was.is_regular and has_played_at(stop, was, now))
+    }
+
     invariant ride_rules.slides_one_seat(old durian, durian)
 
     if not regular.is_regular or not regular.is_awaited(ride.stage) { continue }
@@ -36,6 +41,14 @@ fn play_regulars(edit ride: Ride, edit durian: Durian, stop: Stop) {
     ride.take_turn(place, stop, announced, regulars.choose_seat(regular, ride, stop))
     durian.slide(regular.id, regulars.choose_slide(secrets))
   }
+}
+
+spec fn has_played_at(stop: Stop, was: Passenger, now: Passenger) -> Bool {
+  was.turns.size == stop
+    and now.turns.size == stop + 1
+    and now.turns[..stop] == was.turns
+    and now.turns[stop].seat == was.seat
+    and Passenger { ..now, seat: was.seat, turns: was.turns } == was
 }
 
 // Call this after a person's vote. The regulars wait for the first of those, so that people lead.

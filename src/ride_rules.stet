@@ -12,13 +12,30 @@ pub fn has_a_seat_each(ride: Ride) -> Bool {
   }
 }
 
+fn is_aboard(ride: Ride?, id: Str) -> Bool {
+  ride is some(bus) and bus.passengers.any(it => it.id == id)
+}
+
+// The host is on the bus from the start, and stays on it.
+pub fn keeps_one_host(was: Ride?, now: Ride, user_id: Str) -> Bool {
+  earlier = was else return now.host_id == user_id and is_aboard(now, user_id)
+  now.host_id == earlier.host_id
+    and (is_aboard(now, now.host_id) or not is_aboard(was, now.host_id))
+}
+
+pub fn leaves_house_rule_to_host(was: Ride, now: Ride, user_id: Str) -> Bool {
+  now.has_last_whiff == was.has_last_whiff or (was.host_id == user_id and now.stage == :boarding)
+}
+
 // Until the bus leaves, someone who isn't its host can only get on or off it themselves.
 pub fn leaves_seating_to_host(was: Ride, now: Ride?, user_id: Str) -> Bool {
   if was.stage != :boarding or was.host_id == user_id { return true }
   ride = now else return false
   ride.stage == :boarding
     and was.passengers.all(it => it.id == user_id or ride.passengers.has(it))
-    and ride.passengers.all(it => it.id == user_id or was.passengers.has(it))
+    and ride.passengers.all(
+      it => was.passengers.has(it) or (it.id == user_id and not is_aboard(was, user_id))
+    )
 }
 
 // This covers the change in which the bus leaves, too.

@@ -80,9 +80,19 @@ pub State is saved_state.Stored {
     kept_authors = tx.keeps_rule("nobody can put words in someone else's mouth", is_author)
     proved require kept_authors
 
-    is_host = rides.all_new_values(before.rides, ride => ride.host_id, id => id == tx.user_id)
+    is_host = rides.all_changes(before.rides, (_, was, now) => {
+      ride_rules.keeps_one_host(was, now else return true, tx.user_id)
+    })
+
     kept_hosts = tx.keeps_rule("a ride's host is whoever opened it", is_host)
     proved require kept_hosts
+
+    host_sets_whiff = rides.all_changes(before.rides, (_, was, now) => {
+      ride_rules.leaves_house_rule_to_host(was else return true, now else return true, tx.user_id)
+    })
+
+    kept_whiff = tx.keeps_rule("the host sets the house rule, before leaving", host_sets_whiff)
+    proved require kept_whiff
 
     // A proof starts from any rows at all, so this lets off a ride that was already wrong.
     are_apart = rides.all_changes(before.rides, (_, was, now) => {

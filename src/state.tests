@@ -68,8 +68,24 @@ test "nobody can put words in someone else's mouth" {
 }
 
 test "a ride's host is whoever opened it" {
-  expect broken_on_ride("ann", :boarding, ride => { ride.host_id = "bo" })
-    .contains("whoever opened")
+  rule = "whoever opened"
+  (user_id, stage) = (each("ann", "bo"), each(Stage.boarding, Stage.at_stop(0)))
+  expect broken_on_ride(user_id, stage, ride => { ride.host_id = "bo" }).contains(rule)
+  expect broken_on_ride("ann", :boarding, ride => ride.passengers.retain(it => it.id != "ann"))
+    .contains(rule)
+
+  var opened = sample_ride(:boarding)
+  opened.passengers.truncate(1)
+  expect broken_by("ann", stage, db => db.rides.put("NEW", opened)) == ""
+  expect broken_by("bo", stage, db => db.rides.put("NEW", sample_ride(:boarding))).contains(rule)
+}
+
+test "the host sets the house rule, before leaving" {
+  (user_id, stage) = (each("ann", "bo"), each(Stage.boarding, Stage.at_stop(0), Stage.voting))
+  start = Ride { ..sample_ride(stage), has_last_whiff: each(false, true) }
+  broken = broken_on(start, user_id, ride => { ride.has_last_whiff = not start.has_last_whiff })
+  is_allowed = user_id == "ann" and stage == :boarding
+  expect if is_allowed { broken == "" } else { broken.contains("house rule") }
 }
 
 test "no two people have the same seat" {
@@ -83,6 +99,8 @@ test "only the host arranges, starts or cancels a ride" {
   expect broken_on_ride("cy", :boarding, ride => ride.passengers.truncate(2)) == ""
   expect broken_on_ride("bo", :boarding, ride => ride.passengers.truncate(2)).contains(rule)
   expect broken_on_ride("bo", :boarding, ride => { ride.passengers[2].seat = seat("1B") })
+    .contains(rule)
+  expect broken_on_ride("bo", :boarding, ride => { ride.passengers[1].seat = seat("1B") })
     .contains(rule)
   expect broken_on_ride("bo", :boarding, ride => { ride.stage = :at_stop(0) }).contains(rule)
   expect broken_by("bo", :boarding, db => db.rides.remove("BUS")).contains(rule)
