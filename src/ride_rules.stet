@@ -105,6 +105,24 @@ fn records_true_seat(was: Passenger, now: Passenger) -> Bool {
   new_turn.seat == was.seat
 }
 
+// A deadline ends with its stage, or it would already have passed at the next. A ride never has one
+// while it's boarding.
+pub fn gives_fair_warning(was: Ride?, now: Ride, user_id: Str, time: Moment) -> Bool {
+  ride = was else return now.deadline is none
+  if ride.stage == :boarding { return now.deadline == ride.deadline }
+  if now.stage != ride.stage { return now.deadline is none }
+  now.deadline == ride.deadline
+    or (ride.deadline is none and now.deadline == time + 45s and is_kept_waiting(ride, user_id))
+}
+
+fn is_kept_waiting(ride: Ride, id: Str) -> Bool {
+  match ride.stage {
+    :at_stop(stop) => ride.passengers.any(it => it.id == id and it.turns.size > stop)
+    :voting => ride.passengers.any(it => it.id == id and it.vote is not none)
+    :boarding | :over(_) => false
+  }
+}
+
 // The bus calls at each stop in order, and leaves none before everyone has had their turn.
 pub fn follows_route(was: Ride, now: Ride, time: Moment) -> Bool {
   if now.stage == was.stage { return true }

@@ -143,6 +143,13 @@ pub State is saved_state.Stored {
     kept_records = tx.keeps_rule("a turn records the seat that it was taken in", has_true_seats)
     proved require kept_records
 
+    gives_warning = rides.all_changes(before.rides, (_, was, now) => {
+      ride_rules.gives_fair_warning(was, now else return true, tx.user_id, tx.now)
+    })
+
+    kept_bell = tx.keeps_rule("a bell gives 45 seconds, from someone who has played", gives_warning)
+    proved require kept_bell
+
     follows_route = rides.all_changes(before.rides, (_, was, now) => {
       ride_rules.follows_route(was else return true, now else return true, tx.now)
     })

@@ -46,6 +46,12 @@ fn edit_ride(edit db: State, make_edit: fn(edit Ride)) {
   _ = db.rides.update("BUS", ride => make_edit(edit ride))
 }
 
+fn just_opened() -> Ride {
+  var ride = sample_ride(:boarding)
+  ride.passengers.truncate(1)
+  ride
+}
+
 fn with_cy_as_regular(stage: Stage) -> Ride {
   var ride = sample_ride(stage)
   ride.passengers[2].is_regular = true
@@ -74,9 +80,7 @@ test "a ride's host is whoever opened it" {
   expect broken_on_ride("ann", :boarding, ride => ride.passengers.retain(it => it.id != "ann"))
     .contains(rule)
 
-  var opened = sample_ride(:boarding)
-  opened.passengers.truncate(1)
-  expect broken_by("ann", stage, db => db.rides.put("NEW", opened)) == ""
+  expect broken_by("ann", stage, db => db.rides.put("NEW", just_opened())) == ""
   expect broken_by("bo", stage, db => db.rides.put("NEW", sample_ride(:boarding))).contains(rule)
 }
 
@@ -229,4 +233,64 @@ test "the host can't drop someone, or play for them, as the bus leaves" {
   expect broken_on_leaving(_ => {}) == ""
   expect broken_on_leaving(ride => ride.passengers.truncate(2)).contains("on or off")
   expect broken_on_leaving(ride => ride.passengers[2].turns.push(turn)).contains("plays for")
+}
+
+// Only Cy has had their turn at the first stop, and the bell's deadline is this far away.
+fn after_cys_turn(time_left: Duration? = none) -> Ride {
+  var ride = sample_ride(:at_stop(0))
+  ride.passengers[2].turns.push(Turn { seat: seat("5D"), announced: 0 })
+  ride.deadline = time_left.map(it => Moment.epoch() + it)
+  ride
+}
+
+test "a bell gives 45 seconds, and can't be cut short or put off" {
+  (rule, time) = ("45 seconds", each(-1s, 0s, 44_999ms, 45s, 1h))
+  broken = broken_on(after_cys_turn(), "cy", ride => { ride.deadline = Moment.epoch() + time })
+  expect if time == 45s { broken == "" } else { broken.contains(rule) }
+
+  rung = after_cys_turn(time_left: 10s)
+  expect broken_on(rung, "cy", ride => { ride.deadline = Moment.epoch() + time }).contains(rule)
+  expect broken_on(rung, "ann", ride => { ride.deadline = none }).contains(rule)
+}
+
+test "only someone who has played can ring the bell" {
+  (rule, deadline) = ("someone who has played", Moment.epoch() + 45s)
+  stage = each(Stage.boarding, Stage.at_stop(1), Stage.voting, Stage.over(seat("1A")))
+  expect broken_on_ride("ann", stage, ride => { ride.deadline = deadline }).contains(rule)
+  expect broken_on_leaving(ride => { ride.deadline = deadline }).contains(rule)
+  expect broken_by("ann", stage, db => db.rides.put("NEW", Ride { ..just_opened(), deadline }))
+    .contains(rule)
+  expect broken_on_ride("bo", :voting, ride => { ride.deadline = deadline }) == ""
+}
+
+test "someone can be marked silent or lose their vote at the deadline, and not just before" {
+  time_left = each(1ms, 0s)
+  start = after_cys_turn(time_left)
+  (silence, lie) =
+    (Turn { seat: seat("1A"), announced: none }, Turn { seat: seat("1A"), announced: 4 })
+  silenced = broken_on(start, "cy", ride => ride.passengers[0].turns.push(silence))
+  expect if time_left == 0s { silenced == "" } else { silenced.contains("someone else") }
+  expect broken_on(start, "cy", ride => ride.passengers[0].turns.push(lie)).contains("someone else")
+
+  voting = Ride { ..sample_ride(:voting), deadline: start.deadline }
+  searched = broken_on(voting, "cy", ride => {
+    ride.stage = :over(seat("2B"))
+    ride.deadline = none
+  })
+
+  expect if time_left == 0s { searched == "" } else { searched.contains("everyone's turn") }
+}
+
+test "a deadline isn't carried over to the next stop" {
+  is_cleared = each(true, false)
+  broken = broken_from(after_cys_turn(time_left: 0s), "cy", db => {
+    put_durian(edit db, "bo", ["2B", "2C"])
+    edit_ride(edit db, ride => {
+      for edit it in ride.passengers[..2] { it.turns.push(Turn { seat: it.seat, announced: none }) }
+      ride.stage = :at_stop(1)
+      if is_cleared { ride.deadline = none }
+    })
+  })
+
+  expect if is_cleared { broken == "" } else { broken.contains("45 seconds") }
 }
