@@ -7,6 +7,7 @@ import ./driver
 import ./durian { Durian }
 import ./regulars
 import ./ride { Ride }
+import ./ride_rules
 import ./state { State }
 
 // With no vowels, a code can't spell a word, and no letter looks like a digit.
@@ -42,9 +43,12 @@ export mutation ride_again(user: User, edit db: State, edit tx: Tx, code: Text) 
     has_last_whiff: finished.has_last_whiff,
   }
 
-  rematch.board(user.id, access.own_name(db, user))
+  name = access.own_name(db, user)
+  rematch.board(user.id, name)
   for regular in finished.passengers.filter(it => it.is_regular) {
-    rematch.board(regular.id, regular.name, is_regular: true)
+    invariant rematch.passengers.all(it => ride_rules.may_board(it, user.id, name))
+
+    rematch.board_regular(regular.name)
   }
 
   new_code = unused_code(db)
@@ -85,8 +89,7 @@ export mutation assign_seat(
 
 export mutation add_regular(user: User, edit db: State, code: Text) {
   var ride = access.hosted_ride(db, user, code)
-  name = regulars.next_name(ride)
-  ride.board("regular:{name}", name, is_regular: true)
+  ride.board_regular(regulars.next_name(ride))
   db.rides.put(code, ride)
 }
 

@@ -12,7 +12,7 @@ pub fn has_a_seat_each(ride: Ride) -> Bool {
   }
 }
 
-fn is_aboard(ride: Ride?, id: Str) -> Bool {
+pub fn is_aboard(ride: Ride?, id: Str) -> Bool {
   ride is some(bus) and bus.passengers.any(it => it.id == id)
 }
 
@@ -36,6 +36,30 @@ pub fn leaves_seating_to_host(was: Ride, now: Ride?, user_id: Str) -> Bool {
     and ride.passengers.all(
       it => was.passengers.has(it) or (it.id == user_id and not is_aboard(was, user_id))
     )
+}
+
+// A ride begins by boarding. Until it leaves, all that can change about a passenger is their seat.
+pub fn boards_afresh(was: Ride?, now: Ride, user_id: Str, user_name: Str) -> Bool {
+  if now.stage != :boarding { return was is not none }
+  now.passengers.all(it => {
+    is_only_moved(was, it) or (not is_aboard(was, it.id) and may_board(it, user_id, user_name))
+  })
+}
+
+fn is_only_moved(was: Ride?, now: Passenger) -> Bool {
+  was is some(ride) and ride.passengers.any(it => Passenger { ..it, seat: now.seat } == now)
+}
+
+pub fn may_board(newcomer: Passenger, user_id: Str, user_name: Str) -> Bool {
+  if not newcomer.turns.is_empty() or newcomer.vote is not none { return false }
+  if newcomer.is_regular { return newcomer.id.starts_with("regular:") }
+  newcomer.id == user_id and newcomer.name == user_name
+}
+
+pub fn carries_three_to_ten(was: Ride?, now: Ride) -> Bool {
+  count = now.passengers.size
+  has_just_left = was?.stage == :boarding and now.stage != :boarding
+  (count >= 3 or not has_just_left) and count <= max(10, was?.passengers.size else 0)
 }
 
 // This covers the change in which the bus leaves, too.

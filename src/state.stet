@@ -109,12 +109,26 @@ pub State is saved_state.Stored {
     kept_seating = tx.keeps_rule("only the host arranges, starts or cancels a ride", host_arranges)
     proved require kept_seating
 
+    boards_afresh = rides.all_changes(before.rides, (_, was, now) => {
+      ride_rules.boards_afresh(was, now else return true, tx.user_id, names.get(tx.user_id) else "")
+    })
+
+    kept_boarding = tx.keeps_rule("people board as themselves, with nothing played", boards_afresh)
+    proved require kept_boarding
+
     doors_stay_shut = rides.all_changes(before.rides, (_, was, now) => {
       ride_rules.keeps_doors_shut(was else return true, now)
     })
 
     kept_doors = tx.keeps_rule("nobody gets on or off once the bus has left", doors_stay_shut)
     proved require kept_doors
+
+    has_room = rides.all_changes(before.rides, (_, was, now) => {
+      ride_rules.carries_three_to_ten(was, now else return true)
+    })
+
+    kept_size = tx.keeps_rule("a bus carries 3 to 10 passengers", has_room)
+    proved require kept_size
 
     are_same_people = rides.all_changes(before.rides, (_, was, now) => {
       ride_rules.keeps_identities(was else return true, now else return true)
@@ -179,6 +193,16 @@ pub State is saved_state.Stored {
 
     kept_slides = tx.keeps_rule("the fruit slides one seat at a time", slides_one_seat)
     proved require kept_slides
+
+    is_passenger = rides.all_changes(before.rides, (_, was, now) => {
+      ride_rules.is_aboard(was, tx.user_id) or ride_rules.is_aboard(now, tx.user_id)
+    })
+      and messages.all_changes(before.messages, (key, _, _) => {
+        ride_rules.is_aboard(before.rides.get(key.0), tx.user_id)
+      })
+
+    kept_strangers_out = tx.keeps_rule("a stranger can't change a ride or its chat", is_passenger)
+    proved require kept_strangers_out
 
     is_in_step = rides.all_changes(before.rides, (code, _, _) => after.is_in_step(code))
       and durians.all_changes(before.durians, (code, _, _) => after.is_in_step(code))

@@ -1,6 +1,6 @@
 // These tests break each rule in `State.rules` on purpose. The mutations never do, so nothing else
 // would notice if a rule were weakened or removed.
-import ../share/bus { seat }
+import ../share/bus { all_seats, seat }
 import ../share/passenger { Passenger, Turn, Vote }
 import ../share/route { Stage }
 import ./ride { sample_ride }
@@ -9,6 +9,7 @@ import ./ride { sample_ride }
 // edit is made at the epoch. Once the ride has left, Bo has the durian, starting under 2B.
 fn broken_from(start: Ride, user_id: Str, make_edit: fn(edit State)) -> Text {
   var before = State {}
+  for name in ["Ann", "Bo", "Cy", "Di"] { before.names.put(name.lower_ascii(), Text(name)) }
   before.rides.put("BUS", start)
   if start.stage != :boarding {
     put_durian(edit before, "bo", ["2B", "2C", "2B", "2C", "2B"][..start.stage.leg() + 1])
@@ -63,8 +64,8 @@ fn put_durian(edit db: State, smuggler_id: Str, trail: [Str]) {
 }
 
 test "nobody can set someone else's name" {
-  expect broken_by("ann", :boarding, db => db.names.put("ann", "Ann")) == ""
-  expect broken_by("bo", :boarding, db => db.names.put("ann", "Ann")).contains("else's name")
+  expect broken_by("ann", :boarding, db => db.names.put("ann", "Anna")) == ""
+  expect broken_by("bo", :boarding, db => db.names.put("ann", "Anna")).contains("else's name")
 }
 
 test "nobody can put words in someone else's mouth" {
@@ -293,4 +294,65 @@ test "a deadline isn't carried over to the next stop" {
   })
 
   expect if is_cleared { broken == "" } else { broken.contains("45 seconds") }
+}
+
+test "someone boards only by their own choice, under their own name" {
+  (rule, di) = ("as themselves", Passenger { id: "di", name: "Di", seat: seat("1D") })
+  expect broken_on_ride("di", :boarding, ride => ride.passengers.push(di)) == ""
+  expect broken_on_ride("di", :boarding, ride => ride.passengers.push(Passenger {
+    ..di,
+    name: "Bo",
+  })).contains(rule)
+
+  dragged_on = Passenger { ..di, is_regular: each(false, true) }
+  expect broken_on_ride("ann", :boarding, ride => ride.passengers.push(dragged_on)).contains(rule)
+
+  regular = Passenger { ..di, id: "regular:Di", is_regular: true }
+  expect broken_on_ride("ann", :boarding, ride => ride.passengers.push(regular)) == ""
+  expect broken_on_ride("bo", :boarding, ride => ride.passengers.push(regular))
+    .contains("only the host")
+}
+
+test "before the bus leaves, the host can't play for someone or make them a regular" {
+  bo = sample_ride(:boarding).passengers[1]
+  changed = each(
+    Passenger { ..bo, is_regular: true },
+    Passenger { ..bo, turns: [Turn { seat: bo.seat, announced: 4 }] },
+    Passenger { ..bo, vote: Vote { seat: bo.seat, suspect_id: none } },
+  )
+  expect broken_on_ride("ann", :boarding, ride => { ride.passengers[1] = changed })
+    .contains("nothing played")
+}
+
+test "a ride can't be opened part of the way along" {
+  opened = Ride { ..just_opened(), stage: each(Stage.at_stop(0), Stage.over(seat("1A"))) }
+  expect broken_by("ann", :boarding, db => db.rides.put("NEW", opened)).contains("nothing played")
+}
+
+test "a bus carries 3 to 10 passengers" {
+  (rule, count) = ("3 to 10", each(10, 11))
+  broken = broken_on(just_opened(), "ann", ride => {
+    for i in 1..count {
+      ride.passengers.push(Passenger {
+        id: "regular:{i}",
+        name: "{i}",
+        is_regular: true,
+        seat: all_seats[i],
+      })
+    }
+  })
+
+  expect if count == 10 { broken == "" } else { broken.contains(rule) }
+
+  var pair = sample_ride(:boarding)
+  pair.passengers.truncate(2)
+  expect broken_on(pair, "ann", ride => { ride.stage = :at_stop(0) }).contains(rule)
+}
+
+test "a stranger can't change a ride or its chat" {
+  (start, turn) = (with_cy_as_regular(:at_stop(0)), Turn { seat: seat("5D"), announced: 2 })
+  expect broken_on(start, "di", ride => ride.passengers[2].turns.push(turn)).contains("stranger")
+
+  message = Message { author_id: "di", text: "It's Bo." }
+  expect broken_from(start, "di", db => db.messages.put(("BUS", 1), message)).contains("stranger")
 }
