@@ -19,7 +19,11 @@ export query seconds_left(user: User, db: State, now: Now, code: Text) -> Int {
 
 // Nothing happens at the deadline itself, so friends can choose to wait longer.
 export mutation drive_on(user: User, edit db: State, edit tx: Tx, code: Text) {
+  spec was_in_step = (old db).is_in_step(code)
+  claim if succeeds and was_in_step { db.is_in_step(code) }
+
   var ride = access.ride(db, user, code)
   ride.leave_stragglers(ride.place_of(user.id), tx.now)
+  prove if was_in_step { driver.can_catch_up(ride, db.uncover_durian(code)) }
   driver.arrive(edit db, code, ride)
 }

@@ -47,6 +47,7 @@ export mutation ride_again(user: User, edit db: State, edit tx: Tx, code: Text) 
   rematch.board(user.id, name)
   for regular in finished.passengers.filter(it => it.is_regular) {
     invariant rematch.passengers.all(it => ride_rules.may_board(it, user.id, name))
+    invariant ride_rules.has_each_once(rematch.passengers)
 
     rematch.board_regular(regular.name)
   }

@@ -12,6 +12,25 @@ import ./state { State }
 // Call this whenever the bus may have come to a new stop.
 pub fn arrive(edit db: State, code: Str, take ride: Ride) {
   var durian = db.uncover_durian(code) else panic("a bus that has left has a durian")
+  catch_up(edit ride, edit durian)
+  db.hide_durian(code, durian)
+  db.rides.put(code, ride)
+}
+
+fn catch_up(edit ride: Ride, edit durian: Durian) {
+  claim if succeeds and can_catch_up(old ride, old durian) { ride_rules.is_in_step(ride, durian) }
+  claim if succeeds and ride_rules.has_a_seat_each(old ride) { ride_rules.has_a_seat_each(ride) }
+  claim if succeeds { ride_rules.slides_one_seat(old durian, durian) }
+
+  // All that changes in public is that the regulars take their turns.
+  claim if succeeds { ride == Ride { ..old ride, passengers: ride.passengers } }
+  claim if succeeds {
+    ride.passengers.size == old ride.passengers.size and every i, was in old ride.passengers {
+      now = ride.passengers[i]
+      identical(now, was)
+        or (was.is_regular and ride.stage is :at_stop(stop) and has_played_at(stop, was, now))
+    }
+  }
 
   // If the smuggler missed their turn, the fruit rolls by itself. Were it to stay put, the next
   // readings would show that a silent passenger has it.
@@ -20,8 +39,16 @@ pub fn arrive(edit db: State, code: Str, take ride: Ride) {
   }
 
   if ride.stage is :at_stop(stop) { play_regulars(edit ride, edit durian, stop) }
-  db.hide_durian(code, durian)
-  db.rides.put(code, ride)
+}
+
+// The two are in step, or would be but that the bus has gone on without the smuggler.
+pub spec fn can_catch_up(ride: Ride, durian: Durian?) -> Bool {
+  fruit = durian else return false
+  ride_rules.is_in_step(ride, fruit)
+    or (ride_rules.has_each_once(ride.passengers)
+      and ride.passengers.all(it => it.turns.size == ride.stage.leg())
+      and ride.carries(fruit.smuggler_id)
+      and fruit.trail.size == ride.stage.leg())
 }
 
 fn play_regulars(edit ride: Ride, edit durian: Durian, stop: Stop) {
@@ -34,6 +61,13 @@ fn play_regulars(edit ride: Ride, edit durian: Durian, stop: Stop) {
     }
 
     invariant ride_rules.slides_one_seat(old durian, durian)
+    invariant if ride_rules.has_each_once(on_arrival) {
+      every i, was in on_arrival {
+        slide_count = durian.trail.size - old durian.trail.size
+        was.id != durian.smuggler_id
+          or ride.passengers[i].turns.size == was.turns.size + slide_count
+      }
+    }
 
     if not regular.is_regular or not regular.is_awaited(ride.stage) { continue }
     secrets = durian.shown_to(regular, ride)

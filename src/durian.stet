@@ -27,6 +27,21 @@ pub fn Durian.seat(self) -> Seat { @trail[@trail.size - 1] }
 
 // The secret part of a turn. A refusal tells a passenger nothing but their own role.
 pub fn Durian.slide(edit self, passenger_id: Str, to: Seat?) {
+  spec is_smuggler = passenger_id == old @smuggler_id
+  claim succeeds
+    == if is_smuggler {
+      to is some(seat) and steps(old @trail[@trail.size - 1], seat) == 1
+    } else {
+      to is none
+    }
+
+  claim @smuggler_id == old @smuggler_id
+  claim if succeeds and to is some(seat) {
+    @trail == old @trail + [seat]
+  } else {
+    @trail == old @trail
+  }
+
   if passenger_id != @smuggler_id {
     if to is not none {
       fail calls.forbidden("Only the smuggler can slide the durian.")

@@ -36,9 +36,7 @@ pub fn Ride.board(edit self, id: Str, name: Str, is_regular: Bool = false) {
 }
 
 // No account has such an id, so this can't hand a person's place to the app.
-pub fn Ride.board_regular(edit self, name: Str) {
-  @board("regular:{name}", name, is_regular: true)
-}
+pub fn Ride.board_regular(edit self, name: Str) { @board("regular:{name}", name, is_regular: true) }
 
 // A newcomer sits as far from the others as they can, until the host says otherwise.
 fn Ride.loneliest_seat(self) -> Seat {

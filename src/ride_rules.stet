@@ -174,9 +174,34 @@ pub fn slides_one_seat(was: Durian, now: Durian) -> Bool {
     and (every i in size..now.trail.size { steps(now.trail[i - 1], now.trail[i]) == 1 })
 }
 
+// This is true of a code that's not yet in use, so a rule that keeps it true covers a whole ride.
+pub fn is_in_step(stored: Ride?, durian: Durian?) -> Bool {
+  ride = stored else return durian is none
+  has_each_once(ride.passengers) and has_a_turn_a_stop(ride) and slides_once_a_turn(ride, durian)
+}
+
+pub fn has_each_once(passengers: [Passenger]) -> Bool {
+  every i in 0..passengers.size {
+    every j in 0..i { passengers[i].id != passengers[j].id }
+  }
+}
+
+fn has_a_turn_a_stop(ride: Ride) -> Bool {
+  (least, most) = match ride.stage {
+    :boarding => (0, 0)
+    :at_stop(stop) => (Int(stop), stop + 1)
+    :voting | :over(_) => (4, 4)
+  }
+
+  ride.passengers.all(it => least <= it.turns.size <= most)
+}
+
 pub fn slides_once_a_turn(ride: Ride, durian: Durian?) -> Bool {
   fruit = durian else return ride.stage == :boarding
-  ride.passengers.any(it => it.id == fruit.smuggler_id and fruit.trail.size == it.turns.size + 1)
+  ride.stage != :boarding
+    and ride.passengers.any(
+      it => it.id == fruit.smuggler_id and fruit.trail.size == it.turns.size + 1
+    )
 }
 
 pub fn keeps_one_smuggler(was: Durian?, now: Durian?, ride: Ride?) -> Bool {

@@ -204,12 +204,23 @@ pub State is saved_state.Stored {
     kept_strangers_out = tx.keeps_rule("a stranger can't change a ride or its chat", is_passenger)
     proved require kept_strangers_out
 
+    stays_in_step = rides.all_changes(before.rides, (code, _, _) => keeps_step(before, after, code))
+      and durians.all_changes(before.durians, (code, _, _) => keeps_step(before, after, code))
+    kept_step =
+      tx.keeps_rule("the fruit slides once for each of the smuggler's turns", stays_in_step)
+    proved require kept_step
+
+    // That proof lets off a ride that another release saved wrongly.
     is_in_step = rides.all_changes(before.rides, (code, _, _) => after.is_in_step(code))
       and durians.all_changes(before.durians, (code, _, _) => after.is_in_step(code))
-    tx.guard_rule("the fruit slides once for each of the smuggler's turns", is_in_step)
+    tx.guard_rule("a ride that's out of step isn't played on", is_in_step)
   }
 }
 
-fn State.is_in_step(self, code: Str) -> Bool {
-  ride_rules.slides_once_a_turn(@rides.get(code) else return true, @uncover_durian(code))
+pub fn State.is_in_step(self, code: Str) -> Bool {
+  ride_rules.is_in_step(@rides.get(code), @uncover_durian(code))
+}
+
+fn keeps_step(before: State, after: State, code: Str) -> Bool {
+  after.is_in_step(code) or not before.is_in_step(code)
 }

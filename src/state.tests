@@ -194,6 +194,32 @@ test "the fruit slides once for each of the smuggler's turns" {
   expect broken_by("bo", :at_stop(0), db => put_durian(edit db, "bo", ["2B", "2C"])).contains(rule)
   expect broken_on_ride("bo", :at_stop(0), ride => ride.passengers[1].turns.push(turn))
     .contains(rule)
+
+  expect broken_by("bo", :at_stop(0), db => {
+    put_durian(edit db, "bo", ["2B", "2C"])
+    edit_ride(edit db, ride => ride.passengers[1].turns.push(turn))
+  }) == ""
+}
+
+test "the fruit isn't dealt before the bus leaves, or slid after the last stop" {
+  (rule, trail) = ("once for each", ["2B", "2C", "2B", "2C", "2B", "2C"])
+  expect broken_by("ann", :boarding, db => put_durian(edit db, "bo", ["2B"])).contains(rule)
+  stage = each(Stage.voting, Stage.over(seat("2B")))
+  expect broken_by("bo", stage, db => put_durian(edit db, "bo", trail)).contains(rule)
+}
+
+test "nobody has two places on a bus, and so two turns at a stop" {
+  twin = Passenger { ..sample_ride(:boarding).passengers[0], seat: seat("1D") }
+  expect broken_on_ride("ann", :boarding, ride => ride.passengers.push(twin))
+    .contains("once for each")
+}
+
+test "a ride that's out of step isn't played on" {
+  var start = sample_ride(:at_stop(1))
+  start.passengers[2].turns.clear()
+  turn = Turn { seat: seat("1A"), announced: 0 }
+  expect broken_on(start, "ann", ride => ride.passengers[0].turns.push(turn))
+    .contains("out of step")
 }
 
 test "nobody becomes someone else during a ride" {

@@ -5,6 +5,7 @@ import ../share/passenger { Vote }
 import ../share/route { Stop }
 import ./access
 import ./driver
+import ./ride_rules
 import ./state { State }
 
 // Everyone makes this same call, and the others see only `announced` and `seat`. Only the smuggler
@@ -19,10 +20,15 @@ export mutation take_turn(
   seat: Seat,
   slide: Seat?,
 ) {
+  spec was_in_step = (old db).is_in_step(code)
+  claim if succeeds and was_in_step { db.is_in_step(code) }
+
   var ride = access.ride(db, user, code)
   ride.take_turn(ride.place_of(user.id), stop, announced, seat)
   access.slide_durian(edit db, user, code, slide)
+  prove if was_in_step { ride_rules.is_in_step(ride, db.uncover_durian(code)) }
   ride.drive_on_if_ready()
+  prove if was_in_step { ride_rules.is_in_step(ride, db.uncover_durian(code)) }
   driver.arrive(edit db, code, ride)
 }
 
