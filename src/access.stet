@@ -43,9 +43,10 @@ pub fn open_rematch(db: State, finished: Ride) -> Text? {
 // A screen's work mustn't grow with someone's whole history.
 const history_length = 50
 
-// The user's own rides, with their codes, newest first.
-pub fn latest_rides(db: State, user: User) -> List<(Text, Ride)> {
-  db.rides.all_by(it => it.passenger).under(user.id).reversed().limit(history_length).to_list()
+// The user's own rides, newest first, with each one's code and what they know of its durian.
+pub fn latest_rides(db: State, user: User) -> List<(Text, Ride, Secrets)> {
+  latest = db.rides.all_by(it => it.passenger).under(user.id).reversed().limit(history_length)
+  latest.to_list().map(((code, found)) => (code, found, secrets(db, user, code)))
 }
 
 // What's been said on a bus, oldest first.
@@ -56,11 +57,12 @@ pub fn messages(db: State, user: User, code: Str) -> List<((Text, Int), Message)
 
 // ## The durian
 
-// This is the only way for a query to learn anything about a durian.
+// This is the only way for a query to learn anything about a durian. A stranger learns nothing.
 pub fn secrets(db: State, user: User, code: Str) -> Secrets {
-  found = ride(db, user, code)
+  found = db.rides.get(code) else return Secrets {}
+  place = found.passengers.find_where(it => it.id == user.id) else return Secrets {}
   durian = db.uncover_durian(code) else return Secrets {}
-  durian.shown_to(found.passengers[found.place_of(user.id)], found)
+  durian.shown_to(found.passengers[place], found)
 }
 
 // The row is saved at everyone's turn, so that the server does the same work for each of them.

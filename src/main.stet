@@ -13,10 +13,15 @@ import server/http
 import server/private_rows
 import server/saved_state
 import ./access
+import ./bell
+import ./boarding
 import ./driver
+import ./rides
 import ./routes
 import ./secrecy  // so that its proof is checked
+import ./standings
 import ./state { database }
+import ./turns
 
 // Nothing else can look at a saved durian, including code that's added later.
 claim never uses private_rows.read_as except [
@@ -24,6 +29,19 @@ claim never uses private_rows.read_as except [
   access.slide_durian,
   driver.arrive,
   driver.count_votes,
+  state.State.rules,
+]
+
+// And only these exports can reach those functions. Before you add one, prove in secrecy.stet that
+// it gives nothing away, since even a mutation that only reads the caller's role could publish it.
+claim never uses private_rows.read_as except [
+  rides.show,
+  rides.mine,
+  standings.among_friends,
+  boarding.depart,
+  turns.take_turn,
+  turns.vote,
+  bell.drive_on,
   state.State.rules,
 ]
 

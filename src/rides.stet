@@ -53,12 +53,12 @@ export query show(user: User, db: State, code: Text) -> RideView {
 }
 
 export query mine(user: User, db: State) -> List<RideSummary> {
-  access.latest_rides(db, user).map(((code, ride)) => RideSummary {
+  access.latest_rides(db, user).map(((code, ride, secrets)) => RideSummary {
     code,
     opened_at: ride.opened_at,
     names: ride.passengers.map(it => it.name),
     stage: ride.stage,
     is_my_turn: ride.passengers[ride.place_of(user.id)].is_awaited(ride.stage),
-    is_win: is_win_for(user.id, ride.stage, access.secrets(db, user, code)),
+    is_win: is_win_for(user.id, ride.stage, secrets),
   })
 }

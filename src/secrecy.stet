@@ -1,10 +1,14 @@
-// A proof that a ride's screen gives nothing away. Nothing calls this, and `stet prove` checks it.
-import server/backend { User }
+// Proofs that no export gives away the smuggler or the fruit. Nothing calls these, and `stet prove`
+// checks them. A claim in main.stet keeps every export that isn't here from looking at a durian.
+import server/backend { Now, User }
 import ../share/bus { true_reading }
 import ../share/passenger { Passenger }
+import ./bell
+import ./chat
 import ./durian { Durian }
 import ./ride { Ride }
 import ./rides
+import ./standings
 import ./state { State }
 
 type Outcome<T, E> = replied(T) | refused(E)
@@ -13,30 +17,8 @@ fn outcome<T, E>(call: fn() -> T fails E) -> Outcome<T, E> {
   :replied(call() catch failure { return :refused(failure) })
 }
 
-// Take any two durians, with any smugglers and trails, that this user has no right to tell apart.
-// Whichever is on the bus, they're sent the same reply, or the same refusal.
-pub fn hidden_durian_changes_no_reply(
-  edit db: State,
-  user: User,
-  code: Text,
-  asked_code: Text,
-  one: Durian,
-  other: Durian,
-) -> ProofOnly<Bool> fails nothing {
-  claim result
-
-  ride = db.rides.get(code) else return proof_only(true)
-  if ride.passengers.find_where(it => it.id == user.id) is some(place) {
-    if may_tell_apart(ride.passengers[place], ride, one, other) { return proof_only(true) }
-    proof look_alike(ride.passengers[place], ride, one, other)
-  }
-
-  db.hide_durian(code, one)
-  first = outcome(() => rides.show(user, db, asked_code))
-  db.hide_durian(code, other)
-  second = outcome(() => rides.show(user, db, asked_code))
-  proof_only(identical(first, second))
-}
+// Two durians that the ride with this code might have, with any smugglers and any trails.
+pub data Pair { code: Text, one: Durian, other: Durian }
 
 // They may once the search is over, or if they're the smuggler, or if the two would have smelled
 // different to them on the way here.
@@ -57,4 +39,73 @@ proof fn look_alike(me: Passenger, ride: Ride, one: Durian, other: Durian) {
   claim if one.shown_to(me, ride) returns first and other.shown_to(me, ride) returns second {
     identical(first, second)
   }
+}
+
+fn Pair.is_hidden_from(self, user: User, db: State) -> Bool {
+  ride = db.rides.get(@code) else return true
+  place = ride.passengers.find_where(it => it.id == user.id) else return true
+  if may_tell_apart(ride.passengers[place], ride, @one, @other) { return false }
+  proof look_alike(ride.passengers[place], ride, @one, @other)
+  true
+}
+
+// ## Queries
+// Unless the user may tell the two apart, they're sent the same reply or refusal with either.
+
+pub fn screen_hides(edit db: State, user: User, pair: Pair, code: Text) -> ProofOnly<Bool>
+    fails nothing {
+  claim result
+
+  if not pair.is_hidden_from(user, db) { return proof_only(true) }
+  db.hide_durian(pair.code, pair.one)
+  first = outcome(() => rides.show(user, db, code))
+  db.hide_durian(pair.code, pair.other)
+  second = outcome(() => rides.show(user, db, code))
+  proof_only(identical(first, second))
+}
+
+pub fn ride_list_hides(edit db: State, user: User, pair: Pair) -> ProofOnly<Bool> fails nothing {
+  claim result
+
+  if not pair.is_hidden_from(user, db) { return proof_only(true) }
+  db.hide_durian(pair.code, pair.one)
+  first = outcome(() => rides.mine(user, db))
+  db.hide_durian(pair.code, pair.other)
+  second = outcome(() => rides.mine(user, db))
+  proof_only(identical(first, second))
+}
+
+pub fn standings_hide(edit db: State, user: User, pair: Pair) -> ProofOnly<Bool> fails nothing {
+  claim result
+
+  if not pair.is_hidden_from(user, db) { return proof_only(true) }
+  db.hide_durian(pair.code, pair.one)
+  first = outcome(() => standings.among_friends(user, db))
+  db.hide_durian(pair.code, pair.other)
+  second = outcome(() => standings.among_friends(user, db))
+  proof_only(identical(first, second))
+}
+
+pub fn chat_hides(edit db: State, user: User, pair: Pair, code: Text) -> ProofOnly<Bool>
+    fails nothing {
+  claim result
+
+  if not pair.is_hidden_from(user, db) { return proof_only(true) }
+  db.hide_durian(pair.code, pair.one)
+  first = outcome(() => chat.messages(user, db, code))
+  db.hide_durian(pair.code, pair.other)
+  second = outcome(() => chat.messages(user, db, code))
+  proof_only(identical(first, second))
+}
+
+pub fn bell_hides(edit db: State, user: User, pair: Pair, now: Now, code: Text) -> ProofOnly<Bool>
+    fails nothing {
+  claim result
+
+  if not pair.is_hidden_from(user, db) { return proof_only(true) }
+  db.hide_durian(pair.code, pair.one)
+  first = outcome(() => bell.seconds_left(user, db, now, code))
+  db.hide_durian(pair.code, pair.other)
+  second = outcome(() => bell.seconds_left(user, db, now, code))
+  proof_only(identical(first, second))
 }

@@ -2,6 +2,8 @@
 import fields
 import server/backend { User }
 import ./access
+import ./durian { Secrets }
+import ./ride { Ride }
 import ./state { State }
 
 // `getaways` counts wins as the smuggler, and `unmaskings` votes that named the smuggler.
@@ -16,10 +18,15 @@ pub data Standing {
 pub Standing is fields.Fields
 
 export query among_friends(user: User, db: State) -> List<Standing> {
+  tally(access.latest_rides(db, user))
+}
+
+// This isn't given the store, so it can't count anything that the user may not see.
+fn tally(rides: [(Text, Ride, Secrets)]) -> List<Standing> {
   var standings = Map<Text, Standing>()
-  for (code, ride) in access.latest_rides(db, user) {
+  for (_, ride, secrets) in rides {
     :over(searched) = ride.stage else continue
-    durian = access.secrets(db, user, code).durian else panic("the search reveals the durian")
+    durian = secrets.durian else panic("the search reveals the durian")
     for person in ride.passengers.filter(it => not it.is_regular) {
       is_win = durian.is_win_for(person.id, searched)
       edit standing = standings.get_or_insert(person.id, Standing { name: person.name })
