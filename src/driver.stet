@@ -18,6 +18,8 @@ pub fn arrive(edit db: State, code: Str, take ride: Ride) {
 }
 
 fn catch_up(edit ride: Ride, edit durian: Durian) {
+  // A refusal here would go to a person, and could show which of the regulars has the fruit.
+  claim succeeds
   claim if succeeds and can_catch_up(old ride, old durian) { ride_rules.is_in_step(ride, durian) }
   claim if succeeds and ride_rules.has_a_seat_each(old ride) { ride_rules.has_a_seat_each(ride) }
   claim if succeeds { ride_rules.slides_one_seat(old durian, durian) }
@@ -69,7 +71,7 @@ fn play_regulars(edit ride: Ride, edit durian: Durian, stop: Stop) {
       }
     }
 
-    if not regular.is_regular or not regular.is_awaited(ride.stage) { continue }
+    if not regular.is_regular or regular.turns.size != stop { continue }
     secrets = durian.shown_to(regular, ride)
     announced = regulars.choose_reading(regular, secrets, stop)
     ride.take_turn(place, stop, announced, regulars.choose_seat(regular, ride, stop))
@@ -87,6 +89,9 @@ spec fn has_played_at(stop: Stop, was: Passenger, now: Passenger) -> Bool {
 
 // Call this after a person's vote. The regulars wait for the first of those, so that people lead.
 pub fn count_votes(edit db: State, code: Str, take ride: Ride) {
+  proved require ride.stage == :voting
+  claim succeeds
+
   durian = db.uncover_durian(code) else panic("a bus that has left has a durian")
   for place, regular in copy ride.passengers {
     if not regular.is_regular or not regular.is_awaited(ride.stage) { continue }

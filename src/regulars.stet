@@ -36,6 +36,8 @@ pub fn choose_reading(me: Passenger, secrets: Secrets, stop: Stop) -> Reading {
 }
 
 pub fn choose_seat(me: Passenger, ride: Ride, stop: Stop) -> Seat {
+  claim result == me.seat or every it in ride.passengers { not it.holds(result, stop) }
+
   nearby = free_seats(ride.passengers, stop).filter(seat => me.seat.neighbors().has(seat))
   lots.draw(nearby + [me.seat])
 }
@@ -46,6 +48,8 @@ pub fn choose_slide(secrets: Secrets) -> Seat? {
 
 // Of the votes that suit them, they side with one that's already popular.
 pub fn choose_vote(me: Passenger, secrets: Secrets, ride: Ride) -> Vote {
+  claim if result.suspect_id is some(id) { id != me.id and ride.carries(id) }
+
   others = ride.passengers.filter(it => it.id != me.id)
   choices = match secrets.durian {
     some(durian) => bluffs(durian.seat(), others)
@@ -56,7 +60,14 @@ pub fn choose_vote(me: Passenger, secrets: Secrets, ride: Ride) -> Vote {
   lots.draw(choices.filter(it => votes_for(it.seat, others) == most_votes))
 }
 
+spec fn suspects_only(others: [Passenger], vote: Vote) -> Bool {
+  id = vote.suspect_id else return true
+  others.any(it => it.id == id)
+}
+
 fn bluffs(fruit: Seat, others: [Passenger]) -> List<Vote> {
+  claim every vote in result { suspects_only(others, vote) }
+
   scapegoat = lots.draw(others)
   all_seats
     .filter(seat => seat == decoy(fruit) or (seat != fruit and votes_for(seat, others) > 0))
@@ -66,6 +77,8 @@ fn bluffs(fruit: Seat, others: [Passenger]) -> List<Vote> {
 // Each theory supposes that all but one of the others told the truth. If several have lied, it's
 // back to their own nose.
 fn theories(smelled: List<clues.Clue>, others: [Passenger]) -> List<Vote> {
+  claim every vote in result { suspects_only(others, vote) }
+
   found = others.flat_map(suspect => {
     hearsay = others.filter(it => it.id != suspect.id).flat_map(clues.announced_by)
     clues.possible_seats(hearsay + copy smelled, stop_count)

@@ -87,6 +87,14 @@ pub fn Ride.take_turn(edit self, place: Size, stop: Stop, announced: Reading, se
   spec me = old @passengers[place]
   claim if old @stage == :at_stop(stop) and me.turns.size == stop and seat == me.seat { succeeds }
 
+  // They may move to just those seats that nobody is in, or is leaving at this stop.
+  spec is_free = every it in old @passengers {
+    it.seat != seat and it.turns.get(stop)?.seat != seat
+  }
+
+  claim succeeds
+    == (old @stage == :at_stop(stop) and me.turns.size == stop and (seat == me.seat or is_free))
+
   if @stage != :at_stop(stop) { fail calls.invalid("The bus isn't at that stop now.") }
   if @passengers[place].turns.size != stop {
     fail calls.invalid("You've already had your turn at this stop.")
