@@ -1,8 +1,11 @@
 // The bell keeps one absent friend from stranding the rest. Any passenger can use it, since the
 // absent one may be the host.
 import server/backend { Now, Tx, User }
+import ../share/passenger { Passenger, Turn }
+import ../share/route { Stage }
 import ./access
 import ./driver
+import ./ride { Ride }
 import ./state { State }
 
 export mutation ring(user: User, edit db: State, edit tx: Tx, code: Text) {
@@ -19,6 +22,10 @@ export query seconds_left(user: User, db: State, now: Now, code: Text) -> Int {
 
 // Nothing happens at the deadline itself, so friends can choose to wait longer.
 export mutation drive_on(user: User, edit db: State, edit tx: Tx, code: Text) {
+  claim if succeeds and (old db).rides.row(code) is some(was) {
+    db.rides.row(code) is some(now) and shows_silence(was, now)
+  }
+
   spec was_in_step = (old db).is_in_step(code)
   claim if succeeds and was_in_step { db.is_in_step(code) }
 
@@ -26,4 +33,22 @@ export mutation drive_on(user: User, edit db: State, edit tx: Tx, code: Text) {
   ride.leave_stragglers(ride.place_of(user.id), tx.now)
   prove if was_in_step { driver.can_catch_up(ride, db.uncover_durian(code)) }
   driver.arrive(edit db, code, ride)
+}
+
+// The bus goes one stage on, and whoever was late is marked silent, whatever their role.
+spec fn shows_silence(before: Ride, after: Ride) -> Bool {
+  :at_stop(stop) = before.stage else return before.stage == :voting and after.stage is :over(_)
+  next: Stage = if stop < 3 { :at_stop(stop + 1) } else { :voting }
+  after == Ride { ..before, stage: next, deadline: none, passengers: after.passengers }
+    and after.passengers.size == before.passengers.size
+    and every i, was in before.passengers {
+      now = after.passengers[i]
+      (was.is_regular and was.is_awaited(next))
+        or if was.turns.size > stop {
+          now == was
+        } else {
+          now.turns == was.turns + [Turn { seat: was.seat, announced: none }]
+            and now == Passenger { ..was, turns: now.turns }
+        }
+    }
 }

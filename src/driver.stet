@@ -11,6 +11,11 @@ import ./state { State }
 
 // Call this whenever the bus may have come to a new stop.
 pub fn arrive(edit db: State, code: Str, take ride: Ride) {
+  claim succeeds
+  claim identical(db.names, old db.names), identical(db.messages, old db.messages)
+  claim db.rides.differs_only_at(old db.rides, code)
+  claim db.rides.row(code) is some(saved) and only_regulars_played(old ride, saved)
+
   var durian = db.uncover_durian(code) else panic("a bus that has left has a durian")
   catch_up(edit ride, edit durian)
   db.hide_durian(code, durian)
@@ -20,19 +25,10 @@ pub fn arrive(edit db: State, code: Str, take ride: Ride) {
 fn catch_up(edit ride: Ride, edit durian: Durian) {
   // A refusal here would go to a person, and could show which of the regulars has the fruit.
   claim succeeds
-  claim if succeeds and can_catch_up(old ride, old durian) { ride_rules.is_in_step(ride, durian) }
-  claim if succeeds and ride_rules.has_a_seat_each(old ride) { ride_rules.has_a_seat_each(ride) }
-  claim if succeeds { ride_rules.slides_one_seat(old durian, durian) }
-
-  // All that changes in public is that the regulars take their turns.
-  claim if succeeds { ride == Ride { ..old ride, passengers: ride.passengers } }
-  claim if succeeds {
-    ride.passengers.size == old ride.passengers.size and every i, was in old ride.passengers {
-      now = ride.passengers[i]
-      identical(now, was)
-        or (was.is_regular and ride.stage is :at_stop(stop) and has_played_at(stop, was, now))
-    }
-  }
+  claim if can_catch_up(old ride, old durian) { ride_rules.is_in_step(ride, durian) }
+  claim if ride_rules.has_a_seat_each(old ride) { ride_rules.has_a_seat_each(ride) }
+  claim ride_rules.slides_one_seat(old durian, durian)
+  claim only_regulars_played(old ride, ride)
 
   // If the smuggler missed their turn, the fruit rolls by itself. Were it to stay put, the next
   // readings would show that a silent passenger has it.
@@ -41,6 +37,16 @@ fn catch_up(edit ride: Ride, edit durian: Durian) {
   }
 
   if ride.stage is :at_stop(stop) { play_regulars(edit ride, edit durian, stop) }
+}
+
+spec fn only_regulars_played(before: Ride, after: Ride) -> Bool {
+  after == Ride { ..before, passengers: after.passengers }
+    and after.passengers.size == before.passengers.size
+    and every i, was in before.passengers {
+      now = after.passengers[i]
+      identical(now, was)
+        or (was.is_regular and after.stage is :at_stop(stop) and has_played_at(stop, was, now))
+    }
 }
 
 // The two are in step, or would be but that the bus has gone on without the smuggler.
@@ -93,7 +99,18 @@ pub fn count_votes(edit db: State, code: Str, take ride: Ride) {
   claim succeeds
 
   durian = db.uncover_durian(code) else panic("a bus that has left has a durian")
-  for place, regular in copy ride.passengers {
+  before_votes = copy ride.passengers
+  for place, regular in before_votes {
+    invariant ride.passengers.size == before_votes.size
+    invariant every i, was in before_votes {
+      now = ride.passengers[i]
+      if i < place and was.is_regular and was.vote is none {
+        now.vote is not none and Passenger { ..now, vote: none } == was
+      } else {
+        identical(now, was)
+      }
+    }
+
     if not regular.is_regular or not regular.is_awaited(ride.stage) { continue }
     ride.cast_vote(place, regulars.choose_vote(regular, durian.shown_to(regular, ride), ride))
   }

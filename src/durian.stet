@@ -27,14 +27,7 @@ pub fn Durian.seat(self) -> Seat { @trail[@trail.size - 1] }
 
 // The secret part of a turn. A refusal tells a passenger nothing but their own role.
 pub fn Durian.slide(edit self, passenger_id: Str, to: Seat?) {
-  spec is_smuggler = passenger_id == old @smuggler_id
-  claim succeeds
-    == if is_smuggler {
-      to is some(seat) and steps(old @trail[@trail.size - 1], seat) == 1
-    } else {
-      to is none
-    }
-
+  claim succeeds == (old self).allows_slide(passenger_id, to)
   claim @smuggler_id == old @smuggler_id
   claim if succeeds and to is some(seat) {
     @trail == old @trail + [seat]
@@ -43,10 +36,7 @@ pub fn Durian.slide(edit self, passenger_id: Str, to: Seat?) {
   }
 
   if passenger_id != @smuggler_id {
-    if to is not none {
-      fail calls.forbidden("Only the smuggler can slide the durian.")
-    }
-
+    if to is not none { fail not_the_smuggler() }
     return
   }
 
@@ -56,6 +46,15 @@ pub fn Durian.slide(edit self, passenger_id: Str, to: Seat?) {
   }
 
   @trail.push(seat)
+}
+
+pub fn not_the_smuggler() -> calls.CallError {
+  calls.forbidden("Only the smuggler can slide the durian.")
+}
+
+pub spec fn Durian.allows_slide(self, passenger_id: Str, to: Seat?) -> Bool {
+  seat = to else return passenger_id != @smuggler_id
+  passenger_id == @smuggler_id and steps(@trail[@trail.size - 1], seat) == 1
 }
 
 pub fn Durian.shown_to(self, passenger: Passenger, ride: Ride) -> Secrets {

@@ -86,27 +86,32 @@ pub fn Ride.take_turn(edit self, place: Size, stop: Stop, announced: Reading, se
   // Nobody is refused for what they announce, so anyone whose turn it is can lie and stay put.
   spec me = old @passengers[place]
   claim if old @stage == :at_stop(stop) and me.turns.size == stop and seat == me.seat { succeeds }
+  claim succeeds == (old self).allows_turn(place, stop, seat)
 
-  // They may move to just those seats that nobody is in, or is leaving at this stop.
-  spec is_free = every it in old @passengers {
-    it.seat != seat and it.turns.get(stop)?.seat != seat
-  }
+  @check_turn(place, stop, seat)
+  @passengers[place].turns.push(Turn { seat: @passengers[place].seat, announced })
+  @passengers[place].seat = seat
+}
 
-  claim succeeds
-    == (old @stage == :at_stop(stop) and me.turns.size == stop and (seat == me.seat or is_free))
+pub fn Ride.check_turn(self, place: Size, stop: Stop, seat: Seat) {
+  claim succeeds == @allows_turn(place, stop, seat)
 
+  me = @passengers[place]
   if @stage != :at_stop(stop) { fail calls.invalid("The bus isn't at that stop now.") }
-  if @passengers[place].turns.size != stop {
+  if me.turns.size != stop {
     fail calls.invalid("You've already had your turn at this stop.")
   }
 
-  sniffed_at = @passengers[place].seat
-  if seat != sniffed_at and @passengers.first_where(it => it.holds(seat, stop)) is some(holder) {
+  if seat != me.seat and @passengers.first_where(it => it.holds(seat, stop)) is some(holder) {
     fail calls.invalid("{holder.name} has taken {seat.label()}. Pick another seat, or stay put.")
   }
+}
 
-  @passengers[place].turns.push(Turn { seat: sniffed_at, announced })
-  @passengers[place].seat = seat
+// They may stay put, or move to any seat that nobody is in or is leaving at this stop.
+pub spec fn Ride.allows_turn(self, place: Size, stop: Stop, seat: Seat) -> Bool {
+  me = @passengers.get(place) else return false
+  is_free = @passengers.all(it => it.seat != seat and it.turns.get(stop)?.seat != seat)
+  @stage == :at_stop(stop) and me.turns.size == stop and (seat == me.seat or is_free)
 }
 
 // ## At the end of the line

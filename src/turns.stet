@@ -1,10 +1,14 @@
 // What passengers do once the bus has left.
+import calls { CallError }
+import error
 import server/backend { User }
 import ../share/bus { Reading, Seat }
-import ../share/passenger { Vote }
-import ../share/route { Stop }
+import ../share/passenger { Passenger, Turn, Vote }
+import ../share/route { Stage, Stop }
 import ./access
 import ./driver
+import ./durian { not_the_smuggler }
+import ./ride { Ride }
 import ./ride_rules
 import ./state { State }
 
@@ -20,6 +24,37 @@ export mutation take_turn(
   seat: Seat,
   slide: Seat?,
 ) {
+  spec stored = (old db).rides.row(code)
+  spec own_place = stored?.passengers.find_where(it => it.id == user.id)
+  spec hidden = (old db).uncover_durian(code)
+
+  // A turn is accepted just when the rules allow it, whatever it announces.
+  claim succeeds
+    == (stored is some(was)
+      and own_place is some(place)
+      and hidden is some(fruit)
+      and was.allows_turn(place, stop, seat)
+      and fruit.allows_slide(user.id, slide))
+
+  claim if succeeds and stored is some(was) and own_place is some(place) {
+    db.rides.row(code) is some(now) and shows_turn(was, now, place, stop, announced, seat)
+  }
+
+  // Unless they're the smuggler, a refusal comes from the public ride, or says just that they
+  // aren't.
+  claim never fails error.Error
+  claim if fails CallError(refusal) and access.ride(old db, user, code) fails reason {
+    identical(refusal, reason)
+  }
+
+  claim if fails CallError(refusal) and stored is some(was) and own_place is some(place) {
+    if was.check_turn(place, stop, seat) fails reason {
+      identical(refusal, reason)
+    } else {
+      hidden?.smuggler_id == user.id or identical(refusal, not_the_smuggler())
+    }
+  }
+
   spec was_in_step = (old db).is_in_step(code)
   claim if succeeds and was_in_step { db.is_in_step(code) }
 
@@ -30,6 +65,32 @@ export mutation take_turn(
   ride.drive_on_if_ready()
   prove if was_in_step { ride_rules.is_in_step(ride, db.uncover_durian(code)) }
   driver.arrive(edit db, code, ride)
+}
+
+// A turn is shown as it was sent, and the last one moves the bus on. None of that turns on a role.
+spec fn shows_turn(
+  before: Ride,
+  after: Ride,
+  place: Size,
+  stop: Stop,
+  announced: Reading,
+  seat: Seat,
+) -> Bool {
+  is_last = every i, it in before.passengers { i == place or it.turns.size > stop }
+  next: Stage = if stop < 3 { :at_stop(stop + 1) } else { :voting }
+  expected = if is_last { Ride { ..before, stage: next, deadline: none } } else { before }
+  after == Ride { ..expected, passengers: after.passengers }
+    and after.passengers.size == before.passengers.size
+    and every i, was in before.passengers {
+      now = after.passengers[i]
+      (was.is_regular and was.is_awaited(after.stage))
+        or if i == place {
+          now.turns == was.turns + [Turn { seat: was.seat, announced }]
+            and now == Passenger { ..was, seat, turns: now.turns }
+        } else {
+          now == was
+        }
+    }
 }
 
 // The smuggler votes too. The last vote brings on the search.
