@@ -1,6 +1,5 @@
 import server/access_test { Customer }
 import server/scenarios { anonymous }
-import server/two_worlds
 import ../share/bus { seat }
 import ./account { joined }
 import ./main { play }
@@ -49,38 +48,6 @@ test "a stranger can't play, vote or use the bell, at a moment when a passenger 
       expect anonymous().send(call) fails e and e.kind is :signed_out
     }
   })
-}
-
-// This plays a scene twice, changing only the slide, and fails if any route then sends an outsider
-// anything different. Driving on is left out, since the next stop's readings are meant to differ.
-test "nobody else can tell which way the smuggler has slid the fruit" with scenarios {
-  set_time_limit(5m)
-  two_worlds.run(
-    play,
-    worlds => {
-      party = on_the_road()
-      name = party.smuggler()
-      (smuggler, own_seat) = (party.client(name), party.view(name).me.seat)
-      innocents = party.innocents().map(it => party.client(it))
-
-      // The outsiders also wait on a second bus, where they can try the calls that are for
-      // boarding.
-      other = Party(["Mal"])
-      for innocent in innocents { _ = innocent.send(Server.boarding.board(other.code)) }
-
-      ways = party.trail()[0].neighbors()
-      _ = worlds.secretly_either(
-        owner: smuggler,
-        outsiders: innocents + [other.host(), anonymous()],
-        () => smuggler.post_call(Server.turns.take_turn(party.code, 0, 2, own_seat, ways[0])),
-        () => smuggler.post_call(Server.turns.take_turn(party.code, 0, 2, own_seat, ways[1])),
-      )
-
-      party.take_turn(party.innocents()[0])
-      innocents[0].send(Server.bell.ring(party.code))
-    },
-    except: ["POST /_calls/bell/drive_on"],
-  )
 }
 
 // This is called for each of two users, on one server.

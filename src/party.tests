@@ -1,10 +1,11 @@
 // A group of friends on one bus, for scenes to play with.
 import calls { ExportCall }
 import test_tabs { BrowserTab, css }
-import server/scenarios { TestClient }
+import server/scenarios { Reply, TestClient }
 import ../share/bus { Reading, Seat, seat }
 import ./account { joined }
 import ./boarding
+import ./durian { Durian }
 import ./rides { RideView }
 import ./turns
 
@@ -27,6 +28,23 @@ pub fn Party.view(self, name: Str) -> RideView { @client(name).send(Server.rides
 pub fn Party.id(self, name: Str) -> Text { @view(name).me.id }
 
 pub fn Party.depart(self) { @host().send(Server.boarding.depart(@code)) }
+
+// Fixes the deal's two lots, so that the fruit starts under this person's own seat.
+pub fn Party.depart_with_smuggler(self, name: Str) -> Reply {
+  seen = @view(name)
+  Random.below.answer_next(seen.passengers.find(seen.me) else never)
+  Random.below.answer_next(seen.me.seat.neighbors().size)
+  reply = @host().post_call(Server.boarding.depart(@code))
+  expect @view(name).secrets.durian == Durian { smuggler_id: seen.me.id, trail: [seen.me.seat] }
+  reply
+}
+
+// The same people board a new ride.
+pub fn Party.on_another_bus(self) -> Party {
+  code = @host().send(Server.boarding.host())
+  for client in @clients[1..] { _ = client.send(Server.boarding.board(code)) }
+  Party { ..self, code }
+}
 
 // Returns a line such as "Ann 1A" for each passenger.
 pub fn Party.seating(self) -> List<Text> {

@@ -1,0 +1,115 @@
+// Each of these plays a scene twice, changing only a secret, and fails if any route then sends an
+// outsider anything different. Unlike the proofs, they find each export by themselves, and compare
+// the bytes that are sent.
+import server/scenarios { TestClient, anonymous }
+import server/two_worlds
+import ../share/bus { seat }
+import ./main { play }
+import ./party { Party }
+
+with scenarios
+
+// Driving on is left to the next test, since here the next stop's readings are meant to differ.
+test "nobody else can tell which way the smuggler has slid the fruit" {
+  set_time_limit(5m)
+  two_worlds.run(
+    play,
+    worlds => {
+      finished = finished_ride(["Ann", "Bo", "Cy"])
+      party = finished.on_another_bus()
+      party.depart()
+      name = party.smuggler()
+      (smuggler, own_seat) = (party.client(name), party.view(name).me.seat)
+      innocents = party.innocents().map(it => party.client(it))
+      ways = party.trail()[0].neighbors()
+      _ = worlds.secretly_either(
+        owner: smuggler,
+        outsiders: with_strangers(innocents),
+        () => smuggler.post_call(Server.turns.take_turn(party.code, 0, 2, own_seat, ways[0])),
+        () => smuggler.post_call(Server.turns.take_turn(party.code, 0, 2, own_seat, ways[1])),
+      )
+
+      party.take_turn(party.innocents()[0])
+      innocents[0].send(Server.bell.ring(party.code))
+      for it in innocents { _ = it.send(Server.boarding.ride_again(finished.code)) }
+    },
+    except: ["POST /_calls/bell/drive_on"],
+  )
+}
+
+// Cy or Di has the fruit, at the back of the bus. Ann and Bo are too far away to smell it, even if
+// it rolls, so nothing that they're sent may differ before the search.
+test "nobody else can tell who the smuggler is" {
+  set_time_limit(5m)
+  stops_passed = each(0, 3)
+  two_worlds.run(play, worlds => {
+    finished = finished_ride(["Ann", "Bo", "Cy", "Di"])
+    party = finished.on_another_bus()
+    (ann, bo) = (party.client("Ann"), party.client("Bo"))
+    for (name, label) in [("Bo", "1B"), ("Cy", "5C"), ("Di", "5D")] {
+      ann.send(Server.boarding.assign_seat(party.code, party.id(name), seat(label)))
+    }
+
+    _ = worlds.secretly_either(
+      owner: party.client("Cy"),
+      outsiders: with_strangers([ann, bo]),
+      () => party.depart_with_smuggler("Cy"),
+      () => party.depart_with_smuggler("Di"),
+    )
+
+    for stop in 0..stops_passed {
+      for name in party.names { play_at_the_back(party, name, stop) }
+    }
+
+    // Each of these seats is beside the fruit in just one of the worlds.
+    for label in ["5C", "5D"] {
+      probe = Server.turns.take_turn(party.code, stops_passed, 0, seat("1B"), seat(label))
+      expect bo.post_call(probe).status() == 403
+    }
+
+    // The bus goes on without Bo and Di, and so without the smuggler in just one of the worlds.
+    for name in ["Cy", "Ann"] { play_at_the_back(party, name, stops_passed) }
+    ann.send(Server.bell.ring(party.code))
+    scenarios.wait(45s)
+    ann.send(Server.bell.drive_on(party.code))
+
+    // The scene ends halfway through the second stop or the vote, with the bell counting down.
+    for name in ["Cy", "Ann"] {
+      party.client(name).send(Server.chat.say(party.code, "It isn't me."))
+      if stops_passed == 0 {
+        play_at_the_back(party, name, 1)
+      } else {
+        party.vote(name, seat("5D"), suspect: "Di")
+      }
+    }
+
+    party.client("Cy").send(Server.bell.ring(party.code))
+    for it in [ann, bo] { _ = it.send(Server.boarding.ride_again(finished.code)) }
+  })
+}
+
+// This gives the standings something to count, and everyone a rematch to ask for.
+fn finished_ride(names: [Str]) -> Party {
+  party = Party(names)
+  party.depart()
+  party.play_out(is_found: true)
+  party
+}
+
+// The innocents also wait on a stranger's bus, where they can try the calls that are for boarding.
+fn with_strangers(innocents: [TestClient]) -> List<TestClient> {
+  other = Party(["Mal"])
+  for innocent in innocents {
+    innocent.send(Server.boarding.get_off(innocent.send(Server.boarding.board(other.code))))
+    _ = innocent.send(Server.boarding.board(other.code))
+  }
+
+  innocents + [other.host(), anonymous()]
+}
+
+// They stay put. If they have the fruit, they slide it to the other one of 5C and 5D.
+fn play_at_the_back(party: Party, name: Str, stop: Stop) {
+  seen = party.view(name)
+  slide = seen.secrets.durian.map(it => seat(if it.seat() == seat("5C") { "5D" } else { "5C" }))
+  party.client(name).send(Server.turns.take_turn(party.code, stop, 1, seen.me.seat, slide))
+}
