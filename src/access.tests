@@ -15,11 +15,6 @@ test "each route keeps users apart" with scenarios {
   access_test.run(play, set_up_users, [
     :shared("/_calls/account/join"),
     :shared("/_calls/boarding/board"),  // A code works for whoever has it.
-
-    // Both set-ups have to send the same requests, but turns depend on the deal. So the next test
-    // covers these.
-    :untested("/_calls/turns/* /_calls/bell/ring /_calls/bell/drive_on"),
-    :untested("/_calls/boarding/ride_again"),  // rematch.tests covers this.
   ])
 }
 
@@ -47,6 +42,9 @@ test "a stranger can't play, vote or use the bell, at a moment when a passenger 
       expect stranger.send(call) fails e and e.kind is :not_found
       expect anonymous().send(call) fails e and e.kind is :signed_out
     }
+
+    // The test above knows a leak by a name, and this reply is only a number.
+    expect stranger.send(Server.bell.seconds_left(party.code)) fails e and e.kind is :not_found
   })
 }
 
@@ -57,12 +55,25 @@ fn set_up_users(name: Str) -> Customer {
   _ = party.client("{name}-cy").send(Server.boarding.board(party.code))
   party.host().send(Server.chat.say(party.code, "Hello from {name}"))
 
-  // A second ride is under way, for the calls that need one.
-  moving = Party { ..party, code: party.host().send(Server.boarding.host()) }
-  for client in party.clients { _ = client.send(Server.boarding.board(moving.code)) }
-  moving.depart()
+  // One more ride is over, and another is under way, for the calls that need those. Both set-ups
+  // have to send the same requests, so the deal is fixed.
+  play_with_a_straggler(party.on_another_bus())
+  moving = party.on_another_bus()
+  _ = moving.depart_with_smuggler("{name}-cy")
+  moving.take_turn(name)
+  moving.host().send(Server.bell.ring(moving.code))
 
   signed_out = joined("old-{name}")
   expect signed_out.post("/_calls/sign_out", "").status() == 204
   Customer { people: party.clients, refused: [(signed_out, "/_calls/account/my_name")] }
+}
+
+fn play_with_a_straggler(party: Party) {
+  _ = party.depart_with_smuggler(party.names[2])
+  party.pass_stops(4)
+  for name in party.names[..2] { party.vote(name, seat("2B")) }
+  party.host().send(Server.bell.ring(party.code))
+  scenarios.wait(45s)
+  party.host().send(Server.bell.drive_on(party.code))
+  _ = party.host().send(Server.boarding.ride_again(party.code))
 }
