@@ -1,4 +1,5 @@
 import server/access_test { Customer }
+import server/request_search
 import server/scenarios { anonymous }
 import ../share/bus { seat }
 import ./account { joined }
@@ -46,6 +47,12 @@ test "a stranger can't play, vote or use the bell, at a moment when a passenger 
     // The test above knows a leak by a name, and this reply is only a number.
     expect stranger.send(Server.bell.seconds_left(party.code)) fails e and e.kind is :not_found
   })
+}
+
+// The proofs say nothing of a call that panics, which could strand a bus for good.
+test "no generated request panics or gets a 500" (seed: request_search.Seed) with scenarios {
+  set_time_limit(5m)
+  request_search.run(play, seed, set_up_users, requests: 300)
 }
 
 // This is called for each of two users, on one server.
