@@ -60,6 +60,8 @@ pub spec fn can_catch_up(ride: Ride, durian: Durian?) -> Bool {
 }
 
 fn play_regulars(edit ride: Ride, edit durian: Durian, stop: Stop) {
+  proved require ride.stage == :at_stop(stop)
+
   on_arrival = copy ride.passengers
   for place, regular in on_arrival {
     invariant ride.passengers.size == on_arrival.size

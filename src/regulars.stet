@@ -30,7 +30,16 @@ fn decoy(fruit: Seat) -> Seat {
   Seat { row: fruit.row, column: column_count - 1 - fruit.column }
 }
 
+// The proofs of secrecy let a regular say what they like, so an innocent one mustn't see the
+// durian.
+spec fn may_know(me: Passenger, secrets: Secrets) -> Bool {
+  durian = secrets.durian else return true
+  durian.smuggler_id == me.id
+}
+
 pub fn choose_reading(me: Passenger, secrets: Secrets, stop: Stop) -> Reading {
+  proved require may_know(me, secrets)
+
   durian = secrets.durian else return secrets.readings[stop]
   true_reading(me.seat, decoy(durian.seat()))
 }
@@ -48,6 +57,7 @@ pub fn choose_slide(secrets: Secrets) -> Seat? {
 
 // Of the votes that suit them, they side with one that's already popular.
 pub fn choose_vote(me: Passenger, secrets: Secrets, ride: Ride) -> Vote {
+  proved require may_know(me, secrets)
   claim if result.suspect_id is some(id) { id != me.id and ride.carries(id) }
 
   others = ride.passengers.filter(it => it.id != me.id)

@@ -4,7 +4,7 @@ import ../share/bus { seat }
 import ./boarding
 import ./durian { Durian }
 import ./main { play }
-import ./party { Party }
+import ./party { Party, smell_between }
 import ./ride { sample_ride }
 
 // Bo has taken the fruit along 1A, 2A, 2B, 1B and 1C. Bo always said 0, and Cy really smelled 0.
@@ -56,6 +56,24 @@ test "one person plays a whole ride with regulars, on a small bus or a full one"
     expect party.view("Ann").passengers.all(it => it.turns.size == 4 and it.vote is none)
     party.vote("Ann", seat("3B"))
     expect party.view("Ann").stage is :over(_) and party.view("Ann").secrets.durian?.trail.size == 5
+  })
+}
+
+test "innocent regulars announce what they smelled at each stop, wherever they've moved"
+    with scenarios {
+  play(() => {
+    party = Party(["Ann"])
+    for _ in 0..9 { party.host().send(Server.boarding.add_regular(party.code)) }
+    _ = party.depart_with_smuggler("Ann")
+    party.pass_stops(4)
+    trail = party.trail()
+    for regular in party.view("Ann").passengers[1..] {
+      smelled = List.filled_by(
+        4,
+        stop => smell_between(regular.turns[stop].seat.label(), trail[stop].label()),
+      )
+      expect regular.turns.filter_map(it => it.announced.map(reading => Int(reading))) == smelled
+    }
   })
 }
 
