@@ -16,19 +16,22 @@ Who may see and do what:
 - A visitor can read the rules, make an account and sign in.
 - Anyone who is signed in can host a ride, or board one that hasn't left if they have its code.
 - Only the people on a bus can see it or act on it.
-- Only the host seats people, takes someone else off, adds regulars, sets the house rule, cancels the ride or starts it. The host plays too, and knows no more than anyone else.
+- Only the host seats people, takes someone else off, adds regulars, sets the house rule, cancels the ride or starts it, and only before it leaves. The host never changes, plays too, and knows no more than anyone else.
 - Until the search, only the smuggler is shown where the fruit is, or who the smuggler is.
 - Until the search, nobody is shown what someone else really smelled.
 
 The game:
 
 - A true reading is four minus the row and column steps to the fruit, and never below zero.
+- A turn records the seat that its passenger was in, since their true reading comes from that.
 - No two people ever have the same seat.
 - Nobody gets on or off once the bus has left.
 - A ride has one smuggler, who is on the bus and never changes.
 - Everyone has one turn at each stop, and may announce any reading from 0 to 4. The smuggler's turn looks like anyone else's.
 - The fruit slides exactly one seat at each stop, and its past is never rewritten.
 - Nobody announces, moves or votes for another person, and nobody takes back a turn or a vote.
+- A person never becomes a regular, and a regular has no more turns or votes than a person.
+- Nobody is marked silent or loses their vote until a bell, rung at that stop or that vote, has given them 45 seconds.
 - The vote comes after four stops, and the seat that's searched is one with the most votes.
 - The smuggler wins if that seat is bare, and everyone else wins if it isn't. A result never changes.
 

@@ -12,28 +12,57 @@ It needs no settings. To try it alone, make an account, host a ride and add two 
 
 ## What's proved
 
-These hold for every mutation (`State.rules` in src/state.stet):
+Every proof trusts Stet's store and sign-in, and says nothing of a call that panics.
 
+### For every mutation
+
+`State.rules` in src/state.stet is proved for each change, and is also checked at each save. It doesn't vouch for rows that another release saved.
+
+- A ride's host is whoever opened it, and stays on it. While it's boarding, only they can move anyone, take someone else off, add a regular, set the house rule, start it or cancel it. Once it has left, nobody can change the house rule or cancel it.
+- A person boards only by their own call and under their own name, and nobody is aboard twice. A bus leaves with 3 to 10 passengers, and then nobody gets on or off.
+- Someone who isn't on a bus can't change it or its chat, except by boarding.
 - No two passengers are ever given the same seat.
-- Before the bus leaves, only its host can move or remove someone else, start it or cancel it. After that, nobody gets on or off.
-- Nobody plays twice, takes back a turn or a vote, or plays for another person, except to mark them silent once the bell's deadline has passed. This doesn't cover the regulars.
-- The vote comes after four stops. The seat that's searched has as many votes as any other, and never changes.
-- The smuggler is on the bus and never changes. Each slide is of exactly one seat, and earlier ones are never rewritten.
+- A passenger never becomes a regular, or stops being one.
+- Nobody, even a regular, plays twice at a stop, or takes back a turn or a vote. Nobody plays for another person, except to mark them silent once the bell's deadline has passed.
+- A turn records the seat that its passenger was in. Once the bus has left, nobody changes seats but by a turn.
+- Only someone who has played can ring the bell. Its deadline is 45 seconds later by the server's clock, can't be moved, and ends with that stop or the vote.
+- The vote comes after four stops, and ends without someone's vote only once a deadline has passed. The seat that's searched has as many votes as any other, and never changes.
+- The smuggler is on the bus and never changes. The fruit slides exactly one seat for each of their turns, silent or not, and at no other time. Its past is never rewritten.
 - Nobody sets another person's name, or sends a message in it.
 
-So do these:
+### Secrecy
 
-- Until the search, the query behind a ride's screen tells an innocent passenger nothing about the fruit or the smuggler but their own readings, and tells a stranger nothing about them at all (src/secrecy.stet). This doesn't cover timing, or what players and regulars choose to announce, and it's only tested that a turn copies no secret into the public part of a ride. The compiler also checks that only five listed functions can look at a saved durian.
-- A true reading is four minus the row and column steps to the fruit, and never below zero. Which seats you and the fruit were in at that stop is only tested.
-- The function that decides a game gives it to the smuggler just when the searched seat is bare, and otherwise to everyone else.
-- The public half of a turn is never refused for the reading that it announces, if you stay put.
+src/secrecy.stet makes each call with any two durians, which may differ in both smuggler and trail. Until the search:
+
+- A ride's screen, the list of rides, the standings, the chat and the bell tell an innocent passenger nothing about the fruit or the smuggler but their own readings, and tell a stranger nothing about them at all. That includes their refusals.
+- The smuggler's turn leaves the same rides, chat and names as it would if they were innocent, whichever way they slide the fruit. The deal, a vote and driving on leave the same ones too, whoever has it.
+- Whether one of those four calls is refused, and why, doesn't depend on the durian, except for the smuggler's own turn.
+- An innocent regular isn't given the durian when they choose what to announce or vote for.
+
+The compiler checks that no other export can look at a saved durian, and that these do so only through five listed functions.
+
+These proofs don't cover timing, or what players choose to say. They also leave out a regular's own turn or vote, which may depend on their role, as a person's does.
+
+### The game
+
+- A turn is accepted just when it's that passenger's, their seat is their own or free, and they slide the fruit one seat if they have it and not otherwise. So nobody is refused for what they announce. A person's turn is saved with the reading and the seat that they sent.
+- A regular's play never gets a person's call refused.
+- A true reading is four minus the row and column steps to the fruit, and never below zero. The function that gives someone their readings has one for each stop so far, from where they and the fruit were at that stop, and a fifth only by the house rule. That the screen sends those is only tested.
+- The function that decides a game gives it to the smuggler just when the searched seat is bare, and otherwise to everyone else. That the screens and the standings use it is only tested.
 - Given only true readings, the notebook's arithmetic never rules out the fruit's seat. Collecting those readings is only tested.
 
-That the fruit slides once for each of the smuggler's turns isn't proved, but is checked on every save.
+## What's only checked at run time
+
+If another release had saved a ride whose turns and slides don't add up, every change that left it so would be refused.
 
 ## What's only tested
 
-Everything else, including the whole page, the regulars, the bell's timing, the standings, that strangers are refused, and that the other routes don't give away a slide. Scenes cover stale screens, races, lost replies and restarts, and test/full_bus.py plays ten people through the built server.
+Everything else, including the whole page, where the fruit starts, how ties are drawn, what the regulars choose, who may drive on, the standings' sums, that a stranger can't see a bus, and that valid calls other than a turn are accepted and saved as sent.
+
+- src/state.tests breaks each rule on purpose, since a rule that allows too much is proved too.
+- src/secrecy.tests plays scenes in two worlds, with different smugglers or slides, and compares every byte that any route sends the others. Those buses have no regulars.
+- src/access.tests has one group of friends try every route on another's rides, and searches for a request that panics. It can't recognize a leak of the bell's bare number, so a scene has a stranger ask for that.
+- Other scenes cover stale screens, races, lost replies and restarts, and test/full_bus.py plays ten people through the built server.
 
 ## The code
 

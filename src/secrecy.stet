@@ -23,8 +23,8 @@ fn outcome<T, E>(call: fn() -> T fails E) -> Outcome<T, E> {
 // Two durians that the ride with this code might have, with any smugglers and any trails.
 pub data Pair { code: Text, one: Durian, other: Durian }
 
-// They may once the search is over, or if they're the smuggler, or if the two would have smelled
-// different to them on the way here.
+// A passenger may tell two durians apart once the search is over, or if they're the smuggler, or if
+// the two would have smelled different to them on the way here.
 fn may_tell_apart(me: Passenger, ride: Ride, one: Durian, other: Durian) -> Bool {
   if ride.stage is :over(_) or one.smuggler_id == me.id or other.smuggler_id == me.id {
     return true
