@@ -1,0 +1,51 @@
+// One account mustn't be able to fill the server, since every bus on it would then be stranded.
+import server/scenarios { kill, start, wait }
+import ./account { joined }
+import ./boarding
+import ./chat
+import ./main { play }
+import ./party { Party, on_the_road }
+
+with scenarios
+
+test "someone can host 200 rides a day, and can then still play and board" {
+  play(() => {
+    party = on_the_road()
+    (ann, hosting) = (party.host(), Server.boarding.host())
+    codes = List.filled_by(199, _ => ann.send(hosting))
+    party.play_out(is_found: true)
+    kill()
+    start([])
+
+    again = Server.boarding.ride_again(party.code)
+    for call in [hosting, again] {
+      expect ann.send(call) fails e and e.message.starts_with("You've hosted 200 rides today")
+    }
+
+    expect party.client("Bo").send(again) == ann.send(again)
+
+    // A canceled ride takes no room, so it doesn't count.
+    ann.send(Server.boarding.cancel(codes[0]))
+    expect ann.send(hosting) succeeds
+    wait(24h)
+    expect ann.send(hosting) succeeds
+  })
+}
+
+test "someone can send 1,000 messages a day, over all their buses" {
+  set_time_limit(2m)
+  play(() => {
+    party = Party(["Ann", "Bo"])
+    ann = party.host()
+    for _ in 0..20 {
+      code = ann.send(Server.boarding.host())
+      for _ in 0..50 { ann.send(Server.chat.say(code, "Phew.")) }
+    }
+
+    saying = Server.chat.say(party.code, "One more thing.")
+    expect ann.send(saying) fails e and e.message.starts_with("You've sent 1,000 messages today")
+    expect party.client("Bo").send(saying) succeeds
+    wait(24h)
+    expect ann.send(saying) succeeds
+  })
+}
