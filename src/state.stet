@@ -1,5 +1,6 @@
 // What the server saves, and the rules that it follows. Rows are held in memory, and each change is
 // synced to a log on disk before the reply is sent.
+import time
 import server/members
 import server/private_rows { Private }
 import server/saved_state
@@ -15,13 +16,30 @@ pub type UserName = Text
 pub type MessageText = Text
   where not it.is_blank() and it.char_count() <= 280, "Say something, in up to 280 characters."
 
-pub data Message { author_id: Text, text: MessageText }
+pub data Message { author_id: Text, text: MessageText, sent_at: Moment = Moment.epoch() }
 
-pub data RideIndexes { passenger: store.Index<(Text, Moment)> }
+// Every row is held in memory, and a full store would strand every bus. So one account can add only
+// this many in a day, by UTC.
+pub const max_daily_rides = 200
+pub const max_daily_messages = 1_000
+
+pub data MessageIndexes { author_and_day: store.Index<(Text, time.Date)> }
+
+pub MessageIndexes is store.Indexes<(Text, Int), Message> {
+  fn add_keys(edit self, _key: (Text, Int), message: Message) {
+    @author_and_day.add((message.author_id, time.date(message.sent_at)))
+  }
+}
+
+pub data RideIndexes {
+  passenger: store.Index<(Text, Moment)>,
+  host_and_day: store.Index<(Text, time.Date)>,
+}
 
 pub RideIndexes is store.Indexes<Text, Ride> {
   fn add_keys(edit self, _code: Text, ride: Ride) {
     for passenger in ride.passengers { @passenger.add((passenger.id, ride.opened_at)) }
+    @host_and_day.add((ride.host_id, time.date(ride.opened_at)))
   }
 }
 
@@ -30,13 +48,22 @@ pub type State {
   pub rides: store.Table<Text, Ride, store.InMemory, RideIndexes> = store.Table(),  // by code
 
   // By the ride's code, and then a number that counts up.
-  pub messages: store.Table<(Text, Int), Message> = store.Table(),
+  pub messages: store.Table<(Text, Int), Message, store.InMemory, MessageIndexes> = store.Table(),
 
   // By the ride's code. Any code can read a row's owner, so that's the ride and not the smuggler.
   durians: store.Table<Text, Private<Durian>> = store.Table(),
 }
 
 pub State is store.Tables
+
+// These two count the rows that someone added on the day of `at`, and that are still saved.
+pub fn State.rides_hosted(self, user_id: Str, at: Moment) -> Int {
+  @rides.count_by(it => it.host_and_day, (user_id, time.date(at)))
+}
+
+pub fn State.messages_sent(self, user_id: Str, at: Moment) -> Int {
+  @messages.count_by(it => it.author_and_day, (user_id, time.date(at)))
+}
 
 // This panics if the ride already has one.
 pub fn State.add_durian(edit self, code: Str, take durian: Durian) {
@@ -214,6 +241,24 @@ pub State is saved_state.Stored {
     is_in_step = rides.all_changes(before.rides, (code, _, _) => after.is_in_step(code))
       and durians.all_changes(before.durians, (code, _, _) => after.is_in_step(code))
     tx.guard_rule("a ride that's out of step isn't played on", is_in_step)
+
+    has_few_rides = rides.all_new_values(
+      before.rides,
+      ride => (ride.host_id, ride.opened_at),
+      ((id, at)) => at == tx.now and after.rides_hosted(id, at) <= max_daily_rides,
+    )
+
+    kept_ride_quota = tx.keeps_rule("nobody hosts more than a day's rides", has_few_rides)
+    proved require kept_ride_quota
+
+    has_few_messages = messages.all_new_values(
+      before.messages,
+      message => (message.author_id, message.sent_at),
+      ((id, at)) => at == tx.now and after.messages_sent(id, at) <= max_daily_messages,
+    )
+
+    kept_chat_quota = tx.keeps_rule("nobody sends more than a day's messages", has_few_messages)
+    proved require kept_chat_quota
   }
 }
 

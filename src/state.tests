@@ -382,3 +382,25 @@ test "a stranger can't change a ride or its chat" {
   message = Message { author_id: "di", text: "It's Bo." }
   expect broken_from(start, "di", db => db.messages.put(("BUS", 1), message)).contains("stranger")
 }
+
+test "nobody hosts more than a day's rides, or puts one down to another day" {
+  // Ann has already opened one today.
+  (count, age, is_allowed) = each((199, 0s, true), (200, 0s, false), (1, 24h, false))
+  broken = broken_by("ann", :boarding, db => {
+    for i in 0..count {
+      db.rides.put("{i}", Ride { ..just_opened(), opened_at: Moment.epoch() - age })
+    }
+  })
+
+  expect if is_allowed { broken == "" } else { broken.contains("a day's rides") }
+}
+
+test "nobody sends more than a day's messages, or puts one down to another day" {
+  (count, age, is_allowed) = each((1_000, 0s, true), (1_001, 0s, false), (1, 24h, false))
+  message = Message { author_id: "ann", text: "Phew.", sent_at: Moment.epoch() - age }
+  broken = broken_by("ann", :boarding, db => {
+    for i in 0..count { db.messages.put(("BUS", i), message) }
+  })
+
+  expect if is_allowed { broken == "" } else { broken.contains("a day's messages") }
+}
