@@ -5,7 +5,7 @@ import server/backend { User }
 import ../share/bus { Seat }
 import ./durian { Secrets }
 import ./ride { Ride }
-import ./state { Message, State }
+import ./state { Message, State, max_daily_messages, max_daily_rides }
 
 pub fn own_name(db: State, user: User) -> Text {
   db.names.get(user.id) else panic("joining saves a name")
@@ -53,6 +53,21 @@ pub fn latest_rides(db: State, user: User) -> List<(Text, Ride, Secrets)> {
 pub fn messages(db: State, user: User, code: Str) -> List<((Text, Int), Message)> {
   _ = ride(db, user, code)
   db.messages.all().under(code).to_list()
+}
+
+// ## Quotas
+
+pub fn check_may_host(db: State, user: User, now: Moment) {
+  if db.rides_hosted(user.id, now) >= max_daily_rides {
+    fail calls.invalid("You've hosted {max_daily_rides} rides today. Ask a friend to host.")
+  }
+}
+
+pub fn check_may_speak(db: State, user: User, now: Moment) {
+  if db.messages_sent(user.id, now) >= max_daily_messages {
+    count = max_daily_messages.with_commas()
+    fail calls.invalid("You've sent {count} messages today. You can say more tomorrow.")
+  }
 }
 
 // ## The durian

@@ -24,6 +24,7 @@ fn unused_code(db: State) -> Text {
 
 // Opens a new ride, and returns the code that friends board it with.
 export mutation host(user: User, edit db: State, edit tx: Tx) -> Text {
+  access.check_may_host(db, user, tx.now)
   var ride = Ride { host_id: user.id, opened_at: tx.now }
   ride.board(user.id, access.own_name(db, user))
   code = unused_code(db)
@@ -37,6 +38,7 @@ export mutation ride_again(user: User, edit db: State, edit tx: Tx, code: Text) 
   if finished.stage is not :over(_) { fail calls.invalid("This ride isn't over yet.") }
   if access.open_rematch(db, finished) is some(waiting) { return board(user, edit db, waiting) }
 
+  access.check_may_host(db, user, tx.now)
   var rematch = Ride {
     host_id: user.id,
     opened_at: tx.now,

@@ -1,5 +1,5 @@
 // Talk on the bus, for friends who aren't in the same room.
-import server/backend { User }
+import server/backend { Tx, User }
 import ./access
 import ./state { Message, State }
 
@@ -18,8 +18,9 @@ export query messages(user: User, db: State, code: Text) -> List<ShownMessage> {
   })
 }
 
-export mutation say(user: User, edit db: State, code: Text, text: MessageText) {
+export mutation say(user: User, edit db: State, edit tx: Tx, code: Text, text: MessageText) {
   number = (access.messages(db, user, code).last().map(((key, _)) => key.1) else 0) + 1
-  db.messages.insert((code, number), Message { author_id: user.id, text })
+  access.check_may_speak(db, user, tx.now)
+  db.messages.insert((code, number), Message { author_id: user.id, text, sent_at: tx.now })
   db.messages.remove((code, number - kept_count))
 }

@@ -1,6 +1,5 @@
 // One account mustn't be able to fill the server, since every bus on it would then be stranded.
 import server/scenarios { kill, start, wait }
-import ./account { joined }
 import ./boarding
 import ./chat
 import ./main { play }

@@ -38,6 +38,11 @@ pub data RideIndexes {
 
 pub RideIndexes is store.Indexes<Text, Ride> {
   fn add_keys(edit self, _code: Text, ride: Ride) {
+    claim every it: (Text, time.Date) {
+      @host_and_day.has(it)
+        == ((old @host_and_day).has(it) or it == (ride.host_id, time.date(ride.opened_at)))
+    }
+
     for passenger in ride.passengers { @passenger.add((passenger.id, ride.opened_at)) }
     @host_and_day.add((ride.host_id, time.date(ride.opened_at)))
   }
