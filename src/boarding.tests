@@ -98,3 +98,23 @@ test "someone's rides are listed newest first, without those that were canceled"
     expect ann.send(Server.rides.mine()).map(it => it.code) == [codes[3], codes[2], codes[0]]
   })
 }
+
+test "someone who has tried 60 codes in an hour can't try another, even a right one" {
+  play(() => {
+    (party, stranger, friend) = (Party(["Ann"]), joined("Mal"), joined("Bo"))
+    for guess in 0..60 {
+      expect stranger.send(Server.boarding.board("{guess}")) fails e
+        and e.message == "No bus has that code."
+    }
+
+    for code in ["NOSUCH", party.code] {
+      expect stranger.send(Server.boarding.board(code)) fails e
+        and e.message.starts_with("You've tried too many codes.")
+    }
+
+    boarding_call = Server.boarding.board(party.code)
+    expect friend.send(boarding_call) == party.code
+    scenarios.wait(65m)
+    expect stranger.send(boarding_call) == party.code
+  })
+}
