@@ -124,5 +124,11 @@ pub fn seat_button(label: Str) -> Text { css(".seat[aria-label^='{label}']") }
 
 // Whether a rider or the fruit is drawn on this seat.
 pub fn is_drawn_on(tab: BrowserTab, target: Str, label: Str) -> Bool {
-  tab.attribute(target, "style") == tab.attribute(seat_button(label), "style")
+  styles(tab, target) == styles(tab, seat_button(label))
+}
+
+// These are sorted, since the page moves a style to the end when it changes.
+fn styles(tab: BrowserTab, target: Str) -> List<Text> {
+  style = tab.attribute(target, "style") else panic("it's placed by its style")
+  style.split(';').list().map(it => Text(it.trim())).sorted()
 }
