@@ -44,6 +44,7 @@ The game:
 - Anyone who has had their turn or voted can ring the bell, and 45 seconds later can go on without the rest. Those stay put and announce nothing, or lose their vote, and can play again at the next stop. If the smuggler is among them, the fruit rolls one seat by lot.
 - Each bus has a chat, which keeps its latest 200 messages.
 - One account can host 200 rides and send 1,000 messages in a day, by UTC. Canceled rides don't count, and nor do messages that a chat no longer keeps.
+- One account can try 60 codes in an hour, right or wrong. Joining a rematch isn't a try, and a restart of the server clears the count.
 - The host can add regulars, whom the app plays. One may be the smuggler, and each knows only what a person in their seat would. They take their turns first, and vote just after the first person does.
 - After the search, the first to press "Ride again" hosts a new ride, with the same regulars and house rule. The others are offered a place on it until it leaves.
 - The first screen lists someone's latest 50 rides, and ranks the people on the finished ones by wins.

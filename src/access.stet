@@ -2,6 +2,7 @@
 // test the user themselves.
 import calls
 import server/backend { User }
+import server/rate
 import ../share/bus { Seat }
 import ./durian { Secrets }
 import ./ride { Ride }
@@ -67,6 +68,15 @@ pub fn check_may_speak(db: State, user: User, now: Moment) {
   if db.messages_sent(user.id, now) >= max_daily_messages {
     count = max_daily_messages.with_commas()
     fail calls.invalid("You've sent {count} messages today. You can say more tomorrow.")
+  }
+}
+
+// A code is short enough to read out, and so to guess, given enough tries.
+const tries_at_codes = rate.Rate { name: "ride codes", n: 60, per: 1h }
+
+pub fn count_try_at_code(user: User) {
+  if not rate.spend(tries_at_codes, user.id, 1) {
+    fail calls.invalid("You've tried too many codes. Try again in an hour.")
   }
 }
 

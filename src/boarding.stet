@@ -1,6 +1,6 @@
 // Getting a bus ready to leave.
 import calls
-import server/backend { Tx, User }
+import server/backend { After, Tx, User }
 import ../share/bus { Seat }
 import ./access
 import ./driver
@@ -36,7 +36,7 @@ export mutation host(user: User, edit db: State, edit tx: Tx) -> Text {
 export mutation ride_again(user: User, edit db: State, edit tx: Tx, code: Text) -> Text {
   var finished = access.ride(db, user, code)
   if finished.stage is not :over(_) { fail calls.invalid("This ride isn't over yet.") }
-  if access.open_rematch(db, finished) is some(waiting) { return board(user, edit db, waiting) }
+  if access.open_rematch(db, finished) is some(waiting) { return get_on(user, edit db, waiting) }
 
   access.check_may_host(db, user, tx.now)
   var rematch = Ride {
@@ -62,12 +62,23 @@ export mutation ride_again(user: User, edit db: State, edit tx: Tx, code: Text) 
 }
 
 // Takes the code as it was typed, and returns it as it's saved.
-export mutation board(user: User, edit db: State, code: Text) -> Text {
-  tidy_code = code.trim().upper_ascii()
-  var ride = access.ride_to_board(db, tidy_code)
+export mutation board(user: User, code: Text) -> After<Boarding, Text> {
+  // A refused change saves nothing, so the try is counted before it.
+  access.count_try_at_code(user)
+  After(Boarding { code: code.trim().upper_ascii() })
+}
+
+data Boarding { code: Text }
+
+Boarding is backend.Change {
+  fn save(self, user: User, edit db: State, edit _tx: Tx) -> Text { get_on(user, edit db, @code) }
+}
+
+fn get_on(user: User, edit db: State, code: Str) -> Text {
+  var ride = access.ride_to_board(db, code)
   ride.board(user.id, access.own_name(db, user))
-  db.rides.put(tidy_code, ride)
-  tidy_code
+  db.rides.put(code, ride)
+  code
 }
 
 export mutation get_off(user: User, edit db: State, code: Text) {
