@@ -49,3 +49,11 @@ test "a name that's taken is refused, whatever its case or spaces" with scenario
     expect tab.is_visible("Ann Lee's menu")
   })
 }
+
+test "a name that the page would show as someone else's is refused" with scenarios {
+  play(() => {
+    _ = joined("Ann Lee")
+    joining = Server.account.join(each("Ann  Lee", "Auntie  Mei", "You"), "a-password")
+    expect anonymous().post_call(joining).status() == 400
+  })
+}
