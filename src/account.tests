@@ -1,6 +1,8 @@
 import test_tabs { BrowserTab, css, open_tab }
 import server/scenarios { TestClient, anonymous, as_user }
 import ./main { play }
+import ./party { Party }
+import ./boarding
 
 pub fn joined(name: Str) -> TestClient {
   as_user(name).with_login(anonymous().post_call(Server.account.join(name, "a-password")))
@@ -55,5 +57,31 @@ test "a name that the page would show as someone else's is refused" with scenari
     _ = joined("Ann Lee")
     joining = Server.account.join(each("Ann  Lee", "Auntie  Mei", "You"), "a-password")
     expect anonymous().post_call(joining).status() == 400
+  })
+}
+
+// Spaces go before, between and after the words.
+data Spelling { gaps: (Gap, Gap, Gap), is_shouted: Bool }
+type Gap = Int where 0 <= it <= 2
+
+fn Spelling.of_name(self, name: Str) -> Text {
+  spaced = " ".repeat(@gaps.0) + name.replace(" ", " ".repeat(@gaps.1)) + " ".repeat(@gaps.2)
+  if @is_shouted { spaced.upper_ascii() } else { spaced }
+}
+
+test "however a newcomer spaces their name, no two names read the same" (spelling: Spelling)
+    with scenarios {
+  play(() => {
+    party = Party(["Ann Lee"])
+    party.host().send(Server.boarding.add_regular(party.code))
+    for name in ["Ann Lee", "Auntie Mei", "You"] {
+      reply = anonymous().post_call(Server.account.join(spelling.of_name(name), "a-password"))
+      if reply.status() == 400 { continue }
+      _ = as_user("Mal").with_login(reply).send(Server.boarding.board(party.code))
+    }
+
+    // The chat calls its reader "You".
+    shown = party.view("Ann Lee").passengers.map(it => it.name) + ["You"]
+    expect Set.of(shown.map(it => it.lower_ascii().words().list().join(" "))).size == shown.size
   })
 }
