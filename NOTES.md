@@ -50,4 +50,4 @@ The game:
 - The first screen lists someone's latest 50 rides, and ranks the people on the finished ones by wins.
 - A newcomer is put as far from the others as possible, until the host moves them. Someone whom the host takes off can board again with the code.
 - A ticket, with its role and readings, starts face down each time the ride's page is opened.
-- An account is a name of up to 16 characters, which can't be a regular's, and a password. The app sends no mail, and has no staff.
+- An account is a name of up to 16 characters and a password. A new name can't be a regular's or "You", or have two spaces in a row. The app sends no mail, and has no staff.

@@ -13,11 +13,21 @@ export query my_name(user: User, db: State) -> Text { access.own_name(db, user) 
 // The name that someone signs in with is also what the others see, so no two players share one.
 export mutation join(edit session: Session, name: UserName, password: Password) by anyone {
   trimmed = UserName.of(unicode.trim(name)) else fail calls.invalid("Enter a name.", field: "name")
-  if regulars.is_regulars_name(trimmed) { fail calls.invalid("That name is taken.", field: "name") }
+  if is_reserved(trimmed) { fail calls.invalid("That name is taken.", field: "name") }
+
+  // A page shows several spaces as one.
+  if trimmed.contains("  ") {
+    fail calls.invalid("Put just one space between words.", field: "name")
+  }
 
   backend.sign_up(edit session, trimmed, password, database, (draft, user) => {
     draft.state.names.insert(user.id, trimmed)
   })
+}
+
+// The chat calls its reader "You".
+fn is_reserved(name: Str) -> Bool {
+  regulars.is_regulars_name(name) or unicode.name_key(name) == "you"
 }
 
 export mutation sign_in(edit session: Session, name: Text, password: Password) by anyone {
