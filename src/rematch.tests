@@ -1,6 +1,7 @@
+import calls { ExportCall }
 import tasks
 import test_tabs
-import server/scenarios
+import server/scenarios { TestClient }
 import ../share/bus { seat }
 import ./account { joined }
 import ./boarding
@@ -43,5 +44,25 @@ test "a rematch keeps the regulars and the house rule, and is offered to the oth
     scenarios.wait(2s)
     ann.click("Join the next ride")
     expect ann.address() == bo.address() and ann.is_visible("3 of 10")
+  })
+}
+
+// Opens a ride whose code is BBBBBB.
+fn open_with_first_code(client: TestClient, call: ExportCall<Text>) -> Text {
+  for _ in 0..6 { Random.below.answer_next(0) }
+  client.send(call)
+}
+
+test "a stranger's ride that gets a canceled rematch's code isn't offered as the rematch" {
+  play(() => {
+    (party, stranger) = (on_the_road(), joined("Mal"))
+    party.play_out(is_found: true)
+    again = Server.boarding.ride_again(party.code)
+    code = open_with_first_code(party.host(), again)
+    party.host().send(Server.boarding.cancel(code))
+    expect open_with_first_code(stranger, Server.boarding.host()) == code
+
+    expect not party.view("Bo").has_open_rematch
+    expect party.client("Bo").send(again) != code
   })
 }
