@@ -34,6 +34,13 @@ export mutation host(user: User, edit db: State, edit tx: Tx) -> Text {
 
 // The first to ask hosts the rematch, with the same regulars and house rule, and the rest board it.
 export mutation ride_again(user: User, edit db: State, edit tx: Tx, code: Text) -> Text {
+  // It puts the user on a bus whose host they've just ridden with.
+  claim if succeeds {
+    db.rides.row(result) is some(next)
+      and ride_rules.is_aboard(next, user.id)
+      and ride_rules.is_aboard((old db).rides.row(code), next.host_id)
+  }
+
   var finished = access.ride(db, user, code)
   if finished.stage is not :over(_) { fail calls.invalid("This ride isn't over yet.") }
   if access.open_rematch(db, finished) is some(waiting) { return get_on(user, edit db, waiting) }
