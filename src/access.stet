@@ -38,7 +38,10 @@ pub fn ride_to_board(db: State, code: Str) -> Ride {
 // The code of a ride's rematch, for as long as that can be boarded.
 pub fn open_rematch(db: State, finished: Ride) -> Text? {
   code = try finished.rematch_code
-  if db.rides.get(code)?.stage == :boarding { code } else { none }
+  next = try db.rides.get(code)
+
+  // A canceled rematch's code may since have gone to a stranger's ride.
+  if next.stage == :boarding and finished.carries(next.host_id) { code } else { none }
 }
 
 // A screen's work mustn't grow with someone's whole history.
