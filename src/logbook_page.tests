@@ -3,6 +3,7 @@ import server/scenarios
 import ../share/bus { seat }
 import ./main { play }
 import ./party { on_the_road, smell_between }
+import ./bell
 
 with scenarios, test_tabs
 
@@ -47,5 +48,17 @@ test "after the search it marks the smuggler and just the lies, and has the vote
     expect logbook_column(tab, 6) == ["2B blames Cy", "4D", "4D"]
     expect logbook_column(tab, 1).map(it => it.contains("Smuggler"))
       == party.names.map(it => it == party.smuggler())
+  })
+}
+
+test "a vote that was lost to the bell isn't shown as still to come" {
+  play(() => {
+    party = on_the_road()
+    party.pass_stops(4)
+    party.vote("Ann", seat("2B"))
+    party.host().send(Server.bell.ring(party.code))
+    scenarios.wait(45s)
+    party.host().send(Server.bell.drive_on(party.code))
+    expect logbook_column(party.open("Bo"), 6) == ["2B", "no vote", "no vote"]
   })
 }
