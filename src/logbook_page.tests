@@ -62,3 +62,25 @@ test "a vote that was lost to the bell isn't shown as still to come" {
     expect logbook_column(party.open("Bo"), 6) == ["2B", "no vote", "no vote"]
   })
 }
+
+test "all along the route, the logbook waits for just those whom the bus is waiting for" {
+  play(() => {
+    party = on_the_road()
+    tab = party.open("Ann")
+    for leg in 0..5 {
+      if leg < 4 { party.take_turn("Ann") } else { party.vote("Ann", seat("2B")) }
+      party.host().send(Server.bell.ring(party.code))
+      scenarios.wait(45s)
+      expect gaps_by_row(tab) == [0, 1, 1]
+      party.host().send(Server.bell.drive_on(party.code))
+      scenarios.wait(2s)
+      expect gaps_by_row(tab) == List.filled(3, if leg < 4 { 1 } else { 0 })
+    }
+  })
+}
+
+fn gaps_by_row(tab: BrowserTab) -> List<Int> {
+  [1, 2, 3].map(
+    row => tab.texts(css(".logbook tbody tr:nth-child({row}) > *")).count(it => it == "…")
+  )
+}
