@@ -70,6 +70,8 @@ view VoteCell(voter: Passenger, ride: RideView) {
       <small class="note">" blames {suspect.name}"</small>
     }
   } else {
-    <span class="muted">"…"</span>
+    <span class="muted">
+      if voter.is_awaited(ride.stage) { "…" } else { "no vote" }
+    </span>
   }
 }
