@@ -219,8 +219,11 @@ pub State is saved_state.Stored {
     proved require kept_smuggler
 
     slides_one_seat = durians.all_changes(before.durians, (code, _, _) => {
-      (was, now) = (before.uncover_durian(code), after.uncover_durian(code))
-      ride_rules.slides_one_seat(was else return true, now else return true)
+      now = after.uncover_durian(code) else return true
+
+      // A regular may slide the fruit in the change that deals it.
+      dealt = Durian { smuggler_id: now.smuggler_id, trail: [now.trail[0]] }
+      ride_rules.slides_one_seat(before.uncover_durian(code) else dealt, now)
     })
 
     kept_slides = tx.keeps_rule("the fruit slides one seat at a time", slides_one_seat)

@@ -161,6 +161,19 @@ test "the fruit slides one seat at a time" {
   expect broken_by("bo", :at_stop(0), db => put_durian(edit db, "bo", ["2C"])).contains(rule)
 }
 
+test "a regular's first slide is one seat, though it's saved with the deal" {
+  label = each("2C", "2B", "5A")
+  broken = broken_from(with_cy_as_regular(:boarding), "ann", db => {
+    put_durian(edit db, "cy", ["2B", label])
+    edit_ride(edit db, ride => {
+      ride.stage = :at_stop(0)
+      ride.passengers[2].turns.push(Turn { seat: seat("5D"), announced: 0 })
+    })
+  })
+
+  expect if label == "2C" { broken == "" } else { broken.contains("one seat at a time") }
+}
+
 test "nobody votes early, late or for someone else" {
   vote = Vote { seat: seat("1A"), suspect_id: none }
   expect broken_on_ride("ann", :voting, ride => { ride.passengers[0].vote = vote }) == ""
