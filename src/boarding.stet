@@ -130,7 +130,13 @@ export mutation take_off(user: User, edit db: State, code: Text, passenger_id: T
 export mutation cancel(user: User, edit db: State, code: Text) {
   access.hosted_ride(db, user, code).check_is_boarding()
   db.rides.remove(code)
-  for key in db.messages.all().under(code).keys() { db.messages.remove(key) }
+  for key in db.messages.all().under(code).keys() {
+    invariant every other: (Text, Int) {
+      other.0 == code or identical(db.messages.row(other), (old db).messages.row(other))
+    }
+
+    db.messages.remove(key)
+  }
 }
 
 export mutation depart(user: User, edit db: State, code: Text) {

@@ -105,12 +105,24 @@ pub State is saved_state.Stored {
     kept_names = tx.keeps_rule("nobody can set someone else's name", only_own_name)
     proved require kept_names
 
+    // The chat looks up each author's name, so a new one would go on all that they've said.
+    is_new_name = names.all_changes(before.names, (_, was, _) => was is none)
+    kept_old_names = tx.keeps_rule("a name never changes", is_new_name)
+    proved require kept_old_names
+
     is_author = messages.all_changes(before.messages, (_, _, now) => {
       now is none or now?.author_id == tx.user_id
     })
 
     kept_authors = tx.keeps_rule("nobody can put words in someone else's mouth", is_author)
     proved require kept_authors
+
+    stays_said = messages.all_changes(before.messages, ((code, number), was, now) => {
+      was is none or (now is none and (not rides.has(code) or messages.has((code, number + 200))))
+    })
+
+    kept_messages = tx.keeps_rule("a message stays until 200 more have come", stays_said)
+    proved require kept_messages
 
     is_host = rides.all_changes(before.rides, (_, was, now) => {
       ride_rules.keeps_one_host(was, now else return true, tx.user_id)

@@ -15,6 +15,10 @@ fn broken_from(start: Ride, user_id: Str, make_edit: fn(edit State)) -> Text {
     put_durian(edit before, "bo", ["2B", "2C", "2B", "2C", "2B"][..start.stage.leg() + 1])
   }
 
+  broken_in(before, user_id, make_edit)
+}
+
+fn broken_in(before: State, user_id: Str, make_edit: fn(edit State)) -> Text {
   var after = copy before, tx = saved_state.fake_tx(user_id, Moment.epoch())
   make_edit(edit after)
   saved_state.run_rules(before, after, edit tx)
@@ -64,7 +68,7 @@ fn put_durian(edit db: State, smuggler_id: Str, trail: [Str]) {
 }
 
 test "nobody can set someone else's name" {
-  expect broken_by("ann", :boarding, db => db.names.put("ann", "Anna")) == ""
+  expect broken_by("ed", :boarding, db => db.names.put("ed", "Ed")) == ""
   expect broken_by("bo", :boarding, db => db.names.put("ann", "Anna")).contains("else's name")
 }
 
@@ -72,6 +76,38 @@ test "nobody can put words in someone else's mouth" {
   message = Message { author_id: "ann", text: "It was me." }
   expect broken_by("ann", :boarding, db => db.messages.put(("BUS", 1), message)) == ""
   expect broken_by("bo", :boarding, db => db.messages.put(("BUS", 1), message)).contains("mouth")
+}
+
+test "a name never changes" {
+  expect broken_by("ann", :boarding, db => db.names.put("ann", "Bo")).contains("never changes")
+  expect broken_by("ann", :boarding, db => db.names.remove("ann")).contains("never changes")
+}
+
+test "a message stays until 200 more have come, or its ride is canceled" {
+  (rule, said) = ("a message stays", Message { author_id: "ann", text: "It's Bo." })
+  reply = Message { author_id: "bo", text: "It's Cy." }
+  var before = State {}
+  before.rides.put("BUS", sample_ride(:boarding))
+  before.messages.put(("BUS", 1), said)
+
+  expect broken_in(before, "bo", db => db.messages.put(("BUS", 1), reply)).contains(rule)
+  expect broken_in(before, "ann", db => db.messages.put(("BUS", 1), Message {
+    ..said,
+    text: "Hi.",
+  })).contains(rule)
+
+  expect broken_in(before, "ann", db => {
+    db.rides.remove("BUS")
+    db.messages.remove(("BUS", 1))
+  }) == ""
+
+  number = each(200, 201)
+  broken = broken_in(before, "bo", db => {
+    db.messages.put(("BUS", number), reply)
+    db.messages.remove(("BUS", 1))
+  })
+
+  expect if number == 201 { broken == "" } else { broken.contains(rule) }
 }
 
 test "a ride's host is whoever opened it" {
