@@ -95,7 +95,27 @@ spec fn shows_turn(
 
 // The smuggler votes too. The last vote brings on the search.
 export mutation vote(user: User, edit db: State, code: Text, seat: Seat, suspect_id: Text?) {
+  spec stored = (old db).rides.row(code)
+  spec own_place = stored?.passengers.find_where(it => it.id == user.id)
+
+  // Nobody is refused for the seat that they choose.
+  claim succeeds
+    == (stored is some(was) and own_place is some(place) and allows_vote(was, place, suspect_id))
+
+  claim if succeeds and own_place is some(place) {
+    db.rides.row(code) is some(now)
+      and now.passengers.get(place)?.vote == Vote { seat, suspect_id }
+      and (now.stage is :over(_)) == now.passengers.all(it => it.vote is not none)
+  }
+
   var ride = access.ride(db, user, code)
   ride.cast_vote(ride.place_of(user.id), Vote { seat, suspect_id })
   driver.count_votes(edit db, code, ride)
+}
+
+spec fn allows_vote(ride: Ride, place: Size, suspect_id: Text?) -> Bool {
+  me = ride.passengers.get(place) else return false
+  if ride.stage != :voting or me.vote is not none { return false }
+  id = suspect_id else return true
+  id != me.id and ride.passengers.any(it => it.id == id)
 }
