@@ -6,6 +6,7 @@ import ../share/route { Stage }
 import ./access
 import ./driver
 import ./ride { Ride }
+import ./ride_rules
 import ./state { State }
 
 export mutation ring(user: User, edit db: State, edit tx: Tx, code: Text) {
@@ -16,6 +17,8 @@ export mutation ring(user: User, edit db: State, edit tx: Tx, code: Text) {
 
 // The page counts down from this, since a phone's own clock may be wrong.
 export query seconds_left(user: User, db: State, now: Now, code: Text) -> Int {
+  claim succeeds == ride_rules.is_aboard(db.rides.row(code), user.id)
+
   deadline = access.ride(db, user, code).deadline else return 0
   max(0, (deadline - now).ms().ceil_div(1000))
 }

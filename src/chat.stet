@@ -1,6 +1,7 @@
 // Talk on the bus, for friends who aren't in the same room.
 import server/backend { Tx, User }
 import ./access
+import ./ride_rules
 import ./state { Message, State }
 
 pub type MessageText = state.MessageText
@@ -10,6 +11,8 @@ pub data ShownMessage { key number: Int, author: Text, text: Text, is_mine: Bool
 const kept_count = 200
 
 export query messages(user: User, db: State, code: Text) -> List<ShownMessage> {
+  claim succeeds == ride_rules.is_aboard(db.rides.row(code), user.id)
+
   access.messages(db, user, code).map(((key, message)) => ShownMessage {
     number: key.1,
     author: db.names.get(message.author_id) else panic("joining saves a name"),

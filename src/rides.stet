@@ -4,6 +4,7 @@ import ../share/passenger { Passenger }
 import ../share/route { Stage }
 import ./access
 import ./durian { Secrets }
+import ./ride_rules
 import ./state { State }
 
 pub data RideView {
@@ -35,6 +36,18 @@ fn is_win_for(passenger_id: Str, stage: Stage, secrets: Secrets) -> Bool? {
 }
 
 export query show(user: User, db: State, code: Text) -> RideView {
+  claim succeeds == ride_rules.is_aboard(db.rides.row(code), user.id)
+
+  // The proofs of secrecy would also hold if this sent wrong readings, or none.
+  claim if succeeds and db.rides.row(code) is some(saved) and db.uncover_durian(code) is some(fruit) {
+    result.me.id == user.id
+      and saved.passengers.has(result.me)
+      and (if fruit.shown_to(result.me, saved) returns own { result.secrets == own })
+      and if saved.stage is :over(searched) {
+        result.is_win == ((user.id == fruit.smuggler_id) == (fruit.trail.last() != searched))
+      }
+  }
+
   ride = access.ride(db, user, code)
   secrets = access.secrets(db, user, code)
   RideView {
