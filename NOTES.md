@@ -8,6 +8,11 @@
 - **Does the smuggler vote?** Yes, and it counts. Anything else would give them away.
 - **What if the vote is tied?** One of the tied seats is drawn by lot.
 - **Is the fruit's location a secret for ever?** No. Once the search is over, everyone on that bus is shown the smuggler and the fruit's whole trail.
+- **May one passenger end the vote?** Yes, by the bell. So a smuggler can vote, ring, and win on their vote alone if the others talk for 45 seconds. Asking for half the people's votes first would stop that, but would strand a bus that most have walked away from.
+- **How well should a regular bluff?** Badly, at present. A smuggling regular announces the smell of the fruit's mirror image, and votes for that seat if every vote so far is right. Someone who knows this can read the fruit's seat from it. Voting as an innocent would hides that, but sometimes helps to find the fruit.
+- **Can the host keep someone off?** No: someone who is taken off can board again with the code, so the host has to cancel and open another ride. Barring them would also bar a friend who was taken off by mistake.
+- **May a name borrow look-alike letters?** Yes, so "Ann" with a Cyrillic A can sit beside Ann. Allowing only Latin letters would stop most of that, and refuse many real names.
+- **May anyone join, and are old rides kept for ever?** Yes to both. The quotas below are for each account, so someone with many accounts can still fill the server. Joining by invitation would stop that, and removing old rides would give room back.
 
 ## Rules that must always hold
 
@@ -19,6 +24,7 @@ Who may see and do what:
 - Only the host seats people, takes someone else off, adds regulars, sets the house rule, cancels the ride or starts it, and only before it leaves. The host never changes, plays too, and knows no more than anyone else.
 - Until the search, only the smuggler is shown where the fruit is, or who the smuggler is.
 - Until the search, nobody is shown what someone else really smelled.
+- Nobody changes their name, or edits or takes back a message.
 
 The game:
 
@@ -48,6 +54,6 @@ The game:
 - The host can add regulars, whom the app plays. One may be the smuggler, and each knows only what a person in their seat would. They take their turns first, and vote just after the first person does.
 - After the search, the first to press "Ride again" hosts a new ride, with the same regulars and house rule. The others are offered a place on it until it leaves.
 - The first screen lists someone's latest 50 rides, and ranks the people on the finished ones by wins.
-- A newcomer is put as far from the others as possible, until the host moves them. Someone whom the host takes off can board again with the code.
+- A newcomer is put as far from the others as possible, until the host moves them.
 - A ticket, with its role and readings, starts face down each time the ride's page is opened.
 - An account is a name of up to 16 characters and a password. A new name can't be a regular's or "You", or have two spaces in a row. The app sends no mail, and has no staff.

@@ -28,7 +28,8 @@ Every proof trusts Stet's store and sign-in, and says nothing of a call that pan
 - Only someone who has played can ring the bell. Its deadline is 45 seconds later by the server's clock, can't be moved, and ends with that stop or the vote.
 - The vote comes after four stops, and ends without someone's vote only once a deadline has passed. The seat that's searched has as many votes as any other, and never changes.
 - The smuggler is on the bus and never changes. The fruit slides exactly one seat for each of their turns, silent or not, and at no other time. Its past is never rewritten.
-- Nobody sets another person's name, or sends a message in it.
+- Nobody sets another person's name, or sends a message from their account. A name never changes, and a message stays as it was sent until 200 more have come or its ride is canceled.
+- No account has more than 200 saved rides or 1,000 saved messages from one day.
 
 ### Secrecy
 
@@ -41,14 +42,17 @@ src/secrecy.stet makes each call with any two durians, which may differ in both 
 
 The compiler checks that no other export can look at a saved durian, and that these do so only through five listed functions.
 
-These proofs don't cover timing, or what players choose to say. They also leave out a regular's own turn or vote, which may depend on their role, as a person's does.
+These proofs don't cover timing, or what players choose to say. They also leave out a regular's own turn or vote, which may depend on their role, as a person's does, and which of the tied seats is searched. NOTES.md says what a regular gives away.
 
 ### The game
 
 - A turn is accepted just when it's that passenger's, their seat is their own or free, and they slide the fruit one seat if they have it and not otherwise. So nobody is refused for what they announce. A person's turn is saved with the reading and the seat that they sent.
+- A vote is accepted just when the vote is open, it's that passenger's first, and any suspect is someone else on the bus. It's saved as it was sent, and brings on the search just when nobody is left to vote.
+- A ride's screen, chat and countdown are sent to everyone on that bus, and refused to anyone else.
+- "Ride again" only puts someone on a bus whose host was on the finished ride.
 - A regular's play never gets a person's call refused.
-- A true reading is four minus the row and column steps to the fruit, and never below zero. The function that gives someone their readings has one for each stop so far, from where they and the fruit were at that stop, and a fifth only by the house rule. That the screen sends those is only tested.
-- The function that decides a game gives it to the smuggler just when the searched seat is bare, and otherwise to everyone else. That the screens and the standings use it is only tested.
+- A true reading is four minus the row and column steps to the fruit, and never below zero. A passenger's screen is sent one for each stop so far, from where they and the fruit were at that stop, and a fifth only by the house rule.
+- A ride's screen is sent a win for the smuggler just when the searched seat is bare, and otherwise for everyone else. That the list of rides and the standings agree is only tested.
 - Given only true readings, the notebook's arithmetic never rules out the fruit's seat. Collecting those readings is only tested.
 
 ## What's only checked at run time
@@ -57,7 +61,7 @@ If another release had saved a ride whose turns and slides don't add up, every c
 
 ## What's only tested
 
-Everything else, including the whole page, where the fruit starts, how ties are drawn, what the regulars choose, who may drive on, the standings' sums, that a stranger can't see a bus, and that valid calls other than a turn are accepted and saved as sent.
+Everything else, including the whole page, where the fruit starts, how ties are drawn, what the regulars choose, who may drive on, the standings' sums, that the list and the standings have only someone's own rides, which names are refused, the limit on tries at a code, and that valid calls other than a turn or a vote are accepted and saved as sent.
 
 - src/state.tests breaks each rule on purpose, since a rule that allows too much is proved too.
 - src/secrecy.tests plays scenes in two worlds, with different smugglers or slides, and compares every byte that any route sends the others. Those buses have no regulars.
@@ -74,7 +78,7 @@ The page uses Stet's look, data tables, tabs, menus, dialogs, toasts, avatars an
 
 ## Putting it online
 
-Stet's pages are experimental, and `stet doc KNOWN.pages` lists their known bugs. Anyone who can reach the server can make an account and host any number of rides.
+Stet's pages are experimental, and `stet doc KNOWN.pages` lists their known bugs. Anyone who can reach the server can make accounts, and finished rides are never removed. Each account can add about 1.5 MB of rides and chat a day, so a little over 100 of them can fill a server that has 256 MB, and then nobody can play.
 
 For a hosting service, run `stet release --verify --target x86_64-linux-gnu` and then `stet deploy docker`, which adds a Dockerfile and out/backup. Ship everything in out/, and give it these settings. `stet doc DEPLOY BACKUPS` has the rest. After changing a saved type, run `stet accept`.
 
