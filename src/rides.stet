@@ -39,7 +39,9 @@ export query show(user: User, db: State, code: Text) -> RideView {
   claim succeeds == ride_rules.is_aboard(db.rides.row(code), user.id)
 
   // The proofs of secrecy would also hold if this sent wrong readings, or none.
-  claim if succeeds and db.rides.row(code) is some(saved) and db.uncover_durian(code) is some(fruit) {
+  claim if succeeds
+      and db.rides.row(code) is some(saved)
+      and db.uncover_durian(code) is some(fruit) {
     result.me.id == user.id
       and saved.passengers.has(result.me)
       and (if fruit.shown_to(result.me, saved) returns own { result.secrets == own })
