@@ -2,17 +2,10 @@
 
 ## Open questions about the spec
 
-- **Where does the durian start?** Under the smuggler's seat or one next to it, by lot. If it were always their own seat, the first sniff would usually name them.
-- **Does the fruit slide at the fourth stop too?** Yes, as at every stop, so it moves once after the last readings. Even perfect detectives are then left with two to four seats, which favors the smuggler. So the host may switch on a house rule, "one last whiff", which gives everyone a fifth private reading before the vote. It's off unless they do.
-- **Must it slide?** Yes: one seat forward, back, left or right, whether or not someone sits there. The aisle isn't a step.
-- **Does the smuggler vote?** Yes, and it counts. Anything else would give them away.
-- **What if the vote is tied?** One of the tied seats is drawn by lot.
-- **Is the fruit's location a secret for ever?** No. Once the search is over, everyone on that bus is shown the smuggler and the fruit's whole trail.
 - **May one passenger end the vote?** Yes, by the bell. So a smuggler can vote, ring, and win on their vote alone if the others talk for 45 seconds. Asking for half the people's votes first would stop that, but would strand a bus that most have walked away from.
 - **How well should a regular bluff?** Badly, at present. A smuggling regular announces the smell of the fruit's mirror image, and votes for that seat if every vote so far is right. Someone who knows this can read the fruit's seat from it. Voting as an innocent would hides that, but sometimes helps to find the fruit.
-- **Can the host keep someone off?** No: someone who is taken off can board again with the code, so the host has to cancel and open another ride. Barring them would also bar a friend who was taken off by mistake.
 - **May a name borrow look-alike letters?** Yes, so "Ann" with a Cyrillic A can sit beside Ann. Allowing only Latin letters would stop most of that, and refuse many real names.
-- **May anyone join, and are old rides kept for ever?** Yes to both. The quotas below are for each account, so someone with many accounts can still fill the server. Joining by invitation would stop that, and removing old rides would give room back.
+- **May anyone join?** Yes. The quotas below are for each account, so someone with many accounts can still fill the server. Joining by invitation would stop that.
 
 ## Rules that must always hold
 
@@ -44,9 +37,14 @@ The game:
 ## Other rules
 
 - The bus has five rows of four seats, and carries 3 to 10 passengers.
+- The durian starts under the smuggler's seat or one next to it, by lot.
+- It has to slide one seat forward, back, left or right, whether or not someone sits there. The aisle isn't a step.
+- It slides at the fourth stop too, after the last readings. The host may switch on a house rule, "one last whiff", which gives everyone a fifth private reading before the vote.
 - Turns at a stop are taken in any order, and each is shown as soon as it's taken.
 - You can move to any seat that nobody is in or has asked for at this stop. You get there as the bus leaves.
 - Votes are a show of hands: each is seen as it's cast. A vote may also name a suspect, which doesn't affect who wins.
+- The smuggler votes too, and it counts. If the vote is tied, one of the tied seats is drawn by lot.
+- Once the search is over, everyone on that bus is shown the smuggler and the fruit's whole trail.
 - Anyone who has had their turn or voted can ring the bell, and 45 seconds later can go on without the rest. Those stay put and announce nothing, or lose their vote, and can play again at the next stop. If the smuggler is among them, the fruit rolls one seat by lot.
 - Each bus has a chat, which keeps its latest 200 messages.
 - One account can host 200 rides and send 1,000 messages in a day, by UTC. Canceled rides don't count, and nor do messages that a chat no longer keeps.
@@ -55,5 +53,7 @@ The game:
 - After the search, the first to press "Ride again" hosts a new ride, with the same regulars and house rule. The others are offered a place on it until it leaves.
 - The first screen lists someone's latest 50 rides, and ranks the people on the finished ones by wins.
 - A newcomer is put as far from the others as possible, until the host moves them.
+- Someone whom the host takes off can board again with the code.
+- Finished rides are kept for ever.
 - A ticket, with its role and readings, starts face down each time the ride's page is opened.
 - An account is a name of up to 16 characters and a password. A new name can't be a regular's or "You", or have two spaces in a row. The app sends no mail, and has no staff.
