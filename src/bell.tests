@@ -4,7 +4,8 @@ import server/scenarios { kill, start, wait }
 import ../share/bus { seat, steps }
 import ./logbook_page { logbook_column }
 import ./main { play }
-import ./party { on_the_road }
+import ./party { Party, on_the_road }
+import ./boarding
 
 with scenarios
 
@@ -32,6 +33,72 @@ test "nobody is left behind before a bell has given them their time" {
 
     party.take_turn("Ann")
     expect ann.send(driving_on) fails e and e.message.starts_with("Ring the bell first")
+  })
+}
+
+// Ann, Bo, Cy and Di are at the vote, and these of them have voted.
+fn four_at_the_vote(voters: [Str]) -> Party {
+  party = Party(["Ann", "Bo", "Cy", "Di"])
+  party.depart()
+  party.pass_stops(4)
+  for name in voters { party.vote(name, seat("2B")) }
+  party
+}
+
+test "if only half have voted, the bell gives five minutes, whatever happens next" with test_tabs {
+  play(() => {
+    party = four_at_the_vote(["Ann", "Bo"])
+    (ann, driving_on) = (party.host(), Server.bell.drive_on(party.code))
+    ann.send(Server.bell.ring(party.code))
+    wait(10s)
+    party.vote("Cy", seat("2B"))
+    party.client("Cy").send(Server.bell.ring(party.code))
+    wait(35s)
+    expect ann.send(driving_on) fails e and e.message == "The others still have time."
+
+    kill()
+    start([])
+    wait(254s)
+    expect ann.send(driving_on) fails e and e.message == "The others still have time."
+    wait(1s)
+    ann.send(driving_on)
+    expect logbook_column(party.open("Bo"), 6) == ["2B", "2B", "2B", "no vote"]
+  })
+}
+
+test "if more than half have voted, the bell gives 45 seconds" {
+  play(() => {
+    party = four_at_the_vote(["Ann", "Bo", "Cy"])
+    (ann, driving_on) = (party.host(), Server.bell.drive_on(party.code))
+    ann.send(Server.bell.ring(party.code))
+    wait(44s)
+    expect ann.send(driving_on) fails e and e.message == "The others still have time."
+    wait(1s)
+    ann.send(driving_on)
+    expect party.view("Di").stage == :over(seat("2B"))
+  })
+}
+
+test "the regulars' votes don't shorten the bell, and the last vote doesn't wait for it" {
+  play(() => {
+    party = Party(["Ann", "Bo"])
+    for _ in 0..3 { party.host().send(Server.boarding.add_regular(party.code)) }
+    (ann, seconds_left) = (party.host(), Server.bell.seconds_left(party.code))
+    party.depart()
+    party.pass_stops(1)
+    party.take_turn("Ann")
+    ann.send(Server.bell.ring(party.code))
+    expect ann.send(seconds_left) == 45
+
+    party.take_turn("Bo")
+    party.pass_stops(2)
+    party.vote("Ann", seat("2B"))
+    expect party.view("Ann").passengers.count(it => it.vote is not none) == 4
+    ann.send(Server.bell.ring(party.code))
+    expect ann.send(seconds_left) == 300
+    wait(1m)
+    party.vote("Bo", seat("2B"))
+    expect party.view("Ann").stage is :over(_)
   })
 }
 
