@@ -10,9 +10,21 @@ import ./ride_rules
 import ./state { State }
 
 export mutation ring(user: User, edit db: State, edit tx: Tx, code: Text) {
+  // Nobody can hurry the others into a search on their own vote.
+  claim if succeeds and (old db).rides.row(code) is some(was) and has_lone_voter(was) {
+    db.rides.row(code)?.deadline is some(deadline)
+      and (deadline == was.deadline or deadline >= (old tx).now + 5m)
+  }
+
   var ride = access.ride(db, user, code)
   ride.ring_bell(ride.place_of(user.id), tx.now)
   db.rides.put(code, ride)
+}
+
+spec fn has_lone_voter(ride: Ride) -> Bool {
+  ride.stage == :voting
+    and ride.passengers.count(it => not it.is_regular and it.vote is not none) <= 1
+    and ride.passengers.count(it => not it.is_regular) >= 2
 }
 
 // The page counts down from this, since a phone's own clock may be wrong.

@@ -136,7 +136,16 @@ pub fn gives_fair_warning(was: Ride?, now: Ride, user_id: Str, time: Moment) -> 
   if ride.stage == :boarding { return now.deadline == ride.deadline }
   if now.stage != ride.stage { return now.deadline is none }
   now.deadline == ride.deadline
-    or (ride.deadline is none and now.deadline == time + 45s and is_kept_waiting(ride, user_id))
+    or (ride.deadline is none
+      and now.deadline == time + fair_warning(ride)
+      and is_kept_waiting(ride, user_id))
+}
+
+// The vote gets longer, unless the people who have voted outnumber those who haven't.
+fn fair_warning(ride: Ride) -> Duration {
+  voted = ride.passengers.count(it => not it.is_regular and it.vote is not none)
+  undecided = ride.passengers.count(it => not it.is_regular and it.vote is none)
+  if ride.stage == :voting and voted <= undecided { 5m } else { 45s }
 }
 
 fn is_kept_waiting(ride: Ride, id: Str) -> Bool {

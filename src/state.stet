@@ -205,7 +205,8 @@ pub State is saved_state.Stored {
       ride_rules.gives_fair_warning(was, now else return true, tx.user_id, tx.now)
     })
 
-    kept_bell = tx.keeps_rule("a bell gives 45 seconds, from someone who has played", gives_warning)
+    kept_bell =
+      tx.keeps_rule("a bell gives fair warning, from someone who has played", gives_warning)
     proved require kept_bell
 
     follows_route = rides.all_changes(before.rides, (_, was, now) => {

@@ -319,14 +319,32 @@ fn after_cys_turn(time_left: Duration? = none) -> Ride {
   ride
 }
 
-test "a bell gives 45 seconds, and can't be cut short or put off" {
-  (rule, time) = ("45 seconds", each(-1s, 0s, 44_999ms, 45s, 1h))
+test "a bell at a stop gives 45 seconds, and can't be cut short or put off" {
+  (rule, time) = ("fair warning", each(-1s, 0s, 44_999ms, 45s, 5m, 1h))
   broken = broken_on(after_cys_turn(), "cy", ride => { ride.deadline = Moment.epoch() + time })
   expect if time == 45s { broken == "" } else { broken.contains(rule) }
 
   rung = after_cys_turn(time_left: 10s)
   expect broken_on(rung, "cy", ride => { ride.deadline = Moment.epoch() + time }).contains(rule)
   expect broken_on(rung, "ann", ride => { ride.deadline = none }).contains(rule)
+}
+
+test "a bell at the vote gives five minutes, unless more than half of the people have voted" {
+  // Bo and Cy have voted, and Ann hasn't.
+  var start = sample_ride(:voting)
+  (is_regular, has_voted, fair_time) =
+    each((false, true, 45s), (false, false, 5m), (true, true, 5m), (true, false, 5m))
+  start.passengers[2].is_regular = is_regular
+  if not has_voted { start.passengers[2].vote = none }
+
+  time = each(44_999ms, 45s, 299_999ms, 5m, 1h)
+  broken = broken_on(start, "bo", ride => { ride.deadline = Moment.epoch() + time })
+  expect if time == fair_time { broken == "" } else { broken.contains("fair warning") }
+
+  // A vote that comes after the first ring doesn't let anyone bring the deadline forward.
+  rung = Ride { ..start, deadline: Moment.epoch() + 290s }
+  expect broken_on(rung, "bo", ride => { ride.deadline = Moment.epoch() + time })
+    .contains("fair warning")
 }
 
 test "only someone who has played can ring the bell" {
@@ -368,7 +386,7 @@ test "a deadline isn't carried over to the next stop" {
     })
   })
 
-  expect if is_cleared { broken == "" } else { broken.contains("45 seconds") }
+  expect if is_cleared { broken == "" } else { broken.contains("fair warning") }
 }
 
 test "someone boards only by their own choice, under their own name" {
