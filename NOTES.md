@@ -2,7 +2,6 @@
 
 ## Open questions about the spec
 
-- **May one passenger end the vote?** Yes, by the bell. So a smuggler can vote, ring, and win on their vote alone if the others talk for 45 seconds. Asking for half the people's votes first would stop that, but would strand a bus that most have walked away from.
 - **How well should a regular bluff?** Badly, at present. A smuggling regular announces the smell of the fruit's mirror image, and votes for that seat if every vote so far is right. Someone who knows this can read the fruit's seat from it. Voting as an innocent would hides that, but sometimes helps to find the fruit.
 - **May a name borrow look-alike letters?** Yes, so "Ann" with a Cyrillic A can sit beside Ann. Allowing only Latin letters would stop most of that, and refuse many real names.
 - **May anyone join?** Yes. The quotas below are for each account, so someone with many accounts can still fill the server. Joining by invitation would stop that.
@@ -30,7 +29,7 @@ The game:
 - The fruit slides exactly one seat at each stop, and its past is never rewritten.
 - Nobody announces, moves or votes for another person, and nobody takes back a turn or a vote.
 - A person never becomes a regular, and a regular has no more turns or votes than a person.
-- Nobody is marked silent or loses their vote until a bell, rung at that stop or that vote, has given them 45 seconds.
+- Nobody is marked silent or loses their vote until a bell, rung at that stop or that vote, has given them 45 seconds. At the vote it's five minutes, if no more than half of the people had voted when it first rang. Regulars count neither as people nor as votes, and later votes and rings don't move the deadline.
 - The vote comes after four stops, and the seat that's searched is one with the most votes.
 - The smuggler wins if that seat is bare, and everyone else wins if it isn't. A result never changes.
 
@@ -45,7 +44,7 @@ The game:
 - Votes are a show of hands: each is seen as it's cast. A vote may also name a suspect, which doesn't affect who wins.
 - The smuggler votes too, and it counts. If the vote is tied, one of the tied seats is drawn by lot.
 - Once the search is over, everyone on that bus is shown the smuggler and the fruit's whole trail.
-- Anyone who has had their turn or voted can ring the bell, and 45 seconds later can go on without the rest. Those stay put and announce nothing, or lose their vote, and can play again at the next stop. If the smuggler is among them, the fruit rolls one seat by lot.
+- Anyone who has had their turn or voted can ring the bell, and once its time is up can go on without the rest. Those stay put and announce nothing, or lose their vote, and can play again at the next stop. If the smuggler is among them, the fruit rolls one seat by lot.
 - Each bus has a chat, which keeps its latest 200 messages.
 - One account can host 200 rides and send 1,000 messages in a day, by UTC. Canceled rides don't count, and nor do messages that a chat no longer keeps.
 - One account can try 60 codes in an hour, right or wrong. Joining a rematch isn't a try, and a restart of the server clears the count.

@@ -25,7 +25,7 @@ Every proof trusts Stet's store and sign-in, and says nothing of a call that pan
 - A passenger never becomes a regular, or stops being one.
 - Nobody, even a regular, plays twice at a stop, or takes back a turn or a vote. Nobody plays for another person, except to mark them silent once the bell's deadline has passed.
 - A turn records the seat that its passenger was in. Once the bus has left, nobody changes seats but by a turn.
-- Only someone who has played can ring the bell. Its deadline is 45 seconds later by the server's clock, can't be moved, and ends with that stop or the vote.
+- Only someone who has played can ring the bell. Its deadline is 45 seconds later by the server's clock, or five minutes at a vote where no more than half of the people have voted, leaving out regulars. It can't be moved, and ends with that stop or the vote.
 - The vote comes after four stops, and ends without someone's vote only once a deadline has passed. The seat that's searched has as many votes as any other, and never changes.
 - The smuggler is on the bus and never changes. The fruit slides exactly one seat for each of their turns, silent or not, and at no other time. Its past is never rewritten.
 - Nobody sets another person's name, or sends a message from their account. A name never changes, and a message stays as it was sent until 200 more have come or its ride is canceled.

@@ -57,7 +57,7 @@ test "a vote that was lost to the bell isn't shown as still to come" {
     party.pass_stops(4)
     party.vote("Ann", seat("2B"))
     party.host().send(Server.bell.ring(party.code))
-    scenarios.wait(45s)
+    scenarios.wait(5m)
     party.host().send(Server.bell.drive_on(party.code))
     expect logbook_column(party.open("Bo"), 6) == ["2B", "no vote", "no vote"]
   })
@@ -70,7 +70,7 @@ test "all along the route, the logbook waits for just those whom the bus is wait
     for leg in 0..5 {
       if leg < 4 { party.take_turn("Ann") } else { party.vote("Ann", seat("2B")) }
       party.host().send(Server.bell.ring(party.code))
-      scenarios.wait(45s)
+      scenarios.wait(if leg < 4 { 45s } else { 5m })
       expect gaps_by_row(tab) == [0, 1, 1]
       party.host().send(Server.bell.drive_on(party.code))
       scenarios.wait(2s)

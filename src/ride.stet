@@ -152,7 +152,12 @@ fn Ride.drive_on(edit self) {
   }
 }
 
-const bell_time = 45s
+// Until most of the people have voted, a short bell would let a few of them decide for the rest.
+fn Ride.bell_time(self) -> Duration {
+  people = @passengers.filter(it => not it.is_regular)
+  have_most_voted = people.count(it => it.vote is not none) * 2 > people.size
+  if @stage == :voting and not have_most_voted { 5m } else { 45s }
+}
 
 fn Ride.check_is_kept_waiting(self, place: Size) {
   if @stage is :boarding | :over(_) { fail calls.invalid("The bus isn't waiting for anyone.") }
@@ -161,7 +166,7 @@ fn Ride.check_is_kept_waiting(self, place: Size) {
 
 pub fn Ride.ring_bell(edit self, place: Size, now: Moment) {
   @check_is_kept_waiting(place)
-  if @deadline is none { @deadline = now + bell_time }
+  if @deadline is none { @deadline = now + @bell_time() }
 }
 
 // Whoever hasn't played stays in their seat and says nothing.
