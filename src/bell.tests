@@ -161,3 +161,21 @@ test "everyone sees the bell count down, and a missed turn is logged as silent" 
     expect logbook_column(bo, 2) == ["silent", "2 5D", "2 1D"]
   })
 }
+
+test "a long bell counts down in minutes and seconds" with test_tabs {
+  play(() => {
+    party = four_at_the_vote(["Ann"])
+    ann = party.open("Ann")
+    ann.click("Ring the bell")
+    expect ann.is_visible("Ding! The bus can leave in 5 minutes 0 seconds.")
+    wait(45s)
+    ann.reload()
+    expect ann.is_visible("Ding! The bus can leave in 4 minutes 15 seconds.")
+    wait(250s)
+    expect not ann.has_text(css("[role=timer]"), "minute")
+    expect not ann.is_visible("Go on without them")
+    wait(10s)
+    ann.click("Go on without them")
+    expect party.view("Ann").stage == :over(seat("2B"))
+  })
+}

@@ -33,7 +33,7 @@ pub view BellNotice(ride: RideView) {
   <div class="alert warning row bell">
     <Icon name={icons.bell_ring}/>
     if seconds > 0 {
-      <p role="timer">"Ding! The bus can leave in {seconds.with_noun("second", "seconds")}."</p>
+      <p role="timer">"Ding! The bus can leave in {countdown(seconds)}."</p>
     } else if ride.me.is_awaited(ride.stage) {
       <p role="alert">"Hurry! The others can now go on without you."</p>
     } else {
@@ -43,4 +43,17 @@ pub view BellNotice(ride: RideView) {
       </button>
     }
   </div>
+}
+
+fn countdown(seconds: Int) -> Text {
+  rest = (seconds % 60).with_noun("second", "seconds")
+  if seconds < 60 { rest } else { "{(seconds / 60).with_noun("minute", "minutes")} {rest}" }
+}
+
+test countdown {
+  1   => "1 second"
+  59  => "59 seconds"
+  60  => "1 minute 0 seconds"
+  61  => "1 minute 1 second"
+  299 => "4 minutes 59 seconds"
 }
