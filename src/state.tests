@@ -5,6 +5,8 @@ import ../share/passenger { Passenger, Turn, Vote }
 import ../share/route { Stage }
 import ./ride { sample_ride }
 
+pub fn empty_state() -> State { State {} }
+
 // Returns the name of the rule that `user_id` would break by this edit, or "" if there's none. The
 // edit is made at the epoch. Once the ride has left, Bo has the durian, starting under 2B.
 fn broken_from(start: Ride, user_id: Str, make_edit: fn(edit State)) -> Text {
