@@ -1,13 +1,31 @@
 import clock { FakeRandom }
 import ../share/bus { Reading, Seat, seat }
-import ../share/passenger { Vote }
+import ../share/passenger { Vote, free_seats }
 import ./ride { sample_ride }
 import ./state { empty_state }
 
-// Auntie Mei smuggles the fruit along this trail, with Ann and Bo, and the finished ride is
-// returned. Her luck at each stage depends only on `luck`, and the trail overrules her slides.
-fn ride_with_mei(trail: [Seat], luck: u32) -> Ride {
-  var db = empty_state(), ride = sample_ride(:at_stop(0))
+// Everything that decides a ride with Ann, Bo and Auntie Mei, apart from where the fruit is.
+data Script { people: [Part; 2], has_last_whiff: Bool = false, luck: u32 }
+
+// What a person does. Each move picks one of the free seats, and none stays put.
+data Part { announced: [Reading; 4], moves: [u8?; 4] = [none; 4], vote: Seat }
+
+// Any trail that the fruit could take. Each slide picks one of the neighboring seats.
+data Path { start: Seat, slides: [u8; 4] }
+
+fn Path.trail(self) -> List<Seat> {
+  var trail: List<Seat> = [@start]
+  for slide in @slides { trail.push(pick(trail[trail.size - 1].neighbors(), slide)) }
+  trail
+}
+
+fn pick(seats: [Seat], number: u8) -> Seat { seats[Int(number) % seats.size] }
+
+// Plays a whole ride in which Auntie Mei smuggles, and returns all that she did in public. Her luck
+// at each stage comes from the script, and the trail overrules her slides.
+fn meis_play(script: Script, trail: [Seat]) -> Passenger {
+  var db = empty_state()
+  var ride = Ride { ..sample_ride(:at_stop(0)), has_last_whiff: script.has_last_whiff }
   ride.passengers[2] = Passenger {
     id: "mei",
     name: "Auntie Mei",
@@ -17,15 +35,15 @@ fn ride_with_mei(trail: [Seat], luck: u32) -> Ride {
 
   for leg in 0..=4 {
     db.hide_durian("BUS", Durian { smuggler_id: "mei", trail: trail[..leg + 1] })
-    with Random = FakeRandom { seed: u64(luck) * 5 + u64(leg) } {
+    with Random = FakeRandom { seed: u64(script.luck) * 5 + u64(leg) } {
       if ride.stage is :at_stop(stop) {
         arrive(edit db, "BUS", ride)
         ride = db.rides.get("BUS") else never
-        for place in 0..2 { ride.take_turn(place, stop, 1, ride.passengers[place].seat) }
+        for place, part in script.people { part.take_turn(edit ride, place, stop) }
         ride.drive_on_if_ready()
       } else {
-        for place in 0..2 {
-          ride.cast_vote(place, Vote { seat: seat("2B"), suspect_id: none })
+        for place, part in script.people {
+          ride.cast_vote(place, Vote { seat: part.vote, suspect_id: none })
         }
 
         count_votes(edit db, "BUS", ride)
@@ -33,14 +51,33 @@ fn ride_with_mei(trail: [Seat], luck: u32) -> Ride {
     }
   }
 
-  db.rides.get("BUS") else never
+  db.rides.get("BUS")?.passengers[2] else never
+}
+
+fn Part.take_turn(self, edit ride: Ride, place: Size, stop: Stop) {
+  next_seat = @moves[stop].map(it => pick(free_seats(ride.passengers, stop), it))
+  ride.take_turn(place, stop, @announced[stop], next_seat else ride.passengers[place].seat)
 }
 
 test "with the same luck, Auntie Mei plays the same whether the fruit is in row 2 or row 4" {
   front = ["2B", "2C", "2B", "2C", "2B"].map(it => seat(it))
   back = ["4C", "4B", "4C", "4B", "4C"].map(it => seat(it))
+  part = Part { announced: [1, 1, 1, 1], vote: seat("2B") }
   for luck in 0..50 {
-    expect ride_with_mei(front, u32(luck)).passengers[2]
-      == ride_with_mei(back, u32(luck)).passengers[2]
+    script = Script { people: [part, part], luck: u32(luck) }
+    expect meis_play(script, front) == meis_play(script, back)
   }
+}
+
+test "whatever the people do, a smuggling regular's play is the same along any two trails" (
+  script: Script,
+  one: Path,
+  other: Path,
+) {
+  expect meis_play(script, one.trail()) == meis_play(script, other.trail())
+
+  // A vote for the fruit's seat is what would most tempt her to look.
+  var found = copy script
+  for edit part in found.people { part.vote = one.trail()[4] }
+  expect meis_play(found, one.trail()) == meis_play(found, other.trail())
 }
