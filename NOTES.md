@@ -2,7 +2,6 @@
 
 ## Open questions about the spec
 
-- **How well should a regular bluff?** Badly, at present. A smuggling regular announces the smell of the fruit's mirror image, and votes for that seat if every vote so far is right. Someone who knows this can read the fruit's seat from it. Voting as an innocent would hides that, but sometimes helps to find the fruit.
 - **May a name borrow look-alike letters?** Yes, so "Ann" with a Cyrillic A can sit beside Ann. Allowing only Latin letters would stop most of that, and refuse many real names.
 - **May anyone join?** Yes. The quotas below are for each account, so someone with many accounts can still fill the server. Joining by invitation would stop that.
 
@@ -30,6 +29,7 @@ The game:
 - Nobody announces, moves or votes for another person, and nobody takes back a turn or a vote.
 - A person never becomes a regular, and a regular has no more turns or votes than a person.
 - Nobody is marked silent or loses their vote until a bell, rung at that stop or that vote, has given them 45 seconds. At the vote it's five minutes, if no more than half of the people had voted when it first rang. Regulars count neither as people nor as votes, and later votes and rings don't move the deadline.
+- A smuggling regular's public play never draws on where the fruit is or has been.
 - The vote comes after four stops, and the seat that's searched is one with the most votes.
 - The smuggler wins if that seat is bare, and everyone else wins if it isn't. A result never changes.
 
@@ -49,6 +49,7 @@ The game:
 - One account can host 200 rides and send 1,000 messages in a day, by UTC. Canceled rides don't count, and nor do messages that a chat no longer keeps.
 - One account can try 60 codes in an hour, right or wrong. Joining a rematch isn't a try, and a restart of the server clears the count.
 - The host can add regulars, whom the app plays. One may be the smuggler, and each knows only what a person in their seat would. They take their turns first, and vote just after the first person does.
+- A smuggling regular announces the true readings of an imaginary fruit, which starts under any seat, by lot, and slides one seat at each stop. They vote for a seat where that story could end, siding with a popular one, and name a suspect by lot. So they may vote for the real fruit's seat.
 - After the search, the first to press "Ride again" hosts a new ride, with the same regulars and house rule. The others are offered a place on it until it leaves.
 - The first screen lists someone's latest 50 rides, and ranks the people on the finished ones by wins.
 - A newcomer is put as far from the others as possible, until the host moves them.

@@ -38,11 +38,11 @@ src/secrecy.stet makes each call with any two durians, which may differ in both 
 - A ride's screen, the list of rides, the standings, the chat and the bell tell an innocent passenger nothing about the fruit or the smuggler but their own readings, and tell a stranger nothing about them at all. That includes their refusals.
 - The smuggler's turn leaves the same rides, chat and names as it would if they were innocent, whichever way they slide the fruit. The deal, a vote and driving on leave the same ones too, whoever has it.
 - Whether one of those four calls is refused, and why, doesn't depend on the durian, except for the smuggler's own turn.
-- An innocent regular isn't given the durian when they choose what to announce or vote for.
+- No regular is given the durian when they choose what to announce, where to sit or how to vote, and one who is the smuggler isn't given their readings either. That their choices are then saved as they made them is only tested.
 
 The compiler checks that no other export can look at a saved durian, and that these do so only through five listed functions.
 
-These proofs don't cover timing, or what players choose to say. They also leave out a regular's own turn or vote, which may depend on their role, as a person's does, and which of the tied seats is searched. NOTES.md says what a regular gives away.
+These proofs don't cover timing, or what players choose to say. They also leave out a regular's own turn or vote, which may depend on their role, as a person's does, and which of the tied seats is searched.
 
 ### The game
 
@@ -65,6 +65,7 @@ Everything else, including the whole page, where the fruit starts, how ties are 
 
 - src/state.tests breaks each rule on purpose, since a rule that allows too much is proved too.
 - src/secrecy.tests plays scenes in two worlds, with different smugglers or slides, and compares every byte that any route sends the others. Those buses have no regulars.
+- src/driver.tests plays a smuggling regular along two drawn trails with the same luck, and compares all that she does in public.
 - src/access.tests has one group of friends try every route on another's rides, and searches for a request that panics. It can't recognize a leak of the bell's bare number, so a scene has a stranger ask for that.
 - Other scenes cover stale screens, races, lost replies and restarts, and test/full_bus.py plays ten people through the built server.
 

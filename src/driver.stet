@@ -4,7 +4,7 @@ import ../share/passenger { Passenger }
 import ../share/route { Stop }
 import ./durian { Durian }
 import ./lots
-import ./regulars
+import ./regulars { Role }
 import ./ride { Ride }
 import ./ride_rules
 import ./state { State }
@@ -61,6 +61,9 @@ pub spec fn can_catch_up(ride: Ride, durian: Durian?) -> Bool {
 
 fn play_regulars(edit ride: Ride, edit durian: Durian, stop: Stop) {
   proved require ride.stage == :at_stop(stop)
+  claim before regulars.choose_reading(me, role, _) {
+    (role == :smuggler) == (me.id == old durian.smuggler_id)
+  }
 
   on_arrival = copy ride.passengers
   for place, regular in on_arrival {
@@ -80,11 +83,17 @@ fn play_regulars(edit ride: Ride, edit durian: Durian, stop: Stop) {
     }
 
     if not regular.is_regular or regular.turns.size != stop { continue }
-    secrets = durian.shown_to(regular, ride)
-    announced = regulars.choose_reading(regular, secrets, stop)
+    announced = regulars.choose_reading(regular, role_of(regular, ride, durian), stop)
     ride.take_turn(place, stop, announced, regulars.choose_seat(regular, ride, stop))
-    durian.slide(regular.id, regulars.choose_slide(secrets))
+    durian.slide(regular.id, regulars.choose_slide(durian.shown_to(regular, ride)))
   }
+}
+
+fn role_of(regular: Passenger, ride: Ride, durian: Durian) -> Role {
+  claim (result == :smuggler) == (regular.id == durian.smuggler_id)
+
+  if regular.id == durian.smuggler_id { return :smuggler }
+  :innocent(durian.shown_to(regular, ride).readings)
 }
 
 spec fn has_played_at(stop: Stop, was: Passenger, now: Passenger) -> Bool {
@@ -99,6 +108,9 @@ spec fn has_played_at(stop: Stop, was: Passenger, now: Passenger) -> Bool {
 pub fn count_votes(edit db: State, code: Str, take ride: Ride) {
   proved require ride.stage == :voting
   claim succeeds
+  claim before regulars.choose_vote(me, role, _) {
+    (role == :smuggler) == (me.id == (old db).uncover_durian(code)?.smuggler_id)
+  }
 
   durian = db.uncover_durian(code) else panic("a bus that has left has a durian")
   before_votes = copy ride.passengers
@@ -114,7 +126,7 @@ pub fn count_votes(edit db: State, code: Str, take ride: Ride) {
     }
 
     if not regular.is_regular or not regular.is_awaited(ride.stage) { continue }
-    ride.cast_vote(place, regulars.choose_vote(regular, durian.shown_to(regular, ride), ride))
+    ride.cast_vote(place, regulars.choose_vote(regular, role_of(regular, ride, durian), ride))
   }
 
   ride.drive_on_if_ready()

@@ -1,6 +1,7 @@
 import clock { FakeRandom }
-import ../share/bus { Reading, Seat, seat }
+import ../share/bus { Reading, Seat, all_seats, seat }
 import ../share/passenger { Vote, free_seats }
+import ./party { smell_between }
 import ./ride { sample_ride }
 import ./state { empty_state }
 
@@ -80,4 +81,19 @@ test "whatever the people do, a smuggling regular's play is the same along any t
   var found = copy script
   for edit part in found.people { part.vote = one.trail()[4] }
   expect meis_play(found, one.trail()) == meis_play(found, other.trail())
+}
+
+// Whether a fruit that's here at this leg could go on to fit the rest of her turns, and her vote.
+fn fits_story(mei: Passenger, leg: Int, fruit: Seat) -> Bool {
+  turn = mei.turns.get(leg) else return mei.vote?.seat == fruit
+  turn.announced == smell_between(turn.seat.label(), fruit.label())
+    and fruit.neighbors().any(next => fits_story(mei, leg + 1, next))
+}
+
+test "some trail fits all of a smuggling regular's announcements, and ends where she votes" (
+  script: Script,
+  path: Path,
+) {
+  mei = meis_play(script, path.trail())
+  expect mei.turns.size == 4 and all_seats.any(start => fits_story(mei, 0, start))
 }

@@ -1,7 +1,7 @@
-// Regulars are passengers that the app plays, so that one or two people can fill a bus. Each is
-// given only the secrets that a person in their seat would be shown.
+// Regulars are passengers that the app plays, so that one or two people can fill a bus. None is
+// given a secret that a person in their seat wouldn't be shown.
 import unicode
-import ../share/bus { Reading, Seat, all_seats, column_count, true_reading }
+import ../share/bus { Reading, Seat, true_reading }
 import ../share/clues
 import ../share/passenger { Passenger, Vote, free_seats, votes_for }
 import ../share/route { Stop, stop_count }
@@ -24,24 +24,21 @@ pub fn next_name(ride: Ride) -> Text {
     else panic("the host isn't a regular, so a name is left")
 }
 
-// The smuggler pretends that the fruit is in the mirror image of its seat. That moves one seat at a
-// time too, so their story holds together.
-fn decoy(fruit: Seat) -> Seat {
-  Seat { row: fruit.row, column: column_count - 1 - fruit.column }
+// All that a regular knows in private when they play in public. The smuggler isn't even told what
+// they smell, so nothing that they do can give the fruit away.
+pub type Role = innocent(readings: List<Reading>) | smuggler
+
+// The smuggler tells the story of an imaginary fruit, and makes it up as they go. These are the
+// seats where it could be by this leg, if all that they've announced were true.
+fn story_seats(me: Passenger, leg: Size) -> List<Seat> {
+  clues.possible_seats(clues.announced_by(me), leg)
 }
 
-// The proofs of secrecy let a regular say what they like, so an innocent one mustn't see the
-// durian.
-spec fn may_know(me: Passenger, secrets: Secrets) -> Bool {
-  durian = secrets.durian else return true
-  durian.smuggler_id == me.id
-}
-
-pub fn choose_reading(me: Passenger, secrets: Secrets, stop: Stop) -> Reading {
-  proved require may_know(me, secrets)
-
-  durian = secrets.durian else return secrets.readings[stop]
-  true_reading(me.seat, decoy(durian.seat()))
+pub fn choose_reading(me: Passenger, role: Role, stop: Stop) -> Reading {
+  match role {
+    :innocent(readings) => readings[stop]
+    :smuggler => true_reading(me.seat, lots.draw(story_seats(me, stop)))
+  }
 }
 
 pub fn choose_seat(me: Passenger, ride: Ride, stop: Stop) -> Seat {
@@ -56,14 +53,13 @@ pub fn choose_slide(secrets: Secrets) -> Seat? {
 }
 
 // Of the votes that suit them, they side with one that's already popular.
-pub fn choose_vote(me: Passenger, secrets: Secrets, ride: Ride) -> Vote {
-  proved require may_know(me, secrets)
+pub fn choose_vote(me: Passenger, role: Role, ride: Ride) -> Vote {
   claim if result.suspect_id is some(id) { id != me.id and ride.carries(id) }
 
   others = ride.passengers.filter(it => it.id != me.id)
-  choices = match secrets.durian {
-    some(durian) => bluffs(durian.seat(), others)
-    none => theories(clues.smelled_by(me, secrets.readings), others)
+  choices = match role {
+    :innocent(readings) => theories(clues.smelled_by(me, readings), others)
+    :smuggler => bluffs(me, others)
   }
 
   most_votes = choices.map(it => votes_for(it.seat, others)).max()
@@ -75,13 +71,11 @@ spec fn suspects_only(others: [Passenger], vote: Vote) -> Bool {
   others.any(it => it.id == id)
 }
 
-fn bluffs(fruit: Seat, others: [Passenger]) -> List<Vote> {
+fn bluffs(me: Passenger, others: [Passenger]) -> List<Vote> {
   claim every vote in result { suspects_only(others, vote) }
 
   scapegoat = lots.draw(others)
-  all_seats
-    .filter(seat => seat == decoy(fruit) or (seat != fruit and votes_for(seat, others) > 0))
-    .map(seat => Vote { seat, suspect_id: scapegoat.id })
+  story_seats(me, stop_count).map(seat => Vote { seat, suspect_id: scapegoat.id })
 }
 
 // Each theory supposes that all but one of the others told the truth. If several have lied, it's

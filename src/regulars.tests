@@ -1,6 +1,6 @@
 import test_tabs { css }
 import server/scenarios
-import ../share/bus { seat }
+import ../share/bus { all_seats, seat }
 import ./boarding
 import ./durian { Durian }
 import ./main { play }
@@ -17,7 +17,8 @@ fn at_the_vote() -> (Ride, Durian) {
 // Returns every vote that the passenger in this place might cast.
 fn votes_of(place: Size, ride: Ride, durian: Durian) -> List<Vote> {
   me = ride.passengers[place]
-  List.filled_by(60, _ => choose_vote(me, durian.shown_to(me, ride), ride))
+  role: Role = if me.id == "bo" { :smuggler } else { :innocent(durian.shown_to(me, ride).readings) }
+  List.filled_by(60, _ => choose_vote(me, role, ride))
 }
 
 fn labels(votes: [Vote]) -> List<Text> {
@@ -35,16 +36,26 @@ test "an innocent regular blames the liar, and follows a vote only if it could b
   expect labels(votes_of(0, ride, durian)) == ["2B"]
 }
 
-test "a regular who is the smuggler never votes for the fruit's seat" {
+test "a smuggling regular blames someone else, and follows a vote only if it fits their story" {
+  // Bo's story now has the fruit under 3B and back twice, and so ends under 3B or two steps from
+  // it.
   (start, durian) = at_the_vote()
   var ride = copy start
-  ride.passengers[0].vote = Vote { seat: seat("1C"), suspect_id: none }
-  expect labels(votes_of(1, ride, durian)) == ["1B"]
+  for stop, reading in [4, 3, 4, 3] { ride.passengers[1].turns[stop].announced = reading }
+  ride.passengers[0].vote = Vote { seat: seat("1A"), suspect_id: none }
+  votes = votes_of(1, ride, durian)
+  expect labels(votes) == ["1B", "2A", "2C", "3B", "3D", "4A", "4C", "5B"]
+  expect Set.of(votes.filter_map(it => it.suspect_id)) == Set.of<Text>(["ann", "cy"])
+
+  ride.passengers[2].vote = Vote { seat: seat("2C"), suspect_id: none }
+  expect labels(votes_of(1, ride, durian)) == ["2C"]
 }
 
-test "an innocent regular tells the truth, and the smuggler describes the mirror image" {
-  (ride, durian) = (sample_ride(:at_stop(0)), Durian { smuggler_id: "bo", trail: [seat("3A")] })
-  expect ride.passengers.map(it => choose_reading(it, durian.shown_to(it, ride), 0)) == [2, 2, 0]
+test "an innocent regular tells the truth, and the smuggler's story may start anywhere" {
+  ann = sample_ride(:at_stop(0)).passengers[0]
+  expect choose_reading(ann, :innocent([2, 3]), 0) == 2
+  openings = List.filled_by(200, _ => Int(choose_reading(ann, :smuggler, 0)))
+  expect Set.of(openings) == Set.of([0, 1, 2, 3, 4])
 }
 
 test "one person plays a whole ride with regulars, on a small bus or a full one" with scenarios {
