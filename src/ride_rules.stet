@@ -141,11 +141,11 @@ pub fn gives_fair_warning(was: Ride?, now: Ride, user_id: Str, time: Moment) -> 
       and is_kept_waiting(ride, user_id))
 }
 
-// The vote gets longer, unless the people who have voted outnumber those who haven't.
+// The vote gets longer, unless more than half of the people have voted.
 fn fair_warning(ride: Ride) -> Duration {
   voted = ride.passengers.count(it => not it.is_regular and it.vote is not none)
-  undecided = ride.passengers.count(it => not it.is_regular and it.vote is none)
-  if ride.stage == :voting and voted <= undecided { 5m } else { 45s }
+  people = ride.passengers.count(it => not it.is_regular)
+  if ride.stage == :voting and voted <= people / 2 { 5m } else { 45s }
 }
 
 fn is_kept_waiting(ride: Ride, id: Str) -> Bool {
