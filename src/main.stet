@@ -13,9 +13,11 @@ import server/http
 import server/private_rows
 import server/saved_state
 import ./access
+import ./account
 import ./bell
 import ./boarding
 import ./driver
+import ./invitation { Invitation }
 import ./rides
 import ./routes
 import ./secrecy  // so that its proof is checked
@@ -44,6 +46,9 @@ claim never uses private_rows.read_as except [
   bell.drive_on,
   state.State.rules,
 ]
+
+// Nobody gets an account unless the invitation word has been checked, in that same call.
+claim before backend.sign_up inside account.join { Invitation.check_word returned _ }
 
 fn main() {
   system.private_file_modes()  // so that this machine's other users can't read what it saves
