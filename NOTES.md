@@ -3,13 +3,13 @@
 ## Open questions about the spec
 
 - **May a name borrow look-alike letters?** Yes, so "Ann" with a Cyrillic A can sit beside Ann. Allowing only Latin letters would stop most of that, and refuse many real names.
-- **May anyone join?** Yes. The quotas below are for each account, so someone with many accounts can still fill the server. Joining by invitation would stop that.
 
 ## Rules that must always hold
 
 Who may see and do what:
 
 - A visitor can read the rules, make an account and sign in.
+- While an invitation word is set, nobody makes an account without it. Signing in never needs it, and the server never sends it to anyone.
 - Anyone who is signed in can host a ride, or board one that hasn't left if they have its code.
 - Only the people on a bus can see it or act on it.
 - Only the host seats people, takes someone else off, adds regulars, sets the house rule, cancels the ride or starts it, and only before it leaves. The host never changes, plays too, and knows no more than anyone else.
@@ -57,3 +57,4 @@ The game:
 - Finished rides are kept for ever.
 - A ticket, with its role and readings, starts face down each time the ride's page is opened.
 - An account is a name of up to 16 characters and a password. A new name can't be a regular's or "You", or have two spaces in a row. The app sends no mail, and has no staff.
+- The invitation word has to match exactly, apart from spaces at either end. Those don't count toward its 12 characters either, so the server won't start with a JOIN_WORD of just spaces. Without the word, nobody is told whether a name is taken.

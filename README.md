@@ -8,7 +8,7 @@ A host shares a code and seats their friends, and can fill spare places with reg
     stet prove
     stet test --scripts # needs Chromium and Python 3
 
-It needs no settings. To try it alone, make an account, host a ride and add two regulars. An account is just a name and a password, so a lost password can't be reset.
+It needs no settings on your own machine. To try it alone, make an account, host a ride and add two regulars. An account is just a name and a password, so a lost password can't be reset.
 
 ## What's proved
 
@@ -43,6 +43,11 @@ src/secrecy.stet makes each call with any two durians, which may differ in both 
 The compiler checks that no other export can look at a saved durian, and that these do so only through five listed functions.
 
 These proofs don't cover timing, or what players choose to say. They also leave out a regular's own turn or vote, which may depend on their role, as a person's does, and which of the tied seats is searched.
+
+### Joining
+
+- No account is made unless the word that was sent has passed the check, and that passes just the invitation word, apart from spaces at either end, or anything if there's none. Reading the word from JOIN_WORD is only tested.
+- The compiler checks that only src/invitation.stet can read the word's text. That it's never sent, logged or saved is only tested.
 
 ### The game
 
@@ -79,10 +84,13 @@ The page uses Stet's look, data tables, tabs, menus, dialogs, toasts, avatars an
 
 ## Putting it online
 
-Stet's pages are experimental, and `stet doc KNOWN.pages` lists their known bugs. Anyone who can reach the server can make accounts, and finished rides are never removed. Each account can add about 1.5 MB of rides and chat a day, so a little over 100 of them can fill a server that has 256 MB, and then nobody can play.
+Stet's pages are experimental, and `stet doc KNOWN.pages` lists their known bugs.
+
+**Set JOIN_WORD before you go online.** Without it, anyone who can reach the server can make accounts, and finished rides are never removed. Each account can add about 1.5 MB of rides and chat a day, so a little over 100 of them can fill a server that has 256 MB, and then nobody can play.
 
 For a hosting service, run `stet release --verify --target x86_64-linux-gnu` and then `stet deploy docker`, which adds a Dockerfile and out/backup. Ship everything in out/, and give it these settings. `stet doc DEPLOY BACKUPS` has the rest. After changing a saved type, run `stet accept`.
 
+- JOIN_WORD is the invitation word that a new account needs, which you tell your friends. It has to have at least 12 characters, or the server won't start. Choose one that can't be guessed, since wrong tries aren't limited. Changing it doesn't affect anyone who has already joined.
 - HOST=0.0.0.0 serves other machines, and PORT is 8080 by default. HOSTS lists the names that people call it by, separated by commas. The server refuses any other, apart from an address or a local name such as localhost.
 - STET_BEHIND_PROXY=https says that a proxy in front of it handles TLS. With no proxy, as on a local network, set it to `none`. Passwords and cookies then travel unencrypted.
 - DATA is the folder that it saves in, which has to be on a disk that lasts. After the first start, set DATA_THERE=1, so that it won't start empty if that disk is missing. Back it up with `out/backup --from FOLDER --to NEW_FOLDER`, and never with cp.

@@ -1,8 +1,10 @@
 // Joining, signing in, and a user's own account.
 import calls
+import settings { Given }
 import unicode
 import server/backend { Password, Session, User }
 import ./access
+import ./invitation { Invitation }
 import ./regulars
 import ./state { database, State }
 
@@ -10,8 +12,21 @@ pub type UserName = state.UserName
 
 export query my_name(user: User, db: State) -> Text { access.own_name(db, user) }
 
+export query needs_invitation(_user: User?) -> Bool by anyone {
+  Given<Invitation>.get().is_needed()
+}
+
 // The name that someone signs in with is also what the others see, so no two players share one.
-export mutation join(edit session: Session, name: UserName, password: Password) by anyone {
+export mutation join(
+  edit session: Session,
+  name: UserName,
+  password: Password,
+  word: Text = "",
+) by anyone {
+  claim before backend.sign_up { Invitation.check_word(_, word) returned _ }
+
+  // This comes first, so that a stranger can't find out which names are taken.
+  Given<Invitation>.get().check_word(word)
   trimmed = UserName.of(unicode.trim(name)) else fail calls.invalid("Enter a name.", field: "name")
   if is_reserved(trimmed) { fail calls.invalid("That name is taken.", field: "name") }
 

@@ -14,7 +14,7 @@ pub fn join_by_form(tab: BrowserTab, name: Str) {
   tab.click("Get a bus pass")
 }
 
-fn sign_in_by_form(tab: BrowserTab, name: Str, password: Str) {
+pub fn sign_in_by_form(tab: BrowserTab, name: Str, password: Str) {
   tab.click("I have a pass")
   tab.type("Name", name)
   tab.type("Password", password)

@@ -1,8 +1,8 @@
-// Starts the server, which embeds the built page. Its settings are HOST, PORT, HOSTS, DATA and
-// STET_BEHIND_PROXY.
+// Starts the server, which embeds the built page. Its settings are HOST, PORT, HOSTS, DATA,
+// JOIN_WORD and STET_BEHIND_PROXY.
 
 import cores
-import settings
+import settings { Given }
 import system
 import server/backend
 import server/built_page
@@ -55,8 +55,9 @@ fn main() {
   host = settings.host("HOST") else "127.0.0.1"
   port = settings.port("PORT") else 8080
   routes.config().validate(host)  // so that a bad setting stops it before it upgrades the data
+  invited = Invitation.from_settings()
   var page = built_page.load()
-  with saved_state.Store = database.open(state.store_options) {
+  with Given = settings.give(invited), saved_state.Store = database.open(state.store_options) {
     // After a deploy, a returning visitor then downloads only what has changed in the scripts.
     earlier_pages.remember(edit page, database.upload_folder().path)
 

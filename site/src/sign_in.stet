@@ -47,12 +47,22 @@ view PasswordForm() {
 }
 
 view JoinForm() {
-  action join(name: account.UserName, password: Text) {
+  live needs_invitation = Server.account.needs_invitation()
+  var was_word_missed = false
+  live asks_for_word = @needs_invitation == true or @was_word_missed
+
+  action join(name: account.UserName, password: Text, word: Text = "") {
     skip if running
 
-    await Server.account.join(name, password) catch error {
+    await Server.account.join(name, password, word) catch error {
       if error.kind is :uncertain {
         fail calls.invalid("Your account may have been created. Try signing in.")
+      }
+
+      // The word may have been set since this form was opened.
+      if error.field == "word" and not @asks_for_word {
+        @was_word_missed = true
+        fail calls.invalid(error.message)
       }
 
       if error.code == "taken" { fail calls.invalid("That name is taken.", field: "name") }
@@ -70,6 +80,16 @@ view JoinForm() {
     <small class="muted">
       "We don't ask for an email address, so a lost password can't be reset."
     </small>
+    if @asks_for_word {
+      <Field
+        label="Invitation word"
+        name="word"
+        autocomplete="off"
+        autocapitalize="none"
+        spellcheck="false"
+        data-never-store=""
+      />
+    }
     <button class="primary">"Get a bus pass"</button>
   </form>
 }
