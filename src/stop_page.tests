@@ -1,7 +1,9 @@
 import test_tabs { css }
 import server/scenarios { becomes_true }
+import ../share/bus { seat }
 import ./main { play }
 import ./party { Party, is_drawn_on, on_the_road, seat_button, smell_between }
+import ./boarding
 
 with scenarios, test_tabs
 
@@ -50,6 +52,37 @@ test "a ticket starts face down, and hiding it takes the fruit off the diagram" 
     expect tab.count(secret_parts) == 3
     tab.click("Hide")
     expect tab.count(secret_parts) == 0
+  })
+}
+
+// Ann, in 2B, has the fruit under her seat, and is the last to play at the first stop.
+fn with_ann_to_smuggle() -> Party {
+  party = Party(["Ann", "Bo", "Cy"])
+  party.host().send(Server.boarding.assign_seat(party.code, party.id("Ann"), seat("2B")))
+  _ = party.depart_with_smuggler("Ann")
+  for name in ["Bo", "Cy"] { party.take_turn(name) }
+  party
+}
+
+const chosen = css(".controls [aria-pressed=true]")
+
+test "hiding the ticket keeps the turn's choices, out of sight, until the turn is taken" {
+  play(() => {
+    party = with_ann_to_smuggle()
+    tab = party.peek("Ann")
+    tab.click("Announce 3")
+    tab.type("Next seat", "4A")
+    tab.click("Slide to 2C")
+    tab.click("Hide")
+    expect tab.count(css(".fruit, .slide, .reading")) == 0
+    expect not tab.has_text(css(".controls"), "2C") and tab.name_of(seat_button("2C")) == "2C"
+
+    tab.click("Take a peek")
+    expect tab.texts(chosen) == ["3", "→ 2C"] and tab.value("Next seat") == "4A"
+    tab.click("Take my turn")
+    me = party.view("Ann").me
+    expect me.turns[0].announced == 3 and me.seat == seat("4A") and party.trail()[1] == seat("2C")
+    expect tab.is_visible("Stop 2 of 4") and tab.count(chosen) == 0 and tab.value("Next seat") == ""
   })
 }
 
