@@ -1,6 +1,8 @@
 import test_tabs { css }
 import server/scenarios { becomes_true }
-import ../share/bus { seat }
+import ../share/bus { Reading, seat }
+import ./bell
+import ./chat
 import ./main { play }
 import ./party { Party, is_drawn_on, on_the_road, seat_button, smell_between }
 import ./boarding
@@ -83,6 +85,51 @@ test "hiding the ticket keeps the turn's choices, out of sight, until the turn i
     me = party.view("Ann").me
     expect me.turns[0].announced == 3 and me.seat == seat("4A") and party.trail()[1] == seat("2C")
     expect tab.is_visible("Stop 2 of 4") and tab.count(chosen) == 0 and tab.value("Next seat") == ""
+  })
+}
+
+// What may happen on the smuggler's screen while they think.
+type Event = announce(Reading) | slide(is_left: Bool) | move | hide | read_rules | message | bell
+type Events = List<Event> where it.size <= 8
+
+test "whatever happens during a turn, its choices stay until the stop ends" (events: Events) {
+  set_time_limit(2m)
+  play(() => {
+    party = with_ann_to_smuggle()
+    (tab, bo) = (party.peek("Ann"), party.client("Bo"))
+    var reading = List<Text>(), slide = List<Text>(), next_seat = ""
+    for event in events {
+      match event {
+        :announce(number) => {
+          tab.click("Announce {number}")
+          reading = ["{number}"]
+        }
+        :slide(is_left) => {
+          tab.click(if is_left { "Slide to 2A" } else { "Slide to 2C" })
+          slide = [if is_left { "← 2A" } else { "→ 2C" }]
+        }
+        :move => {
+          tab.type("Next seat", "4A")
+          next_seat = "4A"
+        }
+        :hide => for label in ["Hide", "Take a peek"] { tab.click(label) }
+        :read_rules => for label in ["How to play", "Got it"] { tab.click(label) }
+        :message => bo.send(Server.chat.say(party.code, "Well?"))
+        :bell => bo.send(Server.bell.ring(party.code))
+      }
+
+      scenarios.wait(2s)
+      expect tab.texts(chosen) == reading + slide and tab.value("Next seat") == next_seat
+    }
+
+    // The bus goes on without her while the ticket is face down.
+    tab.click("Hide")
+    bo.send(Server.bell.ring(party.code))
+    scenarios.wait(45s)
+    bo.send(Server.bell.drive_on(party.code))
+    expect becomes_true(2s, () => tab.is_visible("Stop 2 of 4"))
+    tab.click("Take a peek")
+    expect tab.count(chosen) == 0 and tab.value("Next seat") == ""
   })
 }
 
