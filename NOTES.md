@@ -56,5 +56,6 @@ The game:
 - Someone whom the host takes off can board again with the code.
 - Finished rides are kept for ever.
 - A ticket, with its role and readings, starts face down each time the ride's page is opened.
+- Hiding the ticket keeps a turn's reading and slide, out of sight, until the turn is taken or the stop ends. The picked seat is kept too, and stays marked on the bus. None of them is stored on the device, so a reload clears them.
 - An account is a name of up to 16 characters and a password. A new name can't be a regular's or "You", or have two spaces in a row. The app sends no mail, and has no staff.
 - The invitation word has to match exactly, apart from spaces at either end. Those don't count toward its 12 characters either, so the server won't start with a JOIN_WORD of just spaces. Without the word, nobody is told whether a name is taken.

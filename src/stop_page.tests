@@ -92,7 +92,7 @@ test "hiding the ticket keeps the turn's choices, out of sight, until the turn i
 type Event = announce(Reading) | slide(is_left: Bool) | move | hide | read_rules | message | bell
 type Events = List<Event> where it.size <= 8
 
-test "whatever happens during a turn, its choices stay until the stop ends" (events: Events) {
+test "whatever happens during a turn, its choices stay" (events: Events) {
   set_time_limit(2m)
   play(() => {
     party = with_ann_to_smuggle()
@@ -121,9 +121,14 @@ test "whatever happens during a turn, its choices stay until the stop ends" (eve
       scenarios.wait(2s)
       expect tab.texts(chosen) == reading + slide and tab.value("Next seat") == next_seat
     }
+  })
+}
 
-    // The bus goes on without her while the ticket is face down.
-    tab.click("Hide")
+test "hidden choices are dropped if the bus goes on without their owner" {
+  play(() => {
+    party = with_ann_to_smuggle()
+    (tab, bo) = (party.peek("Ann"), party.client("Bo"))
+    for target in ["Announce 3", seat_button("4A"), "Slide to 2C", "Hide"] { tab.click(target) }
     bo.send(Server.bell.ring(party.code))
     scenarios.wait(45s)
     bo.send(Server.bell.drive_on(party.code))

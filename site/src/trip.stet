@@ -1,5 +1,5 @@
 // A ride once it has left. Its screen starts this over at each stage, which clears any choices.
-import ../../share/bus { Seat, all_seats }
+import ../../share/bus { Reading, Seat, all_seats }
 import ../../share/passenger { free_seats }
 import ../../src/rides { RideView }
 import ./bus_scene { BusScene }
@@ -11,7 +11,9 @@ import ./vote_form { VoteForm }
 import ./waiting { BellNotice, Waiting }
 
 pub view Trip(ride: RideView, edit is_peeking: Bool, edit believed: Set<Text>) {
+  var announced: Reading? = none
   var picked: Seat? = none
+  var slide: Seat? = none
 
   if ride.stage is :over(searched) {
     <Verdict ride={ride} searched={searched}/>
@@ -33,7 +35,7 @@ pub view Trip(ride: RideView, edit is_peeking: Bool, edit believed: Set<Text>) {
       :voting => <VoteForm ride={ride} picked={edit @picked}/>
 
       // This form would show a neighbor who the smuggler is, so it's hidden with the ticket.
-      :at_stop(stop) if @is_peeking => <TurnForm ride={ride} stop={stop} picked={edit @picked}/>
+      :at_stop(stop) if @is_peeking => <TurnForm ride={ride} stop={stop} announced={edit @announced} picked={edit @picked} slide={edit @slide}/>
       :at_stop(_) => <p class="card">
         <strong>"It's your turn."</strong> " Peek at your ticket to take it."
       </p>

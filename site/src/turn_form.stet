@@ -7,10 +7,9 @@ import ../../src/turns
 import ./seat_select { SeatSelect }
 import ./smell { SmellChip }
 
-// `picked` is the seat to move to, which can also be chosen on the diagram.
-pub view TurnForm(ride: RideView, stop: Stop, edit picked: Seat?) {
-  var announced: Reading? = none
-  var slide: Seat? = none
+// The caller keeps the choices, since this form goes whenever the ticket is hidden. `picked` is the
+// seat to move to, which can also be chosen on the diagram.
+pub view TurnForm(ride: RideView, stop: Stop, edit announced: Reading?, edit picked: Seat?, edit slide: Seat?) {
   live fruit = ride.secrets.durian?.trail.last()
   live is_ready = @announced is not none and (@fruit is none or @slide is not none)
 
