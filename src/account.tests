@@ -85,3 +85,20 @@ test "however a newcomer spaces their name, no two names read the same" (spellin
     expect Set.of(shown.map(it => it.lower_ascii().words().list().join(" "))).size == shown.size
   })
 }
+
+test "a name that hides a Cyrillic or Greek letter among Latin ones is refused"
+    with scenarios, test_tabs {
+  play(() => {
+    (_, tab) = (joined("Ann"), open_tab("/"))
+    join_by_form(tab, each("\u{410}nn", "\u{410}untie Mei", "B\u{3bf}"))
+    expect tab.is_visible("Use one alphabet in a name.")
+  })
+}
+
+test "a name in one alphabet is accepted, and so is Latin with Chinese" with scenarios {
+  play(() => {
+    for name in ["Zoë", "Иван", "Иван 2", "美玲", "Mei 美玲"] {
+      expect joined(name).send(Server.account.my_name()) == name
+    }
+  })
+}
