@@ -102,3 +102,33 @@ test "a name in one alphabet is accepted, and so is Latin with Chinese" with sce
     }
   })
 }
+
+// Pieces of a name. A look-alike is a Cyrillic or Greek letter.
+table Piece   | text: Str  | is_latin: Bool | is_look_alike: Bool {
+  plain       | "n"        | true           | false
+  accented    | "ë"        | true           | false
+  vietnamese  | "ễ"        | true           | false
+  cyrillic    | "\u{410}"  | false          | true
+  komi        | "\u{501}"  | false          | true
+  greek       | "\u{3bf}"  | false          | true
+  old_greek   | "\u{1f40}" | false          | true
+  chinese     | "美"       | false          | false
+  digit       | "2"        | false          | false
+  second_word | " 7"       | false          | false
+}
+
+type Pieces = List<Piece> where 1 <= it.size <= 6
+
+test "a new name is refused just when it mixes Latin with Cyrillic or Greek" (pieces: Pieces)
+    with scenarios {
+  play(() => {
+    name = pieces.map(it => it.text).join("")
+    joining = Server.account.join(name, "a-password")
+    if pieces.any(it => it.is_latin) and pieces.any(it => it.is_look_alike) {
+      expect anonymous().send(joining) fails e and e.message == "Use one alphabet in a name."
+      expect anonymous().post_call(Server.account.sign_in(name, "a-password")).status() != 200
+    } else {
+      anonymous().send(joining)
+    }
+  })
+}
