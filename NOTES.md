@@ -2,7 +2,6 @@
 
 ## Open questions about the spec
 
-- **May a name borrow look-alike letters?** Yes, so "Ann" with a Cyrillic A can sit beside Ann. Allowing only Latin letters would stop most of that, and refuse many real names.
 
 ## Rules that must always hold
 
@@ -57,5 +56,5 @@ The game:
 - Finished rides are kept for ever.
 - A ticket, with its role and readings, starts face down each time the ride's page is opened.
 - Hiding the ticket keeps a turn's reading and slide, out of sight, until the turn is taken or the stop ends. The picked seat is kept too, and stays marked on the bus. None of them is stored on the device, so a reload clears them.
-- An account is a name of up to 16 characters and a password. A new name can't be a regular's or "You", or have two spaces in a row. The app sends no mail, and has no staff.
+- An account is a name of up to 16 characters and a password. A new name can't be a regular's or "You", have two spaces in a row, or have both a Latin letter and a Cyrillic or Greek one. An older account with such a name still signs in. The app sends no mail, and has no staff.
 - The invitation word has to match exactly, apart from spaces at either end. Those don't count toward its 12 characters either, so the server won't start with a JOIN_WORD of just spaces. Without the word, nobody is told whether a name is taken.

@@ -8,7 +8,7 @@ A host shares a code and seats their friends, and can fill spare places with reg
     stet prove
     stet test --scripts # needs Chromium and Python 3
 
-It needs no settings on your own machine. To try it alone, make an account, host a ride and add two regulars. An account is just a name and a password, so a lost password can't be reset.
+It needs no settings on your own machine. To try it alone, make an account, host a ride and add two regulars. An account is just a name and a password, so a lost password can't be reset. A new name can't mix Latin letters with Cyrillic or Greek ones, but other look-alikes remain possible, such as "Ian" and "lan", or "Coco" spelled wholly in Cyrillic.
 
 ## What's proved
 

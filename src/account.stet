@@ -35,6 +35,10 @@ export mutation join(
     fail calls.invalid("Put just one space between words.", field: "name")
   }
 
+  if mixes_alphabets(trimmed) {
+    fail calls.invalid("Use one alphabet in a name.", field: "name")
+  }
+
   backend.sign_up(edit session, trimmed, password, database, (draft, user) => {
     draft.state.names.insert(user.id, trimmed)
   })
@@ -43,6 +47,15 @@ export mutation join(
 // The chat calls its reader "You".
 fn is_reserved(name: Str) -> Bool {
   regulars.is_regulars_name(name) or unicode.name_key(name) == "you"
+}
+
+// Many Cyrillic and Greek letters look just like Latin ones.
+fn mixes_alphabets(name: Str) -> Bool {
+  has_letter(name, :latin) and (has_letter(name, :cyrillic) or has_letter(name, :greek))
+}
+
+fn has_letter(name: Str, script: unicode.Script) -> Bool {
+  name.chars.any(it => unicode.is_letter(it) and unicode.script(it) == script)
 }
 
 export mutation sign_in(edit session: Session, name: Text, password: Password) by anyone {

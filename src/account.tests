@@ -1,6 +1,8 @@
 import test_tabs { BrowserTab, css, open_tab }
+import server/members
+import server/saved_state
 import server/scenarios { TestClient, anonymous, as_user }
-import ./main { play }
+import ./main { play, play_after }
 import ./party { Party }
 import ./boarding
 
@@ -100,6 +102,27 @@ test "a name in one alphabet is accepted, and so is Latin with Chinese" with sce
     for name in ["Zoë", "Иван", "Иван 2", "美玲", "Mei 美玲"] {
       expect joined(name).send(Server.account.my_name()) == name
     }
+  })
+}
+
+// Saves the account that the settings NAME and PASSWORD give, without the checks on joining. The
+// library calls it an admin, which means nothing to this app.
+fn add_old_account() {
+  {
+    with saved_state.Store = database.open(state.store_options) {
+      members.add_admin_from_env_with("NAME", "PASSWORD", database, (draft, user) => {
+        draft.state.names.insert(user.id, "\u{410}nn")
+      })
+    }
+  } catch e {
+    panic("{e}")
+  }
+}
+
+test "an account that already has a mixed name still signs in" with scenarios {
+  play_after(add_old_account, ["NAME=\u{410}nn", "PASSWORD=a-password"], () => {
+    reply = anonymous().post_call(Server.account.sign_in("\u{410}nn", "a-password"))
+    expect as_user("Ann").with_login(reply).send(Server.account.my_name()) == "\u{410}nn"
   })
 }
 
