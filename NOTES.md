@@ -28,7 +28,7 @@ The game:
 - Nobody announces, moves or votes for another person, and nobody takes back a turn or a vote.
 - A person never becomes a regular, and a regular has no more turns or votes than a person.
 - Nobody is marked silent or loses their vote until a bell, rung at that stop or that vote, has given them 45 seconds. At the vote it's five minutes, if no more than half of the people had voted when it first rang. Regulars count neither as people nor as votes, and later votes and rings don't move the deadline.
-- A smuggling regular's public play never draws on where the fruit is or has been.
+- A smuggling regular's public play never draws on where the fruit is or has been, and nor does the lot that settles a tie.
 - The vote comes after four stops, and the seat that's searched is one with the most votes.
 - The smuggler wins if that seat is bare, and everyone else wins if it isn't. A result never changes.
 

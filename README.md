@@ -12,7 +12,7 @@ It needs no settings on your own machine. To try it alone, make an account, host
 
 ## What's proved
 
-Every proof trusts Stet's store and sign-in, and says nothing of a call that panics.
+Every proof trusts Stet's store, sign-in and random numbers, and says nothing of a call that panics.
 
 ### For every mutation
 
@@ -42,7 +42,7 @@ src/secrecy.stet makes each call with any two durians, which may differ in both 
 
 The compiler checks that no other export can look at a saved durian, and that these do so only through five listed functions.
 
-These proofs don't cover timing, or what players choose to say. They also leave out a regular's own turn or vote, which may depend on their role, as a person's does, and which of the tied seats is searched.
+These proofs don't cover timing, or what players choose to say. They also leave out a regular's own turn or vote, which may depend on their role, as a person's does.
 
 ### Joining
 
@@ -53,6 +53,7 @@ These proofs don't cover timing, or what players choose to say. They also leave 
 
 - A turn is accepted just when it's that passenger's, their seat is their own or free, and they slide the fruit one seat if they have it and not otherwise. So nobody is refused for what they announce. A person's turn is saved with the reading and the seat that they sent.
 - A vote is accepted just when the vote is open, it's that passenger's first, and any suspect is someone else on the bus. It's saved as it was sent, and brings on the search just when nobody is left to vote.
+- Whether the last vote or the bell brings on the search, the seat is drawn by one random number from those with the most votes, each with the same chance, wherever the fruit is.
 - A ride's screen, chat and countdown are sent to everyone on that bus, and refused to anyone else.
 - "Ride again" only puts someone on a bus whose host was on the finished ride.
 - A regular's play never gets a person's call refused.
@@ -66,7 +67,7 @@ If another release had saved a ride whose turns and slides don't add up, every c
 
 ## What's only tested
 
-Everything else, including the whole page, where the fruit starts, how ties are drawn, what the regulars choose, who may drive on, the standings' sums, that the list and the standings have only someone's own rides, which names are refused, the limit on tries at a code, and that valid calls other than a turn or a vote are accepted and saved as sent.
+Everything else, including the whole page, where the fruit starts, what the regulars choose, who may drive on, the standings' sums, that the list and the standings have only someone's own rides, which names are refused, the limit on tries at a code, and that valid calls other than a turn or a vote are accepted and saved as sent.
 
 - src/state.tests breaks each rule on purpose, since a rule that allows too much is proved too.
 - src/secrecy.tests plays scenes in two worlds, with different smugglers or slides, and compares every byte that any route sends the others. Those buses have no regulars.

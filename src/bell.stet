@@ -5,7 +5,7 @@ import ../share/passenger { Passenger, Turn }
 import ../share/route { Stage }
 import ./access
 import ./driver
-import ./ride { Ride }
+import ./ride { Ride, was_drawn_from_tie }
 import ./ride_rules
 import ./state { State }
 
@@ -43,6 +43,11 @@ export mutation drive_on(user: User, edit db: State, edit tx: Tx, code: Text) {
 
   spec was_in_step = (old db).is_in_step(code)
   claim if succeeds and was_in_step { db.is_in_step(code) }
+
+  // A tie is settled by lot, wherever the fruit is.
+  claim if succeeds and was_in_step and db.rides.row(code) is some(now) and now.stage is :over(searched) {
+    was_drawn_from_tie(searched, now.passengers)
+  }
 
   var ride = access.ride(db, user, code)
   ride.leave_stragglers(ride.place_of(user.id), tx.now)

@@ -108,6 +108,10 @@ pub fn smell_between(one: Str, other: Str) -> Int {
   [4, 3, 2, 1, 0, 0, 0, 0][distance]
 }
 
+// How many times in 180 something happens, if its chance is a third. A fair lot falls outside these
+// bounds less than once in 100,000 tries.
+pub fn is_about_a_third(count: Int) -> Bool { 31 <= count <= 89 }
+
 // ## Through the page
 
 pub fn Party.open(self, name: Str) -> BrowserTab { @client(name).open_tab("/rides/{@code}") }

@@ -132,8 +132,20 @@ fn Ride.seat_to_search(self) -> Seat {
     votes_for(seat, @passengers) <= votes_for(result, @passengers)
   }
 
+  claim was_drawn_from_tie(result, @passengers)
+
   most_votes = all_seats.map(seat => votes_for(seat, @passengers)).max() else 0
   lots.draw(all_seats.filter(seat => votes_for(seat, @passengers) == most_votes))
+}
+
+// Just one seat was drawn, from a list that has each of those with the most votes once, and it was
+// this one.
+pub spec fn was_drawn_from_tie(searched: Seat, passengers: [Passenger]) -> Bool {
+  top_votes = votes_for(searched, passengers)
+  lots.draw<Seat>.calls.size == 1
+    and any lots.draw<Seat>(choices) returned drawn {
+      drawn == searched and choices == all_seats.filter(it => votes_for(it, passengers) == top_votes)
+    }
 }
 
 // ## Moving on

@@ -8,7 +8,7 @@ import ../share/route { Stage, Stop }
 import ./access
 import ./driver
 import ./durian { not_the_smuggler }
-import ./ride { Ride }
+import ./ride { Ride, was_drawn_from_tie }
 import ./ride_rules
 import ./state { State }
 
@@ -106,6 +106,11 @@ export mutation vote(user: User, edit db: State, code: Text, seat: Seat, suspect
     db.rides.row(code) is some(now)
       and now.passengers.get(place)?.vote == Vote { seat, suspect_id }
       and (now.stage is :over(_)) == now.passengers.all(it => it.vote is not none)
+  }
+
+  // A tie is settled by lot, wherever the fruit is.
+  claim if succeeds and db.rides.row(code) is some(now) and now.stage is :over(searched) {
+    was_drawn_from_tie(searched, now.passengers)
   }
 
   var ride = access.ride(db, user, code)

@@ -3,8 +3,10 @@ import server/scenarios
 import ../share/bus { seat }
 import ../share/passenger { Vote }
 import ./account { joined }
+import ./bell
+import ./boarding
 import ./main { play }
-import ./party { on_the_road }
+import ./party { Party, is_about_a_third, on_the_road }
 import ./ride { sample_ride }
 import ./turns
 
@@ -73,4 +75,43 @@ test "a tie may go to any of the tied seats, and to no other" {
   })
 
   expect Set.of(searched) == Set.of<Text>(["1A", "3C", "5D"])
+}
+
+// Ann has the fruit, and slides it to and fro, so that it ends under her seat, 3C.
+fn take_fruit_to_3c(party: Party) {
+  party.host().send(Server.boarding.assign_seat(party.code, party.id("Ann"), seat("3C")))
+  _ = party.depart_with_smuggler("Ann")
+  seats = party.view("Ann").passengers.map(it => it.seat)
+  for stop, label in ["3B", "3C", "3B", "3C"] {
+    for place, client in party.clients {
+      slide = if place == 0 { some(seat(label)) } else { none }
+      client.send(Server.turns.take_turn(party.code, stop, 0, seats[place], slide))
+    }
+  }
+}
+
+test "each of three tied seats is searched as often, though one has the fruit" with scenarios {
+  set_time_limit(5m)
+  play(() => {
+    is_ended_by_bell = each(false, true)
+    friends = Party(if is_ended_by_bell { ["Ann", "Bo", "Cy", "Di"] } else { ["Ann", "Bo", "Cy"] })
+    tied = ["1A", "3C", "5D"].map(it => seat(it))
+    endings = List.filled_by(180, _ => {
+      scenarios.wait(2m)  // An account can only try 60 codes an hour.
+      party = friends.on_another_bus()
+      take_fruit_to_3c(party)
+      for place, choice in tied { party.vote(party.names[place], choice) }
+      if is_ended_by_bell {
+        party.host().send(Server.bell.ring(party.code))
+        scenarios.wait(45s)
+        party.host().send(Server.bell.drive_on(party.code))
+      }
+
+      party.view("Bo").stage
+    })
+
+    for choice in tied {
+      expect is_about_a_third(endings.count(it => it == :over(choice)))
+    }
+  })
 }
