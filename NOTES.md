@@ -22,7 +22,7 @@ The game:
 - A turn records the seat that its passenger was in, since their true reading comes from that.
 - No two people ever have the same seat.
 - Nobody gets on or off once the bus has left.
-- A ride has one smuggler, who is on the bus and never changes.
+- A ride has one smuggler, who is on the bus and never changes. Every passenger, person or regular, is equally likely to be the one.
 - Everyone has one turn at each stop, and may announce any reading from 0 to 4. The smuggler's turn looks like anyone else's.
 - The fruit slides exactly one seat at each stop, and its past is never rewritten.
 - Nobody announces, moves or votes for another person, and nobody takes back a turn or a vote.

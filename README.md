@@ -51,6 +51,7 @@ These proofs don't cover timing, or what players choose to say. They also leave 
 
 ### The game
 
+- The smuggler is drawn by one random number from everyone aboard, person or regular, each with the same chance.
 - A turn is accepted just when it's that passenger's, their seat is their own or free, and they slide the fruit one seat if they have it and not otherwise. So nobody is refused for what they announce. A person's turn is saved with the reading and the seat that they sent.
 - A vote is accepted just when the vote is open, it's that passenger's first, and any suspect is someone else on the bus. It's saved as it was sent, and brings on the search just when nobody is left to vote.
 - Whether the last vote or the bell brings on the search, the seat is drawn by one random number from those with the most votes, each with the same chance, wherever the fruit is.

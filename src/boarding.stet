@@ -2,9 +2,11 @@
 import calls
 import server/backend { After, Tx, User }
 import ../share/bus { Seat }
+import ../share/passenger { Passenger }
 import ./access
 import ./driver
 import ./durian { Durian }
+import ./lots
 import ./regulars
 import ./ride { Ride }
 import ./ride_rules
@@ -140,6 +142,15 @@ export mutation cancel(user: User, edit db: State, code: Text) {
 }
 
 export mutation depart(user: User, edit db: State, code: Text) {
+  // The smuggler is whoever comes up in one draw among everyone aboard, person or regular.
+  claim if succeeds {
+    lots.draw<Passenger>.calls.size == 1
+      and any lots.draw<Passenger>(choices) returned drawn {
+        choices == (old db).rides.row(code)?.passengers
+          and drawn.id == db.uncover_durian(code)?.smuggler_id
+      }
+  }
+
   var ride = access.hosted_ride(db, user, code)
   ride.depart()
   db.add_durian(code, Durian.deal(ride))

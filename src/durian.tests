@@ -2,7 +2,7 @@ import server/scenarios
 import ../share/bus { seat, steps }
 import ./boarding
 import ./main { play }
-import ./party { Party }
+import ./party { Party, is_about_a_third }
 import ./account { joined }
 import ./ride { sample_ride }
 
@@ -15,6 +15,26 @@ test "anyone may be dealt the durian, and it starts within their reach" {
     "bo 3B", "bo 2B", "bo 4B", "bo 3A", "bo 3C",
     "cy 5D", "cy 4D", "cy 5C",
   ])
+}
+
+test "a person and two regulars are each the smuggler as often" with scenarios {
+  set_time_limit(5m)
+  play(() => {
+    ann = Party(["Ann"])
+    smugglers = List.filled_by(180, _ => {
+      party = ann.on_another_bus()
+      for _ in 0..2 { party.host().send(Server.boarding.add_regular(party.code)) }
+      party.depart()
+      party.pass_stops(4)
+      party.vote("Ann", seat("2B"))
+      seen = party.view("Ann")
+      seen.passengers.first_where(it => it.id == seen.secrets.durian?.smuggler_id)?.name
+    })
+
+    for name in ["Ann", "Auntie Mei", "Uncle Raj"] {
+      expect is_about_a_third(smugglers.count(it => it == name))
+    }
+  })
 }
 
 test "everyone smells the fruit, but only the smuggler is shown it" {
