@@ -28,6 +28,15 @@ test "with an invitation word set, a stranger can't make an account" {
   })
 }
 
+test "without the word, a stranger isn't told which names are taken" {
+  play(() => {
+    _ = Party(["Ann"])
+    start(["JOIN_WORD={pickles}"])
+    expect anonymous().send(Server.account.join(each("Ann", "Auntie Mei"), "a-password")) fails e
+      and e.message == refusal
+  })
+}
+
 test "a friend's link and the word lead to their bus, and signing in needs no word" with test_tabs {
   play(() => {
     party = Party(["Ann"])
