@@ -2,6 +2,9 @@
 
 ## Open questions about the spec
 
+- **Should wrong tries at the invitation word be limited?** They aren't, and a stranger can make hundreds a second, so the word mustn't be one that's easy to guess. A limit for the whole server would let them lock invited friends out, and one for each address does little against someone who has many.
+
+The owner has settled every other question, and the answers are among the rules below.
 
 ## Rules that must always hold
 

@@ -73,12 +73,13 @@ Everything else, including the whole page, where the fruit starts, what the regu
 - src/state.tests breaks each rule on purpose, since a rule that allows too much is proved too.
 - src/secrecy.tests plays scenes in two worlds, with different smugglers or slides, and compares every byte that any route sends the others. Those buses have no regulars.
 - src/driver.tests plays a smuggling regular along two drawn trails with the same luck, and compares all that she does in public.
+- Scenes of 180 rides each count who smuggles, and which of three tied seats is searched.
 - src/access.tests has one group of friends try every route on another's rides, and searches for a request that panics. It can't recognize a leak of the bell's bare number, so a scene has a stranger ask for that.
 - Other scenes cover stale screens, races, lost replies and restarts, and test/full_bus.py plays ten people through the built server.
 
 ## The code
 
-- src/ is the server. Start at ride.stet, which is all that's public about a game, and durian.stet, which is its secret. access.stet says who may see and do what.
+- src/ is the server. Start at ride.stet, which is all that's public about a game, and durian.stet, which is its secret. access.stet says who may see and do what, and invitation.stet who may join.
 - share/ has the seats, the smell and the deduction, which both sides use.
 - site/ is the page, and a game's screen starts in site/src/ride_screen.stet.
 
