@@ -45,7 +45,10 @@ export mutation drive_on(user: User, edit db: State, edit tx: Tx, code: Text) {
   claim if succeeds and was_in_step { db.is_in_step(code) }
 
   // A tie is settled by lot, wherever the fruit is.
-  claim if succeeds and was_in_step and db.rides.row(code) is some(now) and now.stage is :over(searched) {
+  claim if succeeds
+      and was_in_step
+      and db.rides.row(code) is some(now)
+      and now.stage is :over(searched) {
     was_drawn_from_tie(searched, now.passengers)
   }
 

@@ -144,11 +144,10 @@ export mutation cancel(user: User, edit db: State, code: Text) {
 export mutation depart(user: User, edit db: State, code: Text) {
   // The smuggler is whoever comes up in one draw among everyone aboard, person or regular.
   claim if succeeds {
-    lots.draw<Passenger>.calls.size == 1
-      and any lots.draw<Passenger>(choices) returned drawn {
-        choices == (old db).rides.row(code)?.passengers
-          and drawn.id == db.uncover_durian(code)?.smuggler_id
-      }
+    lots.draw<Passenger>.calls.size == 1 and any lots.draw<Passenger>(choices) returned drawn {
+      choices == (old db).rides.row(code)?.passengers
+        and drawn.id == db.uncover_durian(code)?.smuggler_id
+    }
   }
 
   var ride = access.hosted_ride(db, user, code)

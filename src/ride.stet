@@ -142,10 +142,9 @@ fn Ride.seat_to_search(self) -> Seat {
 // this one.
 pub spec fn was_drawn_from_tie(searched: Seat, passengers: [Passenger]) -> Bool {
   top_votes = votes_for(searched, passengers)
-  lots.draw<Seat>.calls.size == 1
-    and any lots.draw<Seat>(choices) returned drawn {
-      drawn == searched and choices == all_seats.filter(it => votes_for(it, passengers) == top_votes)
-    }
+  lots.draw<Seat>.calls.size == 1 and any lots.draw<Seat>(choices) returned drawn {
+    drawn == searched and choices == all_seats.filter(it => votes_for(it, passengers) == top_votes)
+  }
 }
 
 // ## Moving on

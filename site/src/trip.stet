@@ -35,7 +35,13 @@ pub view Trip(ride: RideView, edit is_peeking: Bool, edit believed: Set<Text>) {
       :voting => <VoteForm ride={ride} picked={edit @picked}/>
 
       // This form would show a neighbor who the smuggler is, so it's hidden with the ticket.
-      :at_stop(stop) if @is_peeking => <TurnForm ride={ride} stop={stop} announced={edit @announced} picked={edit @picked} slide={edit @slide}/>
+      :at_stop(stop) if @is_peeking => <TurnForm
+        ride={ride}
+        stop={stop}
+        announced={edit @announced}
+        picked={edit @picked}
+        slide={edit @slide}
+      />
       :at_stop(_) => <p class="card">
         <strong>"It's your turn."</strong> " Peek at your ticket to take it."
       </p>

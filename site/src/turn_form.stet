@@ -9,7 +9,13 @@ import ./smell { SmellChip }
 
 // The caller keeps the choices, since this form goes whenever the ticket is hidden. `picked` is the
 // seat to move to, which can also be chosen on the diagram.
-pub view TurnForm(ride: RideView, stop: Stop, edit announced: Reading?, edit picked: Seat?, edit slide: Seat?) {
+pub view TurnForm(
+  ride: RideView,
+  stop: Stop,
+  edit announced: Reading?,
+  edit picked: Seat?,
+  edit slide: Seat?,
+) {
   live fruit = ride.secrets.durian?.trail.last()
   live is_ready = @announced is not none and (@fruit is none or @slide is not none)
 
