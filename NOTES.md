@@ -2,7 +2,8 @@
 
 ## Open questions about the spec
 
-- **Should wrong tries at the invitation word be limited?** They aren't, and a stranger can make hundreds a second, so the word mustn't be one that's easy to guess. A limit for the whole server would let them lock invited friends out, and one for each address does little against someone who has many.
+- **Should the fruit still start beside the smuggler when there's an accomplice?** It does, as in the ticket's cases. The accomplice is sent nothing about its seat but their readings and the covers, but they know who the smuggler is, so they can work out that it started under one of at most five seats.
+- **Should a smuggling regular avoid naming its own accomplice as its suspect?** The ticket only says whom an accomplice regular names, so a smuggling one still draws from everyone else. A suspect doesn't affect who wins.
 
 The owner has settled every other question, and the answers are among the rules below.
 
@@ -14,8 +15,9 @@ Who may see and do what:
 - While an invitation word is set, nobody makes an account without it. Signing in never needs it, and the server never sends it to anyone.
 - Anyone who is signed in can host a ride, or board one that hasn't left if they have its code.
 - Only the people on a bus can see it or act on it.
-- Only the host seats people, takes someone else off, adds regulars, sets the house rule, cancels the ride or starts it, and only before it leaves. The host never changes, plays too, and knows no more than anyone else.
-- Until the search, only the smuggler is shown where the fruit is, or who the smuggler is.
+- Only the host seats people, takes someone else off, adds regulars, sets the house rules, cancels the ride or starts it, and only before it leaves. The host never changes, plays too, and knows no more than anyone else.
+- Until the search, only the smuggler is shown where the fruit is. The accomplice is told nothing about its seat but their own readings and the covers that the smuggler chose.
+- Until the search, nobody but the smuggler and the accomplice is told who either of them is, what the cover is, or whether there is one.
 - Until the search, nobody is shown what someone else really smelled.
 - Nobody changes their name, or edits or takes back a message.
 
@@ -26,14 +28,17 @@ The game:
 - No two people ever have the same seat.
 - Nobody gets on or off once the bus has left.
 - A ride has one smuggler, who is on the bus and never changes. Every passenger, person or regular, is equally likely to be the one.
+- A ride has an accomplice just when that house rule is on, and then leaves with at least five passengers, counting regulars. The accomplice is on the bus, isn't the smuggler and never changes. Every other passenger, person or regular, is equally likely to be the one.
 - Everyone has one turn at each stop, and may announce any reading from 0 to 4. The smuggler's turn looks like anyone else's.
 - The fruit slides exactly one seat at each stop, and its past is never rewritten.
-- Nobody announces, moves or votes for another person, and nobody takes back a turn or a vote.
+- Only the smuggler slides the fruit or names a cover. A cover is named in a turn, on a ride with an accomplice, and is for the next stop, or from stop 4 for the Depot. It never changes, and the accomplice isn't shown it until the bus gets there.
+- With "one last whiff" on, each passenger may tell theirs once, as any reading from 0 to 4, between the vote's opening and their own vote. Nobody waits for it, and it counts for nothing with the bell.
+- Nobody announces, moves or votes for another person, and nobody takes back a turn, a last whiff or a vote.
 - A person never becomes a regular, and a regular has no more turns or votes than a person.
 - Nobody is marked silent or loses their vote until a bell, rung at that stop or that vote, has given them 45 seconds. At the vote it's five minutes, if no more than half of the people had voted when it first rang. Regulars count neither as people nor as votes, and later votes and rings don't move the deadline.
-- A smuggling regular's public play never draws on where the fruit is or has been, and nor does the lot that settles a tie.
+- A smuggling regular's public play and its covers never draw on where the fruit is or has been, and nor does the lot that settles a tie.
 - The vote comes after four stops, and the seat that's searched is one with the most votes.
-- The smuggler wins if that seat is bare, and everyone else wins if it isn't. A result never changes.
+- The smuggler and any accomplice win if that seat is bare, and everyone else wins if it isn't. A result never changes.
 
 ## Other rules
 
@@ -41,23 +46,30 @@ The game:
 - The durian starts under the smuggler's seat or one next to it, by lot.
 - It has to slide one seat forward, back, left or right, whether or not someone sits there. The aisle isn't a step.
 - It slides at the fourth stop too, after the last readings. The host may switch on a house rule, "one last whiff", which gives everyone a fifth private reading before the vote.
+- A last whiff that's told is shown to everyone at once, in the logbook and on the bus, and the notebook uses it like any announcement. One that isn't told is shown as a dash.
+- The second house rule, "an accomplice", is off at first. With it on and under five aboard, starting is refused with "An accomplice needs at least 5 passengers."
+- The smuggler and the accomplice are shown each other on their tickets, and the cover for where the bus is now, with what they'd smell themselves if the fruit were there. The smuggler is also reminded of one that they've just named.
+- A cover may be any seat, even the fruit's own. Stop 1 has none, and there's none after a turn that named none or was missed.
 - Turns at a stop are taken in any order, and each is shown as soon as it's taken.
 - You can move to any seat that nobody is in or has asked for at this stop. You get there as the bus leaves.
 - Votes are a show of hands: each is seen as it's cast. A vote may also name a suspect, which doesn't affect who wins.
 - The smuggler votes too, and it counts. If the vote is tied, one of the tied seats is drawn by lot.
-- Once the search is over, everyone on that bus is shown the smuggler and the fruit's whole trail.
+- Once the search is over, everyone on that bus is shown the smuggler, any accomplice, each cover and the fruit's whole trail. A false last whiff is marked like any other lie.
 - Anyone who has had their turn or voted can ring the bell, and once its time is up can go on without the rest. Those stay put and announce nothing, or lose their vote, and can play again at the next stop. If the smuggler is among them, the fruit rolls one seat by lot.
 - Each bus has a chat, which keeps its latest 200 messages.
 - One account can host 200 rides and send 1,000 messages in a day, by UTC. Canceled rides don't count, and nor do messages that a chat no longer keeps.
 - One account can try 60 codes in an hour, right or wrong. Joining a rematch isn't a try, and a restart of the server clears the count.
-- The host can add regulars, whom the app plays. One may be the smuggler, and each knows only what a person in their seat would. They take their turns first, and vote just after the first person does.
-- A smuggling regular announces the true readings of an imaginary fruit, which starts under any seat, by lot, and slides one seat at each stop. They vote for a seat where that story could end, siding with a popular one, and name a suspect by lot. So they may vote for the real fruit's seat.
-- After the search, the first to press "Ride again" hosts a new ride, with the same regulars and house rule. The others are offered a place on it until it leaves.
-- The first screen lists someone's latest 50 rides, and ranks the people on the finished ones by wins.
+- The host can add regulars, whom the app plays. One may be the smuggler or the accomplice, and each knows only what a person in their seat would. They take their turns first, tell their last whiff as the vote opens, and vote just after the first person does. On a ride that was saved at the vote before they could tell it, they don't.
+- A smuggling regular announces the true readings of an imaginary fruit, which starts under any seat, by lot, and slides one seat at each stop. They vote for a seat where that story could end, siding with a popular one, and name a suspect by lot. So they may vote for the real fruit's seat. With an accomplice, they always name the imaginary fruit's next seat as the cover, and vote for the Depot's.
+- An accomplice regular announces the cover's smell, or the truth if there's no cover. They vote for the Depot's cover, or with none for a seat drawn by lot, and name an innocent, drawn by lot.
+- An innocent regular tells the truth. They vote for a seat that fits their own nose and all but one of the others, or all but two if there's an accomplice, and name someone whom they left out.
+- After the search, the first to press "Ride again" hosts a new ride, with the same regulars and house rules. The others are offered a place on it until it leaves.
+- The first screen lists someone's latest 50 rides, and ranks the people on the finished ones by wins. An accomplice's win counts under "Wins", but not "Got away". "Named" counts votes that named the smuggler, apart from the accomplice's own, and so does the verdict's "knew it all along".
 - A newcomer is put as far from the others as possible, until the host moves them.
 - Someone whom the host takes off can board again with the code.
 - Finished rides are kept for ever.
 - A ticket, with its role and readings, starts face down each time the ride's page is opened.
-- Hiding the ticket keeps a turn's reading and slide, out of sight, until the turn is taken or the stop ends. The picked seat is kept too, and stays marked on the bus. None of them is stored on the device, so a reload clears them.
+- Hiding the ticket hides the partner and the cover too. It keeps a turn's reading, slide and cover, out of sight, until the turn is taken or the stop ends. The picked seat is kept too, and stays marked on the bus. None of them is stored on the device, so a reload clears them.
+- While the bus waits for someone's turn or vote and its form is out of sight, a button that leads there stays at the foot of their screen, whatever its size and whatever their role. At a stop with the ticket hidden it leads to "Take a peek", and never turns the ticket over itself.
 - An account is a name of up to 16 characters and a password. A new name can't be a regular's or "You", have two spaces in a row, or have both a Latin letter and a Cyrillic or Greek one. An older account with such a name still signs in. The app sends no mail, and has no staff.
-- The invitation word has to match exactly, apart from spaces at either end. Those don't count toward its 12 characters either, so the server won't start with a JOIN_WORD of just spaces. Without the word, nobody is told whether a name is taken.
+- The invitation word has to match exactly, apart from spaces at either end. Those don't count toward its 12 characters either, so the server won't start with a JOIN_WORD of just spaces. Without the word, nobody is told whether a name is taken. Wrong tries at it aren't limited.
