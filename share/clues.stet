@@ -1,6 +1,7 @@
 // Working out where the fruit could be, from whichever readings someone chooses to believe.
 import ./bus { Reading, Seat, all_seats, steps, true_reading }
 import ./passenger { Passenger }
+import ./route { stop_count }
 
 pub data Clue { leg: Int, seat: Seat, reading: Reading }
 
@@ -14,8 +15,9 @@ pub fn smelled_by(passenger: Passenger, readings: [Reading]) -> List<Clue> {
 
 pub fn announced_by(passenger: Passenger) -> List<Clue> {
   var clues = List<Clue>()
-  for leg, turn in passenger.turns {
-    if turn.announced is some(reading) { clues.push(Clue { leg, seat: turn.seat, reading }) }
+  for leg in 0..=stop_count {
+    reading = passenger.announced_at(leg) else continue
+    clues.push(Clue { leg, seat: passenger.seat_at(leg), reading })
   }
 
   clues

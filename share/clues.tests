@@ -33,3 +33,9 @@ test "a clue is tied to the seat that it came from, and a silent turn gives none
   expect smelled_by(ann, [4, 1, 0]).map(it => "{it.seat.label()} {it.reading}")
     == ["1A 4", "2B 1", "5D 0"]
 }
+
+test "a last whiff is a clue about the Depot, from the seat that they ended up in" {
+  turns = List.filled(4, Turn { seat: seat("1A"), announced: none })
+  ann = Passenger { id: "ann", name: "Ann", seat: seat("5D"), turns, last_whiff: 2 }
+  expect announced_by(ann) == [Clue { leg: 4, seat: seat("5D"), reading: 2 }]
+}

@@ -1,7 +1,7 @@
 // What everyone on a bus knows about each of the others. The page is sent these whole, so a secret
 // never belongs here.
 import ./bus { Reading, Seat, all_seats }
-import ./route { Stage }
+import ./route { Stage, stop_count }
 
 // `seat` is where they sniffed, before any move. They announced nothing if the bus went on without
 // them.
@@ -18,10 +18,16 @@ pub data Passenger {
   seat: Seat,
   turns: List<Turn> = [],
   vote: Vote? = none,
+  last_whiff: Reading? = none,  // This is what they told the others, and needn't be true.
 }
 
 // Where they sit at a stop. A move takes effect as the bus leaves it.
 pub fn Passenger.seat_at(self, stop: Int) -> Seat { @turns.get(stop)?.seat else @seat }
+
+// What they announced at a stop, or at the Depot.
+pub fn Passenger.announced_at(self, leg: Int) -> Reading? {
+  if leg == stop_count { @last_whiff } else { @turns.get(leg)?.announced }
+}
 
 // Someone who is moving holds both seats until the bus leaves the stop.
 pub fn Passenger.holds(self, seat: Seat, stop: Int) -> Bool {

@@ -4,7 +4,7 @@ import server/scenarios { anonymous }
 import ../share/bus { seat }
 import ./account { joined }
 import ./main { play }
-import ./party { Party, on_the_road }
+import ./party { Party }
 import ./boarding
 import ./turns
 import ./bell
@@ -22,7 +22,9 @@ test "each route keeps users apart" with scenarios {
 test "a stranger can't play, vote or use the bell, at a moment when a passenger could"
     with scenarios {
   play(() => {
-    (party, stranger) = (on_the_road(), Party(["Mal"]).host())
+    (party, stranger) = (Party(["Ann", "Bo", "Cy"]), Party(["Mal"]).host())
+    party.allow_last_whiff()
+    party.depart()
     if each(false, true) {
       party.pass_stops(4)
       party.vote("Ann", seat("1A"))
@@ -34,6 +36,7 @@ test "a stranger can't play, vote or use the bell, at a moment when a passenger 
     scenarios.wait(1m)
     attempts = [
       Server.turns.take_turn(party.code, 0, 0, seat("3B"), none),
+      Server.turns.tell_last_whiff(party.code, 0),
       Server.turns.vote(party.code, seat("3B"), none),
       Server.bell.ring(party.code),
       Server.bell.drive_on(party.code),
@@ -76,8 +79,10 @@ fn set_up_users(name: Str) -> Customer {
 }
 
 fn play_with_a_straggler(party: Party) {
+  party.allow_last_whiff()
   _ = party.depart_with_smuggler(party.names[2])
   party.pass_stops(4)
+  party.tell(party.names[0], 1)
   for name in party.names[..2] { party.vote(name, seat("2B")) }
   party.host().send(Server.bell.ring(party.code))
   scenarios.wait(45s)

@@ -27,6 +27,8 @@ pub fn Party.host(self) -> TestClient { @clients[0] }
 pub fn Party.view(self, name: Str) -> RideView { @client(name).send(Server.rides.show(@code)) }
 pub fn Party.id(self, name: Str) -> Text { @view(name).me.id }
 
+pub fn Party.allow_last_whiff(self) { @host().send(Server.boarding.set_last_whiff(@code, true)) }
+
 pub fn Party.depart(self) { @host().send(Server.boarding.depart(@code)) }
 
 // Fixes the deal's two lots, so that the fruit starts under this person's own seat.
@@ -89,6 +91,10 @@ pub fn Party.pass_stops(self, count: Int) {
   for _ in 0..count {
     for name in @names { @take_turn(name) }
   }
+}
+
+pub fn Party.tell(self, name: Str, announced: Reading) {
+  @client(name).send(Server.turns.tell_last_whiff(@code, announced))
 }
 
 pub fn Party.vote(self, name: Str, choice: Seat, suspect: Str? = none) {

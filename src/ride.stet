@@ -116,6 +116,18 @@ pub spec fn Ride.allows_turn(self, place: Size, stop: Stop, seat: Seat) -> Bool 
 
 // ## At the end of the line
 
+// Nobody waits for this, and it doesn't count as having played.
+pub fn Ride.tell_last_whiff(edit self, place: Size, announced: Reading) {
+  if not @has_last_whiff { fail calls.invalid("This ride has no last whiff.") }
+  if @stage != :voting { fail calls.invalid("The vote isn't open.") }
+  if @passengers[place].vote is not none { fail calls.invalid("You've already voted.") }
+  if @passengers[place].last_whiff is not none {
+    fail calls.invalid("You've already told your last whiff.")
+  }
+
+  @passengers[place].last_whiff = announced
+}
+
 pub fn Ride.cast_vote(edit self, place: Size, vote: Vote) {
   if @stage != :voting { fail calls.invalid("The vote isn't open.") }
   if @passengers[place].vote is not none { fail calls.invalid("You've already voted.") }

@@ -52,6 +52,7 @@ fn is_only_moved(was: Ride?, now: Passenger) -> Bool {
 
 pub fn may_board(newcomer: Passenger, user_id: Str, user_name: Str) -> Bool {
   if not newcomer.turns.is_empty() or newcomer.vote is not none { return false }
+  if newcomer.last_whiff is not none { return false }
   if newcomer.is_regular { return newcomer.id.starts_with("regular:") }
   newcomer.id == user_id and newcomer.name == user_name
 }
@@ -82,12 +83,18 @@ pub fn keeps_identities(was: Ride, now: Ride) -> Bool {
 pub fn keeps_turns_personal(was: Ride, now: Ride, user_id: Str, time: Moment) -> Bool {
   now.stage == :boarding or every i in 0..min(was.passengers.size, now.passengers.size) {
     now.passengers[i] == was.passengers[i]
+      or has_only_told(was.passengers[i], now.passengers[i])
       or (was.passengers[i].is_regular
         and has_kept_pace(was.passengers[i], now.passengers[i], was.stage, now.stage))
       or (was.passengers[i].id == user_id
         and has_played_once(was.passengers[i], now.passengers[i], was))
       or (is_overdue(was, time) and has_missed_turn(was.passengers[i], now.passengers[i], was))
   }
+}
+
+// The last whiff has a rule of its own, below.
+fn has_only_told(was: Passenger, now: Passenger) -> Bool {
+  Passenger { ..now, last_whiff: was.last_whiff } == was
 }
 
 // A regular plays in the change that brings the bus to a stop, so their turn may be for that one.
@@ -114,6 +121,19 @@ fn has_played_once(was: Passenger, now: Passenger, ride: Ride) -> Bool {
   if ride.stage == :voting { return Passenger { ..now, vote: none } == was }
   :at_stop(stop) = ride.stage else return false
   now.turns.size == stop + 1 and now.turns[..stop] == was.turns and now.vote == was.vote
+}
+
+// A regular tells theirs in the change that opens the vote, and a person at any time after it.
+pub fn tells_last_whiff_once(was: Ride, now: Ride, user_id: Str) -> Bool {
+  now.stage == :boarding or every i in 0..min(was.passengers.size, now.passengers.size) {
+    teller = was.passengers[i]
+    now.passengers[i].last_whiff == teller.last_whiff
+      or (was.has_last_whiff
+        and now.stage == :voting
+        and teller.last_whiff is none
+        and teller.vote is none
+        and (teller.is_regular or (teller.id == user_id and was.stage == :voting)))
+  }
 }
 
 // True readings are worked out from the seat in each turn, so that has to be where they sat. Nor

@@ -50,6 +50,7 @@ test "nobody else can tell who the smuggler is" {
       ann.send(Server.boarding.assign_seat(party.code, party.id(name), seat(label)))
     }
 
+    party.allow_last_whiff()
     _ = worlds.secretly_either(
       owner: party.client("Cy"),
       outsiders: with_strangers([ann, bo]),
@@ -79,6 +80,7 @@ test "nobody else can tell who the smuggler is" {
       if stops_passed == 0 {
         play_at_the_back(party, name, 1)
       } else {
+        party.tell(name, 1)
         party.vote(name, seat("5D"), suspect: "Di")
       }
     }

@@ -194,6 +194,13 @@ pub State is saved_state.Stored {
       tx.keeps_rule("nobody plays twice, plays for someone else or takes a turn back", is_own_turn)
     proved require kept_turns
 
+    is_own_whiff = rides.all_changes(before.rides, (_, was, now) => {
+      ride_rules.tells_last_whiff_once(was else return true, now else return true, tx.user_id)
+    })
+
+    kept_telling = tx.keeps_rule("a last whiff is told once, before its owner votes", is_own_whiff)
+    proved require kept_telling
+
     has_true_seats = rides.all_changes(before.rides, (_, was, now) => {
       ride_rules.records_true_seats(was else return true, now else return true)
     })

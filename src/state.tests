@@ -222,6 +222,27 @@ test "nobody votes early, late or for someone else" {
     .contains("plays twice")
 }
 
+test "a last whiff is told once, before its owner votes" {
+  (rule, start) = ("a last whiff", Ride { ..sample_ride(:voting), has_last_whiff: true })
+  expect broken_on(start, "ann", ride => { ride.passengers[0].last_whiff = 2 }) == ""
+  expect broken_on(start, "bo", ride => { ride.passengers[0].last_whiff = 2 }).contains(rule)
+  expect broken_on(start, "bo", ride => { ride.passengers[1].last_whiff = 2 }).contains(rule)
+  expect broken_on_ride("ann", :voting, ride => { ride.passengers[0].last_whiff = 2 })
+    .contains(rule)
+
+  var told = copy start
+  told.passengers[0].last_whiff = 2
+  expect broken_on(told, "ann", ride => { ride.passengers[0].last_whiff = 3 }).contains(rule)
+  expect broken_on(told, "ann", ride => { ride.passengers[0].last_whiff = none }).contains(rule)
+}
+
+test "nobody, even a regular, tells a last whiff before the vote or after the search" {
+  stage = each(Stage.at_stop(3), Stage.over(seat("1A")))
+  (start, place) = (Ride { ..with_cy_as_regular(stage), has_last_whiff: true }, each(0, 2))
+  expect broken_on(start, "ann", ride => { ride.passengers[place].last_whiff = 2 })
+    .contains("a last whiff")
+}
+
 test "one seat is searched, and none has more votes" {
   (label, is_allowed) = each(("2B", true), ("1A", false), ("5A", false))
   broken = broken_on_ride("ann", :voting, ride => {
@@ -414,6 +435,7 @@ test "before the bus leaves, the host can't play for someone or make them a regu
     Passenger { ..bo, is_regular: true },
     Passenger { ..bo, turns: [Turn { seat: bo.seat, announced: 4 }] },
     Passenger { ..bo, vote: Vote { seat: bo.seat, suspect_id: none } },
+    Passenger { ..bo, last_whiff: 2 },
   )
   expect broken_on_ride("ann", :boarding, ride => { ride.passengers[1] = changed })
     .contains("nothing played")

@@ -93,6 +93,39 @@ spec fn shows_turn(
     }
 }
 
+// This can't look at the durian, so it's the same for every role.
+export mutation tell_last_whiff(user: User, edit db: State, code: Text, announced: Reading) {
+  spec stored = (old db).rides.row(code)
+  spec own_place = stored?.passengers.find_where(it => it.id == user.id)
+
+  // Nobody is refused for what they tell.
+  claim succeeds
+    == (stored is some(was) and own_place is some(place) and allows_telling(was, place))
+
+  claim if succeeds and stored is some(was) and own_place is some(place) {
+    db.rides.row(code) is some(now) and shows_telling(was, now, place, announced)
+  }
+
+  var ride = access.ride(db, user, code)
+  ride.tell_last_whiff(ride.place_of(user.id), announced)
+  db.rides.put(code, ride)
+}
+
+spec fn allows_telling(ride: Ride, place: Size) -> Bool {
+  me = ride.passengers.get(place) else return false
+  ride.has_last_whiff and ride.stage == :voting and me.vote is none and me.last_whiff is none
+}
+
+// It's saved as it was sent, and nothing else changes, such as the bell or who is awaited.
+spec fn shows_telling(before: Ride, after: Ride, place: Size, announced: Reading) -> Bool {
+  after == Ride { ..before, passengers: after.passengers }
+    and after.passengers.size == before.passengers.size
+    and every i, was in before.passengers {
+      after.passengers[i]
+        == if i == place { Passenger { ..was, last_whiff: announced } } else { was }
+    }
+}
+
 // The smuggler votes too. The last vote brings on the search.
 export mutation vote(user: User, edit db: State, code: Text, seat: Seat, suspect_id: Text?) {
   spec stored = (old db).rides.row(code)
