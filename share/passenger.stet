@@ -43,6 +43,9 @@ pub fn Passenger.is_awaited(self, stage: Stage) -> Bool {
   }
 }
 
+// Whether they still have a last whiff to tell, at a vote that has one.
+pub fn Passenger.may_tell(self) -> Bool { @last_whiff is none and @vote is none }
+
 pub fn free_seats(passengers: [Passenger], stop: Int) -> List<Seat> {
   all_seats.filter(seat => not passengers.any(it => it.holds(seat, stop)))
 }

@@ -1,7 +1,7 @@
 // What the app does for the regulars, and for players who aren't there. These functions can look at
 // the durian, so they save the ride themselves, and return nothing.
 import ../share/passenger { Passenger }
-import ../share/route { Stop }
+import ../share/route { Stop, stop_count }
 import ./durian { Durian }
 import ./lots
 import ./regulars { Role }
@@ -9,7 +9,7 @@ import ./ride { Ride }
 import ./ride_rules
 import ./state { State }
 
-// Call this whenever the bus may have come to a new stop.
+// Call this whenever the bus may have come to a new stop, or to the Depot.
 pub fn arrive(edit db: State, code: Str, take ride: Ride) {
   claim succeeds
   claim identical(db.names, old db.names), identical(db.messages, old db.messages)
@@ -37,6 +37,7 @@ fn catch_up(edit ride: Ride, edit durian: Durian) {
   }
 
   if ride.stage is :at_stop(stop) { play_regulars(edit ride, edit durian, stop) }
+  if ride.stage == :voting and ride.has_last_whiff { tell_last_whiffs(edit ride, durian) }
 }
 
 spec fn only_regulars_played(before: Ride, after: Ride) -> Bool {
@@ -46,6 +47,10 @@ spec fn only_regulars_played(before: Ride, after: Ride) -> Bool {
       now = after.passengers[i]
       identical(now, was)
         or (was.is_regular and after.stage is :at_stop(stop) and has_played_at(stop, was, now))
+        or (was.is_regular
+          and after.stage == :voting
+          and after.has_last_whiff
+          and has_told(was, now))
     }
 }
 
@@ -102,6 +107,30 @@ spec fn has_played_at(stop: Stop, was: Passenger, now: Passenger) -> Bool {
     and now.turns[..stop] == was.turns
     and now.turns[stop].seat == was.seat
     and Passenger { ..now, seat: was.seat, turns: was.turns } == was
+}
+
+fn tell_last_whiffs(edit ride: Ride, durian: Durian) {
+  proved require ride.stage == :voting and ride.has_last_whiff
+  claim before regulars.choose_reading(me, role, _) {
+    (role == :smuggler) == (me.id == durian.smuggler_id)
+  }
+
+  on_arrival = copy ride.passengers
+  for place, regular in on_arrival {
+    invariant ride.passengers.size == on_arrival.size
+    invariant every i, was in on_arrival {
+      now = ride.passengers[i]
+      identical(now, was) or (i < place and was.is_regular and has_told(was, now))
+    }
+
+    if not regular.is_regular or not regular.may_tell() { continue }
+    role = role_of(regular, ride, durian)
+    ride.tell_last_whiff(place, regulars.choose_reading(regular, role, stop_count))
+  }
+}
+
+spec fn has_told(was: Passenger, now: Passenger) -> Bool {
+  was.vote is none and Passenger { ..now, last_whiff: none } == was
 }
 
 // Call this after a person's vote. The regulars wait for the first of those, so that people lead.

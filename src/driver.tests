@@ -37,9 +37,9 @@ fn meis_play(script: Script, trail: [Seat]) -> Passenger {
   for leg in 0..=4 {
     db.hide_durian("BUS", Durian { smuggler_id: "mei", trail: trail[..leg + 1] })
     with Random = FakeRandom { seed: u64(script.luck) * 5 + u64(leg) } {
+      arrive(edit db, "BUS", ride)
+      ride = db.rides.get("BUS") else never
       if ride.stage is :at_stop(stop) {
-        arrive(edit db, "BUS", ride)
-        ride = db.rides.get("BUS") else never
         for place, part in script.people { part.take_turn(edit ride, place, stop) }
         ride.drive_on_if_ready()
       } else {
@@ -83,9 +83,14 @@ test "whatever the people do, a smuggling regular's play is the same along any t
   expect meis_play(found, one.trail()) == meis_play(found, other.trail())
 }
 
-// Whether a fruit that's here at this leg could go on to fit the rest of her turns, and her vote.
+// Whether a fruit that's here at this leg could go on to fit the rest of her turns, any last whiff
+// and her vote.
 fn fits_story(mei: Passenger, leg: Int, fruit: Seat) -> Bool {
-  turn = mei.turns.get(leg) else return mei.vote?.seat == fruit
+  turn = mei.turns.get(leg) else {
+    last_smell = smell_between(mei.seat.label(), fruit.label())
+    return mei.vote?.seat == fruit and (mei.last_whiff is none or mei.last_whiff == last_smell)
+  }
+
   turn.announced == smell_between(turn.seat.label(), fruit.label())
     and fruit.neighbors().any(next => fits_story(mei, leg + 1, next))
 }
@@ -96,4 +101,5 @@ test "some trail fits all of a smuggling regular's announcements, and ends where
 ) {
   mei = meis_play(script, path.trail())
   expect mei.turns.size == 4 and all_seats.any(start => fits_story(mei, 0, start))
+  expect (mei.last_whiff is not none) == script.has_last_whiff
 }

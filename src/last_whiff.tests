@@ -2,8 +2,9 @@ import tasks
 import server/scenarios
 import ../share/bus { seat }
 import ./bell
+import ./boarding
 import ./main { play }
-import ./party { Party, on_the_road }
+import ./party { Party, on_the_road, smell_between }
 import ./turns
 
 with scenarios
@@ -69,5 +70,29 @@ test "a last whiff counts for nothing with the bell, and the search doesn't wait
     expect party.host().send(Server.bell.seconds_left(party.code)) == 300
     for name in ["Bo", "Cy"] { party.vote(name, seat("2B")) }
     expect party.view("Ann").stage == :over(seat("2B")) and told(party) == [-1, 2, 2]
+  })
+}
+
+test "an innocent regular has told the truth when the vote opens, even if the bell opens it" {
+  play(() => {
+    party = Party(["Ann", "Bo"])
+    party.host().send(Server.boarding.add_regular(party.code))
+    party.allow_last_whiff()
+    _ = party.depart_with_smuggler("Ann")
+    party.pass_stops(3)
+    party.take_turn("Bo")
+    expect told(party) == [-1, -1, -1]
+    if each(false, true) {
+      party.take_turn("Ann")
+    } else {
+      party.client("Bo").send(Server.bell.ring(party.code))
+      scenarios.wait(45s)
+      party.client("Bo").send(Server.bell.drive_on(party.code))
+    }
+
+    regular = party.view("Bo").passengers[2]
+    party.tell("Ann", 4)
+    expect told(party) == [4, -1, smell_between(regular.seat.label(), party.trail()[4].label())]
+    expect regular.vote is none
   })
 }

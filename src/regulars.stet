@@ -34,10 +34,11 @@ fn story_seats(me: Passenger, leg: Size) -> List<Seat> {
   clues.possible_seats(clues.announced_by(me), leg)
 }
 
-pub fn choose_reading(me: Passenger, role: Role, stop: Stop) -> Reading {
+// What they announce at a stop, or tell at the Depot.
+pub fn choose_reading(me: Passenger, role: Role, leg: Size) -> Reading {
   match role {
-    :innocent(readings) => readings[stop]
-    :smuggler => true_reading(me.seat, lots.draw(story_seats(me, stop)))
+    :innocent(readings) => readings[leg]
+    :smuggler => true_reading(me.seat, lots.draw(story_seats(me, leg)))
   }
 }
 
