@@ -1,5 +1,8 @@
 import test_tabs { css }
 import server/scenarios { becomes_true }
+import ../share/bus { seat }
+import ./last_whiff { after_stops }
+import ./logbook_page { logbook_column }
 import ./main { play }
 import ./party { Party, is_drawn_on, on_the_road, seat_button, smell_between }
 
@@ -77,5 +80,29 @@ test "there's a reading at the vote only if the host has chosen the house rule" 
     reading = smell_between("2B", party.trail()[4].label())
     shown = party.peek("Bo").texts(css(".whiff .smell"))
     expect if is_on { shown == ["{reading}"] } else { shown.is_empty() }
+    expect party.open("Bo").is_visible("Tell my last whiff") == is_on
+  })
+}
+
+test "a last whiff is shown to the others at once, and marked after the search if it was false" {
+  play(() => {
+    party = after_stops(4)
+    (ann, bo, cy) = (party.open("Ann"), party.open("Bo"), party.open("Cy"))
+    (anns, bos) = (party.view("Ann").secrets.readings[4], party.view("Bo").secrets.readings[4])
+    lie = (anns + 1) % 5
+    expect ann.is_disabled("Tell my last whiff")
+    ann.click("Announce {lie}")
+    ann.click("Tell my last whiff")
+    expect not ann.is_visible("Tell my last whiff") and ann.is_visible("Cast my vote")
+    expect becomes_true(2s, () => logbook_column(bo, 6) == ["{lie} 1A", "–", "–"])
+    expect bo.is_visible("1A, Ann says {lie}") and bo.texts(css(".speech")) == ["{lie}"]
+
+    party.tell("Bo", bos)
+    party.vote("Cy", seat("2B"))
+    expect becomes_true(2s, () => not cy.is_visible("Tell my last whiff"))
+    for name in ["Ann", "Bo"] { party.vote(name, seat("2B")) }
+    scenarios.wait(2s)
+    expect logbook_column(cy, 6) == ["{lie} 1A really {anns}", "{bos} 5D", "–"]
+    expect logbook_column(cy, 7) == ["2B", "2B", "2B"]
   })
 }

@@ -10,7 +10,7 @@ import ./turns
 with scenarios
 
 // These people are on a ride with "one last whiff", and have passed this many stops.
-fn after_stops(count: Int, names: [Str] = ["Ann", "Bo", "Cy"]) -> Party {
+pub fn after_stops(count: Int, names: [Str] = ["Ann", "Bo", "Cy"]) -> Party {
   party = Party(names)
   party.allow_last_whiff()
   party.depart()

@@ -60,7 +60,7 @@ pub view BusScene(
         }
         for it in ride.passengers {
           <Rider passenger={it} seat={it.seat_at(@leg)} is_me={it.id == ride.me.id}>
-            if it.turns.get(@leg)?.announced is some(reading) {
+            if it.announced_at(@leg) is some(reading) {
               <span class="speech"><SmellChip reading={reading}/></span>
             }
           </Rider>
@@ -81,7 +81,7 @@ fn mover_to(ride: RideView, seat: Seat, leg: Int) -> Passenger? {
 fn seat_notes(ride: RideView, seat: Seat, leg: Int) -> List<Text> {
   var notes = List<Text>()
   if ride.passengers.first_where(it => it.seat_at(leg) == seat) is some(sitter) {
-    announced = sitter.turns.get(leg)?.announced
+    announced = sitter.announced_at(leg)
     notes.push(announced.map(reading => "{sitter.name} says {reading}") else sitter.name)
   }
 

@@ -122,7 +122,7 @@ view HouseRule(ride: RideView) {
       on.change={Server.boarding.set_last_whiff(ride.code, checked)}
     />
     <span>"House rule: one last whiff"</span>
-    <small>"Everyone sniffs once more before the vote. Try it if smugglers keep winning."</small>
+    <small>"Everyone sniffs once more before the vote, and may tell the others."</small>
   </label>
 }
 

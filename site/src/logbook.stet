@@ -2,22 +2,23 @@
 import fields
 import extra/data_table
 import ../../share/bus { Seat, true_reading }
-import ../../share/passenger { Passenger, Turn }
-import ../../share/route { Stage }
+import ../../share/passenger { Passenger }
+import ../../share/route { Stage, stop_count }
 import ../../src/rides { RideView }
 import ./smell { SmellChip }
 
 data Line { id: Text, name: Text }
 Line is fields.Fields
 
-// A stop's column is named by its number.
-fn columns_at(stage: Stage) -> List<data_table.Column> {
+// A column of readings is named by its leg.
+fn columns_at(stage: Stage, has_last_whiff: Bool) -> List<data_table.Column> {
   var columns: List<data_table.Column> = [data_table.column("name", "Who", sortable: false)]
   for stop in 0..stage.stops_reached() {
     columns.push(data_table.column("{stop}", "Stop {stop + 1}", has_data: false))
   }
 
   if stage is :voting | :over(_) {
+    if has_last_whiff { columns.push(data_table.column("{stop_count}", "Depot", has_data: false)) }
     columns.push(data_table.column("vote", "Vote", has_data: false))
   }
 
@@ -26,7 +27,7 @@ fn columns_at(stage: Stage) -> List<data_table.Column> {
 
 pub view Logbook(ride: RideView) {
   live lines = ride.passengers.map(it => Line { id: it.id, name: it.name })
-  live columns = columns_at(ride.stage)
+  live columns = columns_at(ride.stage, ride.has_last_whiff)
   live table = data_table.table(@lines, line => line.id, @columns)
   live revealed = if ride.stage is :over(_) { ride.secrets.durian } else { none }
 
@@ -38,8 +39,8 @@ pub view Logbook(ride: RideView) {
         if field == "name" {
           <span class="who">{passenger.name}</span>
           if @revealed?.smuggler_id == passenger.id { <span class="badge danger">"Smuggler"</span> }
-        } else if field.to_int() is some(stop) {
-          <TurnCell turn={passenger.turns.get(stop)} fruit={@revealed?.trail.get(stop)}/>
+        } else if field.to_int() is some(leg) {
+          <ReadingCell passenger={passenger} leg={leg} fruit={@revealed?.trail.get(leg)}/>
         } else {
           <VoteCell voter={passenger} ride={ride}/>
         }
@@ -48,17 +49,20 @@ pub view Logbook(ride: RideView) {
   </div>
 }
 
-view TurnCell(turn: Turn?, fruit: Seat?) {
-  if turn is some(taken) and taken.announced is some(announced) {
+view ReadingCell(passenger: Passenger, leg: Int, fruit: Seat?) {
+  seat = passenger.seat_at(leg)
+
+  if passenger.announced_at(leg) is some(announced) {
     <span class="said">
-      <SmellChip reading={announced}/> <small>" {taken.seat.label()}"</small>
+      <SmellChip reading={announced}/> <small>" {seat.label()}"</small>
     </span>
-    if fruit.map(it => true_reading(taken.seat, it)) is some(truth) and truth != announced {
+    if fruit.map(it => true_reading(seat, it)) is some(truth) and truth != announced {
       <small class="note danger">" really {truth}"</small>
     }
   } else {
     <span class="muted">
-      if turn is none { "…" } else { "silent" }
+      // Nobody waits for a last whiff.
+      if leg == stop_count { "–" } else if leg < passenger.turns.size { "silent" } else { "…" }
     </span>
   }
 }

@@ -9,6 +9,7 @@ import ./turn_form { TurnForm }
 import ./verdict { Verdict }
 import ./vote_form { VoteForm }
 import ./waiting { BellNotice, Waiting }
+import ./whiff_form { WhiffForm }
 
 pub view Trip(ride: RideView, edit is_peeking: Bool, edit believed: Set<Text>) {
   var announced: Reading? = none
@@ -32,7 +33,10 @@ pub view Trip(ride: RideView, edit is_peeking: Bool, edit believed: Set<Text>) {
     match ride.stage {
       :boarding | :over(_) => {}
       _ if not ride.me.is_awaited(ride.stage) => <Waiting ride={ride}/>
-      :voting => <VoteForm ride={ride} picked={edit @picked}/>
+      :voting => {
+        if ride.has_last_whiff and ride.me.may_tell() { <WhiffForm code={ride.code}/> }
+        <VoteForm ride={ride} picked={edit @picked}/>
+      }
 
       // This form would show a neighbor who the smuggler is, so it's hidden with the ticket.
       :at_stop(stop) if @is_peeking => <TurnForm

@@ -28,20 +28,7 @@ pub view TurnForm(
     }
   >
     <h2>"Your turn"</h2>
-    <div class="choice" role="group" aria-label="Announce a reading">
-      <p>"Announce a reading" <small>"It needn't be true."</small></p>
-      for reading in 0..=4 {
-        <button
-          type="button"
-          class="plain reading"
-          aria-label="Announce {reading}"
-          aria-pressed={@announced == reading}
-          on.click={@announced = reading}
-        >
-          <SmellChip reading={reading}/>
-        </button>
-      }
-    </div>
+    <ReadingChoice announced={edit @announced}/>
     <div class="choice">
       <p>"Choose your next seat" <small>"Or pick one on the bus."</small></p>
       <SeatSelect
@@ -54,6 +41,23 @@ pub view TurnForm(
     if @fruit is some(from) { <SlideChoice from={from} slide={edit @slide}/> }
     <button class="primary" disabled={not @is_ready}>"Take my turn"</button>
   </form>
+}
+
+pub view ReadingChoice(edit announced: Reading?) {
+  <div class="choice" role="group" aria-label="Announce a reading">
+    <p>"Announce a reading" <small>"It needn't be true."</small></p>
+    for reading in 0..=4 {
+      <button
+        type="button"
+        class="plain reading"
+        aria-label="Announce {reading}"
+        aria-pressed={@announced == reading}
+        on.click={@announced = reading}
+      >
+        <SmellChip reading={reading}/>
+      </button>
+    }
+  </div>
 }
 
 view SlideChoice(from: Seat, edit slide: Seat?) {
