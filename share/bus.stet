@@ -3,6 +3,7 @@
 pub const row_count = 5
 pub const column_count = 4
 pub const min_passengers = 3
+pub const min_with_accomplice = 5
 
 // Half the seats stay empty, so that everyone can move at the same stop.
 pub const max_passengers = 10

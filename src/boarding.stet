@@ -34,7 +34,7 @@ export mutation host(user: User, edit db: State, edit tx: Tx) -> Text {
   code
 }
 
-// The first to ask hosts the rematch, with the same regulars and house rule, and the rest board it.
+// The first to ask hosts the rematch, with the same regulars and house rules, and the rest board it.
 export mutation ride_again(user: User, edit db: State, edit tx: Tx, code: Text) -> Text {
   // It puts the user on a bus whose host they've just ridden with.
   claim if succeeds {
@@ -52,6 +52,7 @@ export mutation ride_again(user: User, edit db: State, edit tx: Tx, code: Text) 
     host_id: user.id,
     opened_at: tx.now,
     has_last_whiff: finished.has_last_whiff,
+    has_accomplice: finished.has_accomplice,
   }
 
   name = access.own_name(db, user)
@@ -120,6 +121,13 @@ export mutation set_last_whiff(user: User, edit db: State, code: Text, is_on: Bo
   var ride = access.hosted_ride(db, user, code)
   ride.check_is_boarding()
   ride.has_last_whiff = is_on
+  db.rides.put(code, ride)
+}
+
+export mutation set_accomplice(user: User, edit db: State, code: Text, is_on: Bool) {
+  var ride = access.hosted_ride(db, user, code)
+  ride.check_is_boarding()
+  ride.has_accomplice = is_on
   db.rides.put(code, ride)
 }
 

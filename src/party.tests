@@ -29,6 +29,12 @@ pub fn Party.id(self, name: Str) -> Text { @view(name).me.id }
 
 pub fn Party.allow_last_whiff(self) { @host().send(Server.boarding.set_last_whiff(@code, true)) }
 
+pub fn Party.allow_accomplice(self) { @host().send(Server.boarding.set_accomplice(@code, true)) }
+
+pub fn Party.add_regulars(self, count: Int) {
+  for _ in 0..count { @host().send(Server.boarding.add_regular(@code)) }
+}
+
 pub fn Party.depart(self) { @host().send(Server.boarding.depart(@code)) }
 
 // Fixes the deal's two lots, so that the fruit starts under this person's own seat.

@@ -1,6 +1,6 @@
 // One game, as everyone on its bus sees it. Nothing in here is a secret from any of them.
 import calls
-import ../share/bus { Reading, Seat, all_seats, max_passengers, min_passengers, steps }
+import ../share/bus { Reading, Seat, all_seats, max_passengers, min_passengers, min_with_accomplice, steps }
 import ../share/passenger { Passenger, Turn, Vote, votes_for }
 import ../share/route { Stage, Stop, stop_count }
 import ./lots
@@ -14,6 +14,7 @@ pub data Ride {
   passengers: List<Passenger> = [],
   deadline: Moment? = none,  // The bell sets this, for the present stage only.
   rematch_code: Text? = none,
+  has_accomplice: Bool = false,  // This house rule gives the smuggler a partner.
 }
 
 pub fn Ride.carries(self, id: Str) -> Bool { @passengers.any(it => it.id == id) }
@@ -69,6 +70,10 @@ pub fn Ride.assign_seat(edit self, id: Str, seat: Seat) {
 
 pub fn Ride.depart(edit self) {
   @check_is_boarding()
+  if @has_accomplice and @passengers.size < min_with_accomplice {
+    fail calls.invalid("An accomplice needs at least {min_with_accomplice} passengers.")
+  }
+
   if @passengers.size < min_passengers {
     fail calls.invalid("The bus needs at least {min_passengers} passengers.")
   }

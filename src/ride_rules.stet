@@ -23,8 +23,9 @@ pub fn keeps_one_host(was: Ride?, now: Ride, user_id: Str) -> Bool {
     and (is_aboard(now, now.host_id) or not is_aboard(was, now.host_id))
 }
 
-pub fn leaves_house_rule_to_host(was: Ride, now: Ride, user_id: Str) -> Bool {
-  now.has_last_whiff == was.has_last_whiff or (was.host_id == user_id and now.stage == :boarding)
+pub fn leaves_house_rules_to_host(was: Ride, now: Ride, user_id: Str) -> Bool {
+  (now.has_last_whiff == was.has_last_whiff and now.has_accomplice == was.has_accomplice)
+    or (was.host_id == user_id and now.stage == :boarding)
 }
 
 // Until the bus leaves, someone who isn't its host can only get on or off it themselves.
@@ -61,6 +62,11 @@ pub fn carries_three_to_ten(was: Ride?, now: Ride) -> Bool {
   count = now.passengers.size
   has_just_left = was?.stage == :boarding and now.stage != :boarding
   (count >= 3 or not has_just_left) and count <= max(10, was?.passengers.size else 0)
+}
+
+pub fn has_five_for_accomplice(was: Ride, now: Ride) -> Bool {
+  has_just_left = was.stage == :boarding and now.stage != :boarding
+  now.passengers.size >= 5 or not (has_just_left and now.has_accomplice)
 }
 
 // This covers the change in which the bus leaves, too.

@@ -15,6 +15,7 @@ pub data RideView {
   passengers: List<Passenger>,
   stage: Stage,
   has_last_whiff: Bool,
+  has_accomplice: Bool,
   has_bell_rung: Bool,
   has_open_rematch: Bool,
   secrets: Secrets,
@@ -60,6 +61,7 @@ export query show(user: User, db: State, code: Text) -> RideView {
     passengers: ride.passengers,
     stage: ride.stage,
     has_last_whiff: ride.has_last_whiff,
+    has_accomplice: ride.has_accomplice,
     has_bell_rung: ride.deadline is not none,
     has_open_rematch: access.open_rematch(db, ride) is not none,
     secrets,

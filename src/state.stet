@@ -131,12 +131,12 @@ pub State is saved_state.Stored {
     kept_hosts = tx.keeps_rule("a ride's host is whoever opened it", is_host)
     proved require kept_hosts
 
-    host_sets_whiff = rides.all_changes(before.rides, (_, was, now) => {
-      ride_rules.leaves_house_rule_to_host(was else return true, now else return true, tx.user_id)
+    host_sets_rules = rides.all_changes(before.rides, (_, was, now) => {
+      ride_rules.leaves_house_rules_to_host(was else return true, now else return true, tx.user_id)
     })
 
-    kept_whiff = tx.keeps_rule("the host sets the house rule, before leaving", host_sets_whiff)
-    proved require kept_whiff
+    kept_rules = tx.keeps_rule("the host sets the house rules, before leaving", host_sets_rules)
+    proved require kept_rules
 
     // A proof starts from any rows at all, so this lets off a ride that was already wrong.
     are_apart = rides.all_changes(before.rides, (_, was, now) => {
@@ -173,6 +173,13 @@ pub State is saved_state.Stored {
 
     kept_size = tx.keeps_rule("a bus carries 3 to 10 passengers", has_room)
     proved require kept_size
+
+    has_five = rides.all_changes(before.rides, (_, was, now) => {
+      ride_rules.has_five_for_accomplice(was else return true, now else return true)
+    })
+
+    kept_five = tx.keeps_rule("an accomplice needs five passengers", has_five)
+    proved require kept_five
 
     are_same_people = rides.all_changes(before.rides, (_, was, now) => {
       ride_rules.keeps_identities(was else return true, now else return true)

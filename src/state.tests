@@ -123,10 +123,14 @@ test "a ride's host is whoever opened it" {
   expect broken_by("bo", stage, db => db.rides.put("NEW", sample_ride(:boarding))).contains(rule)
 }
 
-test "the host sets the house rule, before leaving" {
+test "the host sets the house rules, before leaving" {
   (user_id, stage) = (each("ann", "bo"), each(Stage.boarding, Stage.at_stop(0), Stage.voting))
-  start = Ride { ..sample_ride(stage), has_last_whiff: each(false, true) }
-  broken = broken_on(start, user_id, ride => { ride.has_last_whiff = not start.has_last_whiff })
+  (was_on, is_whiff) = (each(false, true), each(false, true))
+  start = Ride { ..sample_ride(stage), has_last_whiff: was_on, has_accomplice: was_on }
+  broken = broken_on(start, user_id, ride => {
+    if is_whiff { ride.has_last_whiff = not was_on } else { ride.has_accomplice = not was_on }
+  })
+
   is_allowed = user_id == "ann" and stage == :boarding
   expect if is_allowed { broken == "" } else { broken.contains("house rule") }
 }
@@ -464,6 +468,29 @@ test "a bus carries 3 to 10 passengers" {
   var pair = sample_ride(:boarding)
   pair.passengers.truncate(2)
   expect broken_on(pair, "ann", ride => { ride.stage = :at_stop(0) }).contains(rule)
+}
+
+// The sample ride with the house rule on, and regulars in the second row to make up this count.
+fn ride_with_accomplice(stage: Stage, count: Int = 5) -> Ride {
+  var ride = Ride { ..sample_ride(stage), has_accomplice: true }
+  for i in 3..count {
+    ride.passengers.push(Passenger {
+      ..ride.passengers[0],
+      id: "regular:{i}",
+      is_regular: true,
+      seat: all_seats[i + 1],
+    })
+  }
+
+  ride
+}
+
+test "an accomplice needs five passengers" {
+  count = each(3, 4, 5)
+  broken =
+    broken_on(ride_with_accomplice(:boarding, count), "ann", ride => { ride.stage = :at_stop(0) })
+
+  expect broken.contains("needs five") == (count < 5)
 }
 
 test "a stranger can't change a ride or its chat" {

@@ -5,7 +5,7 @@ import icons { Icon }
 import router
 import widgets/dialog
 import widgets/toasts
-import ../../share/bus { Seat, all_seats, max_passengers, min_passengers }
+import ../../share/bus { Seat, all_seats, max_passengers, min_passengers, min_with_accomplice }
 import ../../share/passenger { Passenger }
 import ../../src/boarding
 import ../../src/rides { RideView }
@@ -19,7 +19,8 @@ pub view Lobby(ride: RideView) {
     <ul class="list">
       for passenger in ride.passengers { <PassengerRow ride={ride} passenger={passenger}/> }
     </ul>
-    <HouseRule ride={ride}/>
+    <LastWhiffRule ride={ride}/>
+    <AccompliceRule ride={ride}/>
     if ride.is_host { <HostButtons ride={ride}/> } else { <GuestButtons code={ride.code}/> }
   </section>
 }
@@ -109,7 +110,7 @@ view PassengerRow(ride: RideView, passenger: Passenger) {
   </li>
 }
 
-view HouseRule(ride: RideView) {
+view LastWhiffRule(ride: RideView) {
   live is_on = Server.boarding.set_last_whiff.pending_for(ride.code)?.is_on else ride.has_last_whiff
 
   <label>
@@ -123,6 +124,25 @@ view HouseRule(ride: RideView) {
     />
     <span>"House rule: one last whiff"</span>
     <small>"Everyone sniffs once more before the vote, and may tell the others."</small>
+  </label>
+}
+
+view AccompliceRule(ride: RideView) {
+  live is_on = Server.boarding.set_accomplice.pending_for(ride.code)?.is_on else ride.has_accomplice
+
+  <label>
+    <input
+      type="checkbox"
+      role="switch"
+      aria-label="An accomplice"
+      checked={@is_on}
+      disabled={not ride.is_host}
+      on.change={Server.boarding.set_accomplice(ride.code, checked)}
+    />
+    <span>"House rule: an accomplice"</span>
+    <small>
+      "The smuggler gets a secret partner, on a bus of {min_with_accomplice} or more. Try both rules together."
+    </small>
   </label>
 }
 
@@ -141,7 +161,8 @@ view HostButtons(ride: RideView) {
     }
   }
 
-  missing = min_passengers - ride.passengers.size
+  needed = if ride.has_accomplice { min_with_accomplice } else { min_passengers }
+  missing = needed - ride.passengers.size
 
   if missing > 0 {
     <p class="muted">
@@ -151,7 +172,7 @@ view HostButtons(ride: RideView) {
   <div class="row">
     <button
       class="primary"
-      disabled={missing > 0}
+      disabled={ride.passengers.size < min_passengers}
       on.click={await Server.boarding.depart(ride.code)}
     >
       "Start the ride"
