@@ -1,9 +1,12 @@
-import test_tabs
+import test_tabs { css }
 import server/scenarios
 import ../share/bus { seat }
 import ./boarding
+import ./logbook_page { logbook_column }
 import ./main { play }
 import ./party { Party }
+import ./standings
+import ./turns
 
 with scenarios
 
@@ -47,5 +50,112 @@ test "a bus of under five can leave once the accomplice is switched off again" {
 
     party.host().send(Server.boarding.set_accomplice(party.code, false))
     party.depart()
+  })
+}
+
+test "each of five is the accomplice about a fifth of the time, and never while smuggling" {
+  set_time_limit(5m)
+  play(() => {
+    friends = Party(["Ann", "Bo"])
+    places = List.filled_by(180, _ => {
+      scenarios.wait(2m)  // An account can only try 60 codes an hour.
+      party = friends.on_another_bus()
+      party.add_regulars(3)
+      party.allow_accomplice()
+      party.depart()
+      party.pass_stops(4)
+      for name in party.names { party.vote(name, seat("2B")) }
+      seen = party.view("Ann")
+      durian = seen.secrets.durian else never
+      expect durian.accomplice_id != durian.smuggler_id
+      seen.passengers.find_where(it => it.id == durian.accomplice_id) else never
+    })
+
+    // A fair lot falls outside these bounds less than once in 100,000 tries.
+    for place in 0..5 { expect 13 <= places.count(it => it == place) <= 62 }
+  })
+}
+
+// ## One ride, with both house rules on
+
+const everyone: List<Text> = ["Ann", "Bo", "Cy", "Di", "Ed"]
+const seats: List<Text> = ["2A", "4D", "1C", "5B", "3B"]
+const trail: List<Text> = ["3C", "2C", "2B", "3B", "3C"]
+
+// Everyone is in their seat, and a regular is in that of anyone who is `replaced`.
+pub fn five_aboard(replaced: Str = "") -> Party {
+  party = Party(everyone.filter(it => it != replaced).map(it => it[..]))
+  party.add_regulars(5 - party.names.size)
+  for i, name in everyone {
+    id = if name == replaced { "regular:Auntie Mei" } else { party.id(name) }
+    party.host().send(Server.boarding.assign_seat(party.code, id, seat(seats[i])))
+  }
+
+  party.allow_last_whiff()
+  party.allow_accomplice()
+  party
+}
+
+// Ed is the smuggler and Bo the accomplice, and the fruit is under 3C.
+pub fn ed_and_bo(replaced: Str = "") -> Party {
+  party = five_aboard(replaced)
+  _ = party.depart_with_plot(smuggler: "3B", fruit: "3C", accomplice: "4D")
+  party
+}
+
+// They all stay put and tell the truth, and Ed slides the fruit along the trail.
+pub fn play_stop(party: Party, stop: Int) {
+  for name in party.names {
+    seen = party.view(name)
+    slide = seen.secrets.durian.map(_ => seat(trail[stop + 1]))
+    party.client(name).send(
+      Server.turns.take_turn(party.code, stop, seen.secrets.readings[stop], seen.me.seat, slide)
+    )
+  }
+}
+
+test "the two are shown each other, and the accomplice isn't shown the fruit" with test_tabs {
+  play(() => {
+    party = ed_and_bo()
+    (ann, bo, ed) = (party.peek("Ann"), party.peek("Bo"), party.peek("Ed"))
+    expect bo.has_text(css(".role"), "You're the accomplice. Ed is the smuggler.")
+    expect bo.texts(css(".whiff .smell")) == ["2"] and bo.count(css(".fruit, .slide")) == 0
+    expect ed.has_text(css(".role"), "Bo is your accomplice.")
+    expect ann.has_text(css(".role"), "You're an innocent passenger.")
+    expect party.view("Bo").secrets.durian is none and party.view("Ann").secrets.plot is none
+
+    bo.click("Hide")
+    expect not bo.screen().lower_ascii().contains("accomplice")
+  })
+}
+
+test "the accomplice wins with the smuggler, and gains neither a getaway nor a naming"
+    with test_tabs {
+  play(() => {
+    party = ed_and_bo()
+    for stop in 0..4 { play_stop(party, stop) }
+    for (name, choice, suspect) in [("Ann", "3C", "Ed"), ("Bo", "3A", "Ed"), ("Cy", "3C", "Bo")] {
+      party.vote(name, seat(choice), suspect: suspect)
+    }
+
+    party.vote("Ed", seat("3A"))
+    is_found = each(true, false)
+    party.vote("Di", seat(if is_found { "3C" } else { "3A" }))
+    expect party.names.map(it => party.view(it).is_win == is_found)
+      == [true, false, true, true, false]
+
+    cy = party.open("Cy")
+    expect cy.has_text(css(".verdict"), "Bo was the accomplice.")
+    expect cy.is_visible("Ann knew it all along.")
+    expect logbook_column(cy, 1).map(it => it.contains("Accomplice"))
+      == everyone.map(it => it == "Bo")
+
+    rows = party.host().send(Server.standings.among_friends())
+    expect rows.map(it => "{it.name} {it.wins} {it.getaways} {it.unmaskings}")
+      == if is_found {
+        ["Ann 1 0 1", "Bo 0 0 0", "Cy 1 0 0", "Di 1 0 0", "Ed 0 0 0"]
+      } else {
+        ["Ann 0 0 1", "Bo 1 0 0", "Cy 0 0 0", "Di 0 0 0", "Ed 1 1 0"]
+      }
   })
 }

@@ -158,6 +158,17 @@ export mutation depart(user: User, edit db: State, code: Text) {
     }
   }
 
+  // By the house rule, the accomplice is whoever comes up in one draw among all of the others.
+  claim if succeeds
+      and (old db).rides.row(code) is some(was)
+      and was.has_accomplice
+      and db.uncover_durian(code) is some(dealt) {
+    lots.draw<Text>.calls.size == 1 and any lots.draw<Text>(choices) returned drawn {
+      choices == was.passengers.map(it => it.id).filter(id => id != dealt.smuggler_id)
+        and dealt.accomplice_id == drawn
+    }
+  }
+
   var ride = access.hosted_ride(db, user, code)
   ride.depart()
   db.add_durian(code, Durian.deal(ride))

@@ -8,19 +8,28 @@ import ./ride { Ride }
 
 // The trail has the seat that the fruit is under at each stop, and then the one where it ends up. A
 // slide only adds to it, so nobody's reading changes when the smuggler takes their turn.
-pub data Durian { smuggler_id: Text, trail: List<Seat> } where trail.size > 0
+pub data Durian { smuggler_id: Text, trail: List<Seat>, accomplice_id: Text? = none }
+  where trail.size > 0
 
 // Whoever may see a durian may see all of it.
 pub Durian is Json
 
+// What the smuggler and the accomplice both know.
+pub data Plot { smuggler_id: Text, accomplice_id: Text }
+
 // What one passenger knows in private. `readings` has what they really smelled at each stop.
-pub data Secrets { readings: List<Reading> = [], durian: Durian? = none }
+pub data Secrets { readings: List<Reading> = [], durian: Durian? = none, plot: Plot? = none }
 
 // The fruit may start beside the smuggler, or else the first sniff would usually name them.
 pub fn Durian.deal(ride: Ride) -> Durian {
   smuggler = lots.draw(ride.passengers)
   hiding_place = lots.draw(smuggler.seat.neighbors() + [smuggler.seat])
-  Durian { smuggler_id: smuggler.id, trail: [hiding_place] }
+  other_ids = ride.passengers.map(it => it.id).filter(id => id != smuggler.id)
+  Durian {
+    smuggler_id: smuggler.id,
+    trail: [hiding_place],
+    accomplice_id: if ride.has_accomplice { lots.draw(other_ids) } else { none },
+  }
 }
 
 pub fn Durian.seat(self) -> Seat { @trail[@trail.size - 1] }
@@ -60,6 +69,13 @@ pub spec fn Durian.allows_slide(self, passenger_id: Str, to: Seat?) -> Bool {
 pub fn Durian.shown_to(self, passenger: Passenger, ride: Ride) -> Secrets {
   claim (result.durian is not none) == (passenger.id == @smuggler_id or ride.stage is :over(_))
 
+  // The two are shown each other, and nobody else is.
+  claim if @accomplice_id is some(partner) and (passenger.id == partner or passenger.id == @smuggler_id) {
+    result.plot == Plot { smuggler_id: @smuggler_id, accomplice_id: partner }
+  } else {
+    result.plot is none
+  }
+
   // A reading comes from the seat in that stop's turn, or until they've had it, from their own.
   claim every leg, reading in result.readings {
     sat_in = if leg < passenger.turns.size { passenger.turns[leg].seat } else { passenger.seat }
@@ -81,13 +97,25 @@ pub fn Durian.shown_to(self, passenger: Passenger, ride: Ride) -> Secrets {
       leg => true_reading(passenger.seat_at(leg), @trail[leg]),
     ),
     durian: if passenger.id == @smuggler_id or ride.stage is :over(_) { self } else { none },
+    plot: if @is_plotter(passenger.id) { @plot() } else { none },
   }
 }
 
-// The smuggler wins if the seat is bare, and everyone else wins if it isn't.
+fn Durian.is_plotter(self, passenger_id: Str) -> Bool {
+  passenger_id == @smuggler_id or @accomplice_id == passenger_id
+}
+
+fn Durian.plot(self) -> Plot? {
+  Plot { smuggler_id: @smuggler_id, accomplice_id: try @accomplice_id }
+}
+
+// The smuggler and the accomplice win if the seat is bare, and everyone else wins if it isn't.
 pub fn Durian.is_win_for(self, passenger_id: Str, searched: Seat) -> Bool {
   claim if passenger_id == @smuggler_id { result == (@trail.last() != searched) }
-  claim if passenger_id != @smuggler_id { result == (@trail.last() == searched) }
+  claim if @accomplice_id == passenger_id { result == (@trail.last() != searched) }
+  claim if passenger_id != @smuggler_id and @accomplice_id != passenger_id {
+    result == (@trail.last() == searched)
+  }
 
-  (passenger_id == @smuggler_id) == (@seat() != searched)
+  @is_plotter(passenger_id) == (@seat() != searched)
 }

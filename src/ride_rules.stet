@@ -246,3 +246,9 @@ pub fn keeps_one_smuggler(was: Durian?, now: Durian?, ride: Ride?) -> Bool {
     none => ride is some(bus) and bus.passengers.any(it => it.id == durian.smuggler_id)
   }
 }
+
+pub fn keeps_one_accomplice(was: Durian?, now: Durian, ride: Ride?) -> Bool {
+  if was is some(earlier) { return now.accomplice_id == earlier.accomplice_id }
+  id = now.accomplice_id else return ride?.has_accomplice == false
+  ride?.has_accomplice == true and id != now.smuggler_id and is_aboard(ride, id)
+}

@@ -47,7 +47,8 @@ export query show(user: User, db: State, code: Text) -> RideView {
       and saved.passengers.has(result.me)
       and (if fruit.shown_to(result.me, saved) returns own { result.secrets == own })
       and if saved.stage is :over(searched) {
-        result.is_win == ((user.id == fruit.smuggler_id) == (fruit.trail.last() != searched))
+        is_guilty = user.id == fruit.smuggler_id or fruit.accomplice_id == user.id
+        result.is_win == (is_guilty == (fruit.trail.last() != searched))
       }
   }
 

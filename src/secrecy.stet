@@ -1,4 +1,4 @@
-// Proofs that no export gives away the smuggler or the fruit. Nothing calls these, and `stet prove`
+// Proofs that no export gives away the smuggler, the accomplice or the fruit. Nothing calls these, and `stet prove`
 // checks them. A claim in main.stet keeps every export that isn't here from looking at a durian.
 import server/backend { Now, Tx, User }
 import ../share/bus { Reading, Seat, true_reading }
@@ -20,14 +20,21 @@ fn outcome<T, E>(call: fn() -> T fails E) -> Outcome<T, E> {
   :replied(call() catch failure { return :refused(failure) })
 }
 
-// Two durians that the ride with this code might have, with any smugglers and any trails.
+// Two durians that the ride with this code might have, with any smugglers, accomplices and trails.
 pub data Pair { code: Text, one: Durian, other: Durian }
 
 // A passenger may tell two durians apart once the search is over, or if they're the smuggler, or if
-// the two would have smelled different to them on the way here.
+// the two would have smelled different to them on the way here. An accomplice may also tell who is
+// in the plot.
 fn may_tell_apart(me: Passenger, ride: Ride, one: Durian, other: Durian) -> Bool {
   if ride.stage is :over(_) or one.smuggler_id == me.id or other.smuggler_id == me.id {
     return true
+  }
+
+  if one.accomplice_id == me.id or other.accomplice_id == me.id {
+    if one.accomplice_id != other.accomplice_id or one.smuggler_id != other.smuggler_id {
+      return true
+    }
   }
 
   has_sniffed_here = ride.stage is :at_stop(_) or (ride.stage == :voting and ride.has_last_whiff)

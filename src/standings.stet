@@ -6,7 +6,8 @@ import ./durian { Secrets }
 import ./ride { Ride }
 import ./state { State }
 
-// `getaways` counts wins as the smuggler, and `unmaskings` votes that named the smuggler.
+// `getaways` counts wins as the smuggler, and `unmaskings` votes that named the smuggler, apart
+// from an accomplice's.
 pub data Standing {
   name: Text,
   rides: Int = 0,
@@ -33,7 +34,9 @@ fn tally(rides: [(Text, Ride, Secrets)]) -> List<Standing> {
       standing.rides += 1
       if is_win { standing.wins += 1 }
       if is_win and person.id == durian.smuggler_id { standing.getaways += 1 }
-      if person.vote?.suspect_id == durian.smuggler_id { standing.unmaskings += 1 }
+      if person.vote?.suspect_id == durian.smuggler_id and durian.accomplice_id != person.id {
+        standing.unmaskings += 1
+      }
     }
   }
 

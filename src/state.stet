@@ -245,11 +245,19 @@ pub State is saved_state.Stored {
     kept_smuggler = tx.keeps_rule("the smuggler is on the bus, and never changes", has_smuggler)
     proved require kept_smuggler
 
+    has_partner = durians.all_changes(before.durians, (code, _, _) => {
+      now = after.uncover_durian(code) else return true
+      ride_rules.keeps_one_accomplice(before.uncover_durian(code), now, rides.get(code))
+    })
+
+    kept_partner = tx.keeps_rule("an accomplice is dealt by the house rule, for good", has_partner)
+    proved require kept_partner
+
     slides_one_seat = durians.all_changes(before.durians, (code, _, _) => {
       now = after.uncover_durian(code) else return true
 
       // A regular may slide the fruit in the change that deals it.
-      dealt = Durian { smuggler_id: now.smuggler_id, trail: [now.trail[0]] }
+      dealt = Durian { ..now, trail: [now.trail[0]] }
       ride_rules.slides_one_seat(before.uncover_durian(code) else dealt, now)
     })
 

@@ -493,6 +493,31 @@ test "an accomplice needs five passengers" {
   expect broken.contains("needs five") == (count < 5)
 }
 
+fn edit_durian(edit db: State, make_edit: fn(edit Durian)) {
+  var durian = db.uncover_durian("BUS") else never
+  make_edit(edit durian)
+  db.hide_durian("BUS", durian)
+}
+
+test "an accomplice is dealt by the house rule, for good" {
+  (rule, has_accomplice) = ("dealt by the house rule", each(false, true))
+  accomplice_id: Text? = each(none, some("bo"), some("cy"), some("di"))
+  broken = broken_from(Ride { ..ride_with_accomplice(:boarding), has_accomplice }, "ann", db => {
+    db.add_durian("BUS", Durian { smuggler_id: "bo", trail: [seat("2B")], accomplice_id })
+    edit_ride(edit db, ride => { ride.stage = :at_stop(0) })
+  })
+
+  is_allowed = if has_accomplice { accomplice_id == "cy" } else { accomplice_id is none }
+  expect if is_allowed { broken == "" } else { broken.contains(rule) }
+
+  var before = State {}
+  before.rides.put("BUS", ride_with_accomplice(:at_stop(0)))
+  before.add_durian("BUS", Durian { smuggler_id: "bo", trail: [seat("2B")], accomplice_id: "ann" })
+  expect broken_in(before, "bo", db => edit_durian(edit db, it => {
+    it.accomplice_id = accomplice_id
+  })).contains(rule)
+}
+
 test "a stranger can't change a ride or its chat" {
   (start, turn) = (with_cy_as_regular(:at_stop(0)), Turn { seat: seat("5D"), announced: 2 })
   expect broken_on(start, "di", ride => ride.passengers[2].turns.push(turn)).contains("stranger")

@@ -39,6 +39,7 @@ pub view Logbook(ride: RideView) {
         if field == "name" {
           <span class="who">{passenger.name}</span>
           if @revealed?.smuggler_id == passenger.id { <span class="badge danger">"Smuggler"</span> }
+          if @revealed?.accomplice_id == passenger.id { <span class="badge warning">"Accomplice"</span> }
         } else if field.to_int() is some(leg) {
           <ReadingCell passenger={passenger} leg={leg} fruit={@revealed?.trail.get(leg)}/>
         } else {

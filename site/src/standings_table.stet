@@ -14,6 +14,6 @@ pub view StandingsTable(rows: List<Standing>) {
   <data_table.Table table={@table} label="Standings" cards={false} class="standings"/>
   if @table.page_count > 1 { <data_table.Footer table={@table}/> }
   <small class="muted">
-    "This covers your latest rides. “Got away” counts wins as the smuggler, and “Named” counts votes that named the smuggler."
+    "This covers your latest rides. “Got away” counts wins as the smuggler, and “Named” counts innocents' votes that named the smuggler."
   </small>
 }

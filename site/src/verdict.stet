@@ -4,6 +4,7 @@ import ../../share/bus { Seat, all_seats }
 import ../../share/passenger { votes_for }
 import ../../src/boarding
 import ../../src/rides { RideView }
+import ./ticket { name_of }
 
 pub view Verdict(ride: RideView, searched: Seat) {
   durian = ride.secrets.durian else return
@@ -11,7 +12,9 @@ pub view Verdict(ride: RideView, searched: Seat) {
   smuggler = ride.passengers.first_where(it => it.id == durian.smuggler_id) else return
   top_count = votes_for(searched, ride.passengers)
   is_tie = all_seats.count(seat => votes_for(seat, ride.passengers) == top_count) > 1
-  accusers = ride.passengers.filter(it => it.vote?.suspect_id == smuggler.id).map(it => it.name)
+  accusers = ride.passengers
+    .filter(it => it.vote?.suspect_id == smuggler.id and it.id != durian.accomplice_id)
+    .map(it => it.name)
 
   <section class="ticket verdict">
     <div class="stack">
@@ -33,9 +36,10 @@ pub view Verdict(ride: RideView, searched: Seat) {
           "The conductor searched {searched.label()}, but the durian was under {fruit.label()}."
         }
       </p>
+      if durian.accomplice_id is some(id) { <p>"{name_of(id, ride)} was the accomplice."</p> }
       <p>
         if accusers.is_empty() {
-          "Nobody named the smuggler."
+          "Nobody {if durian.accomplice_id is none { "" } else { "innocent " }}named the smuggler."
         } else {
           "{accusers.join(", ")} knew it all along."
         }
