@@ -103,15 +103,19 @@ pub fn ed_and_bo(replaced: Str = "") -> Party {
   party
 }
 
-// They all stay put and tell the truth, and Ed slides the fruit along the trail.
-pub fn play_stop(party: Party, stop: Int) {
-  for name in party.names {
-    seen = party.view(name)
-    slide = seen.secrets.durian.map(_ => seat(trail[stop + 1]))
-    party.client(name).send(
-      Server.turns.take_turn(party.code, stop, seen.secrets.readings[stop], seen.me.seat, slide)
-    )
-  }
+// They stay put and tell the truth. Ed slides the fruit along the trail, and names any cover.
+pub fn play_turn(party: Party, name: Str, cover: Str? = none) {
+  seen = party.view(name)
+  stop = seen.me.turns.size
+  (announced, slide) =
+    (seen.secrets.readings[stop], seen.secrets.durian.map(_ => seat(trail[stop + 1])))
+  named = if name == "Ed" { cover.map(it => seat(it)) } else { none }
+  party.client(name)
+    .send(Server.turns.take_turn(party.code, stop, announced, seen.me.seat, slide, named))
+}
+
+pub fn play_stop(party: Party, cover: Str? = none) {
+  for name in party.names { play_turn(party, name, cover) }
 }
 
 test "the two are shown each other, and the accomplice isn't shown the fruit" with test_tabs {
@@ -133,7 +137,7 @@ test "the accomplice wins with the smuggler, and gains neither a getaway nor a n
     with test_tabs {
   play(() => {
     party = ed_and_bo()
-    for stop in 0..4 { play_stop(party, stop) }
+    for _ in 0..4 { play_stop(party) }
     for (name, choice, suspect) in [("Ann", "3C", "Ed"), ("Bo", "3A", "Ed"), ("Cy", "3C", "Bo")] {
       party.vote(name, seat(choice), suspect: suspect)
     }

@@ -6,16 +6,23 @@ import ../share/passenger { Passenger }
 import ./lots
 import ./ride { Ride }
 
+// The seat where the smuggler and the accomplice can both pretend that the fruit is, at one leg.
+pub data Cover { leg: Int, seat: Seat }
+
 // The trail has the seat that the fruit is under at each stop, and then the one where it ends up. A
 // slide only adds to it, so nobody's reading changes when the smuggler takes their turn.
-pub data Durian { smuggler_id: Text, trail: List<Seat>, accomplice_id: Text? = none }
-  where trail.size > 0
+pub data Durian {
+  smuggler_id: Text,
+  trail: List<Seat>,
+  accomplice_id: Text? = none,
+  covers: List<Cover> = [],
+} where trail.size > 0
 
 // Whoever may see a durian may see all of it.
 pub Durian is Json
 
-// What the smuggler and the accomplice both know.
-pub data Plot { smuggler_id: Text, accomplice_id: Text }
+// What the smuggler and the accomplice both know. `cover` is the one for where the bus is now.
+pub data Plot { smuggler_id: Text, accomplice_id: Text, cover: Seat? }
 
 // What one passenger knows in private. `readings` has what they really smelled at each stop.
 pub data Secrets { readings: List<Reading> = [], durian: Durian? = none, plot: Plot? = none }
@@ -34,18 +41,26 @@ pub fn Durian.deal(ride: Ride) -> Durian {
 
 pub fn Durian.seat(self) -> Seat { @trail[@trail.size - 1] }
 
+pub fn Durian.cover_at(self, leg: Int) -> Seat? { @covers.first_where(it => it.leg == leg)?.seat }
+
 // The secret part of a turn. A refusal tells a passenger nothing but their own role.
-pub fn Durian.slide(edit self, passenger_id: Str, to: Seat?) {
-  claim succeeds == (old self).allows_slide(passenger_id, to)
-  claim @smuggler_id == old @smuggler_id
+pub fn Durian.slide(edit self, passenger_id: Str, to: Seat?, cover: Seat? = none) {
+  claim succeeds == (old self).allows_slide(passenger_id, to, cover)
+  claim @smuggler_id == old @smuggler_id and @accomplice_id == old @accomplice_id
   claim if succeeds and to is some(seat) {
     @trail == old @trail + [seat]
   } else {
     @trail == old @trail
   }
 
+  claim if succeeds and cover is some(seat) {
+    @covers == old @covers + [Cover { leg: old @trail.size, seat }]
+  } else {
+    @covers == old @covers
+  }
+
   if passenger_id != @smuggler_id {
-    if to is not none { fail not_the_smuggler() }
+    if to is not none or cover is not none { fail not_the_smuggler(to) }
     return
   }
 
@@ -54,24 +69,33 @@ pub fn Durian.slide(edit self, passenger_id: Str, to: Seat?) {
     fail calls.invalid("The durian has to slide exactly one seat.")
   }
 
+  if cover is some(named) {
+    if @accomplice_id is none { fail calls.invalid("There's no cover without an accomplice.") }
+    @covers.push(Cover { leg: @trail.size, seat: named })
+  }
+
   @trail.push(seat)
 }
 
-pub fn not_the_smuggler() -> calls.CallError {
+pub fn not_the_smuggler(slide: Seat?) -> calls.CallError {
+  if slide is none { return calls.forbidden("Only the smuggler can name a cover.") }
   calls.forbidden("Only the smuggler can slide the durian.")
 }
 
-pub spec fn Durian.allows_slide(self, passenger_id: Str, to: Seat?) -> Bool {
-  seat = to else return passenger_id != @smuggler_id
-  passenger_id == @smuggler_id and steps(@trail[@trail.size - 1], seat) == 1
+pub spec fn Durian.allows_slide(self, passenger_id: Str, to: Seat?, cover: Seat?) -> Bool {
+  seat = to else return passenger_id != @smuggler_id and cover is none
+  passenger_id == @smuggler_id
+    and steps(@trail[@trail.size - 1], seat) == 1
+    and (cover is none or @accomplice_id is not none)
 }
 
 pub fn Durian.shown_to(self, passenger: Passenger, ride: Ride) -> Secrets {
   claim (result.durian is not none) == (passenger.id == @smuggler_id or ride.stage is :over(_))
 
-  // The two are shown each other, and nobody else is.
+  // The two are shown each other and this leg's cover, and nobody else is.
   claim if @accomplice_id is some(partner) and (passenger.id == partner or passenger.id == @smuggler_id) {
-    result.plot == Plot { smuggler_id: @smuggler_id, accomplice_id: partner }
+    cover = @covers.first_where(it => it.leg == ride.stage.leg())?.seat
+    result.plot == Plot { smuggler_id: @smuggler_id, accomplice_id: partner, cover }
   } else {
     result.plot is none
   }
@@ -97,7 +121,7 @@ pub fn Durian.shown_to(self, passenger: Passenger, ride: Ride) -> Secrets {
       leg => true_reading(passenger.seat_at(leg), @trail[leg]),
     ),
     durian: if passenger.id == @smuggler_id or ride.stage is :over(_) { self } else { none },
-    plot: if @is_plotter(passenger.id) { @plot() } else { none },
+    plot: if @is_plotter(passenger.id) { @plot_at(ride.stage.leg()) } else { none },
   }
 }
 
@@ -105,8 +129,8 @@ fn Durian.is_plotter(self, passenger_id: Str) -> Bool {
   passenger_id == @smuggler_id or @accomplice_id == passenger_id
 }
 
-fn Durian.plot(self) -> Plot? {
-  Plot { smuggler_id: @smuggler_id, accomplice_id: try @accomplice_id }
+fn Durian.plot_at(self, leg: Int) -> Plot? {
+  Plot { smuggler_id: @smuggler_id, accomplice_id: try @accomplice_id, cover: @cover_at(leg) }
 }
 
 // The smuggler and the accomplice win if the seat is bare, and everyone else wins if it isn't.

@@ -252,3 +252,17 @@ pub fn keeps_one_accomplice(was: Durian?, now: Durian, ride: Ride?) -> Bool {
   id = now.accomplice_id else return ride?.has_accomplice == false
   ride?.has_accomplice == true and id != now.smuggler_id and is_aboard(ride, id)
 }
+
+// A cover is only ever added, for the leg that the fruit is sliding to, and by its smuggler.
+pub fn leaves_covers_to_smuggler(was: Durian, now: Durian, ride: Ride?, user_id: Str) -> Bool {
+  size = was.covers.size
+  now.covers.size >= size
+    and (every i in 0..size { now.covers[i] == was.covers[i] })
+    and (every i in size..now.covers.size { was.trail.size <= now.covers[i].leg < now.trail.size })
+    and (now.covers.size == size or (now.accomplice_id is not none and plays_for_smuggler(now, ride, user_id)))
+}
+
+fn plays_for_smuggler(durian: Durian, ride: Ride?, user_id: Str) -> Bool {
+  durian.smuggler_id == user_id
+    or (ride is some(bus) and bus.passengers.any(it => it.id == durian.smuggler_id and it.is_regular))
+}

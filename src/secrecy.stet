@@ -20,12 +20,12 @@ fn outcome<T, E>(call: fn() -> T fails E) -> Outcome<T, E> {
   :replied(call() catch failure { return :refused(failure) })
 }
 
-// Two durians that the ride with this code might have, with any smugglers, accomplices and trails.
+// Two durians that the ride with this code might have, with any smugglers, accomplices, trails and covers.
 pub data Pair { code: Text, one: Durian, other: Durian }
 
 // A passenger may tell two durians apart once the search is over, or if they're the smuggler, or if
 // the two would have smelled different to them on the way here. An accomplice may also tell who is
-// in the plot.
+// in the plot, and the cover for where the bus is now.
 fn may_tell_apart(me: Passenger, ride: Ride, one: Durian, other: Durian) -> Bool {
   if ride.stage is :over(_) or one.smuggler_id == me.id or other.smuggler_id == me.id {
     return true
@@ -35,6 +35,8 @@ fn may_tell_apart(me: Passenger, ride: Ride, one: Durian, other: Durian) -> Bool
     if one.accomplice_id != other.accomplice_id or one.smuggler_id != other.smuggler_id {
       return true
     }
+
+    if one.cover_at(ride.stage.leg()) != other.cover_at(ride.stage.leg()) { return true }
   }
 
   has_sniffed_here = ride.stage is :at_stop(_) or (ride.stage == :voting and ride.has_last_whiff)
@@ -123,8 +125,8 @@ pub fn bell_hides(edit db: State, user: User, pair: Pair, now: Now, code: Text) 
 // ## Mutations
 // With either durian, a call gets the same refusal, or else leaves the same public rows.
 
-// The user may be the smuggler with one durian, both or neither, and may slide them different ways.
-// Only the smuggler's turn has a slide, so this compares the turns that are accepted.
+// The user may be the smuggler with one durian, both or neither, and may slide them different ways
+// and name different covers. Only the smuggler's turn has those, so this compares the turns that are accepted.
 pub fn smugglers_turn_hides(
   edit db: State,
   user: User,
@@ -134,18 +136,19 @@ pub fn smugglers_turn_hides(
   announced: Reading,
   seat: Seat,
   slides: (Seat?, Seat?),
+  covers: (Seat?, Seat?),
 ) -> ProofOnly<Bool> fails nothing {
   claim result
 
   db.hide_durian(pair.code, pair.one)
-  first = tried(db, it => turns.take_turn(user, edit it, code, stop, announced, seat, slides.0))
+  first = tried(db, it => turns.take_turn(user, edit it, code, stop, announced, seat, slides.0, covers.0))
   db.hide_durian(pair.code, pair.other)
-  second = tried(db, it => turns.take_turn(user, edit it, code, stop, announced, seat, slides.1))
+  second = tried(db, it => turns.take_turn(user, edit it, code, stop, announced, seat, slides.1, covers.1))
   if first is :refused(_) or second is :refused(_) { return proof_only(true) }
   proof_only(end_alike(db, code, first, second))
 }
 
-// Someone who hasn't got the fruit can't probe for it, even by trying to slide it.
+// Someone who hasn't got the fruit can't probe for it, even by trying to slide it or name a cover.
 pub fn turns_refusal_hides(
   edit db: State,
   user: User,
@@ -155,6 +158,7 @@ pub fn turns_refusal_hides(
   announced: Reading,
   seat: Seat,
   slide: Seat?,
+  cover: Seat?,
 ) -> ProofOnly<Bool> fails nothing {
   claim result
 
@@ -163,9 +167,9 @@ pub fn turns_refusal_hides(
   }
 
   db.hide_durian(pair.code, pair.one)
-  first = tried(db, it => turns.take_turn(user, edit it, code, stop, announced, seat, slide))
+  first = tried(db, it => turns.take_turn(user, edit it, code, stop, announced, seat, slide, cover))
   db.hide_durian(pair.code, pair.other)
-  second = tried(db, it => turns.take_turn(user, edit it, code, stop, announced, seat, slide))
+  second = tried(db, it => turns.take_turn(user, edit it, code, stop, announced, seat, slide, cover))
   if first is :replied(_) and second is :replied(_) { return proof_only(true) }
   prove if code == pair.code { identical(first, second) }
   prove if code != pair.code { identical(first, second) }

@@ -255,14 +255,20 @@ pub State is saved_state.Stored {
 
     slides_one_seat = durians.all_changes(before.durians, (code, _, _) => {
       now = after.uncover_durian(code) else return true
-
-      // A regular may slide the fruit in the change that deals it.
-      dealt = Durian { ..now, trail: [now.trail[0]] }
-      ride_rules.slides_one_seat(before.uncover_durian(code) else dealt, now)
+      ride_rules.slides_one_seat(before.uncover_durian(code) else as_dealt(now), now)
     })
 
     kept_slides = tx.keeps_rule("the fruit slides one seat at a time", slides_one_seat)
     proved require kept_slides
+
+    names_covers = durians.all_changes(before.durians, (code, _, _) => {
+      now = after.uncover_durian(code) else return true
+      was = before.uncover_durian(code) else as_dealt(now)
+      ride_rules.leaves_covers_to_smuggler(was, now, rides.get(code), tx.user_id)
+    })
+
+    kept_covers = tx.keeps_rule("a cover comes with the smuggler's slide, for good", names_covers)
+    proved require kept_covers
 
     is_passenger = rides.all_changes(before.rides, (_, was, now) => {
       ride_rules.is_aboard(was, tx.user_id) or ride_rules.is_aboard(now, tx.user_id)
@@ -304,6 +310,9 @@ pub State is saved_state.Stored {
     proved require kept_chat_quota
   }
 }
+
+// A regular may slide the fruit and name a cover in the change that deals it.
+fn as_dealt(durian: Durian) -> Durian { Durian { ..durian, trail: [durian.trail[0]], covers: [] } }
 
 pub fn State.is_in_step(self, code: Str) -> Bool {
   ride_rules.is_in_step(@rides.get(code), @uncover_durian(code))

@@ -3,6 +3,7 @@
 import ../share/bus { all_seats, seat }
 import ../share/passenger { Passenger, Turn, Vote }
 import ../share/route { Stage }
+import ./durian { Cover }
 import ./ride { sample_ride }
 
 pub fn empty_state() -> State { State {} }
@@ -516,6 +517,42 @@ test "an accomplice is dealt by the house rule, for good" {
   expect broken_in(before, "bo", db => edit_durian(edit db, it => {
     it.accomplice_id = accomplice_id
   })).contains(rule)
+}
+
+// Bo's turn at the second stop, which `user_id` saves with these covers. Bo named 4C for this stop,
+// if he has an accomplice, and the bell's time is up.
+fn broken_by_covers(user_id: Str, covers: [(Int, Str)], accomplice_id: Text? = "cy") -> Text {
+  var before = State {}
+  before.rides.put("BUS", Ride { ..ride_with_accomplice(:at_stop(1)), deadline: Moment.epoch() })
+  before.add_durian("BUS", Durian {
+    smuggler_id: "bo",
+    trail: [seat("2B"), seat("2C")],
+    accomplice_id,
+    covers: if accomplice_id is none { [] } else { [Cover { leg: 1, seat: seat("4C") }] },
+  })
+
+  broken_in(before, user_id, db => {
+    edit_ride(edit db, ride => ride.passengers[1].turns.push(Turn {
+      seat: seat("3B"),
+      announced: none,
+    }))
+
+    edit_durian(edit db, durian => {
+      durian.trail.push(seat("2B"))
+      durian.covers = covers.map(((leg, label)) => Cover { leg, seat: seat(label) })
+    })
+  })
+}
+
+test "a cover comes with the smuggler's slide, for good" {
+  rule = "a cover comes"
+  expect broken_by_covers(each("bo", "cy"), [(1, "4C")]) == ""
+  expect broken_by_covers("bo", [(1, "4C"), (2, "5A")]) == ""
+  expect broken_by_covers(each("ann", "cy"), [(1, "4C"), (2, "5A")]).contains(rule)
+  expect broken_by_covers("bo", [(2, "5A")], accomplice_id: none).contains(rule)
+  expect broken_by_covers("bo", [(1, "4C"), (each(0, 1, 3), "5A")]).contains(rule)
+  expect broken_by_covers("bo", [(1, "5A")]).contains(rule)
+  expect broken_by_covers("bo", []).contains(rule)
 }
 
 test "a stranger can't change a ride or its chat" {

@@ -13,8 +13,8 @@ import ./ride_rules
 import ./state { State }
 
 // Everyone makes this same call, and the others see only `announced` and `seat`. Only the smuggler
-// passes a `slide`. `stop` is the one that their screen showed, so that a late turn can't land on
-// the next.
+// passes a `slide` or a `cover`. `stop` is the one that their screen showed, so that a late turn
+// can't land on the next.
 export mutation take_turn(
   user: User,
   edit db: State,
@@ -23,6 +23,7 @@ export mutation take_turn(
   announced: Reading,
   seat: Seat,
   slide: Seat?,
+  cover: Seat? = none,
 ) {
   spec stored = (old db).rides.row(code)
   spec own_place = stored?.passengers.find_where(it => it.id == user.id)
@@ -34,7 +35,7 @@ export mutation take_turn(
       and own_place is some(place)
       and hidden is some(fruit)
       and was.allows_turn(place, stop, seat)
-      and fruit.allows_slide(user.id, slide))
+      and fruit.allows_slide(user.id, slide, cover))
 
   claim if succeeds and stored is some(was) and own_place is some(place) {
     db.rides.row(code) is some(now) and shows_turn(was, now, place, stop, announced, seat)
@@ -51,7 +52,7 @@ export mutation take_turn(
     if was.check_turn(place, stop, seat) fails reason {
       identical(refusal, reason)
     } else {
-      hidden?.smuggler_id == user.id or identical(refusal, not_the_smuggler())
+      hidden?.smuggler_id == user.id or identical(refusal, not_the_smuggler(slide))
     }
   }
 
@@ -60,7 +61,7 @@ export mutation take_turn(
 
   var ride = access.ride(db, user, code)
   ride.take_turn(ride.place_of(user.id), stop, announced, seat)
-  access.slide_durian(edit db, user, code, slide)
+  access.slide_durian(edit db, user, code, slide, cover)
   prove if was_in_step { ride_rules.is_in_step(ride, db.uncover_durian(code)) }
   ride.drive_on_if_ready()
   prove if was_in_step { ride_rules.is_in_step(ride, db.uncover_durian(code)) }

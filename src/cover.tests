@@ -1,0 +1,73 @@
+import server/scenarios
+import ../share/bus { seat }
+import ./accomplice { ed_and_bo, play_stop, play_turn }
+import ./bell
+import ./main { play }
+import ./party { Party }
+import ./turns
+
+with scenarios
+
+// The cover that the two are sent, which has to be the same for both, and is never sent to Ann.
+fn cover_now(party: Party) -> Text {
+  plot = party.view("Bo").secrets.plot else panic("Bo is the accomplice")
+  expect party.view("Ed").secrets.plot == plot and party.view("Ann").secrets.plot is none
+  plot.cover?.label() else "none"
+}
+
+test "a cover is shown once the bus gets there, and only while it's there" {
+  play(() => {
+    party = ed_and_bo()
+    play_turn(party, "Ed", cover: "4C")
+    expect cover_now(party) == "none"
+    for name in party.names[..4] { play_turn(party, name) }
+    expect cover_now(party) == "4C"
+
+    for _ in 0..2 {
+      play_stop(party)
+      expect cover_now(party) == "none"
+    }
+
+    play_stop(party, cover: "3A")
+    expect cover_now(party) == "3A" and party.view("Bo").secrets.readings == [2, 1, 0, 1, 2]
+  })
+}
+
+test "there's no cover after a turn that the smuggler missed, but others' silence doesn't lose one" {
+  play(() => {
+    party = ed_and_bo()
+    play_stop(party, cover: "4C")
+    name = each("Ann", "Ed")
+    play_turn(party, name, cover: "2B")
+    party.client(name).send(Server.bell.ring(party.code))
+    scenarios.wait(45s)
+    party.client(name).send(Server.bell.drive_on(party.code))
+    expect cover_now(party) == if name == "Ed" { "2B" } else { "none" }
+  })
+}
+
+test "nobody but the smuggler may slide or name a cover, and they can still play after trying" {
+  play(() => {
+    (party, name) = (ed_and_bo(), each("Ann", "Bo"))
+    (client, own_seat) = (party.client(name), party.view(name).me.seat)
+    expect client.send(Server.turns.take_turn(party.code, 0, 0, own_seat, seat("2C"))) fails e
+      and e.message == "Only the smuggler can slide the durian."
+    expect client.send(Server.turns.take_turn(party.code, 0, 0, own_seat, none, seat("4C"))) fails e
+      and e.message == "Only the smuggler can name a cover."
+
+    play_stop(party)
+    expect party.view(name).stage == :at_stop(1) and cover_now(party) == "none"
+  })
+}
+
+test "with no accomplice, even the smuggler can't name a cover" {
+  play(() => {
+    party = Party(["Ann", "Bo", "Cy"])
+    party.allow_last_whiff()
+    _ = party.depart_with_smuggler("Ann")
+    turn = Server.turns.take_turn(party.code, 0, 0, seat("1A"), seat("1B"), seat("4C"))
+    expect party.host().send(turn) fails e
+      and e.message == "There's no cover without an accomplice."
+    expect party.trail().size == 1
+  })
+}
