@@ -149,7 +149,7 @@ test "the accomplice wins with the smuggler, and gains neither a getaway nor a n
       == [true, false, true, true, false]
 
     cy = party.open("Cy")
-    expect cy.has_text(css(".verdict"), "Bo was the accomplice.")
+    expect cy.has_text(css(".verdict"), "Bo was the accomplice. They had no cover.")
     expect cy.is_visible("Ann knew it all along.")
     expect logbook_column(cy, 1).map(it => it.contains("Accomplice"))
       == everyone.map(it => it == "Bo")

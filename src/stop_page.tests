@@ -198,6 +198,7 @@ test "the smuggler has to pick a slide, and the next stop starts with a fresh fo
       expect tab.texts(css(".slide")).has("{arrow} {way.label()}")
     }
 
+    expect not tab.is_visible("Cover") and not tab.is_visible(css(".cover"))
     tab.click("Slide to {ways[1].label()}")
     tab.click("Take my turn")
 

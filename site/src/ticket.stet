@@ -1,6 +1,8 @@
 // What only this passenger may know. Friends often play in one room, so it starts face down.
 import icons { Icon }
+import ../../share/bus { Seat, true_reading }
 import ../../src/rides { RideView }
+import ./route_sign { describe_leg }
 import ./smell { SmellChip }
 
 pub view Ticket(ride: RideView, edit is_peeking: Bool) {
@@ -16,6 +18,7 @@ pub view Ticket(ride: RideView, edit is_peeking: Bool) {
     if @is_peeking {
       <Role ride={ride}/>
       <Whiff ride={ride}/>
+      if ride.secrets.plot is some(plot) { <CoverStory ride={ride} cover={plot.cover}/> }
       if ride.stage.leg() > 0 { <EarlierWhiffs ride={ride}/> }
     } else {
       <div class="row">
@@ -63,6 +66,27 @@ view Whiff(ride: RideView) {
       "The fruit is {smell.distance(reading)} {ride.me.seat_at(leg).label()}."
     </p>
   </div>
+}
+
+view CoverStory(ride: RideView, cover: Seat?) {
+  leg = ride.stage.leg()
+  own_seat = ride.me.seat_at(leg)
+
+  <p class="cover">
+    if cover is some(seat) {
+      <strong>"The cover is {seat.label()}."</strong>
+      " If the fruit were there, you'd smell "
+      <SmellChip reading={true_reading(own_seat, seat)}/>
+      " from {own_seat.label()}."
+    } else {
+      "There's no cover at {describe_leg(leg)}."
+    }
+
+    // Only the smuggler is sent this one.
+    if ride.secrets.durian?.covers.first_where(it => it.leg == leg + 1) is some(next) {
+      " You've named {next.seat.label()} for {describe_leg(next.leg)}."
+    }
+  </p>
 }
 
 // The logbook has only what they announced, which may not be what they smelled.

@@ -15,6 +15,7 @@ pub view Trip(ride: RideView, edit is_peeking: Bool, edit believed: Set<Text>) {
   var announced: Reading? = none
   var picked: Seat? = none
   var slide: Seat? = none
+  var cover: Seat? = none
 
   if ride.stage is :over(searched) {
     <Verdict ride={ride} searched={searched}/>
@@ -45,6 +46,7 @@ pub view Trip(ride: RideView, edit is_peeking: Bool, edit believed: Set<Text>) {
         announced={edit @announced}
         picked={edit @picked}
         slide={edit @slide}
+        cover={edit @cover}
       />
       :at_stop(_) => <p class="card">
         <strong>"It's your turn."</strong> " Peek at your ticket to take it."

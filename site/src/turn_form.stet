@@ -1,9 +1,10 @@
-// A turn at a stop. It's the same form for everyone, with one more choice for the smuggler.
-import ../../share/bus { Reading, Seat }
+// A turn at a stop. It's the same form for everyone, with more choices for the smuggler.
+import ../../share/bus { Reading, Seat, all_seats }
 import ../../share/passenger { free_seats }
 import ../../share/route { Stop }
 import ../../src/rides { RideView }
 import ../../src/turns
+import ./route_sign { describe_leg }
 import ./seat_select { SeatSelect }
 import ./smell { SmellChip }
 
@@ -15,6 +16,7 @@ pub view TurnForm(
   edit announced: Reading?,
   edit picked: Seat?,
   edit slide: Seat?,
+  edit cover: Seat?,
 ) {
   live fruit = ride.secrets.durian?.trail.last()
   live is_ready = @announced is not none and (@fruit is none or @slide is not none)
@@ -24,7 +26,8 @@ pub view TurnForm(
     data-never-store=""
     on.submit={
       reading = @announced else return
-      await Server.turns.take_turn(ride.code, stop, reading, @picked else ride.me.seat, @slide)
+      seat = @picked else ride.me.seat
+      await Server.turns.take_turn(ride.code, stop, reading, seat, @slide, @cover)
     }
   >
     <h2>"Your turn"</h2>
@@ -39,6 +42,7 @@ pub view TurnForm(
       />
     </div>
     if @fruit is some(from) { <SlideChoice from={from} slide={edit @slide}/> }
+    if @fruit is not none and ride.has_accomplice { <CoverChoice leg={stop + 1} cover={edit @cover}/> }
     <button class="primary" disabled={not @is_ready}>"Take my turn"</button>
   </form>
 }
@@ -74,6 +78,13 @@ view SlideChoice(from: Seat, edit slide: Seat?) {
         "{arrow(from, seat)} {seat.label()}"
       </button>
     }
+  </div>
+}
+
+view CoverChoice(leg: Int, edit cover: Seat?) {
+  <div class="choice">
+    <p>"Name a cover for {describe_leg(leg)}" <small>"Only your accomplice is shown it."</small></p>
+    <SeatSelect label="Cover" blank="No cover" seats={all_seats} picked={edit @cover}/>
   </div>
 }
 

@@ -4,6 +4,7 @@ import ../../share/bus { Seat, all_seats }
 import ../../share/passenger { votes_for }
 import ../../src/boarding
 import ../../src/rides { RideView }
+import ./route_sign { describe_leg }
 import ./ticket { name_of }
 
 pub view Verdict(ride: RideView, searched: Seat) {
@@ -36,7 +37,13 @@ pub view Verdict(ride: RideView, searched: Seat) {
           "The conductor searched {searched.label()}, but the durian was under {fruit.label()}."
         }
       </p>
-      if durian.accomplice_id is some(id) { <p>"{name_of(id, ride)} was the accomplice."</p> }
+      if durian.accomplice_id is some(id) {
+        covers = durian.covers.map(it => "{it.seat.label()} at {describe_leg(it.leg)}")
+        <p>
+          "{name_of(id, ride)} was the accomplice. "
+          if covers.is_empty() { "They had no cover." } else { "Their cover was {covers.join(", then ")}." }
+        </p>
+      }
       <p>
         if accusers.is_empty() {
           "Nobody {if durian.accomplice_id is none { "" } else { "innocent " }}named the smuggler."
