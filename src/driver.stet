@@ -67,7 +67,11 @@ pub spec fn can_catch_up(ride: Ride, durian: Durian?) -> Bool {
 fn play_regulars(edit ride: Ride, edit durian: Durian, stop: Stop) {
   proved require ride.stage == :at_stop(stop)
   claim before regulars.choose_reading(me, role, _) {
-    (role == :smuggler) == (me.id == old durian.smuggler_id)
+    (role is :smuggler(_)) == (me.id == old durian.smuggler_id)
+  }
+
+  claim before regulars.choose_cover(me, role, _) {
+    (role is :smuggler(_)) == (me.id == old durian.smuggler_id)
   }
 
   on_arrival = copy ride.passengers
@@ -88,17 +92,21 @@ fn play_regulars(edit ride: Ride, edit durian: Durian, stop: Stop) {
     }
 
     if not regular.is_regular or regular.turns.size != stop { continue }
-    announced = regulars.choose_reading(regular, role_of(regular, ride, durian), stop)
+    role = role_of(regular, ride, durian)
+    announced = regulars.choose_reading(regular, role, stop)
     ride.take_turn(place, stop, announced, regulars.choose_seat(regular, ride, stop))
-    durian.slide(regular.id, regulars.choose_slide(durian.shown_to(regular, ride)))
+    cover = regulars.choose_cover(ride.passengers[place], role, stop)
+    durian.slide(regular.id, regulars.choose_slide(durian.shown_to(regular, ride)), cover)
   }
 }
 
 fn role_of(regular: Passenger, ride: Ride, durian: Durian) -> Role {
-  claim (result == :smuggler) == (regular.id == durian.smuggler_id)
+  claim (result is :smuggler(_)) == (regular.id == durian.smuggler_id)
 
-  if regular.id == durian.smuggler_id { return :smuggler }
-  :innocent(durian.shown_to(regular, ride).readings)
+  if regular.id == durian.smuggler_id { return :smuggler(durian.plot_at(ride.stage.leg())) }
+  secrets = durian.shown_to(regular, ride)
+  plot = secrets.plot else return :innocent(secrets.readings)
+  :accomplice(secrets.readings, plot)
 }
 
 spec fn has_played_at(stop: Stop, was: Passenger, now: Passenger) -> Bool {
@@ -112,7 +120,7 @@ spec fn has_played_at(stop: Stop, was: Passenger, now: Passenger) -> Bool {
 fn tell_last_whiffs(edit ride: Ride, durian: Durian) {
   proved require ride.stage == :voting and ride.has_last_whiff
   claim before regulars.choose_reading(me, role, _) {
-    (role == :smuggler) == (me.id == durian.smuggler_id)
+    (role is :smuggler(_)) == (me.id == durian.smuggler_id)
   }
 
   on_arrival = copy ride.passengers
@@ -138,7 +146,7 @@ pub fn count_votes(edit db: State, code: Str, take ride: Ride) {
   proved require ride.stage == :voting
   claim succeeds
   claim before regulars.choose_vote(me, role, _) {
-    (role == :smuggler) == (me.id == (old db).uncover_durian(code)?.smuggler_id)
+    (role is :smuggler(_)) == (me.id == (old db).uncover_durian(code)?.smuggler_id)
   }
 
   durian = db.uncover_durian(code) else panic("a bus that has left has a durian")

@@ -129,7 +129,7 @@ fn Durian.is_plotter(self, passenger_id: Str) -> Bool {
   passenger_id == @smuggler_id or @accomplice_id == passenger_id
 }
 
-fn Durian.plot_at(self, leg: Int) -> Plot? {
+pub fn Durian.plot_at(self, leg: Int) -> Plot? {
   Plot { smuggler_id: @smuggler_id, accomplice_id: try @accomplice_id, cover: @cover_at(leg) }
 }
 

@@ -1,11 +1,11 @@
 // Regulars are passengers that the app plays, so that one or two people can fill a bus. None is
 // given a secret that a person in their seat wouldn't be shown.
 import unicode
-import ../share/bus { Reading, Seat, true_reading }
+import ../share/bus { Reading, Seat, all_seats, true_reading }
 import ../share/clues
 import ../share/passenger { Passenger, Vote, free_seats, votes_for }
 import ../share/route { Stop, stop_count }
-import ./durian { Secrets }
+import ./durian { Plot, Secrets }
 import ./lots
 import ./ride { Ride }
 
@@ -26,11 +26,16 @@ pub fn next_name(ride: Ride) -> Text {
 
 // All that a regular knows in private when they play in public. The smuggler isn't even told what
 // they smell, so nothing that they do can give the fruit away.
-pub type Role = innocent(readings: List<Reading>) | smuggler
+pub type Role =
+  | innocent(readings: List<Reading>)
+  | smuggler(plot: Plot?)
+  | accomplice(readings: List<Reading>, plot: Plot)
 
 // The smuggler tells the story of an imaginary fruit, and makes it up as they go. These are the
-// seats where it could be by this leg, if all that they've announced were true.
-fn story_seats(me: Passenger, leg: Size) -> List<Seat> {
+// seats where it could be by this leg, if all that they've announced were true. Once they've named
+// a cover, it's there.
+fn story_seats(me: Passenger, plot: Plot?, leg: Size) -> List<Seat> {
+  if plot?.cover is some(cover) { return [cover] }
   clues.possible_seats(clues.announced_by(me), leg)
 }
 
@@ -38,8 +43,18 @@ fn story_seats(me: Passenger, leg: Size) -> List<Seat> {
 pub fn choose_reading(me: Passenger, role: Role, leg: Size) -> Reading {
   match role {
     :innocent(readings) => readings[leg]
-    :smuggler => true_reading(me.seat, lots.draw(story_seats(me, leg)))
+    :smuggler(plot) => true_reading(me.seat, lots.draw(story_seats(me, plot, leg)))
+    :accomplice(readings, plot) =>
+      plot.cover.map(it => true_reading(me.seat, it)) else readings[leg]
   }
+}
+
+// The imaginary fruit's next seat. Call this once their turn has their announcement.
+pub fn choose_cover(me: Passenger, role: Role, stop: Stop) -> Seat? {
+  claim (result is not none) == (role is :smuggler(some(_)))
+
+  :smuggler(some(plot)) = role else return none
+  lots.draw(lots.draw(story_seats(me, plot, stop)).neighbors())
 }
 
 pub fn choose_seat(me: Passenger, ride: Ride, stop: Stop) -> Seat {
@@ -59,8 +74,9 @@ pub fn choose_vote(me: Passenger, role: Role, ride: Ride) -> Vote {
 
   others = ride.passengers.filter(it => it.id != me.id)
   choices = match role {
-    :innocent(readings) => theories(clues.smelled_by(me, readings), others)
-    :smuggler => bluffs(me, others)
+    :innocent(readings) => theories(clues.smelled_by(me, readings), others, ride.has_accomplice)
+    :smuggler(plot) => bluffs(me, plot, others)
+    :accomplice(_, plot) => [diversion(plot, others)]
   }
 
   most_votes = choices.map(it => votes_for(it.seat, others)).max()
@@ -72,24 +88,40 @@ spec fn suspects_only(others: [Passenger], vote: Vote) -> Bool {
   others.any(it => it.id == id)
 }
 
-fn bluffs(me: Passenger, others: [Passenger]) -> List<Vote> {
+fn bluffs(me: Passenger, plot: Plot?, others: [Passenger]) -> List<Vote> {
   claim every vote in result { suspects_only(others, vote) }
 
   scapegoat = lots.draw(others)
-  story_seats(me, stop_count).map(seat => Vote { seat, suspect_id: scapegoat.id })
+  story_seats(me, plot, stop_count).map(seat => Vote { seat, suspect_id: scapegoat.id })
 }
 
-// Each theory supposes that all but one of the others told the truth. If several have lied, it's
-// back to their own nose.
-fn theories(smelled: List<clues.Clue>, others: [Passenger]) -> List<Vote> {
+fn diversion(plot: Plot, others: [Passenger]) -> Vote {
+  claim suspects_only(others, result) and result.suspect_id != plot.smuggler_id
+
+  scapegoat = lots.draw(others.filter(it => it.id != plot.smuggler_id))
+  Vote { seat: plot.cover else lots.draw(all_seats), suspect_id: scapegoat.id }
+}
+
+// Each theory supposes that all of the others told the truth, apart from a suspect and any
+// accomplice of theirs. If more have lied, it's back to their own nose.
+fn theories(smelled: List<clues.Clue>, others: [Passenger], has_accomplice: Bool) -> List<Vote> {
   claim every vote in result { suspects_only(others, vote) }
 
   found = others.flat_map(suspect => {
-    hearsay = others.filter(it => it.id != suspect.id).flat_map(clues.announced_by)
-    clues.possible_seats(hearsay + copy smelled, stop_count)
-      .map(seat => Vote { seat, suspect_id: suspect.id })
+    rest = others.filter(it => it.id != suspect.id)
+    seats = if has_accomplice {
+      rest.flat_map(partner => seats_believing(rest.filter(it => it.id != partner.id), smelled))
+    } else {
+      seats_believing(rest, smelled)
+    }
+
+    seats.map(seat => Vote { seat, suspect_id: suspect.id })
   })
 
   if not found.is_empty() { return found }
   clues.possible_seats(smelled, stop_count).map(seat => Vote { seat, suspect_id: none })
+}
+
+fn seats_believing(witnesses: [Passenger], smelled: List<clues.Clue>) -> List<Seat> {
+  clues.possible_seats(witnesses.flat_map(clues.announced_by) + copy smelled, stop_count)
 }

@@ -1,6 +1,8 @@
 import test_tabs { css }
 import server/scenarios
 import ../share/bus { all_seats, seat }
+import ../share/passenger { Turn }
+import ./accomplice { ed_and_bo, five_aboard, play_stop }
 import ./boarding
 import ./durian { Durian }
 import ./main { play }
@@ -17,7 +19,12 @@ fn at_the_vote() -> (Ride, Durian) {
 // Returns every vote that the passenger in this place might cast.
 fn votes_of(place: Size, ride: Ride, durian: Durian) -> List<Vote> {
   me = ride.passengers[place]
-  role: Role = if me.id == "bo" { :smuggler } else { :innocent(durian.shown_to(me, ride).readings) }
+  role: Role = if me.id == "bo" {
+    :smuggler(none)
+  } else {
+    :innocent(durian.shown_to(me, ride).readings)
+  }
+
   List.filled_by(60, _ => choose_vote(me, role, ride))
 }
 
@@ -51,10 +58,86 @@ test "a smuggling regular blames someone else, and follows a vote only if it fit
   expect labels(votes_of(1, ride, durian)) == ["2C"]
 }
 
+// The fruit has gone 3C, 2C, 2B, 3B and 3C. Bo and Ed have both told of one that went 5A, 5B, 5A,
+// 4A and 5A, and the others have told the truth.
+fn with_two_liars() -> (Ride, Durian) {
+  (trail, story) = (["3C", "2C", "2B", "3B", "3C"], ["5A", "5B", "5A", "4A", "5A"])
+  passengers = [("ann", "2A"), ("bo", "4D"), ("cy", "1C"), ("di", "5B"), ("ed", "3B")].map(
+    ((id, label)) => {
+      told = (if id == "bo" or id == "ed" { story } else { trail }).map(
+        it => Reading(smell_between(label, it))
+      )
+      turns = told[..4].map(it => Turn { seat: seat(label), announced: it })
+      Passenger { id, name: id, seat: seat(label), turns, last_whiff: told[4] }
+    }
+  )
+
+  ride = Ride { ..sample_ride(:voting), has_last_whiff: true, has_accomplice: true, passengers }
+  (ride, Durian { smuggler_id: "ed", trail: trail.map(it => seat(it)), accomplice_id: "bo" })
+}
+
+test "an innocent regular allows for two liars, but only if there's an accomplice" {
+  (ride, durian) = with_two_liars()
+  votes = votes_of(0, ride, durian)
+  expect labels(votes) == ["3C"]
+  expect Set.of(votes.filter_map(it => it.suspect_id)) == Set.of<Text>(["bo", "ed"])
+  expect votes_of(0, Ride { ..ride, has_accomplice: false }, durian)
+    .all(it => it.suspect_id is none)
+}
+
+test "an accomplice regular names any innocent, and with no cover votes for any seat, popular or not" {
+  var ride = with_two_liars().0
+  ride.passengers[0].vote = Vote { seat: seat("3C"), suspect_id: none }
+  cover = each(none, some(seat("3A")))
+  role = Role.accomplice([2, 1, 0, 1, 2], Plot { smuggler_id: "ed", accomplice_id: "bo", cover })
+  votes = List.filled_by(400, _ => choose_vote(ride.passengers[1], role, ride))
+  expect if cover is none { labels(votes).size == 20 } else { labels(votes) == ["3A"] }
+  expect Set.of(votes.map(it => Text(it.suspect_id else ""))) == Set.of<Text>(["ann", "cy", "di"])
+}
+
+test "an accomplice regular announces each cover's smell, or else the truth" with scenarios {
+  play(() => {
+    // Of her three free neighbors and her own seat, a lot of 3 keeps her in 4D.
+    party = five_aboard(replaced: "Bo")
+    _ = party.depart_with_plot(smuggler: "3B", fruit: "3C", accomplice: "4D", then: [3])
+    for stop, cover in [some("4C"), none, none, some("3A")] {
+      if stop < 3 { Random.below.answer_next(3) }
+      play_stop(party, cover)
+    }
+
+    mei = party.view("Ann").passengers[4]
+    expect mei.turns.map(it => it.announced else never) == [2, 3, 0, 1] and mei.last_whiff == 0
+    party.vote("Ann", seat("3C"))
+    vote = party.view("Ann").passengers[4].vote else never
+    expect vote.seat == seat("3A")
+      and ["Ann", "Cy", "Di"].any(it => party.id(it) == vote.suspect_id)
+  })
+}
+
+test "a smuggling regular shows the accomplice a cover at each leg, and keeps to it"
+    with scenarios {
+  play(() => {
+    party = ed_and_bo(replaced: "Ed")
+    var covers = List<Seat>()
+    for leg in 1..=4 {
+      play_stop(party)
+      seen = party.view("Bo")
+      (cover, mei) = (seen.secrets.plot?.cover else panic("she names one"), seen.passengers[4])
+      expect mei.announced_at(leg)
+        == Reading(smell_between(mei.seat_at(leg).label(), cover.label()))
+      if covers.last() is some(last) { expect last.neighbors().has(cover) }
+      covers.push(cover)
+    }
+
+    party.vote("Ann", seat("3C"))
+    expect party.view("Bo").passengers[4].vote?.seat == covers[3]
+  })
+}
+
 test "an innocent regular tells the truth, and the smuggler's story may start anywhere" {
   ann = sample_ride(:at_stop(0)).passengers[0]
   expect choose_reading(ann, :innocent([2, 3]), 0) == 2
-  openings = List.filled_by(200, _ => Int(choose_reading(ann, :smuggler, 0)))
+  openings = List.filled_by(200, _ => Int(choose_reading(ann, :smuggler(none), 0)))
   expect Set.of(openings) == Set.of([0, 1, 2, 3, 4])
 }
 
