@@ -5,6 +5,7 @@ import ../../src/rides { RideView }
 import ./bus_scene { BusScene }
 import ./logbook { Logbook }
 import ./ticket { Ticket }
+import ./turn_area { TurnArea }
 import ./turn_form { TurnForm }
 import ./verdict { Verdict }
 import ./vote_form { VoteForm }
@@ -36,21 +37,25 @@ pub view Trip(ride: RideView, edit is_peeking: Bool, edit believed: Set<Text>) {
       _ if not ride.me.is_awaited(ride.stage) => <Waiting ride={ride}/>
       :voting => {
         if ride.has_last_whiff and ride.me.may_tell() { <WhiffForm code={ride.code}/> }
-        <VoteForm ride={ride} picked={edit @picked}/>
+        <TurnArea label="Go to your vote" needs_peek={false}>
+          <VoteForm ride={ride} picked={edit @picked}/>
+        </TurnArea>
       }
-
-      // This form would show a neighbor who the smuggler is, so it's hidden with the ticket.
-      :at_stop(stop) if @is_peeking => <TurnForm
-        ride={ride}
-        stop={stop}
-        announced={edit @announced}
-        picked={edit @picked}
-        slide={edit @slide}
-        cover={edit @cover}
-      />
-      :at_stop(_) => <p class="card">
-        <strong>"It's your turn."</strong> " Peek at your ticket to take it."
-      </p>
+      :at_stop(stop) => <TurnArea label="Go to your turn" needs_peek={not @is_peeking}>
+        // This form would show a neighbor who the smuggler is, so it's hidden with the ticket.
+        if @is_peeking {
+          <TurnForm
+            ride={ride}
+            stop={stop}
+            announced={edit @announced}
+            picked={edit @picked}
+            slide={edit @slide}
+            cover={edit @cover}
+          />
+        } else {
+          <p class="card"><strong>"It's your turn."</strong> " Peek at your ticket to take it."</p>
+        }
+      </TurnArea>
     }
     <Logbook ride={ride}/>
   </section>

@@ -1,0 +1,81 @@
+import test_tabs { BrowserTab, css }
+import server/scenarios { becomes_true }
+import ../share/bus { seat }
+import ./accomplice { ed_and_bo, play_stop, play_turn }
+import ./bell
+import ./main { play }
+import ./party { Party }
+
+with scenarios, test_tabs
+
+const shortcut = css(".to-turn")
+
+fn on_a_phone(party: Party, name: Str) -> BrowserTab {
+  tab = party.open(name)
+  tab.resize(390, 800)
+  scenarios.wait(1s)
+  tab
+}
+
+fn is_on_screen(tab: BrowserTab, target: Str) -> Bool {
+  if not tab.is_visible(target) { return false }
+  box = tab.bounding_box(target)
+  box.y >= 0.0 and box.y + box.height <= 800.0
+}
+
+test "one button leads every role to their ticket and then their turn, and goes once it's taken" {
+  set_time_limit(2m)
+  play(() => {
+    party = ed_and_bo()
+    spot = on_a_phone(party, "Cy").bounding_box(shortcut)
+    for name in ["Ann", "Bo", "Ed"] {
+      tab = on_a_phone(party, name)
+      expect is_on_screen(tab, "Go to your turn") and tab.bounding_box(shortcut) == spot
+
+      tab.scroll_by(css(".bus"), 0.0, 2000.0)
+      expect becomes_true(2s, () => not is_on_screen(tab, "Take a peek"))
+      tab.click(shortcut)
+      expect is_on_screen(tab, "Take a peek") and tab.is_focused("Take a peek")
+
+      tab.click("Take a peek")
+      expect not is_on_screen(tab, "Announce 0") and tab.bounding_box(shortcut) == spot
+      tab.click("Go to your turn")
+      expect becomes_true(2s, () => not tab.is_visible(shortcut))
+      expect is_on_screen(tab, "Announce 0") and is_on_screen(tab, "Take my turn")
+
+      tab.scroll_by(css("#turn"), 0.0, -2000.0)
+      expect becomes_true(2s, () => is_on_screen(tab, shortcut))
+      play_turn(party, name)
+      expect becomes_true(2s, () => not tab.is_visible(shortcut))
+    }
+  })
+}
+
+test "at the vote it leads to the form, and stays until the vote is cast, clear of the bell" {
+  play(() => {
+    party = ed_and_bo()
+    for _ in 0..4 { play_stop(party) }
+    tab = on_a_phone(party, "Bo")
+    party.vote("Ann", seat("3C"))
+    party.host().send(Server.bell.ring(party.code))
+    scenarios.wait(2s)
+    expect is_on_screen(tab, "Go to your vote")
+    expect not tab.bounding_box(css(".toast")).overlaps(tab.bounding_box(shortcut))
+
+    tab.click(shortcut)
+    expect becomes_true(2s, () => not tab.is_visible(shortcut))
+    expect is_on_screen(tab, "Cast my vote") and is_on_screen(tab, "Tell my last whiff")
+    party.tell("Bo", 0)
+    tab.scroll_by(css("#turn"), 0.0, -2000.0)
+    expect becomes_true(2s, () => is_on_screen(tab, shortcut))
+    party.vote("Bo", seat("3A"))
+    expect becomes_true(2s, () => not tab.is_visible(shortcut))
+  })
+}
+
+test "a wide screen that shows the form has no such button" {
+  play(() => {
+    tab = ed_and_bo().peek("Ann")
+    expect becomes_true(2s, () => is_on_screen(tab, "Announce 0") and not tab.is_visible(shortcut))
+  })
+}
