@@ -41,6 +41,11 @@ test "the rules can be read from any screen" {
   play(() => {
     ann = Party(["Ann"]).open("Ann")
     ann.click("How to play")
+    for rule in ["One last whiff.", "An accomplice.", "Their cover story."] {
+      expect ann.is_visible(rule)
+    }
+
+    expect ann.bounding_box(css("dialog h2")).y > 0.0
     expect ann.texts(css(".example .smell")).join("") == "23213432232112100100"
     ann.resize(390, 800)
     expect not ann.overflows_horizontally(css("dialog"))

@@ -1,7 +1,7 @@
 // The rules, for a visitor and for anyone who has forgotten them in the middle of a ride.
 import icons { Icon }
 import widgets/dialog
-import ../../share/bus { Seat, all_seats, true_reading }
+import ../../share/bus { Seat, all_seats, min_with_accomplice, true_reading }
 import ./smell { SmellChip }
 
 pub view HowToPlay() {
@@ -13,7 +13,7 @@ pub view HowToPlay() {
       </li>
       <li>
         <strong>"At each stop, sniff and speak up."</strong>
-        "You learn in private how strong the smell is. Announce any number you like, and change seats if you want."
+        "You learn in private how strong the smell is. Announce any number you like, and change seats if you want. If your turn is out of sight, a button leads you to it."
       </li>
       <li>
         <strong>"The fruit keeps moving."</strong>
@@ -25,6 +25,29 @@ pub view HowToPlay() {
       </li>
     </ol>
     <SmellExample/>
+    <HouseRules/>
+  </div>
+}
+
+view HouseRules() {
+  <div class="house-rules">
+    <h3>"The host can add two house rules. Try both together."</h3>
+    <p>
+      <strong>"One last whiff."</strong>
+      "Everyone sniffs once more at the Depot. Until you vote, you may tell the others once, as any number you like, and can't take it back. Nobody waits for it."
+    </p>
+    <p>
+      <strong>"An accomplice."</strong>
+      "With {min_with_accomplice} or more aboard, one more of you is secretly on the smuggler's side, and wins when they do. The two are shown each other. The accomplice plays like anyone else, isn't shown the fruit and can't slide it."
+    </p>
+    <p>
+      <strong>"Their cover story."</strong>
+      "With each turn, the smuggler may name any seat as the cover for the next stop, or for the Depot. Once the bus is there, just those two are shown it, and what they'd smell if the fruit were there, so that their lies agree."
+    </p>
+    <p>
+      <strong>"Regulars, and the reckoning."</strong>
+      "A regular may have either role, and tells a last whiff too. The search reveals the accomplice, each cover and every lie. An accomplice scores a win, but never a “Got away” or a “Named”."
+    </p>
   </div>
 }
 
@@ -51,7 +74,8 @@ pub view HowToPlayButton() {
   if @is_open {
     <dialog.Dialog class="rules" aria-label="The rules" on.close={@is_open = false}>
       <div class="stack">
-        <h2>"How to play"</h2>
+        // The focus would otherwise go to the button, and scroll the first rules out of sight.
+        <h2 tabindex="-1" autofocus>"How to play"</h2>
         <HowToPlay/>
         <button class="primary" on.click={@is_open = false}>"Got it"</button>
       </div>
