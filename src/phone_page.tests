@@ -79,3 +79,29 @@ test "a wide screen that shows the form has no such button" {
     expect becomes_true(2s, () => is_on_screen(tab, "Announce 0") and not tab.is_visible(shortcut))
   })
 }
+
+test "the logbook fits across a phone, with the Depot's column, long names and both badges" {
+  play(() => {
+    party = Party(["Wilhelmina Marie"])
+    party.add_regulars(9)
+    party.allow_last_whiff()
+    party.allow_accomplice()
+    party.depart()
+    party.pass_stops(4)
+    party.vote(party.names[0], seat("3C"))
+    tab = on_a_phone(party, party.names[0])
+    (card, table) = (tab.bounding_box(css(".logbook h2")), tab.bounding_box(css(".logbook table")))
+    expect table.x + table.width <= card.x + card.width + 0.5
+  })
+}
+
+test "a last whiff on the bus doesn't hide the votes for its seat" {
+  play(() => {
+    party = ed_and_bo()
+    for _ in 0..4 { play_stop(party) }
+    party.tell("Cy", 2)
+    party.vote("Ann", seat("1C"))
+    tab = on_a_phone(party, "Di")
+    expect not tab.bounding_box(css(".speech")).overlaps(tab.bounding_box(css(".tally")))
+  })
+}

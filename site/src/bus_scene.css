@@ -2,6 +2,7 @@
 .bus-bay :global([role=tabpanel]) { margin: 0; padding: 0 }
 
 .speech { position: absolute; top: -1.5cqw; right: -1.5cqw; font-size: 4.8cqw; line-height: 0 }
+.below-tally { top: 6cqw; right: -2.5cqw }
 .speech :global(.smell) { border-bottom-left-radius: 15%; box-shadow: 0 0 0 0.6cqw var(--card) }
 
 .tally {

@@ -1,4 +1,4 @@
-/* Six columns have to fit across a phone. */
+/* Seven columns have to fit across a phone. */
 .logbook { --gap: 0.25rem }
 .logbook :global(:is(th, td)) { padding-inline: 0.25rem }
 .said { display: flex; align-items: center; width: fit-content; gap: 0 0.2rem }
@@ -9,4 +9,7 @@
 
 @media (max-width: 60rem) {
   .said { flex-direction: column }
+  .logbook :global(:is(th, td)) { padding-inline: 0.15rem }
+  .logbook :global(thead th) { font-size: 0.75rem }
+  .badge { padding-inline: 0.25rem; font-size: 0.65rem }
 }
