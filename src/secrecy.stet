@@ -1,5 +1,6 @@
-// Proofs that no export gives away the smuggler, the accomplice or the fruit. Nothing calls these, and `stet prove`
-// checks them. A claim in main.stet keeps every export that isn't here from looking at a durian.
+// Proofs that no export gives away the smuggler, the accomplice or the fruit. Nothing calls these,
+// and `stet prove` checks them. A claim in main.stet keeps every export that isn't here from
+// looking at a durian.
 import server/backend { Now, Tx, User }
 import ../share/bus { Reading, Seat, true_reading }
 import ../share/passenger { Passenger, Vote }
@@ -20,7 +21,8 @@ fn outcome<T, E>(call: fn() -> T fails E) -> Outcome<T, E> {
   :replied(call() catch failure { return :refused(failure) })
 }
 
-// Two durians that the ride with this code might have, with any smugglers, accomplices, trails and covers.
+// Two durians that the ride with this code might have, with any smugglers, accomplices, trails and
+// covers.
 pub data Pair { code: Text, one: Durian, other: Durian }
 
 // A passenger may tell two durians apart once the search is over, or if they're the smuggler, or if
@@ -126,7 +128,8 @@ pub fn bell_hides(edit db: State, user: User, pair: Pair, now: Now, code: Text) 
 // With either durian, a call gets the same refusal, or else leaves the same public rows.
 
 // The user may be the smuggler with one durian, both or neither, and may slide them different ways
-// and name different covers. Only the smuggler's turn has those, so this compares the turns that are accepted.
+// and name different covers. Only the smuggler's turn has those, so this compares the turns that
+// are accepted.
 pub fn smugglers_turn_hides(
   edit db: State,
   user: User,
@@ -141,9 +144,11 @@ pub fn smugglers_turn_hides(
   claim result
 
   db.hide_durian(pair.code, pair.one)
-  first = tried(db, it => turns.take_turn(user, edit it, code, stop, announced, seat, slides.0, covers.0))
+  first =
+    tried(db, it => turns.take_turn(user, edit it, code, stop, announced, seat, slides.0, covers.0))
   db.hide_durian(pair.code, pair.other)
-  second = tried(db, it => turns.take_turn(user, edit it, code, stop, announced, seat, slides.1, covers.1))
+  second =
+    tried(db, it => turns.take_turn(user, edit it, code, stop, announced, seat, slides.1, covers.1))
   if first is :refused(_) or second is :refused(_) { return proof_only(true) }
   proof_only(end_alike(db, code, first, second))
 }
@@ -169,7 +174,8 @@ pub fn turns_refusal_hides(
   db.hide_durian(pair.code, pair.one)
   first = tried(db, it => turns.take_turn(user, edit it, code, stop, announced, seat, slide, cover))
   db.hide_durian(pair.code, pair.other)
-  second = tried(db, it => turns.take_turn(user, edit it, code, stop, announced, seat, slide, cover))
+  second =
+    tried(db, it => turns.take_turn(user, edit it, code, stop, announced, seat, slide, cover))
   if first is :replied(_) and second is :replied(_) { return proof_only(true) }
   prove if code == pair.code { identical(first, second) }
   prove if code != pair.code { identical(first, second) }

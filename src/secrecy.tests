@@ -4,6 +4,7 @@
 import server/scenarios { TestClient, anonymous }
 import server/two_worlds
 import ../share/bus { seat }
+import ./accomplice { ed_and_bo, five_aboard, play_stop }
 import ./main { play }
 import ./party { Party }
 
@@ -15,7 +16,7 @@ test "nobody else can tell which way the smuggler has slid the fruit" {
   two_worlds.run(
     play,
     worlds => {
-      finished = finished_ride(["Ann", "Bo", "Cy"])
+      finished = finished_ride(Party(["Ann", "Bo", "Cy"]))
       party = finished.on_another_bus()
       party.depart()
       name = party.smuggler()
@@ -43,7 +44,7 @@ test "nobody else can tell who the smuggler is" {
   set_time_limit(5m)
   stops_passed = each(0, 3)
   two_worlds.run(play, worlds => {
-    finished = finished_ride(["Ann", "Bo", "Cy", "Di"])
+    finished = finished_ride(Party(["Ann", "Bo", "Cy", "Di"]))
     party = finished.on_another_bus()
     (ann, bo) = (party.client("Ann"), party.client("Bo"))
     for (name, label) in [("Bo", "1B"), ("Cy", "5C"), ("Di", "5D")] {
@@ -90,11 +91,78 @@ test "nobody else can tell who the smuggler is" {
   })
 }
 
-// This gives the standings something to count, and everyone a rematch to ask for.
-fn finished_ride(names: [Str]) -> Party {
-  party = Party(names)
+// In one world Bo is the accomplice, and Ed names 4C and then 3A. In the other it's Di, and he
+// names another cover and then none. Everyone's public play is the same, and the scene ends
+// mid-vote.
+test "the innocents can't tell who the accomplice is, or anything about a cover" {
+  set_time_limit(5m)
+  two_worlds.run(play, worlds => {
+    party = five_aboard()
+    finished = finished_ride(party.on_another_bus())
+    (ann, cy) = (party.client("Ann"), party.client("Cy"))
+    _ = worlds.secretly_either(
+      owner: party.client("Ed"),
+      outsiders: with_strangers([ann, cy]),
+      () => party.depart_with_plot(smuggler: "3B", fruit: "3C", accomplice: "4D"),
+      () => party.depart_with_plot(smuggler: "3B", fruit: "3C", accomplice: "5B"),
+    )
+
+    for client in [ann, cy] {
+      probe = Server.turns.take_turn(party.code, 0, 0, seat("1A"), none, seat("4C"))
+      expect client.post_call(probe).status() == 403
+    }
+
+    is_bo = party.view("Bo").secrets.plot is not none
+    covers = if is_bo {
+      [some("4C"), none, none, some("3A")]
+    } else {
+      [none, some("1A"), none, none]
+    }
+
+    for cover in covers { play_stop(party, cover) }
+    for name in ["Bo", "Cy"] { party.tell(name, 0) }
+    for name in ["Bo", "Di", "Cy"] { party.vote(name, seat("3A"), suspect: "Ed") }
+    cy.send(Server.bell.ring(party.code))
+    for it in [ann, cy] { _ = it.send(Server.boarding.ride_again(finished.code)) }
+  })
+}
+
+// Bo smells 1 at stop 2 either way, and Ed's cover for stop 3 isn't his to see yet.
+test "the accomplice can't tell where the fruit has slid, or the next stop's cover" {
+  set_time_limit(5m)
+  two_worlds.run(play, worlds => {
+    party = ed_and_bo()
+    (finished, bo) = (finished_ride(party.on_another_bus()), party.client("Bo"))
+    (ed, own_seat) = (party.client("Ed"), seat("3B"))
+    _ = worlds.secretly_either(
+      owner: ed,
+      outsiders: with_strangers([bo]),
+      () => ed.post_call(
+        Server.turns.take_turn(party.code, 0, 2, own_seat, seat("2C"), seat("4C"))
+      ),
+      () => ed.post_call(
+        Server.turns.take_turn(party.code, 0, 2, own_seat, seat("3B"), seat("4C"))
+      ),
+    )
+
+    for name in party.names[..4] { party.take_turn(name) }
+    next_cover = if party.trail()[1] == seat("2C") { some(seat("5A")) } else { none }
+    ed.send(Server.turns.take_turn(party.code, 1, 2, own_seat, seat("2B"), next_cover))
+    _ = bo.send(Server.boarding.ride_again(finished.code))
+  })
+}
+
+// This gives the standings something to count, and everyone a rematch to ask for. It also shows
+// two_worlds a last whiff and a drive-on that were accepted, which it can't make up.
+fn finished_ride(party: Party) -> Party {
+  party.allow_last_whiff()
   party.depart()
-  party.play_out(is_found: true)
+  party.pass_stops(4)
+  for name in party.names { party.tell(name, 0) }
+  for name in party.names[..2] { party.vote(name, party.trail()[4]) }
+  party.clients[1].send(Server.bell.ring(party.code))
+  scenarios.wait(5m)
+  party.clients[1].send(Server.bell.drive_on(party.code))
   party
 }
 

@@ -1,5 +1,6 @@
 #!/usr/bin/env python3
-"""Ten people play a whole ride on the built server, all at once, and it's killed at every stop."""
+"""Ten people play a whole ride on the built server, all at once, and it's killed at every stop.
+Both house rules are on."""
 import json
 import os
 import subprocess
@@ -10,6 +11,7 @@ from concurrent.futures import ThreadPoolExecutor
 from contextlib import contextmanager
 
 URL = os.environ["URL"].rstrip("/")
+COVER = {"row": 4, "column": 0}
 
 
 def new_browser():
@@ -56,8 +58,12 @@ class Player:
             fruit = secrets["durian"]["trail"][stop]
             slide = {**fruit, "row": abs(fruit["row"] - 1)}
         turn = {"announced": secrets["readings"][stop], "seat": view["me"]["seat"], "slide": slide}
-        self.call("turns/take_turn", code=code, stop=stop, **turn)
+        self.call("turns/take_turn", code=code, stop=stop, cover=slide and COVER, **turn)
         return slide
+
+    def tell_truth(self, code):
+        reading = self.call("rides/show", code=code)["secrets"]["readings"][4]
+        self.call("turns/tell_last_whiff", code=code, announced=reading)
 
 
 def all_at_once(players, act):
@@ -66,7 +72,9 @@ def all_at_once(players, act):
 
 
 def check_readings(view):
-    for turn, fruit in zip(view["me"]["turns"], view["secrets"]["durian"]["trail"]):
+    me = view["me"]
+    told = {"seat": me["seat"], "announced": me["last_whiff"]}
+    for turn, fruit in zip(me["turns"] + [told], view["secrets"]["durian"]["trail"]):
         steps = sum(abs(turn["seat"][axis] - fruit[axis]) for axis in ("row", "column"))
         assert turn["announced"] == max(0, 4 - steps)
 
@@ -75,6 +83,8 @@ with running_server():
     players = [Player(f"Player {number}") for number in range(10)]
     code = players[0].call("boarding/host")
     all_at_once(players, lambda player: player.call("boarding/board", code=code))
+    for rule in ("last_whiff", "accomplice"):
+        players[0].call(f"boarding/set_{rule}", code=code, is_on=True)
     players[0].call("boarding/depart", code=code)
 
 for stop in range(4):
@@ -82,9 +92,14 @@ for stop in range(4):
         [last_slide] = filter(None, all_at_once(players, lambda player: player.take_turn(code, stop)))
 
 with running_server():
+    plots = [player.call("rides/show", code=code)["secrets"].get("plot") for player in players]
+    assert [plot["cover"] for plot in plots if plot] == [COVER, COVER]
+    all_at_once(players, lambda player: player.tell_truth(code))
+
+with running_server():
     all_at_once(players, lambda player: player.call("turns/vote", code=code, seat=last_slide))
     views = [player.call("rides/show", code=code) for player in players]
 
-assert sum(view["is_win"] for view in views) == 9
+assert sum(view["is_win"] for view in views) == 8
 for view in views:
     check_readings(view)
