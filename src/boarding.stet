@@ -5,7 +5,7 @@ import ../share/bus { Seat }
 import ../share/passenger { Passenger }
 import ./access
 import ./driver
-import ./durian { Durian }
+import ./durian { Durian, was_accomplice_drawn }
 import ./lots
 import ./regulars
 import ./ride { Ride }
@@ -34,7 +34,8 @@ export mutation host(user: User, edit db: State, edit tx: Tx) -> Text {
   code
 }
 
-// The first to ask hosts the rematch, with the same regulars and house rules, and the rest board it.
+// The first to ask hosts the rematch, with the same regulars and house rules, and the rest board
+// it.
 export mutation ride_again(user: User, edit db: State, edit tx: Tx, code: Text) -> Text {
   // It puts the user on a bus whose host they've just ridden with.
   claim if succeeds {
@@ -163,14 +164,24 @@ export mutation depart(user: User, edit db: State, code: Text) {
       and (old db).rides.row(code) is some(was)
       and was.has_accomplice
       and db.uncover_durian(code) is some(dealt) {
-    lots.draw<Text>.calls.size == 1 and any lots.draw<Text>(choices) returned drawn {
-      choices == was.passengers.map(it => it.id).filter(id => id != dealt.smuggler_id)
-        and dealt.accomplice_id == drawn
-    }
+    was_accomplice_drawn(dealt, was.passengers)
+  }
+
+  spec was_in_step = (old db).is_in_step(code)
+  claim if succeeds and was_in_step { db.is_in_step(code) }
+
+  // Stop 1 has no cover, and only a regular can have named one for stop 2 yet.
+  claim if succeeds and db.uncover_durian(code) is some(dealt) {
+    (every it in dealt.covers { 1 <= it.leg < dealt.trail.size })
+      and (dealt.covers.is_empty()
+        or (dealt.accomplice_id is not none
+          and db.rides.row(code) is some(now)
+          and now.passengers.any(it => it.id == dealt.smuggler_id and it.is_regular)))
   }
 
   var ride = access.hosted_ride(db, user, code)
   ride.depart()
   db.add_durian(code, Durian.deal(ride))
+  prove if was_in_step { ride_rules.is_in_step(ride, db.uncover_durian(code)) }
   driver.arrive(edit db, code, ride)
 }

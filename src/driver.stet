@@ -15,6 +15,10 @@ pub fn arrive(edit db: State, code: Str, take ride: Ride) {
   claim identical(db.names, old db.names), identical(db.messages, old db.messages)
   claim db.rides.differs_only_at(old db.rides, code)
   claim db.rides.row(code) is some(saved) and only_regulars_played(old ride, saved)
+  claim (old db).uncover_durian(code) is some(was)
+    and db.uncover_durian(code) is some(now)
+    and db.rides.row(code) is some(saved)
+    and only_regular_covered(was, now, saved.passengers)
 
   var durian = db.uncover_durian(code) else panic("a bus that has left has a durian")
   catch_up(edit ride, edit durian)
@@ -29,6 +33,7 @@ fn catch_up(edit ride: Ride, edit durian: Durian) {
   claim if ride_rules.has_a_seat_each(old ride) { ride_rules.has_a_seat_each(ride) }
   claim ride_rules.slides_one_seat(old durian, durian)
   claim only_regulars_played(old ride, ride)
+  claim only_regular_covered(old durian, durian, old ride.passengers)
 
   // If the smuggler missed their turn, the fruit rolls by itself. Were it to stay put, the next
   // readings would show that a silent passenger has it.
@@ -52,6 +57,19 @@ spec fn only_regulars_played(before: Ride, after: Ride) -> Bool {
           and after.has_last_whiff
           and has_told(was, now))
     }
+}
+
+// The roles stay as they were, and any new cover is a smuggling regular's, for their own slide.
+spec fn only_regular_covered(was: Durian, now: Durian, passengers: [Passenger]) -> Bool {
+  size = was.covers.size
+  now.smuggler_id == was.smuggler_id
+    and now.accomplice_id == was.accomplice_id
+    and now.covers.size >= size
+    and (every i in 0..size { now.covers[i] == was.covers[i] })
+    and (every i in size..now.covers.size { was.trail.size <= now.covers[i].leg < now.trail.size })
+    and (now.covers.size == size
+      or (was.accomplice_id is not none
+        and passengers.any(it => it.id == was.smuggler_id and it.is_regular)))
 }
 
 // The two are in step, or would be but that the bus has gone on without the smuggler.
@@ -83,6 +101,7 @@ fn play_regulars(edit ride: Ride, edit durian: Durian, stop: Stop) {
     }
 
     invariant ride_rules.slides_one_seat(old durian, durian)
+    invariant only_regular_covered(old durian, durian, on_arrival)
     invariant if ride_rules.has_each_once(on_arrival) {
       every i, was in on_arrival {
         slide_count = durian.trail.size - old durian.trail.size

@@ -29,6 +29,12 @@ pub data Secrets { readings: List<Reading> = [], durian: Durian? = none, plot: P
 
 // The fruit may start beside the smuggler, or else the first sniff would usually name them.
 pub fn Durian.deal(ride: Ride) -> Durian {
+  claim ride.carries(result.smuggler_id)
+  claim (result.accomplice_id is not none) == ride.has_accomplice
+  claim if ride.has_accomplice { was_accomplice_drawn(result, ride.passengers) }
+  claim if result.accomplice_id is some(id) { id != result.smuggler_id and ride.carries(id) }
+  claim result.trail.size == 1 and result.covers.is_empty()
+
   smuggler = lots.draw(ride.passengers)
   hiding_place = lots.draw(smuggler.seat.neighbors() + [smuggler.seat])
   other_ids = ride.passengers.map(it => it.id).filter(id => id != smuggler.id)
@@ -36,6 +42,14 @@ pub fn Durian.deal(ride: Ride) -> Durian {
     smuggler_id: smuggler.id,
     trail: [hiding_place],
     accomplice_id: if ride.has_accomplice { lots.draw(other_ids) } else { none },
+  }
+}
+
+// Just one id was drawn, from a list of everyone's but the smuggler's, and it's the accomplice's.
+pub spec fn was_accomplice_drawn(dealt: Durian, passengers: [Passenger]) -> Bool {
+  lots.draw<Text>.calls.size == 1 and any lots.draw<Text>(choices) returned drawn {
+    dealt.accomplice_id == drawn
+      and choices == passengers.map(it => it.id).filter(id => id != dealt.smuggler_id)
   }
 }
 
@@ -70,7 +84,10 @@ pub fn Durian.slide(edit self, passenger_id: Str, to: Seat?, cover: Seat? = none
   }
 
   if cover is some(named) {
-    if @accomplice_id is none { fail calls.invalid("There's no cover without an accomplice.") }
+    if @accomplice_id is none {
+      fail calls.invalid("There's no cover without an accomplice.")
+    }
+
     @covers.push(Cover { leg: @trail.size, seat: named })
   }
 
@@ -78,7 +95,10 @@ pub fn Durian.slide(edit self, passenger_id: Str, to: Seat?, cover: Seat? = none
 }
 
 pub fn not_the_smuggler(slide: Seat?) -> calls.CallError {
-  if slide is none { return calls.forbidden("Only the smuggler can name a cover.") }
+  if slide is none {
+    return calls.forbidden("Only the smuggler can name a cover.")
+  }
+
   calls.forbidden("Only the smuggler can slide the durian.")
 }
 
@@ -93,7 +113,8 @@ pub fn Durian.shown_to(self, passenger: Passenger, ride: Ride) -> Secrets {
   claim (result.durian is not none) == (passenger.id == @smuggler_id or ride.stage is :over(_))
 
   // The two are shown each other and this leg's cover, and nobody else is.
-  claim if @accomplice_id is some(partner) and (passenger.id == partner or passenger.id == @smuggler_id) {
+  claim if @accomplice_id is some(partner)
+      and (passenger.id == partner or passenger.id == @smuggler_id) {
     cover = @covers.first_where(it => it.leg == ride.stage.leg())?.seat
     result.plot == Plot { smuggler_id: @smuggler_id, accomplice_id: partner, cover }
   } else {

@@ -6,7 +6,9 @@ import ./party { on_the_road, smell_between }
 
 with scenarios, test_tabs
 
-pub fn green_seats(tab: BrowserTab) -> List<Text> { tab.texts(css(".seat.possible > :first-child")) }
+pub fn green_seats(tab: BrowserTab) -> List<Text> {
+  tab.texts(css(".seat.possible > :first-child"))
+}
 
 test "the green seats follow your own nose and whoever you believe, and show up a lie" {
   play(() => {

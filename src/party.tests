@@ -47,13 +47,23 @@ pub fn Party.depart_with_smuggler(self, name: Str) -> Reply {
   reply
 }
 
-// Fixes the deal's three lots, on a ride with an accomplice. Each is given as a seat's label. `then`
-// has the lots that follow them.
-pub fn Party.depart_with_plot(self, smuggler: Str, fruit: Str, accomplice: Str, then: [Int] = []) -> Reply {
+// Fixes the deal's three lots, on a ride with an accomplice. Each is given as a seat's label.
+// `then` has the lots that follow them.
+pub fn Party.depart_with_plot(
+  self,
+  smuggler: Str,
+  fruit: Str,
+  accomplice: Str,
+  then: [Int] = [],
+) -> Reply {
   taken = @view(@names[0]).passengers.map(it => it.seat)
   Random.below.answer_next(taken.find(seat(smuggler)) else never)
-  Random.below.answer_next((seat(smuggler).neighbors() + [seat(smuggler)]).find(seat(fruit)) else never)
-  Random.below.answer_next(taken.filter(it => it != seat(smuggler)).find(seat(accomplice)) else never)
+  Random.below.answer_next(
+    (seat(smuggler).neighbors() + [seat(smuggler)]).find(seat(fruit)) else never
+  )
+  Random.below.answer_next(
+    taken.filter(it => it != seat(smuggler)).find(seat(accomplice)) else never
+  )
   for lot in then { Random.below.answer_next(lot) }
   @host().post_call(Server.boarding.depart(@code))
 }

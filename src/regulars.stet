@@ -95,11 +95,13 @@ fn bluffs(me: Passenger, plot: Plot?, others: [Passenger]) -> List<Vote> {
   story_seats(me, plot, stop_count).map(seat => Vote { seat, suspect_id: scapegoat.id })
 }
 
+// The accomplice's vote, which is for the Depot's cover, or with none for any seat.
 fn diversion(plot: Plot, others: [Passenger]) -> Vote {
   claim suspects_only(others, result) and result.suspect_id != plot.smuggler_id
 
   scapegoat = lots.draw(others.filter(it => it.id != plot.smuggler_id))
-  Vote { seat: plot.cover else lots.draw(all_seats), suspect_id: scapegoat.id }
+  seats = all_seats.filter(it => plot.cover is none or it == plot.cover)
+  lots.draw(seats.map(seat => Vote { seat, suspect_id: scapegoat.id }))
 }
 
 // Each theory supposes that all of the others told the truth, apart from a suspect and any

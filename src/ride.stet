@@ -1,6 +1,8 @@
 // One game, as everyone on its bus sees it. Nothing in here is a secret from any of them.
 import calls
-import ../share/bus { Reading, Seat, all_seats, max_passengers, min_passengers, min_with_accomplice, steps }
+import ../share/bus {
+  Reading, Seat, all_seats, max_passengers, min_passengers, min_with_accomplice, steps,
+}
 import ../share/passenger { Passenger, Turn, Vote, votes_for }
 import ../share/route { Stage, Stop, stop_count }
 import ./lots

@@ -259,10 +259,12 @@ pub fn leaves_covers_to_smuggler(was: Durian, now: Durian, ride: Ride?, user_id:
   now.covers.size >= size
     and (every i in 0..size { now.covers[i] == was.covers[i] })
     and (every i in size..now.covers.size { was.trail.size <= now.covers[i].leg < now.trail.size })
-    and (now.covers.size == size or (now.accomplice_id is not none and plays_for_smuggler(now, ride, user_id)))
+    and (now.covers.size == size
+      or (now.accomplice_id is not none and plays_for_smuggler(now, ride, user_id)))
 }
 
 fn plays_for_smuggler(durian: Durian, ride: Ride?, user_id: Str) -> Bool {
   durian.smuggler_id == user_id
-    or (ride is some(bus) and bus.passengers.any(it => it.id == durian.smuggler_id and it.is_regular))
+    or (ride is some(bus)
+      and bus.passengers.any(it => it.id == durian.smuggler_id and it.is_regular))
 }

@@ -61,7 +61,9 @@ pub view BusScene(
         for it in ride.passengers {
           <Rider passenger={it} seat={it.seat_at(@leg)} is_me={it.id == ride.me.id}>
             if it.announced_at(@leg) is some(reading) {
-              <span class="speech" class.below-tally={@leg == stop_count}><SmellChip reading={reading}/></span>
+              <span class="speech" class.below-tally={@leg == stop_count}>
+                <SmellChip reading={reading}/>
+              </span>
             }
           </Rider>
         }

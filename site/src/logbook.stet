@@ -18,7 +18,10 @@ fn columns_at(stage: Stage, has_last_whiff: Bool) -> List<data_table.Column> {
   }
 
   if stage is :voting | :over(_) {
-    if has_last_whiff { columns.push(data_table.column("{stop_count}", "Depot", has_data: false)) }
+    if has_last_whiff {
+      columns.push(data_table.column("{stop_count}", "Depot", has_data: false))
+    }
+
     columns.push(data_table.column("vote", "Vote", has_data: false))
   }
 
@@ -39,7 +42,9 @@ pub view Logbook(ride: RideView) {
         if field == "name" {
           <span class="who">{passenger.name}</span>
           if @revealed?.smuggler_id == passenger.id { <span class="badge danger">"Smuggler"</span> }
-          if @revealed?.accomplice_id == passenger.id { <span class="badge warning">"Accomplice"</span> }
+          if @revealed?.accomplice_id == passenger.id {
+            <span class="badge warning">"Accomplice"</span>
+          }
         } else if field.to_int() is some(leg) {
           <ReadingCell passenger={passenger} leg={leg} fruit={@revealed?.trail.get(leg)}/>
         } else {

@@ -15,7 +15,9 @@ pub fn describe(stage: Stage) -> Text {
 }
 
 // A leg of the route, as it's named in the middle of a sentence.
-pub fn describe_leg(leg: Int) -> Text { if leg < stop_count { "stop {leg + 1}" } else { "the Depot" } }
+pub fn describe_leg(leg: Int) -> Text {
+  if leg < stop_count { "stop {leg + 1}" } else { "the Depot" }
+}
 
 pub view RouteSign(stage: Stage) {
   <header class="route-sign">

@@ -40,7 +40,9 @@ view Role(ride: RideView) {
         " It will slide to {next.label()} as the bus leaves."
       }
       " You win if the search at the Depot misses it."
-      if ride.secrets.plot is some(plot) { " {name_of(plot.accomplice_id, ride)} is your accomplice." }
+      if ride.secrets.plot is some(plot) {
+        " {name_of(plot.accomplice_id, ride)} is your accomplice."
+      }
     } else if ride.secrets.plot is some(plot) {
       <strong>"You're the accomplice."</strong>
       " {name_of(plot.smuggler_id, ride)} is the smuggler. You both win if the search at the Depot misses the durian."

@@ -42,7 +42,9 @@ pub view TurnForm(
       />
     </div>
     if @fruit is some(from) { <SlideChoice from={from} slide={edit @slide}/> }
-    if @fruit is not none and ride.has_accomplice { <CoverChoice leg={stop + 1} cover={edit @cover}/> }
+    if @fruit is not none and ride.has_accomplice {
+      <CoverChoice leg={stop + 1} cover={edit @cover}/>
+    }
     <button class="primary" disabled={not @is_ready}>"Take my turn"</button>
   </form>
 }

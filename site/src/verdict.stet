@@ -41,7 +41,11 @@ pub view Verdict(ride: RideView, searched: Seat) {
         covers = durian.covers.map(it => "{it.seat.label()} at {describe_leg(it.leg)}")
         <p>
           "{name_of(id, ride)} was the accomplice. "
-          if covers.is_empty() { "They had no cover." } else { "Their cover was {covers.join(", then ")}." }
+          if covers.is_empty() {
+            "They had no cover."
+          } else {
+            "Their cover was {covers.join(", then ")}."
+          }
         </p>
       }
       <p>
