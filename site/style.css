@@ -79,7 +79,7 @@
 
 /* The button that leads to a turn mustn't cover the chat, or be covered by the bell's toast. */
 .ride:has(#turn) { padding-bottom: 4.5rem }
-:root:has(#turn) .toasts { --toasts-inset: auto 1rem 4.5rem auto }
+.toasts { --toasts-inset: auto 1rem 4.5rem auto }
 
 .bus-bay { display: grid; gap: 0.75rem }
 .caption { color: var(--muted-foreground); font-size: 0.875rem; text-align: center }
