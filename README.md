@@ -4,6 +4,8 @@ A secret-role game for 3 to 10 passengers, each on their own screen. One of them
 
 A host shares a code and seats their friends, and can fill spare places with regulars, whom the app plays. There's a chat, a private notebook that lights the seats which fit the people you believe, and a bell for going on without someone who has wandered off. After the search, the fruit's trail and every lie are shown. NOTES.md has the exact rules.
 
+There are two house rules, which are best together. "One last whiff" gives everyone a fifth reading before the vote, which they may tell the others. "An accomplice", for five or more, gives the smuggler a secret partner, and lets the smuggler name a cover: a seat where they can both pretend that the fruit is.
+
     stet run --watch    # serves it at http://127.0.0.1:8081, and needs Node 22.15 or later
     stet prove
     stet test --scripts # needs Chromium and Python 3
@@ -18,31 +20,35 @@ Every proof trusts Stet's store, sign-in and random numbers, and says nothing of
 
 `State.rules` in src/state.stet is proved for each change, and is also checked at each save. It doesn't vouch for rows that another release saved.
 
-- A ride's host is whoever opened it, and stays on it. While it's boarding, only they can move anyone, take someone else off, add a regular, set the house rule, start it or cancel it. Once it has left, nobody can change the house rule or cancel it.
-- A person boards only by their own call and under their own name, and nobody is aboard twice. A bus leaves with 3 to 10 passengers, and then nobody gets on or off.
+- A ride's host is whoever opened it, and stays on it. While it's boarding, only they can move anyone, take someone else off, add a regular, set the house rules, start it or cancel it. Once it has left, nobody can change a house rule or cancel it.
+- A person boards only by their own call and under their own name, and nobody is aboard twice. A bus leaves with 3 to 10 passengers, or at least 5 with an accomplice, and then nobody gets on or off.
 - Someone who isn't on a bus can't change it or its chat, except by boarding.
 - No two passengers are ever given the same seat.
 - A passenger never becomes a regular, or stops being one.
 - Nobody, even a regular, plays twice at a stop, or takes back a turn or a vote. Nobody plays for another person, except to mark them silent once the bell's deadline has passed.
+- A last whiff is told only by that house rule, while the vote is open and before its owner's vote, and never changes. Nobody tells another person's.
 - A turn records the seat that its passenger was in. Once the bus has left, nobody changes seats but by a turn.
 - Only someone who has played can ring the bell. Its deadline is 45 seconds later by the server's clock, or five minutes at a vote where no more than half of the people have voted, leaving out regulars. It can't be moved, and ends with that stop or the vote.
 - The vote comes after four stops, and ends without someone's vote only once a deadline has passed. The seat that's searched has as many votes as any other, and never changes.
 - The smuggler is on the bus and never changes. The fruit slides exactly one seat for each of their turns, silent or not, and at no other time. Its past is never rewritten.
+- An accomplice is dealt just when that house rule is on. They're on the bus, aren't the smuggler, and never change.
+- A cover is added only on a ride with an accomplice, together with the slide to the stop that it's for, and never changes. If the smuggler is a person, only their own call can add one.
 - Nobody sets another person's name, or sends a message from their account. A name never changes, and a message stays as it was sent until 200 more have come or its ride is canceled.
 - No account has more than 200 saved rides or 1,000 saved messages from one day.
 
 ### Secrecy
 
-src/secrecy.stet makes each call with any two durians, which may differ in both smuggler and trail. Until the search:
+src/secrecy.stet makes each call with any two durians, which may differ in smuggler, accomplice, trail and covers. Until the search:
 
-- A ride's screen, the list of rides, the standings, the chat and the bell tell an innocent passenger nothing about the fruit or the smuggler but their own readings, and tell a stranger nothing about them at all. That includes their refusals.
-- The smuggler's turn leaves the same rides, chat and names as it would if they were innocent, whichever way they slide the fruit. The deal, a vote and driving on leave the same ones too, whoever has it.
+- A ride's screen, the list of rides, the standings, the chat and the bell tell an innocent passenger nothing about the fruit, the smuggler, the accomplice or the covers but their own readings, and tell a stranger nothing about them at all. That includes their refusals.
+- They tell the accomplice nothing but their own readings, who the two of them are, and the cover for where the bus is now.
+- The smuggler's turn leaves the same rides, chat and names as it would if they were innocent, whichever way they slide the fruit and whatever cover they name. The deal, a vote and driving on leave the same ones too, whoever has it and whoever helps them.
 - Whether one of those four calls is refused, and why, doesn't depend on the durian, except for the smuggler's own turn.
-- No regular is given the durian when they choose what to announce, where to sit or how to vote, and one who is the smuggler isn't given their readings either. That their choices are then saved as they made them is only tested.
+- No regular is given the durian when they choose what to announce, where to sit, what cover to name or how to vote, and one who is the smuggler isn't given their readings either. That their choices are then saved as they made them is only tested.
 
-The compiler checks that no other export can look at a saved durian, and that these do so only through five listed functions.
+The compiler checks that no other export, such as telling a last whiff, can look at a saved durian, and that these do so only through five listed functions.
 
-These proofs don't cover timing, or what players choose to say. They also leave out a regular's own turn or vote, which may depend on their role, as a person's does.
+These proofs don't cover timing, what players choose to say, or what they can work out from the rules. They also leave out a regular's own turn, last whiff or vote, which may depend on their role, as a person's does.
 
 ### Joining
 
@@ -51,15 +57,17 @@ These proofs don't cover timing, or what players choose to say. They also leave 
 
 ### The game
 
-- The smuggler is drawn by one random number from everyone aboard, person or regular, each with the same chance.
-- A turn is accepted just when it's that passenger's, their seat is their own or free, and they slide the fruit one seat if they have it and not otherwise. So nobody is refused for what they announce. A person's turn is saved with the reading and the seat that they sent.
+- The smuggler is drawn by one random number from everyone aboard, person or regular, each with the same chance. Any accomplice is drawn in the same way from all of the others.
+- A turn is accepted just when it's that passenger's, their seat is their own or free, they slide the fruit one seat if they have it and not otherwise, and they name no cover unless they have both the fruit and an accomplice. So nobody is refused for what they announce. A person's turn is saved with the reading and the seat that they sent.
+- A last whiff is accepted just when that house rule is on, the vote is open, and that passenger has neither told one nor voted. It's saved as it was sent, and changes nothing else about the ride.
 - A vote is accepted just when the vote is open, it's that passenger's first, and any suspect is someone else on the bus. It's saved as it was sent, and brings on the search just when nobody is left to vote.
 - Whether the last vote or the bell brings on the search, the seat is drawn by one random number from those with the most votes, each with the same chance, wherever the fruit is.
 - A ride's screen, chat and countdown are sent to everyone on that bus, and refused to anyone else.
 - "Ride again" only puts someone on a bus whose host was on the finished ride.
 - A regular's play never gets a person's call refused.
 - A true reading is four minus the row and column steps to the fruit, and never below zero. A passenger's screen is sent one for each stop so far, from where they and the fruit were at that stop, and a fifth only by the house rule.
-- A ride's screen is sent a win for the smuggler just when the searched seat is bare, and otherwise for everyone else. That the list of rides and the standings agree is only tested.
+- The smuggler's and the accomplice's screens are sent who they both are, and the saved cover for where the bus is. That the cover which the smuggler sent is the one that's saved is only tested.
+- A ride's screen is sent a win for the smuggler and the accomplice just when the searched seat is bare, and otherwise for everyone else. That the list of rides and the standings agree is only tested.
 - Given only true readings, the notebook's arithmetic never rules out the fruit's seat. Collecting those readings is only tested.
 
 ## What's only checked at run time
@@ -68,14 +76,14 @@ If another release had saved a ride whose turns and slides don't add up, every c
 
 ## What's only tested
 
-Everything else, including the whole page, where the fruit starts, what the regulars choose, who may drive on, the standings' sums, that the list and the standings have only someone's own rides, which names are refused, the limit on tries at a code, and that valid calls other than a turn or a vote are accepted and saved as sent.
+Everything else, including the whole page, where the fruit starts, what the regulars choose, who may drive on, the standings' sums, that the list and the standings have only someone's own rides, which names are refused, the limit on tries at a code, and that valid calls other than a turn, a last whiff or a vote are accepted and saved as sent.
 
 - src/state.tests breaks each rule on purpose, since a rule that allows too much is proved too.
-- src/secrecy.tests plays scenes in two worlds, with different smugglers or slides, and compares every byte that any route sends the others. Those buses have no regulars.
-- src/driver.tests plays a smuggling regular along two drawn trails with the same luck, and compares all that she does in public.
-- Scenes of 180 rides each count who smuggles, and which of three tied seats is searched.
+- src/secrecy.tests plays scenes in two worlds, with different smugglers, accomplices, slides or covers, and compares every byte that any route sends the others. Those buses have no regulars.
+- src/driver.tests plays a smuggling regular along two drawn trails with the same luck, and compares her covers and all that she does in public.
+- Scenes of 180 rides each count who smuggles, who is the accomplice, and which of three tied seats is searched.
 - src/access.tests has one group of friends try every route on another's rides, and searches for a request that panics. It can't recognize a leak of the bell's bare number, so a scene has a stranger ask for that.
-- Other scenes cover stale screens, races, lost replies and restarts, and test/full_bus.py plays ten people through the built server.
+- Other scenes cover stale screens, races, lost replies and restarts, and test/full_bus.py plays ten people through the built server, with both house rules on.
 
 ## The code
 
@@ -91,7 +99,7 @@ Stet's pages are experimental, and `stet doc KNOWN.pages` lists their known bugs
 
 **Set JOIN_WORD before you go online.** Without it, anyone who can reach the server can make accounts, and finished rides are never removed. Each account can add about 1.5 MB of rides and chat a day, so a little over 100 of them can fill a server that has 256 MB, and then nobody can play.
 
-For a hosting service, run `stet release --verify --target x86_64-linux-gnu` and then `stet deploy docker`, which adds a Dockerfile and out/backup. Ship everything in out/, and give it these settings. `stet doc DEPLOY BACKUPS` has the rest. After changing a saved type, run `stet accept`.
+For a hosting service, run `stet release --verify --target x86_64-linux-gnu` and then `stet deploy docker`, which adds a Dockerfile and out/backup. Ship everything in out/, and give it these settings. `stet doc DEPLOY BACKUPS` has the rest. After changing a saved type, run `stet accept`. Back up before upgrading, since a release from before the accomplice can't read what this one saves.
 
 - JOIN_WORD is the invitation word that a new account needs, which you tell your friends. It has to have at least 12 characters, or the server won't start. Choose one that can't be guessed, since wrong tries aren't limited. Changing it doesn't affect anyone who has already joined.
 - HOST=0.0.0.0 serves other machines, and PORT is 8080 by default. HOSTS lists the names that people call it by, separated by commas. The server refuses any other, apart from an address or a local name such as localhost.
