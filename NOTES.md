@@ -2,8 +2,7 @@
 
 ## Open questions about the spec
 
-- **Should the fruit still start beside the smuggler when there's an accomplice?** It does, as in the ticket's cases. The accomplice is sent nothing about its seat but their readings and the covers, but they know who the smuggler is, so they can work out that it started under one of at most five seats.
-- **Should a smuggling regular avoid naming its own accomplice as its suspect?** The ticket only says whom an accomplice regular names, so a smuggling one still draws from everyone else. A suspect doesn't affect who wins.
+- **Is a lot right for a smuggler who plays face down and hasn't chosen a slide?** The ticket's cases have only innocents. The fruit has to slide, and a form that asked where, or refused the turn, would show a neighbor who has it. So it rolls one seat by lot, as it does when they miss a turn. To steer it or name a cover, they still have to choose that face up, and can then hide the ticket and play.
 
 The owner has settled every other question, and the answers are among the rules below.
 
@@ -19,6 +18,7 @@ Who may see and do what:
 - Until the search, only the smuggler is shown where the fruit is. The accomplice is told nothing about its seat but their own readings and the covers that the smuggler chose.
 - Until the search, nobody but the smuggler and the accomplice is told who either of them is, what the cover is, or whether there is one.
 - Until the search, nobody is shown what someone else really smelled.
+- Until the search, a screen whose ticket is hidden shows nothing of its owner's role. The turn's form looks and acts the same for every role.
 - Nobody changes their name, or edits or takes back a message.
 
 The game:
@@ -30,6 +30,8 @@ The game:
 - A ride has one smuggler, who is on the bus and never changes. Every passenger, person or regular, is equally likely to be the one.
 - A ride has an accomplice just when that house rule is on, and then leaves with at least five passengers, counting regulars. The accomplice is on the bus, isn't the smuggler and never changes. Every other passenger, person or regular, is equally likely to be the one.
 - Everyone has one turn at each stop, and may announce any reading from 0 to 4. The smuggler's turn looks like anyone else's.
+- Anyone whose turn it is can take it without turning their ticket over.
+- A turn counts the same with the ticket hidden or face up: one at each stop, with the reading and the seat that were chosen.
 - The fruit slides exactly one seat at each stop, and its past is never rewritten.
 - Only the smuggler slides the fruit or names a cover. A cover is named in a turn, on a ride with an accomplice, and is for the next stop, or from stop 4 for the Depot. It never changes, and the accomplice isn't shown it until the bus gets there.
 - With "one last whiff" on, each passenger may tell theirs once, as any reading from 0 to 4, between the vote's opening and their own vote. Nobody waits for it, and it counts for nothing with the bell.
@@ -43,8 +45,8 @@ The game:
 ## Other rules
 
 - The bus has five rows of four seats, and carries 3 to 10 passengers.
-- The durian starts under the smuggler's seat or one next to it, by lot.
-- It has to slide one seat forward, back, left or right, whether or not someone sits there. The aisle isn't a step.
+- The durian starts under the smuggler's seat or one next to it, by lot, even with an accomplice.
+- It has to slide one seat forward, back, left or right, whether or not someone sits there. The aisle isn't a step. If the smuggler's turn has no slide, it rolls to one of those seats by lot, and their ticket then says which.
 - It slides at the fourth stop too, after the last readings. The host may switch on a house rule, "one last whiff", which gives everyone a fifth private reading before the vote.
 - A last whiff that's told is shown to everyone at once, in the logbook and on the bus, and the notebook uses it like any announcement. One that isn't told is shown as a dash.
 - The second house rule, "an accomplice", is off at first. With it on and under five aboard, starting is refused with "An accomplice needs at least 5 passengers."
@@ -60,7 +62,7 @@ The game:
 - One account can host 200 rides and send 1,000 messages in a day, by UTC. Canceled rides don't count, and nor do messages that a chat no longer keeps.
 - One account can try 60 codes in an hour, right or wrong. Joining a rematch isn't a try, and a restart of the server clears the count.
 - The host can add regulars, whom the app plays. One may be the smuggler or the accomplice, and each knows only what a person in their seat would. They take their turns first, tell their last whiff as the vote opens, and vote just after the first person does. On a ride that was saved at the vote before they could tell it, they don't.
-- A smuggling regular announces the true readings of an imaginary fruit, which starts under any seat, by lot, and slides one seat at each stop. They vote for a seat where that story could end, siding with a popular one, and name a suspect by lot. So they may vote for the real fruit's seat. With an accomplice, they always name the imaginary fruit's next seat as the cover, and vote for the Depot's.
+- A smuggling regular announces the true readings of an imaginary fruit, which starts under any seat, by lot, and slides one seat at each stop. They vote for a seat where that story could end, siding with a popular one, and name a suspect by lot. So they may vote for the real fruit's seat, or name their own accomplice. With an accomplice, they always name the imaginary fruit's next seat as the cover, and vote for the Depot's.
 - An accomplice regular announces the cover's smell, or the truth if there's no cover. They vote for the Depot's cover, or with none for a seat drawn by lot, and name an innocent, drawn by lot.
 - An innocent regular tells the truth. They vote for a seat that fits their own nose and all but one of the others, or all but two if there's an accomplice, and name someone whom they left out.
 - After the search, the first to press "Ride again" hosts a new ride, with the same regulars and house rules. The others are offered a place on it until it leaves.
@@ -69,7 +71,8 @@ The game:
 - Someone whom the host takes off can board again with the code.
 - Finished rides are kept for ever.
 - A ticket, with its role and readings, starts face down each time the ride's page is opened.
-- Hiding the ticket hides the partner and the cover too. It keeps a turn's reading, slide and cover, out of sight, until the turn is taken or the stop ends. The picked seat is kept too, and stays marked on the bus. None of them is stored on the device, so a reload clears them.
-- While the bus waits for someone's turn or vote and its form is out of sight, a button that leads there stays at the foot of their screen, whatever its size and whatever their role. At a stop with the ticket hidden it leads to "Take a peek", and never turns the ticket over itself.
+- With the ticket hidden, the turn's form has the readings, the next seat and "Take my turn". No reading is chosen at first, and choosing one is enough. Face up, the smuggler also has to choose a slide. Neither a turn nor a refusal turns the ticket over.
+- Hiding the ticket hides the partner and the cover too. A turn's choices are kept when the ticket is turned either way, until the turn is taken or the stop ends. The reading and the seat stay in sight. A slide or a cover that was chosen face up is kept out of sight, and counts in a turn that's taken face down. None of them is stored on the device, so a reload clears them.
+- While the bus waits for someone's turn or vote and its form is out of sight, a button that leads there stays at the foot of their screen, whatever its size and whatever their role. It leads to the form whether the ticket is hidden or not, and never turns it over.
 - An account is a name of up to 16 characters and a password. A new name can't be a regular's or "You", have two spaces in a row, or have both a Latin letter and a Cyrillic or Greek one. An older account with such a name still signs in. The app sends no mail, and has no staff.
 - The invitation word has to match exactly, apart from spaces at either end. Those don't count toward its 12 characters either, so the server won't start with a JOIN_WORD of just spaces. Without the word, nobody is told whether a name is taken. Wrong tries at it aren't limited.
