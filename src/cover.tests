@@ -46,6 +46,15 @@ test "there's no cover after a turn that the smuggler missed, but others' silenc
   })
 }
 
+test "a cover counts even if the fruit is left to roll" {
+  play(() => {
+    party = ed_and_bo()
+    party.client("Ed").send(Server.turns.take_turn(party.code, 0, 0, seat("3B"), none, seat("4C")))
+    for name in party.names[..4] { play_turn(party, name) }
+    expect cover_now(party) == "4C" and party.trail().size == 2
+  })
+}
+
 test "nobody but the smuggler may slide or name a cover, and they can still play after trying" {
   play(() => {
     (party, name) = (ed_and_bo(), each("Ann", "Bo"))
@@ -65,7 +74,8 @@ test "with no accomplice, even the smuggler can't name a cover" {
     party = Party(["Ann", "Bo", "Cy"])
     party.allow_last_whiff()
     _ = party.depart_with_smuggler("Ann")
-    turn = Server.turns.take_turn(party.code, 0, 0, seat("1A"), seat("1B"), seat("4C"))
+    slide = each(some("1B"), none).map(label => seat(label))
+    turn = Server.turns.take_turn(party.code, 0, 0, seat("1A"), slide, seat("4C"))
     expect party.host().send(turn) fails e
       and e.message == "There's no cover without an accomplice."
     expect party.trail().size == 1

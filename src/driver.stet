@@ -3,7 +3,6 @@
 import ../share/passenger { Passenger }
 import ../share/route { Stop, stop_count }
 import ./durian { Durian }
-import ./lots
 import ./regulars { Role }
 import ./ride { Ride }
 import ./ride_rules
@@ -37,9 +36,7 @@ fn catch_up(edit ride: Ride, edit durian: Durian) {
 
   // If the smuggler missed their turn, the fruit rolls by itself. Were it to stay put, the next
   // readings would show that a silent passenger has it.
-  if durian.trail.size <= ride.stage.leg() {
-    durian.slide(copy durian.smuggler_id, lots.draw(durian.seat().neighbors()))
-  }
+  if durian.trail.size <= ride.stage.leg() { durian.slide(copy durian.smuggler_id, none) }
 
   if ride.stage is :at_stop(stop) { play_regulars(edit ride, edit durian, stop) }
   if ride.stage == :voting and ride.has_last_whiff { tell_last_whiffs(edit ride, durian) }

@@ -57,12 +57,16 @@ pub fn Durian.seat(self) -> Seat { @trail[@trail.size - 1] }
 
 pub fn Durian.cover_at(self, leg: Int) -> Seat? { @covers.first_where(it => it.leg == leg)?.seat }
 
-// The secret part of a turn. A refusal tells a passenger nothing but their own role.
+// The secret part of a turn. A refusal tells a passenger nothing but their own role. If the
+// smuggler hasn't chosen a slide, the fruit rolls by lot, since a refusal would show on a face-down
+// screen.
 pub fn Durian.slide(edit self, passenger_id: Str, to: Seat?, cover: Seat? = none) {
   claim succeeds == (old self).allows_slide(passenger_id, to, cover)
   claim @smuggler_id == old @smuggler_id and @accomplice_id == old @accomplice_id
   claim if succeeds and to is some(seat) {
     @trail == old @trail + [seat]
+  } else if succeeds and passenger_id == @smuggler_id {
+    @trail == old @trail + [@seat()] and steps((old self).seat(), @seat()) == 1
   } else {
     @trail == old @trail
   }
@@ -78,7 +82,7 @@ pub fn Durian.slide(edit self, passenger_id: Str, to: Seat?, cover: Seat? = none
     return
   }
 
-  seat = to else fail calls.invalid("Choose where to slide the durian.")
+  seat = to else lots.draw(@seat().neighbors())
   if steps(@seat(), seat) != 1 {
     fail calls.invalid("The durian has to slide exactly one seat.")
   }
@@ -103,10 +107,9 @@ pub fn not_the_smuggler(slide: Seat?) -> calls.CallError {
 }
 
 pub spec fn Durian.allows_slide(self, passenger_id: Str, to: Seat?, cover: Seat?) -> Bool {
-  seat = to else return passenger_id != @smuggler_id and cover is none
-  passenger_id == @smuggler_id
-    and steps(@trail[@trail.size - 1], seat) == 1
-    and (cover is none or @accomplice_id is not none)
+  if passenger_id != @smuggler_id { return to is none and cover is none }
+  if to is some(seat) and steps(@trail[@trail.size - 1], seat) != 1 { return false }
+  cover is none or @accomplice_id is not none
 }
 
 pub fn Durian.shown_to(self, passenger: Passenger, ride: Ride) -> Secrets {

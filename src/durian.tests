@@ -17,6 +17,20 @@ test "anyone may be dealt the durian, and it starts within their reach" {
   ])
 }
 
+fn rolls_from(label: Str) -> Set<Text> {
+  Set.of(List.filled_by(200, _ => {
+    var durian = Durian { smuggler_id: "bo", trail: [seat(label)] }
+    durian.slide("bo", none)
+    durian.seat().label()
+  }))
+}
+
+test "with no slide chosen, the fruit may roll to any seat beside it, and no other" {
+  expect rolls_from("1A") == Set.of<Text>(["1B", "2A"])
+  expect rolls_from("5C") == Set.of<Text>(["4C", "5B", "5D"])
+  expect rolls_from("3B") == Set.of<Text>(["2B", "3A", "3C", "4B"])
+}
+
 test "a person and two regulars are each the smuggler as often" with scenarios {
   set_time_limit(5m)
   play(() => {

@@ -11,8 +11,9 @@ import ./party { Party }
 with scenarios
 
 // Driving on is left to the next test, since here the next stop's readings are meant to differ.
-test "nobody else can tell which way the smuggler has slid the fruit" {
+test "nobody else can tell which way the smuggler has slid the fruit, or whether they chose" {
   set_time_limit(5m)
+  is_left_to_roll = each(false, true)
   two_worlds.run(
     play,
     worlds => {
@@ -23,11 +24,12 @@ test "nobody else can tell which way the smuggler has slid the fruit" {
       (smuggler, own_seat) = (party.client(name), party.view(name).me.seat)
       innocents = party.innocents().map(it => party.client(it))
       ways = party.trail()[0].neighbors()
+      other_way = if is_left_to_roll { none } else { some(ways[1]) }
       _ = worlds.secretly_either(
         owner: smuggler,
         outsiders: with_strangers(innocents),
         () => smuggler.post_call(Server.turns.take_turn(party.code, 0, 2, own_seat, ways[0])),
-        () => smuggler.post_call(Server.turns.take_turn(party.code, 0, 2, own_seat, ways[1])),
+        () => smuggler.post_call(Server.turns.take_turn(party.code, 0, 2, own_seat, other_way)),
       )
 
       party.take_turn(party.innocents()[0])

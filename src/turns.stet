@@ -13,7 +13,7 @@ import ./ride_rules
 import ./state { State }
 
 // Everyone makes this same call, and the others see only `announced` and `seat`. Only the smuggler
-// passes a `slide` or a `cover`. `stop` is the one that their screen showed, so that a late turn
+// may pass a `slide` or a `cover`. `stop` is the one that their screen showed, so that a late turn
 // can't land on the next.
 export mutation take_turn(
   user: User,

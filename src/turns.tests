@@ -40,14 +40,11 @@ test "nobody's reading changes when the smuggler takes their turn" {
   })
 }
 
-test "the smuggler has to slide the fruit one seat, and nobody else can" {
+test "the smuggler can only slide the fruit one seat, and nobody else can" {
   play(() => {
     party = on_the_road()
     (smuggler, innocent) = (party.client(party.smuggler()), party.client(party.innocents()[0]))
     fruit = party.trail()[0]
-    expect smuggler.send(Server.turns.take_turn(party.code, 0, 0, seat("3B"), none)) fails e
-      and e.message == "Choose where to slide the durian."
-
     for target in all_seats {
       turn = Server.turns.take_turn(party.code, 0, 0, seat("3B"), target)
       expect innocent.send(turn) fails e and e.message == "Only the smuggler can slide the durian."
@@ -57,6 +54,28 @@ test "the smuggler has to slide the fruit one seat, and nobody else can" {
     }
 
     expect party.view("Ann").passengers.all(it => it.turns.is_empty())
+  })
+}
+
+test "if the smuggler's turn has no slide, the fruit rolls one seat, once, wherever they play" {
+  play(() => {
+    party = Party(["Ann", "Bo", "Cy"])
+    _ = party.depart_with_smuggler("Ann")
+    for stop, next_seat in ["2B", "4C", "3A", "5A"] {
+      order = if stop % 2 == 0 { ["Ann", "Bo", "Cy"] } else { ["Cy", "Bo", "Ann"] }
+      turn = Server.turns.take_turn(party.code, stop, stop + 1, seat(next_seat), none)
+      for name in order {
+        if name == "Ann" { party.host().send(turn) } else { party.take_turn(name) }
+      }
+
+      expect party.host().send(turn) fails e and e.message == "The bus isn't at that stop now."
+      trail = party.trail().map(it => it.label())
+      expect trail.size == stop + 2 and smell_between(trail[stop], trail[stop + 1]) == 3
+    }
+
+    ann = party.view("Bo").passengers[0]
+    expect ann.turns.map(it => "{it.announced else -1} {it.seat.label()}")
+      == ["1 1A", "2 2B", "3 4C", "4 3A"]
   })
 }
 
@@ -113,7 +132,9 @@ test "the smuggler's turn counts once, even if it's sent again after the server 
   play(() => {
     party = on_the_road()
     name = party.smuggler()
-    (same_call, turn) = (party.client(name).with_header("idempotency-key", "k1"), party.turn(name))
+    same_call = party.client(name).with_header("idempotency-key", "k1")
+    with_no_slide = Server.turns.take_turn(party.code, 0, 0, seat("3B"), none)
+    turn = if each(false, true) { with_no_slide } else { party.turn(name) }
     same_call.send(turn)
     before = party.view(name)
     kill()
