@@ -35,9 +35,13 @@ test "the smuggler names a cover, which a hidden ticket keeps, and both see at t
     expect smells(bo) == ["1", "3"] and smells(ed) == ["2", "2"] and ed.value("Cover") == ""
     expect not ann.screen().lower_ascii().contains("cover")
 
-    // With their tickets hidden, all three screens have the same words below the top bar.
+    // With their tickets hidden, all three screens have the same words below the top bar, apart
+    // from the seat that each can stay in.
     for tab in [ann, bo, ed] { tab.click("Hide") }
-    for tab in [bo, ed] { expect tab.texts(css("main")) == ann.texts(css("main")) }
+    for (tab, own_seat) in [(bo, "4D"), (ed, "3B")] {
+      expect tab.texts(css("main"))
+        == ann.texts(css("main")).map(it => it.replace("Stay in 2A", "Stay in {own_seat}"))
+    }
   })
 }
 

@@ -3,6 +3,7 @@ import server/scenarios { becomes_true }
 import ../share/bus { seat }
 import ./accomplice { ed_and_bo, play_stop, play_turn }
 import ./bell
+import ./face_down_page { cy_smuggles, is_hidden }
 import ./main { play }
 import ./party { Party }
 
@@ -23,7 +24,7 @@ fn is_on_screen(tab: BrowserTab, target: Str) -> Bool {
   box.y >= 0.0 and box.y + box.height <= 800.0
 }
 
-test "one button leads every role to their ticket and then their turn, and goes once it's taken" {
+test "one button leads every role to their turn, hidden or face up, and goes once it's taken" {
   set_time_limit(2m)
   play(() => {
     party = ed_and_bo()
@@ -32,22 +33,38 @@ test "one button leads every role to their ticket and then their turn, and goes 
       tab = on_a_phone(party, name)
       expect is_on_screen(tab, "Go to your turn") and tab.bounding_box(shortcut) == spot
 
-      tab.scroll_by(css(".bus"), 0.0, 2000.0)
-      expect becomes_true(2s, () => not is_on_screen(tab, "Take a peek"))
-      tab.click(shortcut)
-      expect is_on_screen(tab, "Take a peek") and tab.is_focused("Take a peek")
+      for is_peeking in [false, true] {
+        if is_peeking { tab.click("Take a peek") }
+        expect not is_on_screen(tab, "Announce 0") and tab.bounding_box(shortcut) == spot
+        tab.click("Go to your turn")
+        expect becomes_true(2s, () => not tab.is_visible(shortcut))
+        expect is_on_screen(tab, "Announce 0") and is_on_screen(tab, "Take my turn")
+        expect tab.is_visible(css(".role")) == is_peeking
 
-      tab.click("Take a peek")
-      expect not is_on_screen(tab, "Announce 0") and tab.bounding_box(shortcut) == spot
-      tab.click("Go to your turn")
-      expect becomes_true(2s, () => not tab.is_visible(shortcut))
-      expect is_on_screen(tab, "Announce 0") and is_on_screen(tab, "Take my turn")
+        tab.scroll_by(css("#turn"), 0.0, -2000.0)
+        expect becomes_true(2s, () => is_on_screen(tab, shortcut))
+      }
 
-      tab.scroll_by(css("#turn"), 0.0, -2000.0)
-      expect becomes_true(2s, () => is_on_screen(tab, shortcut))
       play_turn(party, name)
       expect becomes_true(2s, () => not tab.is_visible(shortcut))
     }
+  })
+}
+
+test "someone on a phone is led to the form, and plays there without a peek" {
+  play(() => {
+    party = cy_smuggles()
+    tab = on_a_phone(party, "Bo")
+    tab.click("Go to your turn")
+    expect becomes_true(2s, () => not tab.is_visible(shortcut))
+    expect is_on_screen(tab, "Announce 0") and is_on_screen(tab, "Take my turn") and is_hidden(tab)
+
+    tab.scroll_by(css("#turn"), 0.0, -2000.0)
+    expect becomes_true(2s, () => is_on_screen(tab, shortcut))
+    for target in ["Go to your turn", "Announce 0", "Take my turn"] { tab.click(target) }
+    tab.scroll_by(css(".logbook"), 0.0, -2000.0)
+    scenarios.wait(2s)
+    expect tab.is_visible("Waiting for Ann, Cy") and not tab.is_visible(shortcut) and is_hidden(tab)
   })
 }
 
@@ -75,7 +92,8 @@ test "at the vote it leads to the form, and stays until the vote is cast, clear 
 
 test "a wide screen that shows the form has no such button" {
   play(() => {
-    tab = ed_and_bo().peek("Ann")
+    party = ed_and_bo()
+    tab = if each(false, true) { party.peek("Ann") } else { party.open("Ann") }
     expect becomes_true(2s, () => is_on_screen(tab, "Announce 0") and not tab.is_visible(shortcut))
   })
 }

@@ -68,7 +68,7 @@ fn with_ann_to_smuggle() -> Party {
 
 const chosen = css(".controls [aria-pressed=true]")
 
-test "hiding the ticket keeps the turn's choices, out of sight, until the turn is taken" {
+test "hiding the ticket keeps the turn's choices, with the slide out of sight, until the turn is taken" {
   play(() => {
     party = with_ann_to_smuggle()
     tab = party.peek("Ann")
@@ -76,7 +76,8 @@ test "hiding the ticket keeps the turn's choices, out of sight, until the turn i
     tab.type("Next seat", "4A")
     tab.click("Slide to 2C")
     tab.click("Hide")
-    expect tab.count(css(".fruit, .slide, .reading")) == 0
+    expect tab.count(css(".fruit, .slide")) == 0
+    expect tab.texts(chosen) == ["3"] and tab.value("Next seat") == "4A"
     expect not tab.has_text(css(".controls"), "2C") and tab.name_of(seat_button("2C")) == "2C"
 
     tab.click("Take a peek")

@@ -3,7 +3,3 @@
 .whiff :global(.smell) { font-size: 1.9rem; box-shadow: 0 0 0 3px var(--card) }
 .whiff strong { display: block; font: 700 1.2rem var(--font-heading) }
 .earlier { display: flex; flex-wrap: wrap; align-items: center; gap: 0.25rem 0.75rem; font-size: 0.8rem }
-
-/* The button at the foot of the screen leads here, and a tap on that wouldn't show the focus. */
-#peek { scroll-margin-top: 12rem }
-#peek:focus { outline: 3px solid var(--foreground); outline-offset: 2px }

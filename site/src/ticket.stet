@@ -23,7 +23,7 @@ pub view Ticket(ride: RideView, edit is_peeking: Bool) {
     } else {
       <div class="row">
         <p>"Make sure that nobody can see your screen."</p>
-        <button id="peek" class="primary end" on.click={@is_peeking = true}>
+        <button class="primary end" on.click={@is_peeking = true}>
           <Icon name={icons.eye}/>"Take a peek"
         </button>
       </div>

@@ -1,5 +1,5 @@
 // A ride once it has left. Its screen starts this over at each stage, which clears any choices.
-import ../../share/bus { Reading, Seat, all_seats }
+import ../../share/bus { Seat, all_seats }
 import ../../share/passenger { free_seats }
 import ../../src/rides { RideView }
 import ./bus_scene { BusScene }
@@ -13,10 +13,7 @@ import ./waiting { BellNotice, Waiting }
 import ./whiff_form { WhiffForm }
 
 pub view Trip(ride: RideView, edit is_peeking: Bool, edit believed: Set<Text>) {
-  var announced: Reading? = none
   var picked: Seat? = none
-  var slide: Seat? = none
-  var cover: Seat? = none
 
   if ride.stage is :over(searched) {
     <Verdict ride={ride} searched={searched}/>
@@ -37,24 +34,12 @@ pub view Trip(ride: RideView, edit is_peeking: Bool, edit believed: Set<Text>) {
       _ if not ride.me.is_awaited(ride.stage) => <Waiting ride={ride}/>
       :voting => {
         if ride.has_last_whiff and ride.me.may_tell() { <WhiffForm code={ride.code}/> }
-        <TurnArea label="Go to your vote" needs_peek={false}>
+        <TurnArea label="Go to your vote">
           <VoteForm ride={ride} picked={edit @picked}/>
         </TurnArea>
       }
-      :at_stop(stop) => <TurnArea label="Go to your turn" needs_peek={not @is_peeking}>
-        // This form would show a neighbor who the smuggler is, so it's hidden with the ticket.
-        if @is_peeking {
-          <TurnForm
-            ride={ride}
-            stop={stop}
-            announced={edit @announced}
-            picked={edit @picked}
-            slide={edit @slide}
-            cover={edit @cover}
-          />
-        } else {
-          <p class="card"><strong>"It's your turn."</strong> " Peek at your ticket to take it."</p>
-        }
+      :at_stop(stop) => <TurnArea label="Go to your turn">
+        <TurnForm ride={ride} stop={stop} is_peeking={@is_peeking} picked={edit @picked}/>
       </TurnArea>
     }
     <Logbook ride={ride}/>

@@ -3,8 +3,7 @@
 import browser
 import icons { Icon }
 
-// With `needs_peek`, there's no form until the ticket is turned over, so the button leads there.
-pub view TurnArea(label: Str, needs_peek: Bool, children: view()) {
+pub view TurnArea(label: Str, children: view()) {
   var is_in_sight = false
 
   fn watch(element: HTMLElement) {
@@ -16,13 +15,12 @@ pub view TurnArea(label: Str, needs_peek: Bool, children: view()) {
   }
 
   fn lead_the_way() {
-    target = if needs_peek { "peek" } else { "turn" }
-    Window.scroll_into_view(target)
-    Window.focus(target)
+    Window.scroll_into_view("turn")
+    Window.focus("turn")
   }
 
   <div id="turn" class="stack" tabindex="-1" on.mount={watch(element)}>children()</div>
-  if needs_peek or not @is_in_sight {
+  if not @is_in_sight {
     <button class="primary to-turn" on.click={lead_the_way()}>
       <Icon name={icons.hand}/>{label}
     </button>

@@ -1,4 +1,5 @@
-// A turn at a stop. It's the same form for everyone, with more choices for the smuggler.
+// A turn at a stop. It's the same form for everyone, with more choices for the smuggler while their
+// ticket is face up.
 import ../../share/bus { Reading, Seat, all_seats }
 import ../../share/passenger { free_seats }
 import ../../share/route { Stop }
@@ -8,17 +9,15 @@ import ./route_sign { describe_leg }
 import ./seat_select { SeatSelect }
 import ./smell { SmellChip }
 
-// The caller keeps the choices, since this form goes whenever the ticket is hidden. `picked` is the
-// seat to move to, which can also be chosen on the diagram.
-pub view TurnForm(
-  ride: RideView,
-  stop: Stop,
-  edit announced: Reading?,
-  edit picked: Seat?,
-  edit slide: Seat?,
-  edit cover: Seat?,
-) {
-  live fruit = ride.secrets.durian?.trail.last()
+// `picked` is the seat to move to, which can also be chosen on the diagram.
+pub view TurnForm(ride: RideView, stop: Stop, is_peeking: Bool, edit picked: Seat?) {
+  var announced: Reading? = none
+  var slide: Seat? = none
+  var cover: Seat? = none
+
+  // A neighbor may be watching a face-down form, so it mustn't ask for a slide or wait for one. It
+  // still sends any slide or cover that was chosen face up.
+  live fruit = if is_peeking { ride.secrets.durian?.trail.last() } else { none }
   live is_ready = @announced is not none and (@fruit is none or @slide is not none)
 
   <form
