@@ -1,11 +1,13 @@
 // Taking a turn with the ticket hidden.
 import test_tabs { BrowserTab, css }
 import server/scenarios { becomes_true }
-import ../share/bus { seat }
+import ../share/bus { Reading, seat }
+import ./accomplice { ed_and_bo, five_aboard }
 import ./bell
 import ./logbook_page { logbook_column }
+import ./boarding
 import ./main { play }
-import ./party { Party, seat_button }
+import ./party { Party, seat_button, smell_between }
 
 with scenarios, test_tabs
 
@@ -97,5 +99,131 @@ test "a reload clears the choices, and a face-down turn still answers the bell" 
 
     for label in ["Announce 0", "Take my turn"] { ann.click(label) }
     expect ann.is_visible("Stop 2 of 4") and logbook_column(ann, 2)[0] == "0 1A" and is_hidden(ann)
+  })
+}
+
+// ## The smuggler
+
+test "a smuggler who never peeks plays every stop, and can then see where the fruit has rolled" {
+  play(() => {
+    party = cy_smuggles()
+    cy = party.open("Cy")
+    for stop in 0..4 {
+      for name in ["Ann", "Bo"] { party.take_turn(name) }
+      for label in ["Announce {stop + 1}", "Take my turn"] { cy.click(label) }
+      expect is_hidden(cy)
+    }
+
+    trail = party.trail().map(it => it.label())
+    expect cy.is_visible("Time to vote") and trail.size == 5
+    for stop in 0..4 {
+      expect logbook_column(cy, stop + 2)[2] == "{stop + 1} 1D"
+      expect smell_between(trail[stop], trail[stop + 1]) == 3
+    }
+
+    cy.click("Take a peek")
+    expect cy.has_text(css(".role"), "It's under {trail[4]}.")
+  })
+}
+
+// What a neighbor can see at each step of a face-down turn, including a refusal.
+fn watch_turn(party: Party, tab: BrowserTab) -> List<Text> {
+  var seen = List<Text>()
+  steps = ["Announce 1", seat_button("1A"), "Take my turn", seat_button("1B"), "Take my turn"]
+  for i, target in steps {
+    if i == 2 { party.take_turn("Ann", move_to: "1A") }
+    scenarios.wait(2s)
+    seen.push("{tab.is_disabled("Take my turn")} {tab.bounding_box(css("#turn")).height}")
+    tab.click(target)
+    seen.append(tab.texts(css("main")))
+  }
+
+  expect party.view("Ed").me.seat == seat("1B")
+  seen
+}
+
+test "a neighbor sees the same turn whether Ed is innocent, the accomplice or the smuggler" {
+  set_time_limit(2m)
+  play(() => {
+    friends = five_aboard()
+    roles = [("1C", "4D"), ("1C", "3B"), ("3B", "4D"), ("3B", "4D")]
+    var watched = List<List<Text>>()
+    for i, (smuggler, accomplice) in roles {
+      party = friends.on_another_bus()
+      for it in friends.view("Ann").passengers {
+        party.host().send(Server.boarding.assign_seat(party.code, it.id, it.seat))
+      }
+
+      party.allow_accomplice()
+      _ = party.depart_with_plot(smuggler, smuggler, accomplice)
+      tab = party.peek("Ed")
+      if i == 3 {
+        tab.click("Slide to 2B")
+        tab.type("Cover", "4C")
+      }
+
+      tab.click("Hide")
+      watched.push(watch_turn(party, tab))
+      tab.close()
+    }
+
+    for seen in watched { expect seen == watched[0] }
+  })
+}
+
+test "a slide and a cover that were chosen face up count in a turn that's taken face down" {
+  play(() => {
+    party = ed_and_bo()
+    (ed, has_slide) = (party.peek("Ed"), each(true, false))
+    if has_slide { ed.click("Slide to 3D") }
+    ed.type("Cover", "4C")
+    Random.below.answer_next(0)  // A lot would take the fruit to 2C.
+    for label in ["Hide", "Announce 0", "Take my turn", "Take a peek"] { ed.click(label) }
+    expect ed.has_text(css(".role"), "It will slide to {if has_slide { "3D" } else { "2C" }}")
+    expect ed.has_text(css(".cover"), "You've named 4C for stop 2.")
+  })
+}
+
+type Step = announce(Reading) | move(is_forward: Bool) | slide | turn_over
+type Steps = List<Step> where it.size <= 6
+
+test "the smuggler's turn counts as chosen, however the ticket was turned" (steps: Steps) {
+  set_time_limit(2m)
+  play(() => {
+    party = ed_and_bo()
+    ed = party.open("Ed")
+    ed.click("Announce 4")
+    var is_face_up = false, reading = 4, next_seat = "3B", has_slide = false
+    for step in steps {
+      match step {
+        :announce(number) => {
+          ed.click("Announce {number}")
+          reading = number
+        }
+        :move(is_forward) => {
+          next_seat = if is_forward { "1A" } else { "5D" }
+          ed.type("Next seat", next_seat)
+        }
+        :slide => if is_face_up {
+          ed.click("Slide to 3D")
+          has_slide = true
+        }
+        :turn_over => {
+          ed.click(if is_face_up { "Hide" } else { "Take a peek" })
+          is_face_up = not is_face_up
+        }
+      }
+    }
+
+    // Only the face-up form waits for a slide.
+    must_hide = is_face_up and not has_slide
+    expect ed.is_disabled("Take my turn") == must_hide
+    if must_hide { ed.click("Hide") }
+    ed.click("Take my turn")
+
+    (me, trail) = (party.view("Ed").me, party.trail().map(it => it.label()))
+    expect me.turns.map(it => it.announced) == [reading] and me.seat.label() == next_seat
+    expect trail.size == 2 and smell_between("3C", trail[1]) == 3
+    if has_slide { expect trail[1] == "3D" }
   })
 }
