@@ -45,6 +45,10 @@ test "the rules can be read from any screen" {
       expect ann.is_visible(rule)
     }
 
+    for words in ["take your turn with your ticket face down", "it rolls one seat by lot"] {
+      expect ann.has_text(css("dialog"), words)
+    }
+
     expect ann.bounding_box(css("dialog h2")).y > 0.0
     expect ann.texts(css(".example .smell")).join("") == "23213432232112100100"
     ann.resize(390, 800)

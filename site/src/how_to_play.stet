@@ -16,8 +16,12 @@ pub view HowToPlay() {
         "You learn in private how strong the smell is. Announce any number you like, and change seats if you want. If your turn is out of sight, a button leads you to it."
       </li>
       <li>
+        <strong>"Peek, hide, then play."</strong>
+        "You can take your turn with your ticket face down, even without a peek. That form is the same for everyone, and your choices are kept when you turn the ticket over."
+      </li>
+      <li>
         <strong>"The fruit keeps moving."</strong>
-        "As the bus leaves each stop, even the last, the smuggler slides it one seat forward, back, left or right."
+        "As the bus leaves each stop, even the last, the smuggler slides it one seat forward, back, left or right. They choose the way with their ticket face up. If they play face down without choosing, it rolls one seat by lot."
       </li>
       <li>
         <strong>"After four stops, vote."</strong>
@@ -42,7 +46,7 @@ view HouseRules() {
     </p>
     <p>
       <strong>"Their cover story."</strong>
-      "With each turn, the smuggler may name any seat as the cover for the next stop, or for the Depot. Once the bus is there, just those two are shown it, and what they'd smell if the fruit were there, so that their lies agree."
+      "With each turn, the smuggler may name any seat as the cover for the next stop, or for the Depot. They choose it face up too. Once the bus is there, just those two are shown it, and what they'd smell if the fruit were there, so that their lies agree."
     </p>
     <p>
       <strong>"Regulars, and the reckoning."</strong>
