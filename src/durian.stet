@@ -71,6 +71,12 @@ pub fn Durian.slide(edit self, passenger_id: Str, to: Seat?, cover: Seat? = none
     @trail == old @trail
   }
 
+  claim if succeeds and passenger_id == @smuggler_id and to is none {
+    lots.draw<Seat>.calls.size == 1 and any lots.draw<Seat>(choices) returned drawn {
+      drawn == @seat() and choices == (old self).seat().neighbors()
+    }
+  }
+
   claim if succeeds and cover is some(seat) {
     @covers == old @covers + [Cover { leg: old @trail.size, seat }]
   } else {

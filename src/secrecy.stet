@@ -154,6 +154,8 @@ pub fn smugglers_turn_hides(
 }
 
 // Someone who hasn't got the fruit can't probe for it, even by trying to slide it or name a cover.
+// And a turn with neither is refused in the same way for the smuggler, so a neighbor learns
+// nothing.
 pub fn turns_refusal_hides(
   edit db: State,
   user: User,
@@ -167,9 +169,8 @@ pub fn turns_refusal_hides(
 ) -> ProofOnly<Bool> fails nothing {
   claim result
 
-  if user.id == pair.one.smuggler_id or user.id == pair.other.smuggler_id {
-    return proof_only(true)
-  }
+  may_have_it = user.id == pair.one.smuggler_id or user.id == pair.other.smuggler_id
+  if may_have_it and (slide is not none or cover is not none) { return proof_only(true) }
 
   db.hide_durian(pair.code, pair.one)
   first = tried(db, it => turns.take_turn(user, edit it, code, stop, announced, seat, slide, cover))

@@ -37,6 +37,11 @@ export mutation take_turn(
       and was.allows_turn(place, stop, seat)
       and fruit.allows_slide(user.id, slide, cover))
 
+  // Nobody needs a peek, since a reading and a seat are enough, whatever their role.
+  claim if slide is none and cover is none and stored is some(was) and own_place is some(place) {
+    succeeds == was.allows_turn(place, stop, seat)
+  }
+
   claim if succeeds and stored is some(was) and own_place is some(place) {
     db.rides.row(code) is some(now) and shows_turn(was, now, place, stop, announced, seat)
   }
