@@ -2,7 +2,7 @@
 
 A secret-role game for 3 to 10 passengers, each on their own screen. One of them has smuggled a durian onto the bus. At each of four stops, everyone privately smells how near it is, announces any reading they like and may change seats, while the smuggler slides the fruit one seat along. Then they vote on one seat to search, and the smuggler wins if it's bare.
 
-A host shares a code and seats their friends, and can fill spare places with regulars, whom the app plays. There's a chat, a private notebook that lights the seats which fit the people you believe, and a bell for going on without someone who has wandered off. After the search, the fruit's trail and every lie are shown. NOTES.md has the exact rules.
+A host shares a code and seats their friends, and can fill spare places with regulars, whom the app plays. There's a chat, a private notebook that lights the seats which fit the people you believe, and a bell for going on without someone who has wandered off. A turn can be taken with the ticket face down, on a form that's the same for every role, and if the smuggler hasn't chosen a slide, the fruit rolls by lot. After the search, the fruit's trail and every lie are shown. NOTES.md has the exact rules.
 
 There are two house rules, which are best together. "One last whiff" gives everyone a fifth reading before the vote, which they may tell the others. "An accomplice", for five or more, gives the smuggler a secret partner, and lets the smuggler name a cover: a seat where they can both pretend that the fruit is.
 
@@ -42,8 +42,8 @@ src/secrecy.stet makes each call with any two durians, which may differ in smugg
 
 - A ride's screen, the list of rides, the standings, the chat and the bell tell an innocent passenger nothing about the fruit, the smuggler, the accomplice or the covers but their own readings, and tell a stranger nothing about them at all. That includes their refusals.
 - They tell the accomplice nothing but their own readings, who the two of them are, and the cover for where the bus is now.
-- The smuggler's turn leaves the same rides, chat and names as it would if they were innocent, whichever way they slide the fruit and whatever cover they name. The deal, a vote and driving on leave the same ones too, whoever has it and whoever helps them.
-- Whether one of those four calls is refused, and why, doesn't depend on the durian, except for the smuggler's own turn.
+- The smuggler's turn leaves the same rides, chat and names as it would if they were innocent, whether they slide the fruit or leave it to roll, whichever way it goes and whatever cover they name. The deal, a vote and driving on leave the same ones too, whoever has it and whoever helps them.
+- Whether one of those four calls is refused, and why, doesn't depend on the durian, except for a turn in which the smuggler sends a slide or a cover.
 - No regular is given the durian when they choose what to announce, where to sit, what cover to name or how to vote, and one who is the smuggler isn't given their readings either. That their choices are then saved as they made them is only tested.
 
 The compiler checks that no other export, such as telling a last whiff, can look at a saved durian, and that these do so only through five listed functions.
@@ -58,7 +58,8 @@ These proofs don't cover timing, what players choose to say, or what they can wo
 ### The game
 
 - The smuggler is drawn by one random number from everyone aboard, person or regular, each with the same chance. Any accomplice is drawn in the same way from all of the others.
-- A turn is accepted just when it's that passenger's, their seat is their own or free, they slide the fruit one seat if they have it and not otherwise, and they name no cover unless they have both the fruit and an accomplice. So nobody is refused for what they announce. A person's turn is saved with the reading and the seat that they sent.
+- A turn is accepted just when it's that passenger's, their seat is their own or free, any slide is the smuggler's and of one seat, and they name no cover unless they have both the fruit and an accomplice. So nobody is refused for what they announce, and a reading and a seat are enough, whatever their role. A person's turn is saved with the reading and the seat that they sent. The server isn't told which way up a ticket is. That the face-down form sends what was chosen, and looks the same for every role, is only tested.
+- Given the smuggler and no slide, the code that slides the fruit draws one of the seats beside it, each with the same chance. That a turn hands it the slide that was sent is only tested.
 - A last whiff is accepted just when that house rule is on, the vote is open, and that passenger has neither told one nor voted. It's saved as it was sent, and changes nothing else about the ride.
 - A vote is accepted just when the vote is open, it's that passenger's first, and any suspect is someone else on the bus. It's saved as it was sent, and brings on the search just when nobody is left to vote.
 - Whether the last vote or the bell brings on the search, the seat is drawn by one random number from those with the most votes, each with the same chance, wherever the fruit is.
@@ -80,6 +81,7 @@ Everything else, including the whole page, where the fruit starts, what the regu
 
 - src/state.tests breaks each rule on purpose, since a rule that allows too much is proved too.
 - src/secrecy.tests plays scenes in two worlds, with different smugglers, accomplices, slides or covers, and compares every byte that any route sends the others. Those buses have no regulars.
+- src/face_down_page.tests has one passenger take the same face-down turn in each role, and compares the screen's words and the form's height at each step, including a refusal.
 - src/driver.tests plays a smuggling regular along two drawn trails with the same luck, and compares her covers and all that she does in public.
 - Scenes of 180 rides each count who smuggles, who is the accomplice, and which of three tied seats is searched.
 - src/access.tests has one group of friends try every route on another's rides, and searches for a request that panics. It can't recognize a leak of the bell's bare number, so a scene has a stranger ask for that.

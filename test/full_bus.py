@@ -12,6 +12,7 @@ from contextlib import contextmanager
 
 URL = os.environ["URL"].rstrip("/")
 COVER = {"row": 4, "column": 0}
+ROLLING_STOP = 1  # Here the smuggler sends no slide, as they may with their ticket face down.
 
 
 def new_browser():
@@ -57,7 +58,9 @@ class Player:
         if secrets.get("durian"):
             fruit = secrets["durian"]["trail"][stop]
             slide = {**fruit, "row": abs(fruit["row"] - 1)}
-        turn = {"announced": secrets["readings"][stop], "seat": view["me"]["seat"], "slide": slide}
+        turn = {"announced": secrets["readings"][stop], "seat": view["me"]["seat"]}
+        if stop != ROLLING_STOP:
+            turn["slide"] = slide
         self.call("turns/take_turn", code=code, stop=stop, cover=slide and COVER, **turn)
         return slide
 
