@@ -14,9 +14,9 @@ It needs no settings on your own machine. To try it alone, make an account, host
 
 ## What's proved
 
-Every proof trusts Stet's store, sign-in and random numbers, and says nothing of a call that panics.
+Every proof trusts Stet's store, sign-in and random numbers, and says nothing of a call that panics, meaning that it stops on an internal error. Apart from the notebook's arithmetic, the proofs are about the server. What the page sends and shows is only tested, including that the face-down form sends what was chosen and looks the same for every role.
 
-### For every mutation
+### For every change that's saved
 
 `State.rules` in src/state.stet is proved for each change, and is also checked at each save. It doesn't vouch for rows that another release saved.
 
@@ -34,42 +34,44 @@ Every proof trusts Stet's store, sign-in and random numbers, and says nothing of
 - An accomplice is dealt just when that house rule is on. They're on the bus, aren't the smuggler, and never change.
 - A cover is added only on a ride with an accomplice, together with the slide to the stop that it's for, and never changes. If the smuggler is a person, only their own call can add one.
 - Nobody sets another person's name, or sends a message from their account. A name never changes, and a message stays as it was sent until 200 more have come or its ride is canceled.
-- No account has more than 200 saved rides or 1,000 saved messages from one day.
+- No account has more than 200 saved rides that it hosted on one day. Nor does it have more than 1,000 saved messages from one day, by the server's count. That this count misses none is only tested.
 
 ### Secrecy
 
-src/secrecy.stet makes each call with any two durians, which may differ in smuggler, accomplice, trail and covers. Until the search:
+A ride's secret, which the code calls its durian, is who the smuggler and the accomplice are, the fruit's trail and the covers. The proofs in src/secrecy.stet compare the same call under any two secrets. Until the search:
 
 - A ride's screen, the list of rides, the standings, the chat and the bell tell an innocent passenger nothing about the fruit, the smuggler, the accomplice or the covers but their own readings, and tell a stranger nothing about them at all. That includes their refusals.
 - They tell the accomplice nothing but their own readings, who the two of them are, and the cover for where the bus is now.
-- The smuggler's turn leaves the same rides, chat and names as it would if they were innocent, whether they slide the fruit or leave it to roll, whichever way it goes and whatever cover they name. The deal, a vote and driving on leave the same ones too, whoever has it and whoever helps them.
-- Whether one of those four calls is refused, and why, doesn't depend on the durian, except for a turn in which the smuggler sends a slide or a cover.
-- No regular is given the durian when they choose what to announce, where to sit, what cover to name or how to vote, and one who is the smuggler isn't given their readings either. That their choices are then saved as they made them is only tested.
+- The smuggler's turn changes the public record (the rides, chat and names) just as an innocent's would, whatever slide or cover they choose, or if they choose none. What the deal, a vote or going on after the bell puts in that record doesn't depend on the secret either.
+- Whether one of those four calls is refused, and why, doesn't depend on the secret, except for a turn in which the smuggler sends a slide or a cover.
 
-The compiler checks that no other export, such as telling a last whiff, can look at a saved durian, and that these do so only through five listed functions.
+The compiler checks that no other call, such as telling a last whiff, can look at a saved secret, and that these do so only through five listed functions.
 
-These proofs don't cover timing, what players choose to say, or what they can work out from the rules. They also leave out a regular's own turn, last whiff or vote, which may depend on their role, as a person's does.
+These proofs don't cover timing, what players choose to say, or what they can work out from the rules.
+
+They also leave out a regular's own turn, last whiff or vote, which may depend on their role, as a person's does. It's proved that a regular plays as the smuggler just when they are the smuggler. That regulars know no more than a person in their seat would, and that a smuggling one's public play never draws on where the fruit is, is only tested.
 
 ### Joining
 
-- No account is made unless the word that was sent has passed the check, and that passes just the invitation word, apart from spaces at either end, or anything if there's none. Reading the word from JOIN_WORD is only tested.
+- While an invitation word is set, no account is made without it. It has to match exactly, apart from spaces at either end. With none set, nobody is refused over the word. Reading the word from JOIN_WORD is only tested.
 - The compiler checks that only src/invitation.stet can read the word's text. That it's never sent, logged or saved is only tested.
 
 ### The game
 
 - The smuggler is drawn by one random number from everyone aboard, person or regular, each with the same chance. Any accomplice is drawn in the same way from all of the others.
-- A turn is accepted just when it's that passenger's, their seat is their own or free, any slide is the smuggler's and of one seat, and they name no cover unless they have both the fruit and an accomplice. So nobody is refused for what they announce, and a reading and a seat are enough, whatever their role. A person's turn is saved with the reading and the seat that they sent. The server isn't told which way up a ticket is. That the face-down form sends what was chosen, and looks the same for every role, is only tested.
-- Given the smuggler and no slide, the code that slides the fruit draws one of the seats beside it, each with the same chance. That a turn hands it the slide that was sent is only tested.
+- A turn is accepted just when it's that passenger's, their seat is their own or free, any slide is the smuggler's and of one seat, and any cover is from a smuggler who has an accomplice. So nobody is refused for what they announce, and a reading and a seat are enough, whatever their role.
+- A person's turn is saved with the reading and the seat that they sent. The server isn't told which way up their ticket is.
+- The code that moves the fruit follows the slide that it's given, or with none draws a seat beside the fruit by a fair lot. That it's given the smuggler's own choice, and that no seat beside the fruit is left out of the lot, is only tested.
 - A last whiff is accepted just when that house rule is on, the vote is open, and that passenger has neither told one nor voted. It's saved as it was sent, and changes nothing else about the ride.
 - A vote is accepted just when the vote is open, it's that passenger's first, and any suspect is someone else on the bus. It's saved as it was sent, and brings on the search just when nobody is left to vote.
 - Whether the last vote or the bell brings on the search, the seat is drawn by one random number from those with the most votes, each with the same chance, wherever the fruit is.
-- A ride's screen, chat and countdown are sent to everyone on that bus, and refused to anyone else.
+- A request for a ride's screen, chat or countdown is answered for everyone on that bus, and refused to anyone else. That the screen has the others' turns and votes as they were saved, and that the chat has only that bus's messages, is only tested.
 - "Ride again" only puts someone on a bus whose host was on the finished ride.
-- A regular's play never gets a person's call refused.
+- The regulars play as part of a person's action, such as the last turn at a stop, and their play never gets that action refused.
 - A true reading is four minus the row and column steps to the fruit, and never below zero. A passenger's screen is sent one for each stop so far, from where they and the fruit were at that stop, and a fifth only by the house rule.
 - The smuggler's and the accomplice's screens are sent who they both are, and the saved cover for where the bus is. That the cover which the smuggler sent is the one that's saved is only tested.
 - A ride's screen is sent a win for the smuggler and the accomplice just when the searched seat is bare, and otherwise for everyone else. That the list of rides and the standings agree is only tested.
-- Given only true readings, the notebook's arithmetic never rules out the fruit's seat. Collecting those readings is only tested.
+- Given only true readings, the notebook's arithmetic never rules out the fruit's seat. Collecting those readings, and ruling out the seats that don't fit, is only tested.
 
 ## What's only checked at run time
 
