@@ -46,3 +46,33 @@ In a scratch copy I made five mistakes at once, and all 124 claims were still pr
 - The fruit never rolls toward the back, except from row 1.
 - Only short messages count toward the daily limit.
 - The notebook ignores how far the fruit can slide.
+
+## 2027-01-08, again, at cc97fde
+
+I looked where the review above didn't, and found one small bug. I found no wrong result and no lost data. The code hasn't changed since that review, so its bugs and gaps stand.
+
+### Bugs
+
+**1. With high-contrast colors, the notebook lights no seats.**
+
+- Input: Ann, an innocent, peeks at stop 1 in a browser that forces its colors, as a Windows contrast theme does. I used Chromium's emulation of `forced-colors: active`.
+- Right answer: she can see which seats fit. README.md says that the notebook lights them.
+- What happened: it said "10 green seats fit your nose and those you believe.", and those seats had just the same fill, border and text as the rest. Nothing else in sight says which they are. A chosen seat and a chosen reading did still show.
+
+### Known gaps, for the owner to decide
+
+- **16 accounts can fill a small server, where README.md says a little over 100.** With `STET_MEMORY=256M`, seven accounts each switched a house rule on and off, up to 100,000 times. No daily quota counts that, and it took about 23 MB and 12 seconds an account, against README.md's 1.5 MB a day. Nine more accounts then sent long messages, within their quota. On someone else's bus, a turn was refused with "This site has no room to save that.", and so was hosting. Two minutes later the turn went through, but hosting was still refused. It worked after a restart. Nothing saved was seen to be lost. JOIN_WORD keeps strangers from doing this.
+- **One person's lie makes a smuggling regular stand out at the vote.** Ann and Bo ride with four regulars and no house rules, and Ann announces one false reading, at stop 3. Once she has voted, and before Bo does, the logbook shows that just one regular "blames" anybody. That was so in all 72 rides where a regular had the fruit, and it was always the smuggler. The innocent regulars named nobody, though NOTES.md says that they "name someone whom they left out". The harm is small, since when both people told the truth, all three innocent regulars named the smuggler anyway, in 109 rides of 113. README.md leaves a regular's vote out of what's proved secret.
+
+### What I tried
+
+All of it was on the built server, with Chromium for the page.
+
+- Upgrading from 4463742 and from 0ea777b, each with 28 rides left at every stage, some with the bell rung. Everything was kept, and every ride could be finished. Going back to 0ea777b was refused, with the data unharmed.
+- A journal that was cut short, emptied, removed or had one bit changed, a missing folder with DATA_THERE, and a second server on the same folder. Each was refused with a reason. A folder reached through a link worked. When the journal couldn't grow, saves were refused, and the last one that was answered outlasted a restart.
+- A session that ended with the smuggler's ticket face up, and then signing in there as them and as someone else. Also Back from another site, and being left behind with a hidden slide and cover. Nobody else was shown a secret, and neither choice was in the browser's local or session storage.
+- Changing a password, chat on a slow connection and past 200 messages, nine tabs at once, double taps, a turn by keyboard, and joining and playing over plain HTTP by a host name.
+- Hebrew and Arabic names, dark colors, and a phone on its side.
+- Timing the first vote in 440 rides, to tell the other person's role. On the same machine the medians differed by under 0.2 ms, which was less than the spread.
+
+I couldn't try backups, since `stet deploy docker`, which writes out/backup, needs a tool that this machine lacks. I had no browser but Chromium. As the issue asked, I didn't check what README.md calls proved.
