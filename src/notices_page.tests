@@ -1,0 +1,115 @@
+// Notices on a phone, where there's little room for both them and a turn.
+import test_tabs { BoundingBox, BrowserTab, css }
+import server/scenarios { becomes_true, wait }
+import ./bell
+import ./face_down_page { cy_smuggles }
+import ./main { play }
+import ./party { Party }
+
+with scenarios, test_tabs
+
+table Screen | width: Int | height: Int {
+  small      | 360        | 640
+  medium     | 390        | 800
+  large      | 430        | 900
+}
+
+const unreachable = "The server can't be reached. Please try again."
+
+// Everything that floats over the page.
+const any_notice = css("#notices > *, .notice, .toast")
+
+data Phone { tab: BrowserTab, screen: Screen }
+
+fn Phone.new(party: Party, name: Str, screen: Screen) -> Phone {
+  tab = party.open(name)
+  tab.resize(screen.width, screen.height)
+  wait(1s)
+  Phone { tab, screen }
+}
+
+fn Phone.notice_boxes(self) -> List<BoundingBox> {
+  if @tab.is_visible(any_notice) { @tab.bounding_boxes(any_notice) } else { [] }
+}
+
+fn Phone.has_in_sight(self, box: BoundingBox) -> Bool {
+  box.y >= 0.0 and box.y + box.height <= F64(@screen.height)
+}
+
+// Whether all of a control is in sight, with no notice over it.
+fn Phone.is_clear(self, target: Str) -> Bool {
+  @tab.bounding_boxes(target)
+    .all(box => @has_in_sight(box) and not @notice_boxes().any(it => it.overlaps(box)))
+}
+
+// Whether a notice with this text is in sight, with no other over it.
+fn Phone.can_read(self, text: Str) -> Bool {
+  notice = css("#notices > *, .notice, .toast, .form-error", showing: text)
+  if not @tab.is_visible(notice) { return false }
+  box = @tab.bounding_box(notice)
+  @has_in_sight(box) and not @notice_boxes().any(it => it != box and it.overlaps(box))
+}
+
+// Unlike `click`, this doesn't look for a part of the control that's uncovered.
+fn Phone.tap_middle(self, target: Str) {
+  expect @is_clear(target)
+  box = @tab.bounding_box(target)
+  @tab.point_at(target, box.width / 2.0, box.height / 2.0)
+  @tab.pointer_down()
+  @tab.pointer_up()
+  wait(1s)
+}
+
+fn Phone.scroll_to_top(self) {
+  @tab.scroll_by(css(".logbook"), 0.0, -4000.0)
+  wait(1s)
+}
+
+fn waiting_for_ann() -> Party {
+  party = cy_smuggles()
+  for name in ["Bo", "Cy"] { party.take_turn(name) }
+  party
+}
+
+fn go_on_without_ann(party: Party) {
+  party.client("Bo").send(Server.bell.ring(party.code))
+  wait(45s)
+  party.client("Bo").send(Server.bell.drive_on(party.code))
+}
+
+fn Phone.fail_to_take_turn(self) {
+  @tab.set_network(:offline)
+  for label in ["Announce 2", "Take my turn"] { @tab.click(label) }
+  wait(35s)
+  expect @tab.has_text(css("body"), unreachable)
+}
+
+test "a turn that couldn't be sent is forgotten at the next stop, whose button leads to the form" {
+  set_time_limit(2m)
+  play(() => {
+    party = waiting_for_ann()
+    ann = Phone(party, "Ann", each(Screen.all))
+    ann.fail_to_take_turn()
+    go_on_without_ann(party)
+    ann.tab.set_network(:ok)
+    expect becomes_true(20s, () => ann.tab.is_visible("Stop 2 of 4"))
+    wait(1s)
+    expect not ann.tab.has_text(css("body"), unreachable) and ann.notice_boxes().is_empty()
+
+    ann.scroll_to_top()
+    ann.tap_middle("Go to your turn")
+    expect ann.is_clear(css(".reading")) and ann.is_clear("Take my turn")
+  })
+}
+
+test "someone who stays offline can read why at the top of the page, and go back to their turn" {
+  set_time_limit(2m)
+  play(() => {
+    ann = Phone(waiting_for_ann(), "Ann", each(Screen.all))
+    ann.fail_to_take_turn()
+    ann.scroll_to_top()
+    expect ann.is_clear("Go to your turn") and ann.can_read(unreachable)
+    ann.tap_middle("Go to your turn")
+    expect ann.is_clear(css(".reading")) and ann.is_clear("Take my turn")
+  })
+}
