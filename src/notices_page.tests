@@ -1,6 +1,8 @@
 // Notices on a phone, where there's little room for both them and a turn.
 import test_tabs { BoundingBox, BrowserTab, css }
 import server/scenarios { becomes_true, wait }
+import ../share/bus { seat }
+import ./accomplice { ed_and_bo, play_stop, play_turn }
 import ./bell
 import ./face_down_page { cy_smuggles }
 import ./main { play }
@@ -71,7 +73,7 @@ fn waiting_for_ann() -> Party {
   party
 }
 
-fn go_on_without_ann(party: Party) {
+fn leave_the_last_behind(party: Party) {
   party.client("Bo").send(Server.bell.ring(party.code))
   wait(45s)
   party.client("Bo").send(Server.bell.drive_on(party.code))
@@ -90,7 +92,7 @@ test "a turn that couldn't be sent is forgotten at the next stop, whose button l
     party = waiting_for_ann()
     ann = Phone(party, "Ann", each(Screen.all))
     ann.fail_to_take_turn()
-    go_on_without_ann(party)
+    leave_the_last_behind(party)
     ann.tab.set_network(:ok)
     expect becomes_true(20s, () => ann.tab.is_visible("Stop 2 of 4"))
     wait(1s)
@@ -111,5 +113,77 @@ test "someone who stays offline can read why at the top of the page, and go back
     expect ann.is_clear("Go to your turn") and ann.can_read(unreachable)
     ann.tap_middle("Go to your turn")
     expect ann.is_clear(css(".reading")) and ann.is_clear("Take my turn")
+  })
+}
+
+// ## Any mix of notices
+// Ed is the smuggler, and both house rules are on, so his forms are the longest that there are.
+
+type Mishap = bell | outage | back_online | failed_send | late_send
+type Mishaps = List<Mishap> where it.size <= 4
+
+fn play_all_but_ed(party: Party) {
+  for name in party.names.filter(it => it != "Ed") {
+    if party.view(name).stage == :voting {
+      party.vote(name, seat("3C"))
+    } else {
+      play_turn(party, name)
+    }
+  }
+}
+
+fn Phone.send_form(self) {
+  if @tab.is_visible("Cast my vote") {
+    @tab.type("Seat to search", "1A")
+    @tab.click("Cast my vote")
+  } else {
+    if @tab.is_visible(css(".slide")) { @tab.click(css(".slide:first-of-type")) }
+    for label in ["Announce 2", "Take my turn"] { @tab.click(label) }
+  }
+}
+
+fn Phone.suffer(self, mishap: Mishap, party: Party) {
+  match mishap {
+    :bell => party.client("Bo").send(Server.bell.ring(party.code))
+    :outage => @tab.set_network(:offline, optional: true)
+    :back_online => @tab.set_network(:ok)
+    :failed_send => {
+      @tab.set_network(:offline)
+      @send_form()
+      wait(30s)
+    }
+    :late_send => if party.view("Ed").stage != :voting {
+      @tab.set_network(:offline, optional: true)
+      leave_the_last_behind(party)
+      play_all_but_ed(party)
+      @send_form()
+      @tab.set_network(:ok)
+    }
+  }
+
+  wait(5s)
+}
+
+test "whatever has gone wrong, the button that leads to a turn or a vote is clear" (
+  screen: Screen,
+  is_at_vote: Bool,
+  is_face_up: Bool,
+  mishaps: Mishaps,
+) {
+  set_time_limit(5m)
+  play(() => {
+    party = ed_and_bo()
+    if is_at_vote {
+      for _ in 0..4 { play_stop(party) }
+    }
+
+    play_all_but_ed(party)
+    ed = Phone(party, "Ed", screen)
+    if is_face_up { ed.tab.click("Take a peek") }
+    for mishap in mishaps {
+      ed.suffer(mishap, party)
+      ed.scroll_to_top()
+      expect ed.is_clear(css(".to-turn"))
+    }
   })
 }
