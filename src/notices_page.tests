@@ -116,6 +116,53 @@ test "someone who stays offline can read why at the top of the page, and go back
   })
 }
 
+test "a refusal that comes with the next stop is still shown" {
+  play(() => {
+    party = waiting_for_ann()
+    ann = Phone(party, "Ann", :small)
+    ann.tab.set_network(:offline)
+    leave_the_last_behind(party)
+    for label in ["Announce 2", "Take my turn"] { ann.tab.click(label) }
+    ann.tab.set_network(:ok)
+    wait(20s)
+    expect ann.tab.is_visible("Stop 2 of 4") and ann.can_read("The bus isn't at that stop now.")
+  })
+}
+
+test "a failure goes at the vote too, even if its owner had turned to something else" {
+  play(() => {
+    party = cy_smuggles()
+    party.pass_stops(3)
+    for name in ["Bo", "Cy"] { party.take_turn(name) }
+    ann = Phone(party, "Ann", :small)
+    ann.tab.set_network(:offline)
+    for label in ["Announce 2", "Take my turn"] { ann.tab.click(label) }
+    wait(2s)
+    if each(true, false) { ann.tab.click("Take a peek") } else { ann.tab.hide() }
+    leave_the_last_behind(party)
+    ann.tab.set_network(:ok)
+    ann.tab.show()
+    expect becomes_true(20s, () => ann.tab.is_visible("Time to vote"))
+    wait(1s)
+    expect ann.notice_boxes().is_empty() and ann.is_clear("Go to your vote")
+  })
+}
+
+test "a message that couldn't be sent has its error beside it, even at the next stop" {
+  play(() => {
+    party = waiting_for_ann()
+    ann = party.open("Ann")
+    ann.set_network(:offline)
+    ann.type("Message", "Wait for me!")
+    ann.click("Send")
+    leave_the_last_behind(party)
+    ann.set_network(:ok)
+    expect becomes_true(20s, () => ann.is_visible("Stop 2 of 4"))
+    wait(1s)
+    expect ann.texts(css(".chatter .form-error")) == [unreachable] and ann.count(any_notice) == 0
+  })
+}
+
 // ## Any mix of notices
 // Ed is the smuggler, and both house rules are on, so his forms are the longest that there are.
 

@@ -1,6 +1,8 @@
 import icons { Icon }
 import ../../src/chat { ShownMessage }
 
+pub const chat_form_id = "chat"
+
 pub view ChatPanel(code: Text, messages: List<ShownMessage>) {
   var sent_count = 0
 
@@ -18,6 +20,7 @@ pub view ChatPanel(code: Text, messages: List<ShownMessage>) {
       }
     </div>
     <form
+      id={chat_form_id}
       class="row"
       key={code}
       on.submit={

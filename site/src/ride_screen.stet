@@ -4,6 +4,7 @@ import ../../src/rides
 import ./chat_panel { ChatPanel }
 import ./layout { Shell }
 import ./lobby { Lobby }
+import ./notice_board { NoticeBoard }
 import ./route_sign { RouteSign }
 import ./trip { Trip }
 
@@ -31,4 +32,5 @@ view RideScreen(code: Text) at "/rides/{code}" in Shell {
     }
     <ChatPanel code={@ride.code} messages={@messages}/>
   </main>
+  <NoticeBoard stage={@ride.stage}/>
 }
