@@ -5,6 +5,7 @@ import ../share/bus { seat }
 import ./accomplice { ed_and_bo, play_stop, play_turn }
 import ./bell
 import ./face_down_page { cy_smuggles }
+import ./logbook_page { logbook_column }
 import ./main { play }
 import ./party { Party }
 
@@ -17,6 +18,7 @@ table Screen | width: Int | height: Int {
 }
 
 const unreachable = "The server can't be reached. Please try again."
+const ding = "Ding! The bus is waiting for you."
 
 // Everything that floats over the page.
 const any_notice = css("#notices > *, .notice, .toast")
@@ -160,6 +162,39 @@ test "a message that couldn't be sent has its error beside it, even at the next 
     expect becomes_true(20s, () => ann.is_visible("Stop 2 of 4"))
     wait(1s)
     expect ann.texts(css(".chatter .form-error")) == [unreachable] and ann.count(any_notice) == 0
+  })
+}
+
+test "someone who hears the bell goes to their turn and takes it, dismissing nothing" {
+  set_time_limit(2m)
+  play(() => {
+    party = waiting_for_ann()
+    ann = Phone(party, "Ann", each(Screen.all))
+    party.client("Bo").send(Server.bell.ring(party.code))
+    wait(1s)
+    for target in ["Go to your turn", "Announce 2", "Take my turn"] {
+      expect ann.can_read(ding)
+      ann.tap_middle(target)
+    }
+
+    expect ann.tab.is_visible("Stop 2 of 4") and logbook_column(ann.tab, 2)[0] == "2 1A"
+  })
+}
+
+test "at the vote, the bell reaches the foot of the page, and leaves the way to vote clear" {
+  set_time_limit(2m)
+  play(() => {
+    party = cy_smuggles()
+    party.pass_stops(4)
+    party.vote("Bo", seat("3C"))
+    ann = Phone(party, "Ann", each(Screen.all))
+    ann.tab.scroll_by(css(".logbook"), 0.0, 4000.0)
+    party.client("Bo").send(Server.bell.ring(party.code))
+    wait(1s)
+    expect ann.can_read(ding)
+    ann.scroll_to_top()
+    ann.tap_middle("Go to your vote")
+    expect ann.can_read(ding) and ann.is_clear("Cast my vote")
   })
 }
 
