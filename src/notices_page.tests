@@ -2,7 +2,7 @@
 import test_tabs { BoundingBox, BrowserTab, css }
 import server/scenarios { becomes_true, wait }
 import ../share/bus { seat }
-import ./accomplice { ed_and_bo, play_stop, play_turn }
+import ./accomplice { ed_and_bo, five_aboard, play_stop, play_turn }
 import ./bell
 import ./face_down_page { cy_smuggles }
 import ./logbook_page { logbook_column }
@@ -246,26 +246,71 @@ fn Phone.suffer(self, mishap: Mishap, party: Party) {
   wait(5s)
 }
 
-test "whatever has gone wrong, the button that leads to a turn or a vote is clear" (
+// At the vote, the readings are those of the last whiff.
+fn Phone.has_clear_form(self) -> Bool {
+  @is_clear(css(".reading")) and @is_clear(css("#turn button.primary"))
+}
+
+// He goes to the form from the top of the page, and then from the foot if it's out of sight there.
+fn Phone.find_form(self) {
+  @scroll_to_top()
+  @tap_middle(css(".to-turn"))
+  expect @has_clear_form()
+
+  @tab.scroll_by(css("#turn"), 0.0, 4000.0)
+  wait(1s)
+  if not @tab.is_visible(css(".to-turn")) { @scroll_to_top() }
+  @tap_middle(css(".to-turn"))
+  expect @has_clear_form()
+}
+
+fn ride_through(screen: Screen, is_at_vote: Bool, is_face_up: Bool, mishaps: [Mishap]) {
+  party = ed_and_bo()
+  if is_at_vote {
+    for _ in 0..4 { play_stop(party) }
+  }
+
+  play_all_but_ed(party)
+  ed = Phone(party, "Ed", screen)
+  if is_face_up { ed.tab.click("Take a peek") }
+  ed.find_form()
+  for mishap in mishaps {
+    title = ed.tab.title()
+    ed.suffer(mishap, party)
+
+    // A new stop takes him back to the top.
+    if ed.tab.title() == title { expect ed.has_clear_form() }
+    ed.find_form()
+  }
+}
+
+test "whatever has gone wrong, the button is clear, and so is the form that it leads to" (
   screen: Screen,
   is_at_vote: Bool,
   is_face_up: Bool,
   mishaps: Mishaps,
 ) {
   set_time_limit(5m)
-  play(() => {
-    party = ed_and_bo()
-    if is_at_vote {
-      for _ in 0..4 { play_stop(party) }
-    }
+  play(() => ride_through(screen, is_at_vote, is_face_up, mishaps))
+}
 
+test "the longest forms stay clear on the smallest screen, with several notices at once" {
+  set_time_limit(2m)
+  mishaps: List<Mishap> = [:failed_send, :back_online, :bell, :outage]
+  play(() => ride_through(:small, each(false, true), true, mishaps))
+}
+
+test "toasts from the lobby hide neither the bell nor a form" {
+  play(() => {
+    party = five_aboard()
+    ed = Phone(party, "Ed", :small)
+    for _ in 0..3 { ed.tab.click("Copy link") }
+    _ = party.depart_with_plot(smuggler: "3B", fruit: "3C", accomplice: "4D")
+    for _ in 0..4 { play_stop(party) }
     play_all_but_ed(party)
-    ed = Phone(party, "Ed", screen)
-    if is_face_up { ed.tab.click("Take a peek") }
-    for mishap in mishaps {
-      ed.suffer(mishap, party)
-      ed.scroll_to_top()
-      expect ed.is_clear(css(".to-turn"))
-    }
+    party.client("Bo").send(Server.bell.ring(party.code))
+    wait(1s)
+    ed.tap_middle("Go to your vote")
+    expect ed.tab.count(css(".toast")) == 3 and ed.can_read(ding) and ed.has_clear_form()
   })
 }
