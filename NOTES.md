@@ -31,7 +31,7 @@ The game:
 - A ride has an accomplice just when that house rule is on, and then leaves with at least five passengers, counting regulars. The accomplice is on the bus, isn't the smuggler and never changes. Every other passenger, person or regular, is equally likely to be the one.
 - Everyone has one turn at each stop, and may announce any reading from 0 to 4. The smuggler's turn looks like anyone else's.
 - Anyone whose turn it is can take it without turning their ticket over.
-- No notice covers the button that leads to someone's turn or vote.
+- No notice covers the button that leads to someone's turn or vote. Where that button leads, the readings, "Take my turn" and "Cast my vote" are in sight and under no notice.
 - A turn counts the same with the ticket hidden or face up: one at each stop, with the reading and the seat that were chosen.
 - The fruit slides exactly one seat at each stop, and its past is never rewritten.
 - Only the smuggler slides the fruit or names a cover. A cover is named in a turn, on a ride with an accomplice, and is for the next stop, or from stop 4 for the Depot. It never changes, and the accomplice isn't shown it until the bus gets there.
@@ -74,8 +74,8 @@ The game:
 - A ticket, with its role and readings, starts face down each time the ride's page is opened.
 - With the ticket hidden, the turn's form has the readings, the next seat and "Take my turn". No reading is chosen at first, and choosing one is enough. Face up, the smuggler also has to choose a slide. Neither a turn nor a refusal turns the ticket over.
 - Hiding the ticket hides the partner and the cover too. A turn's choices are kept when the ticket is turned either way, until the turn is taken or the stop ends. The reading and the seat stay in sight. A slide or a cover that was chosen face up is kept out of sight, and counts in a turn that's taken face down. None of them is stored on the device, so a reload clears them.
-- While the bus waits for someone's turn or vote and its form is out of sight, a button that leads there stays at the foot of their screen, whatever its size and whatever their role. It leads to the form whether the ticket is hidden or not, and never turns it over.
-- On a ride's screen, notices and refusals are shown at the top, over the header, wherever it's scrolled to. Only the chat keeps its errors beside it.
+- While the bus waits for someone's turn or vote and its form is out of sight, a button that leads there stays at the foot of their screen, whatever its size and whatever their role. It brings the form to the foot of the screen, whether the ticket is hidden or not, and never turns it over.
+- On a ride's screen, notices and refusals are shown at the top, over the header, wherever it's scrolled to. The bell's toast comes below them. If there are too many to fit above a form, the newest are shown. Only the chat keeps its errors beside it.
 - "The server can't be reached" goes by itself once the screen shows a later stop, the vote or the search, unless it's about a chat message. A refusal doesn't, so someone whose turn came too late is still told.
 - An account is a name of up to 16 characters and a password. A new name can't be a regular's or "You", have two spaces in a row, or have both a Latin letter and a Cyrillic or Greek one. An older account with such a name still signs in. The app sends no mail, and has no staff.
 - The invitation word has to match exactly, apart from spaces at either end. Those don't count toward its 12 characters either, so the server won't start with a JOIN_WORD of just spaces. Without the word, nobody is told whether a name is taken. Wrong tries at it aren't limited.

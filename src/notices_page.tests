@@ -1,5 +1,5 @@
 // Notices on a phone, where there's little room for both them and a turn.
-import test_tabs { BoundingBox, BrowserTab, css }
+import test_tabs { BoundingBox, BrowserTab, css, open_blank_tab }
 import server/scenarios { becomes_true, wait }
 import ../share/bus { seat }
 import ./accomplice { ed_and_bo, five_aboard, play_stop, play_turn }
@@ -25,9 +25,13 @@ const any_notice = css("#notices > *, .notice, .toast")
 
 data Phone { tab: BrowserTab, screen: Screen }
 
+// Controls are taller on a touch screen. The first tab leaves that browser signed in.
 fn Phone.new(party: Party, name: Str, screen: Screen) -> Phone {
-  tab = party.open(name)
+  party.client(name).open_tab("/", browser: "phone").close()
+  tab = open_blank_tab(browser: "phone")
+  tab.add_touch_screen()
   tab.resize(screen.width, screen.height)
+  tab.visit("/rides/{party.code}")
   wait(1s)
   Phone { tab, screen }
 }

@@ -23,7 +23,7 @@ pub view NoticeBoard(stage: Stage) {
 
   <div class="notice-board">
     for is_status in [false, true] {
-      <Notices status={is_status}>
+      <Notices class="newest-first" status={is_status}>
         view show(notice) {
           if is_for_board(notice) {
             <div class="notice">

@@ -1,4 +1,4 @@
-#turn { scroll-margin-block: 5rem; outline: none }
+#turn { scroll-margin-bottom: max(0.5rem, env(safe-area-inset-bottom)); outline: none }
 
 .to-turn {
   position: fixed;

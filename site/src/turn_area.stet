@@ -14,8 +14,9 @@ pub view TurnArea(label: Str, children: view()) {
     ).observe(element)
   }
 
+  // Notices are at the top of the screen, so the form goes to its foot.
   fn lead_the_way() {
-    Window.scroll_into_view("turn")
+    if document.get_element_by_id("turn") is some(area) { area.scroll_into_view(block: :end) }
     Window.focus("turn")
   }
 
