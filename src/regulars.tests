@@ -5,6 +5,7 @@ import ../share/passenger { Turn }
 import ./accomplice { ed_and_bo, five_aboard, play_stop }
 import ./boarding
 import ./durian { Durian }
+import ./logbook_page { logbook_column }
 import ./main { play }
 import ./party { Party, smell_between }
 import ./ride { sample_ride }
@@ -83,6 +84,71 @@ test "an innocent regular allows for two liars, but only if there's an accomplic
   expect Set.of(votes.filter_map(it => it.suspect_id)) == Set.of<Text>(["bo", "ed"])
   expect votes_of(0, Ride { ..ride, has_accomplice: false }, durian)
     .all(it => it.suspect_id is none)
+}
+
+// Four regulars join them. Each person stays put and announces 0 and then 4, which no fruit could
+// explain, and then Ann votes.
+fn lie_until_the_vote(party: Party) {
+  party.add_regulars(4)
+  party.depart()
+  for reading in [0, 4, 0, 0] {
+    for name in party.names { party.take_turn(name, announced: reading) }
+  }
+
+  party.vote("Ann", seat("3C"))
+}
+
+test "when too many have lied, the logbook still shows each regular blaming someone else"
+    with scenarios, test_tabs {
+  play(() => {
+    has_accomplice = each(false, true)
+    party = if has_accomplice { Party(["Ann", "Bo", "Cy"]) } else { Party(["Ann", "Bo"]) }
+    if has_accomplice { party.allow_accomplice() }
+    lie_until_the_vote(party)
+    bo = party.open("Bo")
+    (riders, votes) = (logbook_column(bo, 1), logbook_column(bo, 6))
+    expect riders.size == party.names.size + 4
+    for row in party.names.size..riders.size {
+      expect riders.any(it => it != riders[row] and votes[row].ends_with(" blames {it}"))
+    }
+  })
+}
+
+// Where the fruit could end up if these readings were true, worked out without the app's code.
+fn ends_that_fit(turns: [Turn]) -> List<Text> {
+  every_label = all_seats.map(it => it.label())
+  var ends = copy every_label
+  for turn in turns {
+    fitting = ends.filter(it => turn.announced == Reading(smell_between(turn.seat.label(), it)))
+    ends = every_label.filter(next => fitting.any(it => smell_between(it, next) == 3))
+  }
+
+  ends
+}
+
+test "an innocent regular then votes by their nose, and names each of the other five about as often"
+    with scenarios {
+  set_time_limit(5m)
+  play(() => {
+    friends = Party(["Ann", "Bo"])
+    var blamed = List<Int>()
+    while blamed.size < 300 {
+      scenarios.wait(2m)  // An account can only try 60 codes an hour.
+      party = friends.on_another_bus()
+      lie_until_the_vote(party)
+      party.vote("Bo", seat("3C"))
+      seen = party.view("Ann")
+      for me in seen.passengers[2..].filter(it => it.id != seen.secrets.durian?.smuggler_id) {
+        vote = me.vote else never
+        expect ends_that_fit(me.turns).has(vote.seat.label()) and vote.suspect_id is not none
+        others = seen.passengers.filter(it => it.id != me.id)
+        blamed.push(others.find_where(it => it.id == vote.suspect_id) else never)
+      }
+    }
+
+    // A fair lot falls outside these bounds less than once in 100,000 tries.
+    for place in 0..5 { expect 29 <= blamed[..300].count(it => it == place) <= 95 }
+  })
 }
 
 test "an accomplice regular names any innocent, and with no cover votes for any seat, popular or not" {
