@@ -70,7 +70,7 @@ pub fn choose_slide(secrets: Secrets) -> Seat? {
 
 // Of the votes that suit them, they side with one that's already popular.
 pub fn choose_vote(me: Passenger, role: Role, ride: Ride) -> Vote {
-  claim if result.suspect_id is some(id) { id != me.id and ride.carries(id) }
+  claim result.suspect_id is some(id) and id != me.id and ride.carries(id)
 
   others = ride.passengers.filter(it => it.id != me.id)
   choices = match role {
@@ -83,13 +83,13 @@ pub fn choose_vote(me: Passenger, role: Role, ride: Ride) -> Vote {
   lots.draw(choices.filter(it => votes_for(it.seat, others) == most_votes))
 }
 
-spec fn suspects_only(others: [Passenger], vote: Vote) -> Bool {
-  id = vote.suspect_id else return true
+spec fn blames_one_of(others: [Passenger], vote: Vote) -> Bool {
+  id = vote.suspect_id else return false
   others.any(it => it.id == id)
 }
 
 fn bluffs(me: Passenger, plot: Plot?, others: [Passenger]) -> List<Vote> {
-  claim every vote in result { suspects_only(others, vote) }
+  claim every vote in result { blames_one_of(others, vote) }
 
   scapegoat = lots.draw(others)
   story_seats(me, plot, stop_count).map(seat => Vote { seat, suspect_id: scapegoat.id })
@@ -97,7 +97,7 @@ fn bluffs(me: Passenger, plot: Plot?, others: [Passenger]) -> List<Vote> {
 
 // The accomplice's vote, which is for the Depot's cover, or with none for any seat.
 fn diversion(plot: Plot, others: [Passenger]) -> Vote {
-  claim suspects_only(others, result) and result.suspect_id != plot.smuggler_id
+  claim blames_one_of(others, result) and result.suspect_id != plot.smuggler_id
 
   scapegoat = lots.draw(others.filter(it => it.id != plot.smuggler_id))
   seats = all_seats.filter(it => plot.cover is none or it == plot.cover)
@@ -107,7 +107,7 @@ fn diversion(plot: Plot, others: [Passenger]) -> Vote {
 // Each theory supposes that all of the others told the truth, apart from a suspect and any
 // accomplice of theirs. If more have lied, it's back to their own nose.
 fn theories(smelled: List<clues.Clue>, others: [Passenger], has_accomplice: Bool) -> List<Vote> {
-  claim every vote in result { suspects_only(others, vote) }
+  claim every vote in result { blames_one_of(others, vote) }
 
   found = others.flat_map(suspect => {
     rest = others.filter(it => it.id != suspect.id)

@@ -129,6 +129,18 @@ fn has_played_once(was: Passenger, now: Passenger, ride: Ride) -> Bool {
   now.turns.size == stop + 1 and now.turns[..stop] == was.turns and now.vote == was.vote
 }
 
+// If some roles named nobody, the others would stand out.
+pub fn has_regulars_name_suspects(was: Ride, now: Ride) -> Bool {
+  now.stage == :boarding or every i in 0..min(was.passengers.size, now.passengers.size) {
+    voter = now.passengers[i]
+    not voter.is_regular or voter.vote == was.passengers[i].vote or blames_another(voter, now)
+  }
+}
+
+fn blames_another(voter: Passenger, ride: Ride) -> Bool {
+  voter.vote?.suspect_id is some(id) and id != voter.id and is_aboard(ride, id)
+}
+
 // A regular tells theirs in the change that opens the vote, and a person at any time after it.
 pub fn tells_last_whiff_once(was: Ride, now: Ride, user_id: Str) -> Bool {
   now.stage == :boarding or every i in 0..min(was.passengers.size, now.passengers.size) {

@@ -201,6 +201,13 @@ pub State is saved_state.Stored {
       tx.keeps_rule("nobody plays twice, plays for someone else or takes a turn back", is_own_turn)
     proved require kept_turns
 
+    has_suspects = rides.all_changes(before.rides, (_, was, now) => {
+      ride_rules.has_regulars_name_suspects(was else return true, now else return true)
+    })
+
+    kept_suspects = tx.keeps_rule("a regular's vote names another passenger", has_suspects)
+    proved require kept_suspects
+
     is_own_whiff = rides.all_changes(before.rides, (_, was, now) => {
       ride_rules.tells_last_whiff_once(was else return true, now else return true, tx.user_id)
     })

@@ -332,6 +332,20 @@ test "a regular can't vote early or late, or change their vote" {
   expect broken_on(start, "ann", ride => { ride.passengers[2].vote = vote }).contains("plays twice")
 }
 
+test "a regular's vote names another passenger, unless an older release saved it" {
+  start = with_cy_as_regular(:voting)
+  anns = Vote { seat: seat("1A"), suspect_id: none }
+  expect broken_on(start, "ann", ride => { ride.passengers[0].vote = anns }) == ""
+
+  var undecided = copy start
+  undecided.passengers[2].vote = none
+  suspect_id: Text? = each(some("bo"), some("cy"), some("di"), none)
+  broken =
+    broken_on(undecided, "ann", ride => { ride.passengers[2].vote = Vote { ..anns, suspect_id } })
+
+  expect if suspect_id == "bo" { broken == "" } else { broken.contains("names another") }
+}
+
 test "the host can't drop someone, or play for them, as the bus leaves" {
   turn = Turn { seat: seat("5D"), announced: 2 }
   expect broken_on_leaving(_ => {}) == ""
