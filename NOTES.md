@@ -39,6 +39,7 @@ The game:
 - Nobody announces, moves or votes for another person, and nobody takes back a turn, a last whiff or a vote.
 - A person never becomes a regular, and a regular has no more turns or votes than a person.
 - Nobody is marked silent or loses their vote until a bell, rung at that stop or that vote, has given them 45 seconds. At the vote it's five minutes, if no more than half of the people had voted when it first rang. Regulars count neither as people nor as votes, and later votes and rings don't move the deadline.
+- Every regular's vote names another passenger, whatever their role and whoever has lied.
 - A smuggling regular's public play and its covers never draw on where the fruit is or has been, and nor does the lot that settles a tie.
 - The vote comes after four stops, and the seat that's searched is one with the most votes.
 - The smuggler and any accomplice win if that seat is bare, and everyone else wins if it isn't. A result never changes.
@@ -65,7 +66,7 @@ The game:
 - The host can add regulars, whom the app plays. One may be the smuggler or the accomplice, and each knows only what a person in their seat would. They take their turns first, tell their last whiff as the vote opens, and vote just after the first person does. On a ride that was saved at the vote before they could tell it, they don't.
 - A smuggling regular announces the true readings of an imaginary fruit, which starts under any seat, by lot, and slides one seat at each stop. They vote for a seat where that story could end, siding with a popular one, and name a suspect by lot. So they may vote for the real fruit's seat, or name their own accomplice. With an accomplice, they always name the imaginary fruit's next seat as the cover, and vote for the Depot's.
 - An accomplice regular announces the cover's smell, or the truth if there's no cover. They vote for the Depot's cover, or with none for a seat drawn by lot, and name an innocent, drawn by lot.
-- An innocent regular tells the truth. They vote for a seat that fits their own nose and all but one of the others, or all but two if there's an accomplice, and name someone whom they left out.
+- An innocent regular tells the truth. They vote for a seat that fits their own nose and all but one of the others, or all but two if there's an accomplice, and name someone whom they left out. If no seat fits, they vote for one that fits their own nose, and name any other passenger, drawn by fair lot.
 - After the search, the first to press "Ride again" hosts a new ride, with the same regulars and house rules. The others are offered a place on it until it leaves.
 - The first screen lists someone's latest 50 rides, and ranks the people on the finished ones by wins. An accomplice's win counts under "Wins", but not "Got away". "Named" counts votes that named the smuggler, apart from the accomplice's own, and so does the verdict's "knew it all along".
 - A newcomer is put as far from the others as possible, until the host moves them.

@@ -26,6 +26,7 @@ Every proof trusts Stet's store, sign-in and random numbers, and says nothing of
 - No two passengers are ever given the same seat.
 - A passenger never becomes a regular, or stops being one.
 - Nobody, even a regular, plays twice at a stop, or takes back a turn or a vote. Nobody plays for another person, except to mark them silent once the bell's deadline has passed.
+- Whenever a regular votes, they name another passenger as their suspect, whatever their role and whatever has been announced.
 - A last whiff is told only by that house rule, while the vote is open and before its owner's vote, and never changes. Nobody tells another person's.
 - A turn records the seat that its passenger was in. Once the bus has left, nobody changes seats but by a turn.
 - Only someone who has played can ring the bell. Its deadline is 45 seconds later by the server's clock, or five minutes at a vote where no more than half of the people have voted, leaving out regulars. It can't be moved, and ends with that stop or the vote.

@@ -105,7 +105,7 @@ fn diversion(plot: Plot, others: [Passenger]) -> Vote {
 }
 
 // Each theory supposes that all of the others told the truth, apart from a suspect and any
-// accomplice of theirs. If more have lied, it's back to their own nose.
+// accomplice of theirs. If more have lied, it's back to their own nose, and a suspect by lot.
 fn theories(smelled: List<clues.Clue>, others: [Passenger], has_accomplice: Bool) -> List<Vote> {
   claim every vote in result { blames_one_of(others, vote) }
 
@@ -121,7 +121,8 @@ fn theories(smelled: List<clues.Clue>, others: [Passenger], has_accomplice: Bool
   })
 
   if not found.is_empty() { return found }
-  clues.possible_seats(smelled, stop_count).map(seat => Vote { seat, suspect_id: none })
+  guess = lots.draw(others)
+  clues.possible_seats(smelled, stop_count).map(seat => Vote { seat, suspect_id: guess.id })
 }
 
 fn seats_believing(witnesses: [Passenger], smelled: List<clues.Clue>) -> List<Seat> {

@@ -82,8 +82,9 @@ test "an innocent regular allows for two liars, but only if there's an accomplic
   votes = votes_of(0, ride, durian)
   expect labels(votes) == ["3C"]
   expect Set.of(votes.filter_map(it => it.suspect_id)) == Set.of<Text>(["bo", "ed"])
-  expect votes_of(0, Ride { ..ride, has_accomplice: false }, durian)
-    .all(it => it.suspect_id is none)
+  guesses = votes_of(0, Ride { ..ride, has_accomplice: false }, durian)
+  expect Set.of(guesses.map(it => Text(it.suspect_id else "")))
+    == Set.of<Text>(["bo", "cy", "di", "ed"])
 }
 
 // Four regulars join them. Each person stays put and announces 0 and then 4, which no fruit could

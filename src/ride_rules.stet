@@ -129,11 +129,13 @@ fn has_played_once(was: Passenger, now: Passenger, ride: Ride) -> Bool {
   now.turns.size == stop + 1 and now.turns[..stop] == was.turns and now.vote == was.vote
 }
 
-// If some roles named nobody, the others would stand out.
-pub fn has_regulars_name_suspects(was: Ride, now: Ride) -> Bool {
+// If some roles named nobody, the others would stand out. The caller is never a regular, but a
+// proof starts from any rows at all.
+pub fn has_regulars_name_suspects(was: Ride, now: Ride, user_id: Str) -> Bool {
   now.stage == :boarding or every i in 0..min(was.passengers.size, now.passengers.size) {
     voter = now.passengers[i]
-    not voter.is_regular or voter.vote == was.passengers[i].vote or blames_another(voter, now)
+    is_for_regular = voter.is_regular and voter.id != user_id
+    not is_for_regular or voter.vote == was.passengers[i].vote or blames_another(voter, now)
   }
 }
 

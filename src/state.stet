@@ -202,7 +202,7 @@ pub State is saved_state.Stored {
     proved require kept_turns
 
     has_suspects = rides.all_changes(before.rides, (_, was, now) => {
-      ride_rules.has_regulars_name_suspects(was else return true, now else return true)
+      ride_rules.has_regulars_name_suspects(was else return true, now else return true, tx.user_id)
     })
 
     kept_suspects = tx.keeps_rule("a regular's vote names another passenger", has_suspects)
