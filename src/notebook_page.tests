@@ -2,7 +2,7 @@ import test_tabs { BrowserTab, css }
 import server/scenarios
 import ../share/bus { all_seats }
 import ./main { play }
-import ./party { on_the_road, smell_between }
+import ./party { Party, on_the_road, smell_between }
 
 with scenarios, test_tabs
 
@@ -34,5 +34,25 @@ test "the green seats follow your own nose and whoever you believe, and show up 
     expect ann.is_visible("No seat fits. Someone you believe is lying!")
     ann.click("Believe Bo")
     expect green_seats(ann).has(party.trail()[1].label())
+  })
+}
+
+test "each seat that fits has a mark, even if it's taken, until the ticket is hidden" {
+  play(() => {
+    party = Party(["Ann", "Bo", "Cy"])
+    _ = party.depart_with_smuggler("Cy")
+    ann = party.peek("Ann")
+    expect party.seating() == ["Ann 1A", "Bo 5D", "Cy 1D"]
+    expect ann.texts(css(".seat:has(.mark)")) == ["1D", "2C", "3B", "4A"]
+    expect ann.is_visible("4 marked seats fit your nose and those you believe.")
+
+    party.take_turn("Cy", announced: 4)
+    scenarios.wait(2s)
+    ann.click("Believe Cy")
+    expect ann.texts(css(".seat:has(.mark)")) == ["1D"]
+    expect ann.is_visible("1 marked seat fits your nose and those you believe.")
+
+    ann.click("Hide")
+    expect ann.count(css(".mark")) == 0
   })
 }
