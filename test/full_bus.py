@@ -1,57 +1,15 @@
 #!/usr/bin/env python3
 """Ten people play a whole ride on the built server, all at once, and it's killed at every stop.
 Both house rules are on."""
-import json
-import os
-import subprocess
-import time
-import urllib.request
-import uuid
 from concurrent.futures import ThreadPoolExecutor
-from contextlib import contextmanager
 
-URL = os.environ["URL"].rstrip("/")
+from built_server import Account, running_server
+
 COVER = {"row": 4, "column": 0}
 ROLLING_STOP = 1  # Here the smuggler sends no slide, as they may with their ticket face down.
 
 
-def new_browser():
-    no_proxy = urllib.request.ProxyHandler({})
-    return urllib.request.build_opener(no_proxy, urllib.request.HTTPCookieProcessor())
-
-
-def wait_until_ready():
-    for _ in range(300):
-        try:
-            return new_browser().open(f"{URL}/healthz", timeout=5).close()
-        except OSError:
-            time.sleep(0.1)
-    raise TimeoutError("The server didn't start.")
-
-
-@contextmanager
-def running_server():
-    server = subprocess.Popen([os.environ["PROGRAM"]])
-    try:
-        wait_until_ready()
-        yield
-    finally:
-        server.kill()
-        server.wait()
-
-
-class Player:
-    def __init__(self, name):
-        self.browser = new_browser()
-        self.call("account/join", name=name, password="a-password")
-
-    def call(self, export, **arguments):
-        headers = {"Content-Type": "application/json", "Idempotency-Key": str(uuid.uuid4())}
-        body = json.dumps(arguments).encode()
-        request = urllib.request.Request(f"{URL}/_calls/{export}", body, headers)
-        with self.browser.open(request, timeout=30) as reply:
-            return json.load(reply)
-
+class Player(Account):
     def take_turn(self, code, stop):
         view = self.call("rides/show", code=code)
         secrets, slide = view["secrets"], None
