@@ -74,6 +74,7 @@ The game:
 - Finished rides are kept for ever.
 - A ticket, with its role and readings, starts face down each time the ride's page is opened.
 - With the ticket hidden, the turn's form has the readings, the next seat and "Take my turn". No reading is chosen at first, and choosing one is enough. Face up, the smuggler also has to choose a slide. Neither a turn nor a refusal turns the ticket over.
+- With the ticket face up, each seat that fits the notebook has a star, in every theme and whoever sits there. A hidden ticket shows none.
 - Hiding the ticket hides the partner and the cover too. A turn's choices are kept when the ticket is turned either way, until the turn is taken or the stop ends. The reading and the seat stay in sight. A slide or a cover that was chosen face up is kept out of sight, and counts in a turn that's taken face down. None of them is stored on the device, so a reload clears them.
 - While the bus waits for someone's turn or vote and its form is out of sight, a button that leads there stays at the foot of their screen, whatever its size and whatever their role. It brings the form to the foot of the screen, whether the ticket is hidden or not, and never turns it over.
 - On a ride's screen, notices and refusals are shown at the top, over the header, wherever it's scrolled to. The bell's toast comes below them. If there are too many to fit above a form, the newest are shown. Only the chat keeps its errors beside it.

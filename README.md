@@ -2,7 +2,7 @@
 
 A secret-role game for 3 to 10 passengers, each on their own screen. One of them has smuggled a durian onto the bus. At each of four stops, everyone privately smells how near it is, announces any reading they like and may change seats, while the smuggler slides the fruit one seat along. Then they vote on one seat to search, and the smuggler wins if it's bare.
 
-A host shares a code and seats their friends, and can fill spare places with regulars, whom the app plays. There's a chat, a private notebook that lights the seats which fit the people you believe, and a bell for going on without someone who has wandered off. A turn can be taken with the ticket face down, on a form that's the same for every role, and if the smuggler hasn't chosen a slide, the fruit rolls by lot. After the search, the fruit's trail and every lie are shown. NOTES.md has the exact rules.
+A host shares a code and seats their friends, and can fill spare places with regulars, whom the app plays. There's a chat, a private notebook that marks the seats which fit the people you believe, and a bell for going on without someone who has wandered off. A turn can be taken with the ticket face down, on a form that's the same for every role, and if the smuggler hasn't chosen a slide, the fruit rolls by lot. After the search, the fruit's trail and every lie are shown. NOTES.md has the exact rules.
 
 There are two house rules, which are best together. "One last whiff" gives everyone a fifth reading before the vote, which they may tell the others. "An accomplice", for five or more, gives the smuggler a secret partner, and lets the smuggler name a cover: a seat where they can both pretend that the fruit is.
 

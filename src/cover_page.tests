@@ -4,7 +4,7 @@ import ../share/bus { seat }
 import ./accomplice { ed_and_bo, play_stop, play_turn }
 import ./logbook_page { logbook_column }
 import ./main { play }
-import ./notebook_page { green_seats }
+import ./notebook_page { marked_seats }
 
 with scenarios, test_tabs
 
@@ -65,9 +65,9 @@ test "the accomplice lies about the Depot, and the search shows it, with every c
     expect smells(bo) == ["2", "0"] and bo.has_text(css(".cover"), "The cover is 3A.")
 
     ann.click("Believe Cy")
-    expect green_seats(ann) == ["3C", "4B"]
+    expect marked_seats(ann) == ["3C", "4B"]
     party.tell("Cy", 2)
-    expect becomes_true(2s, () => green_seats(ann) == ["3C"])
+    expect becomes_true(2s, () => marked_seats(ann) == ["3C"])
 
     party.tell("Bo", 0)
     for (name, choice) in [("Ann", "3C"), ("Bo", "3A"), ("Cy", "3C"), ("Ed", "3A")] {

@@ -6,11 +6,11 @@ import ./party { Party, on_the_road, smell_between }
 
 with scenarios, test_tabs
 
-pub fn green_seats(tab: BrowserTab) -> List<Text> {
-  tab.texts(css(".seat.possible > :first-child"))
+pub fn marked_seats(tab: BrowserTab) -> List<Text> {
+  tab.texts(css(".seat.possible:has(.mark) > :first-child"))
 }
 
-test "the green seats follow your own nose and whoever you believe, and show up a lie" {
+test "the marked seats follow your own nose and whoever you believe, and show up a lie" {
   play(() => {
     party = on_the_road()
     fruit = party.trail()[0].label()
@@ -19,13 +19,13 @@ test "the green seats follow your own nose and whoever you believe, and show up 
     party.take_turn("Bo", announced: bos)
 
     ann = party.open("Ann")
-    expect green_seats(ann).is_empty()
+    expect marked_seats(ann).is_empty()
     ann.click("Take a peek")
     by_nose = all_seats.map(it => it.label()).filter(it => smell_between("1A", it) == anns)
-    expect green_seats(ann) == by_nose
-    expect ann.has_text(css(".notebook"), "{by_nose.size} green seat")
+    expect marked_seats(ann) == by_nose
+    expect ann.has_text(css(".notebook"), "{by_nose.size} marked seat")
     ann.click("Believe Bo")
-    expect green_seats(ann) == by_nose.filter(it => smell_between("5D", it) == bos)
+    expect marked_seats(ann) == by_nose.filter(it => smell_between("5D", it) == bos)
 
     // One slide can't change a reading by two.
     party.take_turn("Cy")
@@ -33,7 +33,7 @@ test "the green seats follow your own nose and whoever you believe, and show up 
     scenarios.wait(2s)
     expect ann.is_visible("No seat fits. Someone you believe is lying!")
     ann.click("Believe Bo")
-    expect green_seats(ann).has(party.trail()[1].label())
+    expect marked_seats(ann).has(party.trail()[1].label())
   })
 }
 
@@ -43,13 +43,14 @@ test "each seat that fits has a mark, even if it's taken, until the ticket is hi
     _ = party.depart_with_smuggler("Cy")
     ann = party.peek("Ann")
     expect party.seating() == ["Ann 1A", "Bo 5D", "Cy 1D"]
-    expect ann.texts(css(".seat:has(.mark)")) == ["1D", "2C", "3B", "4A"]
+    expect marked_seats(ann) == ["1D", "2C", "3B", "4A"]
+    expect ann.count(css(".mark")) == 4
     expect ann.is_visible("4 marked seats fit your nose and those you believe.")
 
     party.take_turn("Cy", announced: 4)
     scenarios.wait(2s)
     ann.click("Believe Cy")
-    expect ann.texts(css(".seat:has(.mark)")) == ["1D"]
+    expect marked_seats(ann) == ["1D"]
     expect ann.is_visible("1 marked seat fits your nose and those you believe.")
 
     ann.click("Hide")

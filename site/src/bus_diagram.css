@@ -73,8 +73,13 @@
 .seat:enabled { cursor: pointer }
 .seat:enabled:hover { filter: brightness(1.07) }
 .seat[aria-pressed=true] { box-shadow: inset 0 -3.5cqw 0 #0002, 0 0 0 0.9cqw var(--foreground) }
-.seat.possible { background: var(--seat-possible) }
+.seat.possible { padding-left: 5.7cqw; background: var(--seat-possible) }
 .seat.searched { box-shadow: inset 0 -3.5cqw 0 #0002, 0 0 0 1.2cqw #d23c2e }
+
+/* Forced colors have no shadows. */
+@media (forced-colors: active) {
+  .seat.searched { outline: 1.2cqw solid CanvasText }
+}
 
 .rider { display: grid; place-items: center; pointer-events: none }
 .rider :global(.avatar) { width: 11cqw; height: 11cqw; font-size: 4.6cqw; box-shadow: 0 0 0 0.6cqw var(--card) }

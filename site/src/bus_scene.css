@@ -5,10 +5,18 @@
 .below-tally { top: 6cqw; right: -2.5cqw }
 .speech :global(.smell) { border-bottom-left-radius: 15%; box-shadow: 0 0 0 0.6cqw var(--card) }
 
+/* A seat that fits has this in the one corner that nothing else is drawn over. With forced colors,
+   it would otherwise be dimmed on a seat that can't be picked. */
+.mark { position: absolute; top: 0; left: 0; color: var(--foreground); line-height: 0 }
+.mark :global(svg) { width: 5.5cqw; height: 5.5cqw; fill: currentColor }
+@media (forced-colors: active) {
+  .mark { color: CanvasText }
+}
+
 .tally {
   position: absolute;
   top: -1.5cqw;
-  right: -1cqw;
+  right: -2cqw;
   z-index: 1;
   display: flex;
   align-items: center;

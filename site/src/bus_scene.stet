@@ -49,6 +49,7 @@ pub view BusScene(
             aria-pressed={if choices.has(seat) { @picked == seat }}
             on.click={@picked = if @picked == seat { none } else { seat }}
           >
+            if @suspected.has(seat) { <span class="mark"><Icon name={icons.star}/></span> }
             if mover_to(ride, seat, @leg) is some(mover) {
               <span class="next-up">"{mover.name} next"</span>
             }

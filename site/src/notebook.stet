@@ -14,8 +14,8 @@ pub view Notebook(ride: RideView, seat_count: Int, edit believed: Set<Text>) {
     <p class="caption" class.danger={seat_count == 0} role="status">
       match seat_count {
         0 => "No seat fits. Someone you believe is lying!"
-        1 => "1 green seat fits your nose and those you believe."
-        else => "{seat_count} green seats fit your nose and those you believe."
+        1 => "1 marked seat fits your nose and those you believe."
+        else => "{seat_count} marked seats fit your nose and those you believe."
       }
     </p>
     <div class="row" role="group" aria-label="Whom you believe">
