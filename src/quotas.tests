@@ -1,5 +1,6 @@
 // One account mustn't be able to fill the server, since every bus on it would then be stranded.
 import server/scenarios { kill, start, wait }
+import ../share/bus { seat }
 import ./boarding
 import ./chat
 import ./main { play }
@@ -46,5 +47,33 @@ test "someone can send 1,000 messages a day, over all their buses" {
     expect party.client("Bo").send(saying) succeeds
     wait(24h)
     expect ann.send(saying) succeeds
+  })
+}
+
+const out_of_changes = "You've saved 5,000 changes today. Please try again later."
+
+test "someone who keeps switching a house rule is stopped, and can look on while others play" {
+  set_time_limit(5m)
+  play(() => {
+    (ann, bo) = (Party(["Ann"]), Party(["Bo"]))
+    switch = [true, false].map(it => Server.boarding.set_last_whiff(ann.code, it))
+
+    // Hosting was the first change.
+    for i in 0..4_999 { ann.host().send(switch[i % 2]) }
+    for call in [switch[1], Server.chat.say(ann.code, "Hello?")] {
+      expect ann.host().send(call) fails e and e.message == out_of_changes
+    }
+
+    expect ann.view("Ann").has_last_whiff
+    expect bo.host().send(Server.boarding.board(ann.code)) == ann.code
+    bo.add_regulars(2)
+    bo.depart()
+    bo.pass_stops(4)
+    bo.vote("Bo", seat("3C"))
+    expect bo.view("Bo").stage is :over(_)
+
+    wait(48h)
+    ann.host().send(switch[1])
+    expect not ann.view("Ann").has_last_whiff
   })
 }
