@@ -23,6 +23,12 @@ pub data Message { author_id: Text, text: MessageText, sent_at: Moment = Moment.
 pub const max_daily_rides = 200
 pub const max_daily_messages = 1_000
 
+// The store remembers each call for a day, so even a change that adds no row takes room.
+const max_daily_changes = 5_000
+
+// How many changes someone saved on the last day that they saved any.
+data ChangeCount { day: time.Date, count: Int }
+
 pub data MessageIndexes { author_and_day: store.Index<(Text, time.Date)> }
 
 pub MessageIndexes is store.Indexes<(Text, Int), Message> {
@@ -57,6 +63,8 @@ pub type State {
 
   // By the ride's code. Any code can read a row's owner, so that's the ride and not the smuggler.
   durians: store.Table<Text, Private<Durian>> = store.Table(),
+
+  change_counts: store.Table<Text, ChangeCount> = store.Table(),  // by user id
 }
 
 pub State is store.Tables
@@ -68,6 +76,11 @@ pub fn State.rides_hosted(self, user_id: Str, at: Moment) -> Int {
 
 pub fn State.messages_sent(self, user_id: Str, at: Moment) -> Int {
   @messages.count_by(it => it.author_and_day, (user_id, time.date(at)))
+}
+
+fn State.changes_saved(self, user_id: Str, at: Moment) -> Int {
+  last = @change_counts.get(user_id) else return 0
+  if last.day == time.date(at) { last.count } else { 0 }
 }
 
 // This panics if the ride already has one.
@@ -99,7 +112,7 @@ pub State is saved_state.Stored {
   // This runs after every change, whichever mutation made it, and nothing is saved if a rule is
   // broken. Each `proved require` has the prover show that no mutation can break that rule.
   fn rules(before: State, after: State, edit tx: saved_state.Tx) {
-    State { names, rides, messages, durians } = after
+    State { names, rides, messages, durians, change_counts } = after
 
     only_own_name = names.all_changes(before.names, (id, _, _) => id == tx.user_id)
     kept_names = tx.keeps_rule("nobody can set someone else's name", only_own_name)
@@ -315,6 +328,20 @@ pub State is saved_state.Stored {
 
     kept_chat_quota = tx.keeps_rule("nobody sends more than a day's messages", has_few_messages)
     proved require kept_chat_quota
+
+    // Joining has no caller yet.
+    changes_today = after.changes_saved(tx.caller_id, tx.now)
+    is_counted = change_counts.all_changes(before.change_counts, (id, _, _) => id == tx.caller_id)
+      and (tx.caller_id == "" or changes_today == before.changes_saved(tx.caller_id, tx.now) + 1)
+    kept_count = tx.keeps_rule("a change counts once, for its caller alone", is_counted)
+    proved require kept_count
+
+    // This one is the refusal itself, so that no mutation has to ask.
+    tx.guard_rule(
+      "nobody saves more than a day's changes",
+      changes_today <= max_daily_changes,
+      message: "You've saved 5,000 changes today. Please try again later.",
+    )
   }
 }
 

@@ -42,8 +42,10 @@ class Account:
         self.browser = new_browser(self.cookies)
         self.call("account/join", name=name, password="a-password")
 
-    def call(self, export, **arguments):
-        headers = {"Content-Type": "application/json", "Idempotency-Key": str(uuid.uuid4())}
+    def call(self, export, has_key=True, **arguments):
+        headers = {"Content-Type": "application/json"}
+        if has_key:
+            headers["Idempotency-Key"] = str(uuid.uuid4())
         body = json.dumps(arguments).encode()
         request = urllib.request.Request(f"{URL}/_calls/{export}", body, headers)
         with self.browser.open(request, timeout=30) as reply:
