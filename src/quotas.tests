@@ -1,6 +1,8 @@
 // One account mustn't be able to fill the server, since every bus on it would then be stranded.
+import test_tabs { css, open_tab }
 import server/scenarios { kill, start, wait }
 import ../share/bus { seat }
+import ./account { sign_in_by_form }
 import ./boarding
 import ./chat
 import ./main { play }
@@ -52,7 +54,8 @@ test "someone can send 1,000 messages a day, over all their buses" {
 
 const out_of_changes = "You've saved 5,000 changes today. Please try again later."
 
-test "someone who keeps switching a house rule is stopped, and can look on while others play" {
+test "someone who keeps switching a house rule is stopped, and can look on while others play"
+    with test_tabs {
   set_time_limit(5m)
   play(() => {
     (ann, bo) = (Party(["Ann"]), Party(["Bo"]))
@@ -63,6 +66,14 @@ test "someone who keeps switching a house rule is stopped, and can look on while
     for call in [switch[1], Server.chat.say(ann.code, "Hello?")] {
       expect ann.host().send(call) fails e and e.message == out_of_changes
     }
+
+    tab = open_tab("/rides/{ann.code}", browser: "laptop")
+    sign_in_by_form(tab, "Ann", "a-password")
+    tab.click("One last whiff")
+    expect tab.texts(css(".notice p")) == [out_of_changes] and tab.is_checked("One last whiff")
+    for label in ["Ann's menu", "Sign out"] { tab.click(label) }
+    expect tab.is_visible("Get a bus pass")
+    tab.close()
 
     expect ann.view("Ann").has_last_whiff
     expect bo.host().send(Server.boarding.board(ann.code)) == ann.code

@@ -83,6 +83,12 @@ fn State.changes_saved(self, user_id: Str, at: Moment) -> Int {
   if last.day == time.date(at) { last.count } else { 0 }
 }
 
+fn State.count_change(edit self, caller_id: Str, at: Moment) {
+  if caller_id == "" { return }
+  count = @changes_saved(caller_id, at) + 1
+  @change_counts.put(caller_id, ChangeCount { day: time.date(at), count })
+}
+
 // This panics if the ride already has one.
 pub fn State.add_durian(edit self, code: Str, take durian: Durian) {
   @durians.insert(code, Private(code, durian))
@@ -104,10 +110,19 @@ pub const database = saved_state.Database<State>.new()
 // Users sign in with a name and a password. Their session is in a cookie.
 pub const store_options: saved_state.Options = saved_state.Options {
   members: members.Options { token_transport: :cookie, names: :words },
+
+  // The store also remembers a call that a page gave up on and canceled, which isn't a change. It
+  // remembers for 24 hours, and those can have two days' changes in them.
+  max_idempotency_keys_per_caller: 2 * max_daily_changes,
 }
 
 pub State is saved_state.Stored {
   keeps_members = true
+
+  // This runs just before the rules. Signing in or out isn't a change to State, so isn't counted.
+  fn add_to_change(_before: State, edit after: State, edit tx: saved_state.Tx) {
+    after.count_change(tx.caller_id, tx.now)
+  }
 
   // This runs after every change, whichever mutation made it, and nothing is saved if a rule is
   // broken. Each `proved require` has the prover show that no mutation can break that rule.

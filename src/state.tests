@@ -598,3 +598,25 @@ test "nobody sends more than a day's messages, or puts one down to another day" 
 
   expect if is_allowed { broken == "" } else { broken.contains("a day's messages") }
 }
+
+// The edit is made at the epoch.
+fn count_of(count: Int, age: Duration = 0s) -> ChangeCount {
+  ChangeCount { day: time.date(Moment.epoch() - age), count }
+}
+
+test "nobody saves more than a day's changes, which are counted from midnight" {
+  (count, age, is_allowed) = each((4_999, 0s, true), (5_000, 0s, false), (5_000, 1s, true))
+  var before = State {}
+  before.change_counts.put("ann", count_of(count, age))
+  broken = broken_in(before, "ann", _ => {})
+  expect if is_allowed { broken == "" } else { broken.contains("try again later") }
+  expect broken_in(before, "bo", _ => {}) == ""
+}
+
+test "nobody clears their own count of changes, or adds to another's" {
+  var before = State {}
+  before.change_counts.put("ann", count_of(7))
+  expect broken_in(before, "ann", db => db.change_counts.remove("ann")).contains("counts once")
+  expect broken_in(before, "bo", db => db.change_counts.put("ann", count_of(8)))
+    .contains("counts once")
+}
