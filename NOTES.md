@@ -20,6 +20,7 @@ Who may see and do what:
 - Until the search, nobody is shown what someone else really smelled.
 - Until the search, a screen whose ticket is hidden shows nothing of its owner's role. The turn's form looks and acts the same for every role.
 - Nobody changes their name, or edits or takes back a message.
+- No account saves more than 5,000 changes in a day, by UTC, of all kinds together. It can then still sign in, sign out and look, and nobody else's limit is affected.
 
 The game:
 
@@ -62,6 +63,7 @@ The game:
 - Anyone who has had their turn or voted can ring the bell, and once its time is up can go on without the rest. Those stay put and announce nothing, or lose their vote, and can play again at the next stop. If the smuggler is among them, the fruit rolls one seat by lot.
 - Each bus has a chat, which keeps its latest 200 messages.
 - One account can host 200 rides and send 1,000 messages in a day, by UTC. Canceled rides don't count, and nor do messages that a chat no longer keeps.
+- A change beyond the day's 5,000 is refused with "You've saved 5,000 changes today. Please try again later." Turns, votes and new passwords count too, so the others may have to ring the bell and go on without that person.
 - One account can try 60 codes in an hour, right or wrong. Joining a rematch isn't a try, and a restart of the server clears the count.
 - The host can add regulars, whom the app plays. One may be the smuggler or the accomplice, and each knows only what a person in their seat would. They take their turns first, tell their last whiff as the vote opens, and vote just after the first person does. On a ride that was saved at the vote before they could tell it, they don't.
 - A smuggling regular announces the true readings of an imaginary fruit, which starts under any seat, by lot, and slides one seat at each stop. They vote for a seat where that story could end, siding with a popular one, and name a suspect by lot. So they may vote for the real fruit's seat, or name their own accomplice. With an accomplice, they always name the imaginary fruit's next seat as the cover, and vote for the Depot's.

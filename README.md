@@ -36,6 +36,7 @@ Every proof trusts Stet's store, sign-in and random numbers, and says nothing of
 - A cover is added only on a ride with an accomplice, together with the slide to the stop that it's for, and never changes. If the smuggler is a person, only their own call can add one.
 - Nobody sets another person's name, or sends a message from their account. A name never changes, and a message stays as it was sent until 200 more have come or its ride is canceled.
 - No account has more than 200 saved rides that it hosted on one day. Nor does it have more than 1,000 saved messages from one day, by the server's count. That this count misses none is only tested.
+- Each change adds one to its caller's count for the day, even if it edits nothing, and touches nobody else's count. Joining, signing in and signing out aren't counted. The limit on that count is checked on every call, as below.
 
 ### Secrecy
 
@@ -76,19 +77,22 @@ They also leave out a regular's own turn, last whiff or vote, which may depend o
 
 ## What's only checked at run time
 
+Every change is checked against its caller's 5,000 for the day, and is refused if it would be one more.
+
 If another release had saved a ride whose turns and slides don't add up, every change that left it so would be refused.
 
 ## What's only tested
 
-Everything else, including the whole page, where the fruit starts, what the regulars choose, who may drive on, the standings' sums, that the list and the standings have only someone's own rides, which names are refused, the limit on tries at a code, and that valid calls other than a turn, a last whiff or a vote are accepted and saved as sent.
+Everything else, including the whole page, where the fruit starts, what the regulars choose and that their lots for a suspect are fair, who may drive on, the standings' sums, that the list and the standings have only someone's own rides, which names are refused, the limit on tries at a code, and that valid calls other than a turn, a last whiff or a vote are accepted and saved as sent.
 
 - src/state.tests breaks each rule on purpose, since a rule that allows too much is proved too.
 - src/secrecy.tests plays scenes in two worlds, with different smugglers, accomplices, slides or covers, and compares every byte that any route sends the others. Those buses have no regulars.
 - src/face_down_page.tests has one passenger take the same face-down turn in each role, and compares the screen's words and the form's height at each step, including a refusal.
 - src/driver.tests plays a smuggling regular along two drawn trails with the same luck, and compares her covers and all that she does in public.
-- Scenes of 180 rides each count who smuggles, who is the accomplice, and which of three tied seats is searched.
+- src/notices_page.tests draws mixes of bells, outages and late turns on touch screens of 360 by 640, 390 by 800 and 430 by 900, and checks that no notice is over a turn's or a vote's buttons. test/themes.py reads the notebook's marks from the pixels, in light, dark and forced colors. Both use only Chromium.
+- Scenes of 180 rides each count who smuggles, who is the accomplice, and which of three tied seats is searched. Another counts whom innocent regulars name in 300 votes, when too many have lied.
 - src/access.tests has one group of friends try every route on another's rides, and searches for a request that panics. It can't recognize a leak of the bell's bare number, so a scene has a stranger ask for that.
-- Other scenes cover stale screens, races, lost replies and restarts, and test/full_bus.py plays ten people through the built server, with both house rules on.
+- Other scenes cover stale screens, races, lost replies and restarts, and test/full_bus.py plays ten people through the built server, with both house rules on. test/daily_changes.py uses up an account's day there, from eight callers at once.
 
 ## The code
 
@@ -96,15 +100,19 @@ Everything else, including the whole page, where the fruit starts, what the regu
 - share/ has the seats, the smell and the deduction, which both sides use.
 - site/ is the page, and a game's screen starts in site/src/ride_screen.stet.
 
-The page uses Stet's look, data tables, tabs, menus, dialogs, toasts, avatars and icons. It leaves extra/sortable, since that reorders a list, while seating swaps two places on a fixed grid that's at least half empty.
+The page uses Stet's look, data tables, tabs, menus, dialogs, notices, toasts, avatars and icons. It leaves extra/sortable, since that reorders a list, while seating swaps two places on a fixed grid that's at least half empty.
 
 ## Putting it online
 
 Stet's pages are experimental, and `stet doc KNOWN.pages` lists their known bugs.
 
-**Set JOIN_WORD before you go online.** Without it, anyone who can reach the server can make accounts, and finished rides are never removed. Each account can add about 1.5 MB of rides and chat a day, so a little over 100 of them can fill a server that has 256 MB, and then nobody can play.
+**Set JOIN_WORD before you go online.** Without it, anyone who can reach the server can make accounts, and finished rides are never removed. An account that uses all of its limits adds about 3.5 MB in a day, so about 50 of them can fill a server that has 256 MB, and then nobody can play.
 
-For a hosting service, run `stet release --verify --target x86_64-linux-gnu` and then `stet deploy docker`, which adds a Dockerfile and out/backup. Ship everything in out/, and give it these settings. `stet doc DEPLOY BACKUPS` has the rest. After changing a saved type, run `stet accept`. Back up before upgrading, since a release from before the accomplice can't read what this one saves.
+An account can save 5,000 changes in a day, of all kinds together. The day runs from midnight to midnight by UTC, and a restart doesn't clear the count. A change counts even if it leaves a ride as it was, and so does a new password. Signing in or out, looking, a refused call and a page's own retry don't.
+
+The 3.5 MB was measured on the built server with `STET_MEMORY=256M`. Each account hosted 200 full buses, sent 1,000 of the longest messages, and spent the rest of its 5,000 on a house rule, and the server was full after 48 of them. About 2 MB of that is rides and chat, which stay. The rest is the store's record of each call, which takes 1.4 MB for 5,000 and goes after 24 hours. A call that was canceled has such a record too, and an account can have 10,000 in all, so the worst case is about 5 MB.
+
+For a hosting service, run `stet release --verify --target x86_64-linux-gnu` and then `stet deploy docker`, which adds a Dockerfile and out/backup. Ship everything in out/, and give it these settings. `stet doc DEPLOY BACKUPS` has the rest. After changing a saved type, run `stet accept`. Back up before upgrading, since a release from before the daily limit on changes can't read what this one saves.
 
 - JOIN_WORD is the invitation word that a new account needs, which you tell your friends. It has to have at least 12 characters, or the server won't start. Choose one that can't be guessed, since wrong tries aren't limited. Changing it doesn't affect anyone who has already joined.
 - HOST=0.0.0.0 serves other machines, and PORT is 8080 by default. HOSTS lists the names that people call it by, separated by commas. The server refuses any other, apart from an address or a local name such as localhost.
