@@ -36,7 +36,7 @@ Every proof trusts Stet's store, sign-in and random numbers, and says nothing of
 - A cover is added only on a ride with an accomplice, together with the slide to the stop that it's for, and never changes. If the smuggler is a person, only their own call can add one.
 - Nobody sets another person's name, or sends a message from their account. A name never changes, and a message stays as it was sent until 200 more have come or its ride is canceled.
 - No account has more than 200 saved rides that it hosted on one day. Nor does it have more than 1,000 saved messages from one day, by the server's count. That this count misses none is only tested.
-- Each change adds one to its caller's count for the day, even if it edits nothing, and touches nobody else's count. Joining, signing in and signing out aren't counted. The limit on that count is checked on every call, as below.
+- Each change adds one to its caller's count for the day, even if it edits nothing, and touches nobody else's count. This leaves out joining, signing in and signing out. That the count starts again at midnight, and no sooner, is only tested, and its limit is checked on every call, as below.
 
 ### Secrecy
 
