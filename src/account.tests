@@ -54,6 +54,20 @@ test "a name that's taken is refused, whatever its case or spaces" with scenario
   })
 }
 
+test "a name may have 16 characters, and no more" with scenarios, test_tabs {
+  play(() => {
+    (tab, refusal) = (open_tab("/"), "Enter a name of up to 16 characters.")
+    join_by_form(tab, "Wilhelmina Marian")
+    expect tab.is_visible(refusal)
+    expect anonymous()
+      .post("/_calls/account/join", `{"name":"Wilhelmina Marian","password":"a-password"}`)
+      .contains(refusal)
+
+    join_by_form(tab, "Wilhelmina Maria")
+    expect tab.is_visible("Wilhelmina Maria's menu")
+  })
+}
+
 test "a name that the page would show as someone else's is refused" with scenarios {
   play(() => {
     _ = joined("Ann Lee")

@@ -75,6 +75,17 @@ test "someone who gets off or is taken off no longer sees the bus" {
   })
 }
 
+test "someone who is taken off can board again with the code, as the newest passenger" {
+  play(() => {
+    party = Party(["Ann", "Bo", "Cy"])
+    (code, bo) = (party.code, party.id("Bo"))
+    party.host().send(Server.boarding.assign_seat(code, bo, seat("2B")))
+    party.host().send(Server.boarding.take_off(code, bo))
+    expect party.client("Bo").send(Server.boarding.board(code)) == code
+    expect party.seating() == ["Ann 1A", "Cy 1D", "Bo 5B"]
+  })
+}
+
 test "of three people who race for the last place, one gets it" {
   play(() => {
     party = Party(["Ann", "Bo", "Cy", "Di", "Ed", "Flo", "Gus", "Hal", "Ivy"])

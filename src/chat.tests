@@ -33,6 +33,23 @@ test "a stranger can't listen or speak, and nobody can say nothing" {
   })
 }
 
+test "a message may have 280 characters, however many bytes they take, and no more" with test_tabs {
+  play(() => {
+    party = Party(["Ann"])
+    (ann, longest) = (party.open("Ann"), "榴".repeat(280))
+    for text in [longest, longest + "榴"] {
+      ann.type("Message", text)
+      ann.click("Send")
+    }
+
+    refusal = "Say something, in up to 280 characters."
+    expect ann.is_visible(refusal)
+    too_long = "\{\"code\":\"{party.code}\",\"text\":\"{longest}榴\"}"
+    expect party.host().post("/_calls/chat/say", too_long).contains(refusal)
+    expect party.open("Ann").texts(css(".message p")) == [longest]
+  })
+}
+
 test "only the latest 200 messages are kept" {
   play(() => {
     party = Party(["Ann"])

@@ -92,3 +92,25 @@ test "the accomplice lies about the Depot, and the search shows it, with every c
     expect logbook_column(di, 6) == ["–", "0 4D really 2", "2 1C", "–", "–"]
   })
 }
+
+test "the accomplice is shown each of four covers in turn, and the search lists them all" {
+  play(() => {
+    party = ed_and_bo()
+    bo = party.peek("Bo")
+    legs = [("4C", "3", "1"), ("2D", "2", "0"), ("4D", "4", "1"), ("3C", "2", "2")]
+    for (cover, would_smell, really_smells) in legs {
+      play_stop(party, cover: cover)
+      scenarios.wait(2s)
+      expect bo.texts(css(".cover"))
+        == ["The cover is {cover}. If the fruit were there, you'd smell {would_smell} from 4D."]
+      expect smells(bo) == [really_smells, would_smell]
+    }
+
+    for name in party.names { party.vote(name, seat("3C")) }
+    ann = party.open("Ann")
+    expect ann.is_visible("Ed is caught!")
+    expect ann.is_visible(
+      "Bo was the accomplice. Their cover was 4C at stop 2, then 2D at stop 3, then 4D at stop 4, then 3C at the Depot."
+    )
+  })
+}

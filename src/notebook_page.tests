@@ -1,6 +1,7 @@
 import test_tabs { BrowserTab, css }
 import server/scenarios
 import ../share/bus { all_seats }
+import ./accomplice { ed_and_bo, play_stop }
 import ./main { play }
 import ./party { Party, on_the_road, smell_between }
 
@@ -55,5 +56,20 @@ test "each seat that fits has a mark, even if it's taken, until the ticket is hi
 
     ann.click("Hide")
     expect ann.count(css(".mark")) == 0
+  })
+}
+
+test "looking back at an earlier stop marks the seats that fitted there" {
+  play(() => {
+    party = ed_and_bo()
+    for _ in 0..2 { play_stop(party) }
+    ann = party.peek("Ann")
+    expect ann.is_visible("Stop 3 of 4") and marked_seats(ann) == ["1A", "2B", "3A"]
+
+    ann.click(css("[role=tab]", text: "Stop 2"))
+    expect marked_seats(ann) == ["1B", "2C", "3B", "4A"]
+    ann.click(css("[role=tab]", text: "Stop 1"))
+    expect marked_seats(ann) == ["1C", "2D", "3C", "4B", "5A"]
+    expect ann.is_visible("5 marked seats fit your nose and those you believe.")
   })
 }

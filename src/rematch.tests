@@ -1,7 +1,7 @@
 import calls { ExportCall }
 import tasks
-import test_tabs
-import server/scenarios { TestClient }
+import test_tabs { css }
+import server/scenarios { TestClient, becomes_true }
 import ../share/bus { seat }
 import ./account { joined }
 import ./boarding
@@ -44,6 +44,52 @@ test "a rematch keeps the regulars and the house rule, and is offered to the oth
     scenarios.wait(2s)
     ann.click("Join the next ride")
     expect ann.address() == bo.address() and ann.is_visible("3 of 10")
+  })
+}
+
+test "someone who has used up their tries at a code can still join the rematch" with test_tabs {
+  play(() => {
+    party = on_the_road()
+    party.play_out(is_found: true)
+    ann = party.open("Ann")
+    ann.click("Ride again")
+    code = ann.texts(css(".ride-code"))[0]
+
+    // Boarding the first ride was one of Bo's 60 tries.
+    for guess in 0..59 {
+      expect party.client("Bo").send(Server.boarding.board("{guess}")) fails e
+        and e.message == "No bus has that code."
+    }
+
+    bo = party.client("Bo").open_tab("/")
+    bo.type("Ride code", code)
+    bo.click("Board")
+    expect bo.is_visible("You've tried too many codes. Try again in an hour.")
+
+    bo.visit("/rides/{party.code}")
+    bo.click("Join the next ride")
+    expect bo.address() == "/rides/{code}"
+    expect Party { ..party, code }.seating() == ["Ann 1A", "Bo 5D"]
+  })
+}
+
+test "once a rematch has left without someone, they can host one of their own" with test_tabs {
+  play(() => {
+    party = on_the_road()
+    party.play_out(is_found: true)
+    again = Server.boarding.ride_again(party.code)
+    rematch = Party { ..party, code: party.host().send(again) }
+    expect party.client("Bo").send(again) == rematch.code
+    cy = party.open("Cy")
+    expect cy.is_visible("Join the next ride")
+
+    rematch.add_regulars(1)
+    rematch.depart()
+    expect becomes_true(2s, () => not cy.is_visible("Join the next ride"))
+    cy.click("Ride again")
+    third = Party { ..party, code: cy.texts(css(".ride-code"))[0] }.view("Cy")
+    expect third.code != party.code and third.code != rematch.code and third.is_host
+    expect third.passengers.map(it => "{it.name} {it.seat.label()}") == ["Cy 1A"]
   })
 }
 

@@ -1,5 +1,6 @@
 import test_tabs { css }
 import server/scenarios
+import ../share/bus { seat }
 import ./boarding
 import ./main { play }
 import ./party { Party, on_the_road }
@@ -47,5 +48,30 @@ test "the first screen counts a catch and a getaway, but not a ride that's under
     ann.resize(390, 800)
     expect not ann.overflows_horizontally(css(".standings"))
     expect Party(["Mal"]).host().send(Server.standings.among_friends()).is_empty()
+  })
+}
+
+test "a ride leaves the list and the standings once there are 50 newer ones, and can still be opened" {
+  play(() => {
+    party = Party(["Di"])
+    party.add_regulars(2)
+    party.depart()
+    party.pass_stops(4)
+    party.vote("Di", seat("2B"))
+    for _ in 0..49 {
+      scenarios.wait(1m)
+      _ = party.on_another_bus()
+    }
+
+    (di, finished) = (party.host().open_tab("/"), css(".list a[href='/rides/{party.code}']"))
+    expect di.count(css(".list > li")) == 50 and di.count(finished) == 1
+    expect di.texts(css(".standings tbody tr > *"))[..2] == ["Di", "1"]
+
+    _ = party.on_another_bus()
+    di.reload()
+    expect di.count(css(".list > li")) == 50 and di.count(finished) == 0
+    expect di.is_visible("Finish a ride to see how you and your friends compare.")
+    di.visit("/rides/{party.code}")
+    expect di.is_visible("End of the line") and di.is_visible(css(".verdict"))
   })
 }
