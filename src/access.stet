@@ -94,8 +94,8 @@ pub fn secrets(db: State, user: User, code: Str) -> Secrets {
 }
 
 // The row is saved at everyone's turn, so that the server does the same work for each of them.
-pub fn slide_durian(edit db: State, user: User, code: Str, to: Seat?, cover: Seat?) {
+pub fn take_secret_turn(edit db: State, user: User, code: Str, slide: Seat?, cover: Seat?) {
   var durian = db.uncover_durian(code) else panic("a bus that has left has a durian")
-  durian.slide(user.id, to, cover)
+  durian.take_turn(user.id, slide, cover)
   db.hide_durian(code, durian)
 }

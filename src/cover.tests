@@ -59,8 +59,11 @@ test "nobody but the smuggler may slide or name a cover, and they can still play
   play(() => {
     (party, name) = (ed_and_bo(), each("Ann", "Bo"))
     (client, own_seat) = (party.client(name), party.view(name).me.seat)
-    expect client.send(Server.turns.take_turn(party.code, 0, 0, own_seat, seat("2C"))) fails e
-      and e.message == "Only the smuggler can slide the durian."
+    for cover in [none, some(seat("4C"))] {
+      turn = Server.turns.take_turn(party.code, 0, 0, own_seat, seat("2C"), cover)
+      expect client.send(turn) fails e and e.message == "Only the smuggler can slide the durian."
+    }
+
     expect client.send(Server.turns.take_turn(party.code, 0, 0, own_seat, none, seat("4C"))) fails e
       and e.message == "Only the smuggler can name a cover."
 

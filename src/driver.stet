@@ -36,7 +36,7 @@ fn catch_up(edit ride: Ride, edit durian: Durian) {
 
   // If the smuggler missed their turn, the fruit rolls by itself. Were it to stay put, the next
   // readings would show that a silent passenger has it.
-  if durian.trail.size <= ride.stage.leg() { durian.slide(copy durian.smuggler_id, none) }
+  if durian.trail.size <= ride.stage.leg() { durian.roll() }
 
   if ride.stage is :at_stop(stop) { play_regulars(edit ride, edit durian, stop) }
   if ride.stage == :voting and ride.has_last_whiff { tell_last_whiffs(edit ride, durian) }
@@ -111,8 +111,9 @@ fn play_regulars(edit ride: Ride, edit durian: Durian, stop: Stop) {
     role = role_of(regular, ride, durian)
     announced = regulars.choose_reading(regular, role, stop)
     ride.take_turn(place, stop, announced, regulars.choose_seat(regular, ride, stop))
-    cover = regulars.choose_cover(ride.passengers[place], role, stop)
-    durian.slide(regular.id, regulars.choose_slide(durian.shown_to(regular, ride)), cover)
+
+    // A regular chooses no slide, so if they have the fruit, it rolls.
+    durian.take_turn(regular.id, cover: regulars.choose_cover(ride.passengers[place], role, stop))
   }
 }
 

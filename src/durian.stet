@@ -57,13 +57,12 @@ pub fn Durian.seat(self) -> Seat { @trail[@trail.size - 1] }
 
 pub fn Durian.cover_at(self, leg: Int) -> Seat? { @covers.first_where(it => it.leg == leg)?.seat }
 
-// The secret part of a turn. A refusal tells a passenger nothing but their own role. If the
-// smuggler hasn't chosen a slide, the fruit rolls by lot, since a refusal would show on a face-down
-// screen.
-pub fn Durian.slide(edit self, passenger_id: Str, to: Seat?, cover: Seat? = none) {
-  claim succeeds == (old self).allows_slide(passenger_id, to, cover)
+// The secret part of a turn. If the smuggler hasn't chosen a slide, the fruit rolls, since a
+// refusal would show on a face-down screen.
+pub fn Durian.take_turn(edit self, passenger_id: Str, slide: Seat? = none, cover: Seat? = none) {
+  claim succeeds == (old self).allows_turn(passenger_id, slide, cover)
   claim @smuggler_id == old @smuggler_id and @accomplice_id == old @accomplice_id
-  claim if succeeds and to is some(seat) {
+  claim if succeeds and slide is some(seat) {
     @trail == old @trail + [seat]
   } else if succeeds and passenger_id == @smuggler_id {
     @trail == old @trail + [@seat()] and steps((old self).seat(), @seat()) == 1
@@ -71,10 +70,8 @@ pub fn Durian.slide(edit self, passenger_id: Str, to: Seat?, cover: Seat? = none
     @trail == old @trail
   }
 
-  claim if succeeds and passenger_id == @smuggler_id and to is none {
-    lots.draw<Seat>.calls.size == 1 and any lots.draw<Seat>(choices) returned drawn {
-      drawn == @seat() and choices == (old self).seat().neighbors()
-    }
+  claim if succeeds and passenger_id == @smuggler_id and slide is none {
+    was_roll_drawn((old self).seat(), @seat())
   }
 
   claim if succeeds and cover is some(seat) {
@@ -83,39 +80,57 @@ pub fn Durian.slide(edit self, passenger_id: Str, to: Seat?, cover: Seat? = none
     @covers == old @covers
   }
 
-  if passenger_id != @smuggler_id {
-    if to is not none or cover is not none { fail not_the_smuggler(to) }
-    return
+  @check_turn(passenger_id, slide, cover)
+  if passenger_id != @smuggler_id { return }
+  if cover is some(seat) { @covers.push(Cover { leg: @trail.size, seat }) }
+  if slide is some(seat) { @trail.push(seat) } else { @roll() }
+}
+
+// A refusal tells a passenger nothing but their own role.
+fn Durian.check_turn(self, passenger_id: Str, slide: Seat?, cover: Seat?) {
+  if slide is some(seat) {
+    if passenger_id != @smuggler_id { fail only_smuggler_slides() }
+    if steps(@seat(), seat) != 1 {
+      fail calls.invalid("The durian has to slide exactly one seat.")
+    }
   }
 
-  seat = to else lots.draw(@seat().neighbors())
-  if steps(@seat(), seat) != 1 {
-    fail calls.invalid("The durian has to slide exactly one seat.")
-  }
-
-  if cover is some(named) {
+  if cover is not none {
+    if passenger_id != @smuggler_id { fail only_smuggler_names_cover() }
     if @accomplice_id is none {
       fail calls.invalid("There's no cover without an accomplice.")
     }
-
-    @covers.push(Cover { leg: @trail.size, seat: named })
   }
-
-  @trail.push(seat)
 }
 
-pub fn not_the_smuggler(slide: Seat?) -> calls.CallError {
-  if slide is none {
-    return calls.forbidden("Only the smuggler can name a cover.")
-  }
-
+pub fn only_smuggler_slides() -> calls.CallError {
   calls.forbidden("Only the smuggler can slide the durian.")
 }
 
-pub spec fn Durian.allows_slide(self, passenger_id: Str, to: Seat?, cover: Seat?) -> Bool {
-  if passenger_id != @smuggler_id { return to is none and cover is none }
-  if to is some(seat) and steps(@trail[@trail.size - 1], seat) != 1 { return false }
+pub fn only_smuggler_names_cover() -> calls.CallError {
+  calls.forbidden("Only the smuggler can name a cover.")
+}
+
+pub spec fn Durian.allows_turn(self, passenger_id: Str, slide: Seat?, cover: Seat?) -> Bool {
+  if passenger_id != @smuggler_id { return slide is none and cover is none }
+  if slide is some(seat) and steps(@trail[@trail.size - 1], seat) != 1 { return false }
   cover is none or @accomplice_id is not none
+}
+
+// The fruit moves one seat by lot.
+pub fn Durian.roll(edit self) {
+  claim @smuggler_id == old @smuggler_id and @accomplice_id == old @accomplice_id
+  claim @covers == old @covers
+  claim @trail == old @trail + [@seat()] and steps((old self).seat(), @seat()) == 1
+  claim was_roll_drawn((old self).seat(), @seat())
+
+  @trail.push(lots.draw(@seat().neighbors()))
+}
+
+// Just one seat was drawn, from those beside the one that the fruit left, and it went there.
+spec fn was_roll_drawn(from: Seat, to: Seat) -> Bool {
+  lots.draw<Seat>.calls.size == 1
+    and any lots.draw<Seat>(choices) returned drawn { drawn == to and choices == from.neighbors() }
 }
 
 pub fn Durian.shown_to(self, passenger: Passenger, ride: Ride) -> Secrets {

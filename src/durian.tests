@@ -20,7 +20,7 @@ test "anyone may be dealt the durian, and it starts within their reach" {
 fn rolls_from(label: Str) -> Set<Text> {
   Set.of(List.filled_by(200, _ => {
     var durian = Durian { smuggler_id: "bo", trail: [seat(label)] }
-    durian.slide("bo", none)
+    durian.take_turn("bo")
     durian.seat().label()
   }))
 }

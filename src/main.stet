@@ -28,7 +28,7 @@ import ./turns
 // Nothing else can look at a saved durian, including code that's added later.
 claim never uses private_rows.read_as except [
   access.secrets,
-  access.slide_durian,
+  access.take_secret_turn,
   driver.arrive,
   driver.count_votes,
   state.State.rules,

@@ -5,7 +5,7 @@ import ../share/bus { Reading, Seat, all_seats, true_reading }
 import ../share/clues
 import ../share/passenger { Passenger, Vote, free_seats, votes_for }
 import ../share/route { Stop, stop_count }
-import ./durian { Plot, Secrets }
+import ./durian { Plot }
 import ./lots
 import ./ride { Ride }
 
@@ -62,10 +62,6 @@ pub fn choose_seat(me: Passenger, ride: Ride, stop: Stop) -> Seat {
 
   nearby = free_seats(ride.passengers, stop).filter(seat => me.seat.neighbors().has(seat))
   lots.draw(nearby + [me.seat])
-}
-
-pub fn choose_slide(secrets: Secrets) -> Seat? {
-  lots.draw((try secrets.durian).seat().neighbors())
 }
 
 // Of the votes that suit them, they side with one that's already popular.

@@ -7,7 +7,7 @@ import ../share/passenger { Passenger, Turn, Vote }
 import ../share/route { Stage, Stop }
 import ./access
 import ./driver
-import ./durian { not_the_smuggler }
+import ./durian { only_smuggler_names_cover, only_smuggler_slides }
 import ./ride { Ride, was_drawn_from_tie }
 import ./ride_rules
 import ./state { State }
@@ -35,7 +35,7 @@ export mutation take_turn(
       and own_place is some(place)
       and hidden is some(fruit)
       and was.allows_turn(place, stop, seat)
-      and fruit.allows_slide(user.id, slide, cover))
+      and fruit.allows_turn(user.id, slide, cover))
 
   // Nobody needs a peek, since a reading and a seat are enough, whatever their role.
   claim if slide is none and cover is none and stored is some(was) and own_place is some(place) {
@@ -57,7 +57,9 @@ export mutation take_turn(
     if was.check_turn(place, stop, seat) fails reason {
       identical(refusal, reason)
     } else {
-      hidden?.smuggler_id == user.id or identical(refusal, not_the_smuggler(slide))
+      hidden?.smuggler_id == user.id
+        or (slide is not none and identical(refusal, only_smuggler_slides()))
+        or (slide is none and identical(refusal, only_smuggler_names_cover()))
     }
   }
 
@@ -66,7 +68,7 @@ export mutation take_turn(
 
   var ride = access.ride(db, user, code)
   ride.take_turn(ride.place_of(user.id), stop, announced, seat)
-  access.slide_durian(edit db, user, code, slide, cover)
+  access.take_secret_turn(edit db, user, code, slide, cover)
   prove if was_in_step { ride_rules.is_in_step(ride, db.uncover_durian(code)) }
   ride.drive_on_if_ready()
   prove if was_in_step { ride_rules.is_in_step(ride, db.uncover_durian(code)) }
