@@ -18,7 +18,7 @@ Every proof trusts Stet's store, sign-in and random numbers, and says nothing of
 
 ### For every change that's saved
 
-`State.rules` in src/state.stet is proved for each change, and is also checked at each save. It doesn't vouch for rows that another release saved.
+`State.rules` in src/state_rules.stet is proved for each change, and is also checked at each save. It doesn't vouch for rows that another release saved.
 
 - A ride's host is whoever opened it, and stays on it. While it's boarding, only they can move anyone, take someone else off, add a regular, set the house rules, start it or cancel it. Once it has left, nobody can change a house rule or cancel it.
 - A person boards only by their own call and under their own name, and nobody is aboard twice. A bus leaves with 3 to 10 passengers, or at least 5 with an accomplice, and then nobody gets on or off.

@@ -6,15 +6,11 @@ import ../share/route { Stage }
 import ./durian { Durian }
 import ./ride { Ride }
 
-pub fn has_a_seat_each(ride: Ride) -> Bool {
-  every i in 0..ride.passengers.size {
-    every j in 0..i { ride.passengers[i].seat != ride.passengers[j].seat }
-  }
-}
-
 pub fn is_aboard(ride: Ride?, id: Str) -> Bool {
   ride is some(bus) and bus.passengers.any(it => it.id == id)
 }
+
+// ## Boarding
 
 // The host is on the bus from the start, and stays on it.
 pub fn keeps_one_host(was: Ride?, now: Ride, user_id: Str) -> Bool {
@@ -26,6 +22,12 @@ pub fn keeps_one_host(was: Ride?, now: Ride, user_id: Str) -> Bool {
 pub fn leaves_house_rules_to_host(was: Ride, now: Ride, user_id: Str) -> Bool {
   (now.has_last_whiff == was.has_last_whiff and now.has_accomplice == was.has_accomplice)
     or (was.host_id == user_id and now.stage == :boarding)
+}
+
+pub fn has_a_seat_each(ride: Ride) -> Bool {
+  every i in 0..ride.passengers.size {
+    every j in 0..i { ride.passengers[i].seat != ride.passengers[j].seat }
+  }
 }
 
 // Until the bus leaves, someone who isn't its host can only get on or off it themselves.
@@ -58,6 +60,15 @@ pub fn may_board(newcomer: Passenger, user_id: Str, user_name: Str) -> Bool {
   newcomer.id == user_id and newcomer.name == user_name
 }
 
+// This covers the change in which the bus leaves, too.
+pub fn keeps_doors_shut(was: Ride, now: Ride?) -> Bool {
+  ride = now else return was.stage == :boarding
+  if was.stage == :boarding and ride.stage == :boarding { return true }
+  ride.stage != :boarding
+    and ride.passengers.size == was.passengers.size
+    and every i in 0..was.passengers.size { ride.passengers[i].id == was.passengers[i].id }
+}
+
 pub fn carries_three_to_ten(was: Ride?, now: Ride) -> Bool {
   count = now.passengers.size
   has_just_left = was?.stage == :boarding and now.stage != :boarding
@@ -69,15 +80,6 @@ pub fn has_five_for_accomplice(was: Ride, now: Ride) -> Bool {
   now.passengers.size >= 5 or not (has_just_left and now.has_accomplice)
 }
 
-// This covers the change in which the bus leaves, too.
-pub fn keeps_doors_shut(was: Ride, now: Ride?) -> Bool {
-  ride = now else return was.stage == :boarding
-  if was.stage == :boarding and ride.stage == :boarding { return true }
-  ride.stage != :boarding
-    and ride.passengers.size == was.passengers.size
-    and every i in 0..was.passengers.size { ride.passengers[i].id == was.passengers[i].id }
-}
-
 // Anyone's change may play for a regular, so a person who became one would lose their turns.
 pub fn keeps_identities(was: Ride, now: Ride) -> Bool {
   now.stage == :boarding or every i in 0..min(was.passengers.size, now.passengers.size) {
@@ -85,6 +87,8 @@ pub fn keeps_identities(was: Ride, now: Ride) -> Bool {
       and now.passengers[i].name == was.passengers[i].name
   }
 }
+
+// ## Turns, last whiffs and votes
 
 pub fn keeps_turns_personal(was: Ride, now: Ride, user_id: Str, time: Moment) -> Bool {
   now.stage == :boarding or every i in 0..min(was.passengers.size, now.passengers.size) {
@@ -129,18 +133,17 @@ fn has_played_once(was: Passenger, now: Passenger, ride: Ride) -> Bool {
   now.turns.size == stop + 1 and now.turns[..stop] == was.turns and now.vote == was.vote
 }
 
-// If some roles named nobody, the others would stand out. The caller is never a regular, but a
-// proof starts from any rows at all.
-pub fn has_regulars_name_suspects(was: Ride, now: Ride, user_id: Str) -> Bool {
+// True readings are worked out from the seat in each turn, so that has to be where they sat. Nor
+// may they change seats without a turn, since the next one would then record the wrong seat.
+pub fn records_true_seats(was: Ride, now: Ride) -> Bool {
   now.stage == :boarding or every i in 0..min(was.passengers.size, now.passengers.size) {
-    voter = now.passengers[i]
-    is_for_regular = voter.is_regular and voter.id != user_id
-    not is_for_regular or voter.vote == was.passengers[i].vote or blames_another(voter, now)
+    records_true_seat(was.passengers[i], now.passengers[i])
   }
 }
 
-fn blames_another(voter: Passenger, ride: Ride) -> Bool {
-  voter.vote?.suspect_id is some(id) and id != voter.id and is_aboard(ride, id)
+fn records_true_seat(was: Passenger, now: Passenger) -> Bool {
+  new_turn = now.turns.get(was.turns.size) else return now.seat == was.seat
+  new_turn.seat == was.seat
 }
 
 // A regular tells theirs in the change that opens the vote, and a person at any time after it.
@@ -156,18 +159,21 @@ pub fn tells_last_whiff_once(was: Ride, now: Ride, user_id: Str) -> Bool {
   }
 }
 
-// True readings are worked out from the seat in each turn, so that has to be where they sat. Nor
-// may they change seats without a turn, since the next one would then record the wrong seat.
-pub fn records_true_seats(was: Ride, now: Ride) -> Bool {
+// If some roles named nobody, the others would stand out. The caller is never a regular, but a
+// proof starts from any rows at all.
+pub fn has_regulars_name_suspects(was: Ride, now: Ride, user_id: Str) -> Bool {
   now.stage == :boarding or every i in 0..min(was.passengers.size, now.passengers.size) {
-    records_true_seat(was.passengers[i], now.passengers[i])
+    voter = now.passengers[i]
+    is_for_regular = voter.is_regular and voter.id != user_id
+    not is_for_regular or voter.vote == was.passengers[i].vote or blames_another(voter, now)
   }
 }
 
-fn records_true_seat(was: Passenger, now: Passenger) -> Bool {
-  new_turn = now.turns.get(was.turns.size) else return now.seat == was.seat
-  new_turn.seat == was.seat
+fn blames_another(voter: Passenger, ride: Ride) -> Bool {
+  voter.vote?.suspect_id is some(id) and id != voter.id and is_aboard(ride, id)
 }
+
+// ## The bell, the route and the search
 
 // A deadline ends with its stage, or it would already have passed at the next. A ride never has one
 // while it's boarding.
@@ -216,11 +222,43 @@ pub fn searches_top_seat(was: Ride, now: Ride) -> Bool {
   all_seats.all(seat => now.passengers.count(it => it.vote?.seat == seat) <= votes)
 }
 
+// ## The durian
+
+pub fn keeps_one_smuggler(was: Durian?, now: Durian?, ride: Ride?) -> Bool {
+  durian = now else return false
+  match was {
+    some(earlier) => durian.smuggler_id == earlier.smuggler_id
+    none => ride is some(bus) and bus.passengers.any(it => it.id == durian.smuggler_id)
+  }
+}
+
+pub fn keeps_one_accomplice(was: Durian?, now: Durian, ride: Ride?) -> Bool {
+  if was is some(earlier) { return now.accomplice_id == earlier.accomplice_id }
+  id = now.accomplice_id else return ride?.has_accomplice == false
+  ride?.has_accomplice == true and id != now.smuggler_id and is_aboard(ride, id)
+}
+
 pub fn slides_one_seat(was: Durian, now: Durian) -> Bool {
   size = was.trail.size
   now.trail.size >= size
     and (every i in 0..size { now.trail[i] == was.trail[i] })
     and (every i in size..now.trail.size { steps(now.trail[i - 1], now.trail[i]) == 1 })
+}
+
+// A cover is only ever added, for the leg that the fruit is sliding to, and by its smuggler.
+pub fn leaves_covers_to_smuggler(was: Durian, now: Durian, ride: Ride?, user_id: Str) -> Bool {
+  size = was.covers.size
+  now.covers.size >= size
+    and (every i in 0..size { now.covers[i] == was.covers[i] })
+    and (every i in size..now.covers.size { was.trail.size <= now.covers[i].leg < now.trail.size })
+    and (now.covers.size == size
+      or (now.accomplice_id is not none and plays_for_smuggler(now, ride, user_id)))
+}
+
+fn plays_for_smuggler(durian: Durian, ride: Ride?, user_id: Str) -> Bool {
+  durian.smuggler_id == user_id
+    or (ride is some(bus)
+      and bus.passengers.any(it => it.id == durian.smuggler_id and it.is_regular))
 }
 
 // This is true of a code that's not yet in use, so a rule that keeps it true covers a whole ride.
@@ -251,34 +289,4 @@ pub fn slides_once_a_turn(ride: Ride, durian: Durian?) -> Bool {
     and ride.passengers.any(
       it => it.id == fruit.smuggler_id and fruit.trail.size == it.turns.size + 1
     )
-}
-
-pub fn keeps_one_smuggler(was: Durian?, now: Durian?, ride: Ride?) -> Bool {
-  durian = now else return false
-  match was {
-    some(earlier) => durian.smuggler_id == earlier.smuggler_id
-    none => ride is some(bus) and bus.passengers.any(it => it.id == durian.smuggler_id)
-  }
-}
-
-pub fn keeps_one_accomplice(was: Durian?, now: Durian, ride: Ride?) -> Bool {
-  if was is some(earlier) { return now.accomplice_id == earlier.accomplice_id }
-  id = now.accomplice_id else return ride?.has_accomplice == false
-  ride?.has_accomplice == true and id != now.smuggler_id and is_aboard(ride, id)
-}
-
-// A cover is only ever added, for the leg that the fruit is sliding to, and by its smuggler.
-pub fn leaves_covers_to_smuggler(was: Durian, now: Durian, ride: Ride?, user_id: Str) -> Bool {
-  size = was.covers.size
-  now.covers.size >= size
-    and (every i in 0..size { now.covers[i] == was.covers[i] })
-    and (every i in size..now.covers.size { was.trail.size <= now.covers[i].leg < now.trail.size })
-    and (now.covers.size == size
-      or (now.accomplice_id is not none and plays_for_smuggler(now, ride, user_id)))
-}
-
-fn plays_for_smuggler(durian: Durian, ride: Ride?, user_id: Str) -> Bool {
-  durian.smuggler_id == user_id
-    or (ride is some(bus)
-      and bus.passengers.any(it => it.id == durian.smuggler_id and it.is_regular))
 }
