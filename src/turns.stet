@@ -69,6 +69,20 @@ export mutation take_turn(
   var ride = access.ride(db, user, code)
   ride.take_turn(ride.place_of(user.id), stop, announced, seat)
   access.take_secret_turn(edit db, user, code, slide, cover)
+
+  // The two stay in step, since the user has one more turn, and one more slide if they smuggle.
+  prove if stored is some(was) {
+    every i, it in was.passengers {
+      ride.passengers[i].id == it.id
+        and ride.passengers[i].turns.size == it.turns.size + if i == own_place { 1 } else { 0 }
+    }
+  }
+
+  prove if hidden is some(was) and db.uncover_durian(code) is some(now) {
+    now.smuggler_id == was.smuggler_id
+      and now.trail.size == was.trail.size + if was.smuggler_id == user.id { 1 } else { 0 }
+  }
+
   prove if was_in_step { ride_rules.is_in_step(ride, db.uncover_durian(code)) }
   ride.drive_on_if_ready()
   prove if was_in_step { ride_rules.is_in_step(ride, db.uncover_durian(code)) }
