@@ -12,7 +12,7 @@
   --bus-floor: light-dark(#fffaea, #25241c);
   --windshield: light-dark(#a9d8e0, #37606a);
   --seat: light-dark(#cfdde3, #323f47);
-  --seat-possible: light-dark(#b5da62, #476a12);
+  --seat-marked: light-dark(#b5da62, #476a12);
   --seat-text: light-dark(#2c4c52, #d3e6e9);
   --ticket: light-dark(#fdeeb8, #36301a);
 }

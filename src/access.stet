@@ -30,7 +30,7 @@ pub fn hosted_ride(db: State, user: User, code: Str) -> Ride {
   found
 }
 
-// The code is the invitation, so anyone who has it may ask to board.
+// Anyone who has a ride's code may ask to board it.
 pub fn ride_to_board(db: State, code: Str) -> Ride {
   db.rides.get(code) else fail calls.invalid("No bus has that code.")
 }

@@ -8,7 +8,7 @@ import ./party { Party, on_the_road, smell_between }
 with scenarios, test_tabs
 
 pub fn marked_seats(tab: BrowserTab) -> List<Text> {
-  tab.texts(css(".seat.possible:has(.mark) > :first-child"))
+  tab.texts(css(".seat.marked:has(.mark) > :first-child"))
 }
 
 test "the marked seats follow your own nose and whoever you believe, and show up a lie" {

@@ -73,7 +73,7 @@
 .seat:enabled { cursor: pointer }
 .seat:enabled:hover { filter: brightness(1.07) }
 .seat[aria-pressed=true] { box-shadow: inset 0 -3.5cqw 0 #0002, 0 0 0 0.9cqw var(--foreground) }
-.seat.possible { padding-left: 5.7cqw; background: var(--seat-possible) }
+.seat.marked { padding-left: 5.7cqw; background: var(--seat-marked) }
 .seat.searched { box-shadow: inset 0 -3.5cqw 0 #0002, 0 0 0 1.2cqw #d23c2e }
 
 /* Forced colors have no shadows. */

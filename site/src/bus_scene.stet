@@ -6,7 +6,7 @@ import ../../share/passenger { Passenger, votes_for }
 import ../../share/route { stop_count }
 import ../../src/rides { RideView }
 import ./bus_diagram { Bus, Fruit, Rider, SeatButton }
-import ./notebook { Notebook, suspected_seats }
+import ./notebook { Notebook, marked_seats }
 import ./smell { SmellChip }
 
 pub view BusScene(
@@ -20,7 +20,7 @@ pub view BusScene(
   live is_over = ride.stage is :over(_)
   live fruit = if is_peeking or @is_over { ride.secrets.durian?.trail.get(@leg) } else { none }
   live has_notebook = is_peeking and not @is_over
-  live suspected = if @has_notebook { suspected_seats(ride, @believed, @leg) } else { List<Seat>() }
+  live marked = if @has_notebook { marked_seats(ride, @believed, @leg) } else { List<Seat>() }
 
   <section class="bus-bay">
     <tabs.Tabs
@@ -38,18 +38,18 @@ pub view BusScene(
       <Bus>
         for seat in all_seats key seat.label() {
           notes = seat_notes(ride, seat, @leg)
-            + (if @suspected.has(seat) { ["fits what you know"] } else { [] })
+            + (if @marked.has(seat) { ["fits what you know"] } else { [] })
             + if @fruit == seat { ["the durian"] } else { [] }
           <SeatButton
             seat={seat}
             notes={notes}
-            class.possible={@suspected.has(seat)}
+            class.marked={@marked.has(seat)}
             class.searched={@leg == stop_count and ride.stage == :over(seat)}
             disabled={not choices.has(seat)}
             aria-pressed={if choices.has(seat) { @picked == seat }}
             on.click={@picked = if @picked == seat { none } else { seat }}
           >
-            if @suspected.has(seat) { <span class="mark"><Icon name={icons.star}/></span> }
+            if @marked.has(seat) { <span class="mark"><Icon name={icons.star}/></span> }
             if mover_to(ride, seat, @leg) is some(mover) {
               <span class="next-up">"{mover.name} next"</span>
             }
@@ -72,7 +72,7 @@ pub view BusScene(
       </Bus>
     </tabs.Panel>
     if @has_notebook {
-      <Notebook ride={ride} seat_count={@suspected.size} believed={edit @believed}/>
+      <Notebook ride={ride} marked_count={@marked.size} believed={edit @believed}/>
     }
   </section>
 }

@@ -4,5 +4,5 @@
 img { width: clamp(4.5rem, 12vw, 7rem); rotate: 8deg }
 input { font-family: var(--font-sign); letter-spacing: 0.15em; text-transform: uppercase }
 
-.invitation { display: flex; flex-direction: column; align-items: center; padding-block: 2rem; text-align: center }
-.invitation button { align-self: center }
+.boarding-link { display: flex; flex-direction: column; align-items: center; padding-block: 2rem; text-align: center }
+.boarding-link button { align-self: center }

@@ -103,11 +103,11 @@ view RideRow(ride: RideSummary) {
 }
 
 // The host's link leads here. It asks first, so that a link alone can't put anyone on a bus.
-view InvitationScreen(code: Text) at "/board/{code}" in Shell {
+view BoardingLinkScreen(code: Text) at "/board/{code}" in Shell {
   <title>"You're invited"</title>
   <main class="flow narrow">
     <form
-      class="ticket invitation"
+      class="ticket boarding-link"
       on.submit={
         boarded = await Server.boarding.board(code)
         router.replace("/rides/{boarded}")

@@ -12,7 +12,7 @@ import ../../src/rides { RideView }
 import ./bus_diagram { Bus, Rider, SeatButton }
 
 pub view Lobby(ride: RideView) {
-  <Invitation code={ride.code}/>
+  <BoardingCode code={ride.code}/>
   <SeatingPlan ride={ride}/>
   <section class="controls card stack">
     <h2>"Passengers " <small class="muted">"{ride.passengers.size} of {max_passengers}"</small></h2>
@@ -25,7 +25,7 @@ pub view Lobby(ride: RideView) {
   </section>
 }
 
-view Invitation(code: Text) {
+view BoardingCode(code: Text) {
   action copy_link() {
     skip if running
 

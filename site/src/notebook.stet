@@ -3,19 +3,19 @@ import ../../share/bus { Seat }
 import ../../share/clues
 import ../../src/rides { RideView }
 
-// A passenger always believes their own nose, and never their own announcements.
-pub fn suspected_seats(ride: RideView, believed: Set<Text>, leg: Size) -> List<Seat> {
+// The seats that fit. A passenger always believes their own nose, and never their announcements.
+pub fn marked_seats(ride: RideView, believed: Set<Text>, leg: Size) -> List<Seat> {
   hearsay = ride.passengers.filter(it => believed.has(it.id)).flat_map(clues.announced_by)
   clues.possible_seats(clues.smelled_by(ride.me, ride.secrets.readings) + hearsay, leg)
 }
 
-pub view Notebook(ride: RideView, seat_count: Int, edit believed: Set<Text>) {
+pub view Notebook(ride: RideView, marked_count: Int, edit believed: Set<Text>) {
   <div class="notebook">
-    <p class="caption" class.danger={seat_count == 0} role="status">
-      match seat_count {
+    <p class="caption" class.danger={marked_count == 0} role="status">
+      match marked_count {
         0 => "No seat fits. Someone you believe is lying!"
         1 => "1 marked seat fits your nose and those you believe."
-        else => "{seat_count} marked seats fit your nose and those you believe."
+        else => "{marked_count} marked seats fit your nose and those you believe."
       }
     </p>
     <div class="row" role="group" aria-label="Whom you believe">
