@@ -35,3 +35,25 @@ test "one friend gets off, one is taken off, and the host cancels on the last" {
     expect becomes_true(5s, () => di.has_text(css("body"), "It may have been canceled"))
   })
 }
+
+test "each house rule has its own switch, which the others see and can't use" {
+  play(() => {
+    party = Party(["Ann", "Bo"])
+    (ann, bo) = (party.open("Ann"), party.open("Bo"))
+    expect bo.texts(css(".controls label > :not(input)")) == [
+      "House rule: one last whiff",
+      "Everyone sniffs once more before the vote, and may tell the others.",
+      "House rule: an accomplice",
+      "The smuggler gets a secret partner, on a bus of 5 or more. Try both rules together.",
+    ]
+
+    // The host's switch doesn't wait for the server.
+    (chosen, other) = each(("One last whiff", "An accomplice"), ("An accomplice", "One last whiff"))
+    ann.set_network(:offline)
+    ann.click(chosen)
+    expect ann.is_checked(chosen) and not ann.is_checked(other) and not bo.is_checked(chosen)
+    ann.set_network(:ok)
+    expect becomes_true(10s, () => bo.is_checked(chosen))
+    expect bo.is_disabled(chosen) and not bo.is_checked(other)
+  })
+}

@@ -19,8 +19,7 @@ pub view Lobby(ride: RideView) {
     <ul class="list">
       for passenger in ride.passengers { <PassengerRow ride={ride} passenger={passenger}/> }
     </ul>
-    <LastWhiffRule ride={ride}/>
-    <AccompliceRule ride={ride}/>
+    <HouseRuleSwitches ride={ride}/>
     if ride.is_host { <HostButtons ride={ride}/> } else { <GuestButtons code={ride.code}/> }
   </section>
 }
@@ -110,39 +109,40 @@ view PassengerRow(ride: RideView, passenger: Passenger) {
   </li>
 }
 
-view LastWhiffRule(ride: RideView) {
-  live is_on = Server.boarding.set_last_whiff.pending_for(ride.code)?.is_on else ride.has_last_whiff
+view HouseRuleSwitches(ride: RideView) {
+  live has_last_whiff =
+    Server.boarding.set_last_whiff.pending_for(ride.code)?.is_on else ride.has_last_whiff
+  live has_accomplice =
+    Server.boarding.set_accomplice.pending_for(ride.code)?.is_on else ride.has_accomplice
 
-  <label>
-    <input
-      type="checkbox"
-      role="switch"
-      aria-label="One last whiff"
-      checked={@is_on}
-      disabled={not ride.is_host}
-      on.change={Server.boarding.set_last_whiff(ride.code, checked)}
-    />
-    <span>"House rule: one last whiff"</span>
-    <small>"Everyone sniffs once more before the vote, and may tell the others."</small>
-  </label>
+  <HouseRuleSwitch
+    name="One last whiff"
+    hint="Everyone sniffs once more before the vote, and may tell the others."
+    is_on={@has_last_whiff}
+    is_host={ride.is_host}
+    on.switch={Server.boarding.set_last_whiff(ride.code, value)}
+  />
+  <HouseRuleSwitch
+    name="An accomplice"
+    hint="The smuggler gets a secret partner, on a bus of {min_with_accomplice} or more. Try both rules together."
+    is_on={@has_accomplice}
+    is_host={ride.is_host}
+    on.switch={Server.boarding.set_accomplice(ride.code, value)}
+  />
 }
 
-view AccompliceRule(ride: RideView) {
-  live is_on = Server.boarding.set_accomplice.pending_for(ride.code)?.is_on else ride.has_accomplice
-
+view HouseRuleSwitch(name: Str, hint: Str, is_on: Bool, is_host: Bool, on.switch: Bool) {
   <label>
     <input
       type="checkbox"
       role="switch"
-      aria-label="An accomplice"
-      checked={@is_on}
-      disabled={not ride.is_host}
-      on.change={Server.boarding.set_accomplice(ride.code, checked)}
+      aria-label={name}
+      checked={is_on}
+      disabled={not is_host}
+      on.change={on.switch(checked)}
     />
-    <span>"House rule: an accomplice"</span>
-    <small>
-      "The smuggler gets a secret partner, on a bus of {min_with_accomplice} or more. Try both rules together."
-    </small>
+    <span>"House rule: {name.lower_ascii()}"</span>
+    <small>{hint}</small>
   </label>
 }
 
