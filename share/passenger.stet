@@ -46,6 +46,11 @@ pub fn Passenger.is_awaited(self, stage: Stage) -> Bool {
 // Whether they still have a last whiff to tell, at a vote that has one.
 pub fn Passenger.may_tell(self) -> Bool { @last_whiff is none and @vote is none }
 
+// This is for a bus that has left.
+pub fn name_of(id: Str, passengers: [Passenger]) -> Text {
+  passengers.first_where(it => it.id == id)?.name else panic("nobody gets off a moving bus")
+}
+
 pub fn free_seats(passengers: [Passenger], stop: Int) -> List<Seat> {
   all_seats.filter(seat => not passengers.any(it => it.holds(seat, stop)))
 }

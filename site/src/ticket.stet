@@ -1,6 +1,7 @@
 // What only this passenger may know. Friends often play in one room, so it starts face down.
 import icons { Icon }
 import ../../share/bus { Seat, true_reading }
+import ../../share/passenger { name_of }
 import ../../src/rides { RideView }
 import ./route_sign { describe_leg }
 import ./smell { SmellChip }
@@ -41,20 +42,16 @@ view Role(ride: RideView) {
       }
       " You win if the search at the Depot misses it."
       if ride.secrets.plot is some(plot) {
-        " {name_of(plot.accomplice_id, ride)} is your accomplice."
+        " {name_of(plot.accomplice_id, ride.passengers)} is your accomplice."
       }
     } else if ride.secrets.plot is some(plot) {
       <strong>"You're the accomplice."</strong>
-      " {name_of(plot.smuggler_id, ride)} is the smuggler. You both win if the search at the Depot misses the durian."
+      " {name_of(plot.smuggler_id, ride.passengers)} is the smuggler. You both win if the search at the Depot misses the durian."
     } else {
       <strong>"You're an innocent passenger."</strong>
       " You win if the search at the Depot finds the durian."
     }
   </p>
-}
-
-pub fn name_of(id: Str, ride: RideView) -> Text {
-  ride.passengers.first_where(it => it.id == id)?.name else panic("nobody gets off a moving bus")
 }
 
 view Whiff(ride: RideView) {

@@ -5,9 +5,9 @@ import ../../share/passenger { free_seats }
 import ../../share/route { Stop }
 import ../../src/rides { RideView }
 import ../../src/turns
+import ./reading_choice { ReadingChoice }
 import ./route_sign { describe_leg }
 import ./seat_select { SeatSelect }
-import ./smell { SmellChip }
 
 // `picked` is the seat to move to, which can also be chosen on the diagram.
 pub view TurnForm(ride: RideView, stop: Stop, is_peeking: Bool, edit picked: Seat?) {
@@ -46,23 +46,6 @@ pub view TurnForm(ride: RideView, stop: Stop, is_peeking: Bool, edit picked: Sea
     }
     <button class="primary" disabled={not @is_ready}>"Take my turn"</button>
   </form>
-}
-
-pub view ReadingChoice(edit announced: Reading?) {
-  <div class="choice" role="group" aria-label="Announce a reading">
-    <p>"Announce a reading" <small>"It needn't be true."</small></p>
-    for reading in 0..=4 {
-      <button
-        type="button"
-        class="plain reading"
-        aria-label="Announce {reading}"
-        aria-pressed={@announced == reading}
-        on.click={@announced = reading}
-      >
-        <SmellChip reading={reading}/>
-      </button>
-    }
-  </div>
 }
 
 view SlideChoice(from: Seat, edit slide: Seat?) {

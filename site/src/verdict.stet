@@ -1,11 +1,10 @@
 // How the search turned out. This takes the ticket's place once nothing is secret.
 import router
 import ../../share/bus { Seat, all_seats }
-import ../../share/passenger { votes_for }
+import ../../share/passenger { name_of, votes_for }
 import ../../src/boarding
 import ../../src/rides { RideView }
 import ./route_sign { describe_leg }
-import ./ticket { name_of }
 
 pub view Verdict(ride: RideView, searched: Seat) {
   durian = ride.secrets.durian else return
@@ -40,7 +39,7 @@ pub view Verdict(ride: RideView, searched: Seat) {
       if durian.accomplice_id is some(id) {
         covers = durian.covers.map(it => "{it.seat.label()} at {describe_leg(it.leg)}")
         <p>
-          "{name_of(id, ride)} was the accomplice. "
+          "{name_of(id, ride.passengers)} was the accomplice. "
           if covers.is_empty() {
             "They had no cover."
           } else {

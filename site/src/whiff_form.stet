@@ -1,7 +1,7 @@
 // Telling the last whiff, which is the same for every role.
 import ../../share/bus { Reading }
 import ../../src/turns
-import ./turn_form { ReadingChoice }
+import ./reading_choice { ReadingChoice }
 
 pub view WhiffForm(code: Text) {
   var announced: Reading? = none
