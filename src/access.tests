@@ -2,13 +2,12 @@ import server/access_test { Customer }
 import server/request_search
 import server/scenarios { anonymous }
 import ../share/bus { seat }
-import ./account { joined }
-import ./main { play }
-import ./party { Party }
-import ./boarding
-import ./turns
 import ./bell
+import ./boarding
 import ./chat
+import ./main { play }
+import ./party { Party, joined }
+import ./turns
 
 // This finds each export by itself, and fails if a user can see or change what's another's.
 test "each route keeps users apart" with scenarios {

@@ -2,11 +2,10 @@ import test_tabs { css }
 import server/scenarios
 import ../share/bus { seat }
 import ./boarding
-import ./logbook_page { logbook_column }
 import ./main { play }
-import ./party { Party }
+import ./page { logbook_column }
+import ./party { Party, ed_and_bo, play_stop }
 import ./standings
-import ./turns
 
 with scenarios
 
@@ -78,46 +77,6 @@ test "each of five is the accomplice about a fifth of the time, and never while 
 
 // ## One ride, with both house rules on
 
-const everyone: List<Text> = ["Ann", "Bo", "Cy", "Di", "Ed"]
-const seats: List<Text> = ["2A", "4D", "1C", "5B", "3B"]
-const trail: List<Text> = ["3C", "2C", "2B", "3B", "3C"]
-
-// Everyone is in their seat, and a regular is in that of anyone who is `replaced`.
-pub fn five_aboard(replaced: Str = "") -> Party {
-  party = Party(everyone.filter(it => it != replaced).map(it => it[..]))
-  party.add_regulars(5 - party.names.size)
-  for i, name in everyone {
-    id = if name == replaced { "regular:Auntie Mei" } else { party.id(name) }
-    party.host().send(Server.boarding.assign_seat(party.code, id, seat(seats[i])))
-  }
-
-  party.allow_last_whiff()
-  party.allow_accomplice()
-  party
-}
-
-// Ed is the smuggler and Bo the accomplice, and the fruit is under 3C.
-pub fn ed_and_bo(replaced: Str = "") -> Party {
-  party = five_aboard(replaced)
-  _ = party.depart_with_plot(smuggler: "3B", fruit: "3C", accomplice: "4D")
-  party
-}
-
-// They stay put and tell the truth. Ed slides the fruit along the trail, and names any cover.
-pub fn play_turn(party: Party, name: Str, cover: Str? = none) {
-  seen = party.view(name)
-  stop = seen.me.turns.size
-  (announced, slide) =
-    (seen.secrets.readings[stop], seen.secrets.durian.map(_ => seat(trail[stop + 1])))
-  named = if name == "Ed" { cover.map(it => seat(it)) } else { none }
-  party.client(name)
-    .send(Server.turns.take_turn(party.code, stop, announced, seen.me.seat, slide, named))
-}
-
-pub fn play_stop(party: Party, cover: Str? = none) {
-  for name in party.names { play_turn(party, name, cover) }
-}
-
 test "the two are shown each other, and the accomplice isn't shown the fruit" with test_tabs {
   play(() => {
     party = ed_and_bo()
@@ -152,7 +111,7 @@ test "the accomplice wins with the smuggler, and gains neither a getaway nor a n
     expect cy.has_text(css(".verdict"), "Bo was the accomplice. They had no cover.")
     expect cy.is_visible("Ann knew it all along.")
     expect logbook_column(cy, 1).map(it => it.contains("Accomplice"))
-      == everyone.map(it => it == "Bo")
+      == party.names.map(it => it == "Bo")
 
     rows = party.host().send(Server.standings.among_friends())
     expect rows.map(it => "{it.name} {it.wins} {it.getaways} {it.unmaskings}")

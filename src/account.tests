@@ -2,26 +2,10 @@ import test_tabs { BrowserTab, css, open_tab }
 import server/members
 import server/saved_state
 import server/scenarios { TestClient, anonymous, as_user }
-import ./main { play, play_after }
-import ./party { Party }
 import ./boarding
-
-pub fn joined(name: Str) -> TestClient {
-  as_user(name).with_login(anonymous().post_call(Server.account.join(name, "a-password")))
-}
-
-pub fn join_by_form(tab: BrowserTab, name: Str) {
-  tab.type("Name", name)
-  tab.type("Password", "a-password")
-  tab.click("Get a bus pass")
-}
-
-pub fn sign_in_by_form(tab: BrowserTab, name: Str, password: Str) {
-  tab.click("I have a pass")
-  tab.type("Name", name)
-  tab.type("Password", password)
-  tab.click("Sign in")
-}
+import ./main { play, play_after }
+import ./page { join_by_form, sign_in_by_form }
+import ./party { Party, joined }
 
 test "signing in takes the right password, which its owner can change" with scenarios, test_tabs {
   play(() => {

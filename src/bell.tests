@@ -2,10 +2,10 @@ import tasks
 import test_tabs { css }
 import server/scenarios { kill, start, wait }
 import ../share/bus { seat, steps }
-import ./logbook_page { logbook_column }
-import ./main { play }
-import ./party { Party, on_the_road }
 import ./boarding
+import ./main { play }
+import ./page { logbook_column }
+import ./party { Party, on_the_road }
 
 with scenarios
 

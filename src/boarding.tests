@@ -1,9 +1,8 @@
 import tasks
 import server/scenarios { anonymous }
 import ../share/bus { seat }
-import ./account { joined }
 import ./main { play }
-import ./party { Party }
+import ./party { Party, joined }
 import ./rides
 
 with scenarios

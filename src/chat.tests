@@ -1,8 +1,7 @@
 import test_tabs { css }
 import server/scenarios { becomes_true }
-import ./account { joined }
 import ./main { play }
-import ./party { Party }
+import ./party { Party, joined }
 
 with scenarios
 

@@ -1,9 +1,8 @@
 import server/scenarios
 import ../share/bus { seat }
-import ./accomplice { ed_and_bo, play_stop, play_turn }
 import ./bell
 import ./main { play }
-import ./party { Party }
+import ./party { Party, ed_and_bo, play_stop, play_turn }
 import ./turns
 
 with scenarios

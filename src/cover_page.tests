@@ -1,10 +1,9 @@
 import test_tabs { BrowserTab, css }
 import server/scenarios { becomes_true, kill, start }
 import ../share/bus { seat }
-import ./accomplice { ed_and_bo, play_stop, play_turn }
-import ./logbook_page { logbook_column }
 import ./main { play }
-import ./notebook_page { marked_seats }
+import ./page { logbook_column, marked_seats }
+import ./party { ed_and_bo, play_stop, play_turn }
 
 with scenarios, test_tabs
 

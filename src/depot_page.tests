@@ -1,10 +1,9 @@
 import test_tabs { css }
 import server/scenarios { becomes_true }
 import ../share/bus { seat }
-import ./last_whiff { after_stops }
-import ./logbook_page { logbook_column }
 import ./main { play }
-import ./party { Party, is_drawn_on, on_the_road, seat_button, smell_between }
+import ./page { is_drawn_on, logbook_column, seat_button }
+import ./party { Party, after_stops, on_the_road, smell_between }
 
 with scenarios, test_tabs
 

@@ -2,8 +2,7 @@ import server/scenarios
 import ../share/bus { seat, steps }
 import ./boarding
 import ./main { play }
-import ./party { Party, is_about_a_third }
-import ./account { joined }
+import ./party { Party, is_about_a_third, joined }
 import ./ride { sample_ride }
 
 test "anyone may be dealt the durian, and it starts within their reach" {

@@ -2,28 +2,13 @@
 import test_tabs { BrowserTab, css }
 import server/scenarios { becomes_true }
 import ../share/bus { Reading, seat }
-import ./accomplice { ed_and_bo, five_aboard }
 import ./bell
-import ./logbook_page { logbook_column }
 import ./boarding
 import ./main { play }
-import ./party { Party, seat_button, smell_between }
+import ./page { is_hidden, logbook_column, seat_button }
+import ./party { Party, cy_smuggles, ed_and_bo, five_aboard, smell_between }
 
 with scenarios, test_tabs
-
-// Ann is in 1A, Bo in 5D and Cy in 1D. Cy has the fruit, which is under 1C.
-pub fn cy_smuggles() -> Party {
-  party = Party(["Ann", "Bo", "Cy"])
-  Random.below.answer_next(2)
-  Random.below.answer_next(0)
-  party.depart()
-  expect party.smuggler() == "Cy" and party.trail() == [seat("1C")]
-  party
-}
-
-pub fn is_hidden(tab: BrowserTab) -> Bool {
-  tab.is_visible("Take a peek") and tab.count(css(".role, .whiff, .fruit, .slide, .notebook")) == 0
-}
 
 // Returns what's pressed in the form, and then the seat that's picked, or "" for staying put.
 fn choices(tab: BrowserTab) -> List<Text> {

@@ -1,8 +1,8 @@
 import test_tabs { css, open_tab }
 import server/scenarios
-import ./account { join_by_form, joined }
 import ./main { play }
-import ./party { Party }
+import ./page { join_by_form }
+import ./party { Party, joined }
 
 with scenarios, test_tabs
 

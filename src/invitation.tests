@@ -1,7 +1,8 @@
 import test_tabs { BrowserTab, open_tab }
 import server/scenarios { anonymous, checkpoint, kill, start }
-import ./account { join_by_form, sign_in_by_form }
+import ./account
 import ./main { play }
+import ./page { join_by_form, sign_in_by_form }
 import ./party { Party }
 
 with scenarios

@@ -4,19 +4,10 @@ import ../share/bus { seat }
 import ./bell
 import ./boarding
 import ./main { play }
-import ./party { Party, on_the_road, smell_between }
+import ./party { Party, after_stops, on_the_road, smell_between }
 import ./turns
 
 with scenarios
-
-// These people are on a ride with "one last whiff", and have passed this many stops.
-pub fn after_stops(count: Int, names: [Str] = ["Ann", "Bo", "Cy"]) -> Party {
-  party = Party(names)
-  party.allow_last_whiff()
-  party.depart()
-  party.pass_stops(count)
-  party
-}
 
 fn told(party: Party) -> List<Int> {
   party.view("Bo").passengers.map(it => it.last_whiff.map(reading => Int(reading)) else -1)

@@ -1,7 +1,8 @@
 import test_tabs { css }
 import server/scenarios { becomes_true }
 import ./main { play }
-import ./party { Party, seat_button }
+import ./page { seat_button }
+import ./party { Party }
 
 with scenarios, test_tabs
 

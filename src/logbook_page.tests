@@ -1,16 +1,12 @@
 import test_tabs { BrowserTab, css }
 import server/scenarios
 import ../share/bus { seat }
-import ./main { play }
-import ./party { on_the_road, smell_between }
 import ./bell
+import ./main { play }
+import ./page { logbook_column }
+import ./party { on_the_road, smell_between }
 
 with scenarios, test_tabs
-
-// Returns a column's cells, counting the names as column 1.
-pub fn logbook_column(tab: BrowserTab, number: Int) -> List<Text> {
-  tab.texts(css(".logbook tbody tr > :nth-child({number})"))
-}
 
 test "the logbook has each announcement with the seat that it was made from" {
   play(() => {

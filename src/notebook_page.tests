@@ -1,15 +1,11 @@
 import test_tabs { BrowserTab, css }
 import server/scenarios
 import ../share/bus { all_seats }
-import ./accomplice { ed_and_bo, play_stop }
 import ./main { play }
-import ./party { Party, on_the_road, smell_between }
+import ./page { marked_seats }
+import ./party { Party, ed_and_bo, on_the_road, play_stop, smell_between }
 
 with scenarios, test_tabs
-
-pub fn marked_seats(tab: BrowserTab) -> List<Text> {
-  tab.texts(css(".seat.marked:has(.mark) > :first-child"))
-}
 
 test "the marked seats follow your own nose and whoever you believe, and show up a lie" {
   play(() => {

@@ -2,12 +2,10 @@
 import test_tabs { BoundingBox, BrowserTab, css, open_blank_tab }
 import server/scenarios { becomes_true, wait }
 import ../share/bus { seat }
-import ./accomplice { ed_and_bo, five_aboard, play_stop, play_turn }
 import ./bell
-import ./face_down_page { cy_smuggles }
-import ./logbook_page { logbook_column }
 import ./main { play }
-import ./party { Party }
+import ./page { logbook_column }
+import ./party { Party, cy_smuggles, ed_and_bo, five_aboard, play_stop, play_turn }
 
 with scenarios, test_tabs
 

@@ -1,13 +1,17 @@
-// A group of friends on one bus, for scenes to play with.
+// The helpers that set up a ride and play it. A Party is a group of friends on one bus.
 import calls { ExportCall }
-import test_tabs { BrowserTab, css }
-import server/scenarios { Reply, TestClient }
+import test_tabs { BrowserTab }
+import server/scenarios { Reply, TestClient, anonymous, as_user }
 import ../share/bus { Reading, Seat, seat }
-import ./account { joined }
+import ./account
 import ./boarding
 import ./durian { Durian }
 import ./rides { RideView }
 import ./turns
+
+pub fn joined(name: Str) -> TestClient {
+  as_user(name).with_login(anonymous().post_call(Server.account.join(name, "a-password")))
+}
 
 pub data Party { code: Text, names: List<Text>, clients: List<TestClient> }
 
@@ -82,13 +86,6 @@ pub fn Party.seating(self) -> List<Text> {
 
 // ## Playing
 
-// Ann, Bo and Cy are at the first stop, in 1A, 5D and 1D.
-pub fn on_the_road() -> Party {
-  party = Party(["Ann", "Bo", "Cy"])
-  party.depart()
-  party
-}
-
 pub fn Party.smuggler(self) -> Text {
   @names.first_where(name => @view(name).secrets.durian?.smuggler_id == @id(name))
     else panic("nobody has it")
@@ -135,16 +132,6 @@ pub fn Party.play_out(self, is_found: Bool) {
   for name in @names { @vote(name, choice) }
 }
 
-// Works out a reading from two seats' labels, with none of the app's code.
-pub fn smell_between(one: Str, other: Str) -> Int {
-  distance = (Int(one[0]) - other[0]).abs() + (Int(one[1]) - other[1]).abs()
-  [4, 3, 2, 1, 0, 0, 0, 0][distance]
-}
-
-// How many times in 180 something happens, if its chance is a third. A fair lot falls outside these
-// bounds less than once in 100,000 tries.
-pub fn is_about_a_third(count: Int) -> Bool { 31 <= count <= 89 }
-
 // ## Through the page
 
 pub fn Party.open(self, name: Str) -> BrowserTab { @client(name).open_tab("/rides/{@code}") }
@@ -156,16 +143,84 @@ pub fn Party.peek(self, name: Str) -> BrowserTab {
   tab
 }
 
-// The target for a seat on the diagram, whoever is in it.
-pub fn seat_button(label: Str) -> Text { css(".seat[aria-label^='{label}']") }
+// ## Rides to start from
 
-// Whether a rider or the fruit is drawn on this seat.
-pub fn is_drawn_on(tab: BrowserTab, target: Str, label: Str) -> Bool {
-  styles(tab, target) == styles(tab, seat_button(label))
+// Ann, Bo and Cy are at the first stop, in 1A, 5D and 1D.
+pub fn on_the_road() -> Party {
+  party = Party(["Ann", "Bo", "Cy"])
+  party.depart()
+  party
 }
 
-// These are sorted, since the page moves a style to the end when it changes.
-fn styles(tab: BrowserTab, target: Str) -> List<Text> {
-  style = tab.attribute(target, "style") else panic("it's placed by its style")
-  style.split(';').list().map(it => Text(it.trim())).sorted()
+// Ann is in 1A, Bo in 5D and Cy in 1D. Cy has the fruit, which is under 1C.
+pub fn cy_smuggles() -> Party {
+  party = Party(["Ann", "Bo", "Cy"])
+  Random.below.answer_next(2)
+  Random.below.answer_next(0)
+  party.depart()
+  expect party.smuggler() == "Cy" and party.trail() == [seat("1C")]
+  party
 }
+
+// These people are on a ride with "one last whiff", and have passed this many stops.
+pub fn after_stops(count: Int, names: [Str] = ["Ann", "Bo", "Cy"]) -> Party {
+  party = Party(names)
+  party.allow_last_whiff()
+  party.depart()
+  party.pass_stops(count)
+  party
+}
+
+// ## The scripted ride, with both house rules on
+
+const everyone: List<Text> = ["Ann", "Bo", "Cy", "Di", "Ed"]
+const seats: List<Text> = ["2A", "4D", "1C", "5B", "3B"]
+const trail: List<Text> = ["3C", "2C", "2B", "3B", "3C"]
+
+// Everyone is in their seat, and a regular is in that of anyone who is `replaced`.
+pub fn five_aboard(replaced: Str = "") -> Party {
+  party = Party(everyone.filter(it => it != replaced).map(it => it[..]))
+  party.add_regulars(5 - party.names.size)
+  for i, name in everyone {
+    id = if name == replaced { "regular:Auntie Mei" } else { party.id(name) }
+    party.host().send(Server.boarding.assign_seat(party.code, id, seat(seats[i])))
+  }
+
+  party.allow_last_whiff()
+  party.allow_accomplice()
+  party
+}
+
+// Ed is the smuggler and Bo the accomplice, and the fruit is under 3C.
+pub fn ed_and_bo(replaced: Str = "") -> Party {
+  party = five_aboard(replaced)
+  _ = party.depart_with_plot(smuggler: "3B", fruit: "3C", accomplice: "4D")
+  party
+}
+
+// They stay put and tell the truth. Ed slides the fruit along the trail, and names any cover.
+pub fn play_turn(party: Party, name: Str, cover: Str? = none) {
+  seen = party.view(name)
+  stop = seen.me.turns.size
+  (announced, slide) =
+    (seen.secrets.readings[stop], seen.secrets.durian.map(_ => seat(trail[stop + 1])))
+  named = if name == "Ed" { cover.map(it => seat(it)) } else { none }
+  party.client(name)
+    .send(Server.turns.take_turn(party.code, stop, announced, seen.me.seat, slide, named))
+}
+
+pub fn play_stop(party: Party, cover: Str? = none) {
+  for name in party.names { play_turn(party, name, cover) }
+}
+
+// ## The tests' own arithmetic
+
+// Works out a reading from two seats' labels, with none of the app's code.
+pub fn smell_between(one: Str, other: Str) -> Int {
+  distance = (Int(one[0]) - other[0]).abs() + (Int(one[1]) - other[1]).abs()
+  [4, 3, 2, 1, 0, 0, 0, 0][distance]
+}
+
+// How many times in 180 something happens, if its chance is a third. A fair lot falls outside these
+// bounds less than once in 100,000 tries.
+pub fn is_about_a_third(count: Int) -> Bool { 31 <= count <= 89 }

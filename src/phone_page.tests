@@ -1,11 +1,10 @@
 import test_tabs { BrowserTab, css }
 import server/scenarios { becomes_true }
 import ../share/bus { seat }
-import ./accomplice { ed_and_bo, play_stop, play_turn }
 import ./bell
-import ./face_down_page { cy_smuggles, is_hidden }
 import ./main { play }
-import ./party { Party }
+import ./page { is_hidden }
+import ./party { Party, cy_smuggles, ed_and_bo, play_stop, play_turn }
 
 with scenarios, test_tabs
 

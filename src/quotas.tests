@@ -2,10 +2,10 @@
 import test_tabs { css, open_tab }
 import server/scenarios { kill, start, wait }
 import ../share/bus { seat }
-import ./account { sign_in_by_form }
 import ./boarding
 import ./chat
 import ./main { play }
+import ./page { sign_in_by_form }
 import ./party { Party, on_the_road }
 
 with scenarios

@@ -2,12 +2,11 @@ import test_tabs { css }
 import server/scenarios
 import ../share/bus { all_seats, seat }
 import ../share/passenger { Turn }
-import ./accomplice { ed_and_bo, five_aboard, play_stop }
 import ./boarding
 import ./durian { Durian }
-import ./logbook_page { logbook_column }
 import ./main { play }
-import ./party { Party, smell_between }
+import ./page { logbook_column }
+import ./party { Party, ed_and_bo, five_aboard, play_stop, smell_between }
 import ./ride { sample_ride }
 
 // Bo has taken the fruit along 1A, 2A, 2B, 1B and 1C. Bo always said 0, and Cy really smelled 0.

@@ -3,10 +3,9 @@ import tasks
 import test_tabs { css }
 import server/scenarios { TestClient, becomes_true }
 import ../share/bus { seat }
-import ./account { joined }
 import ./boarding
 import ./main { play }
-import ./party { Party, on_the_road }
+import ./party { Party, joined, on_the_road }
 
 with scenarios
 

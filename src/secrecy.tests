@@ -4,9 +4,8 @@
 import server/scenarios { TestClient, anonymous }
 import server/two_worlds
 import ../share/bus { seat }
-import ./accomplice { ed_and_bo, five_aboard, play_stop }
 import ./main { play }
-import ./party { Party }
+import ./party { Party, ed_and_bo, five_aboard, play_stop }
 
 with scenarios
 

@@ -2,10 +2,11 @@ import test_tabs { css }
 import server/scenarios { becomes_true }
 import ../share/bus { Reading, seat }
 import ./bell
+import ./boarding
 import ./chat
 import ./main { play }
-import ./party { Party, is_drawn_on, on_the_road, seat_button, smell_between }
-import ./boarding
+import ./page { is_drawn_on, seat_button }
+import ./party { Party, on_the_road, smell_between }
 
 with scenarios, test_tabs
 

@@ -1,9 +1,8 @@
 import tasks
 import server/scenarios { kill, start }
 import ../share/bus { all_seats, seat, steps }
-import ./account { joined }
 import ./main { play }
-import ./party { Party, on_the_road, smell_between }
+import ./party { Party, joined, on_the_road, smell_between }
 
 with scenarios
 

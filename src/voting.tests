@@ -2,11 +2,10 @@ import tasks
 import server/scenarios
 import ../share/bus { seat }
 import ../share/passenger { Vote }
-import ./account { joined }
 import ./bell
 import ./boarding
 import ./main { play }
-import ./party { Party, is_about_a_third, on_the_road }
+import ./party { Party, is_about_a_third, joined, on_the_road }
 import ./ride { sample_ride }
 import ./turns
 
