@@ -68,7 +68,7 @@ fn set_up_users(name: Str) -> Customer {
   // have to send the same requests, so the deal is fixed.
   play_with_a_straggler(party.on_another_bus())
   moving = party.on_another_bus()
-  _ = moving.depart_with_smuggler("{name}-cy")
+  _ = moving.depart_with(smuggler: "{name}-cy")
   moving.take_turn(name)
   moving.host().send(Server.bell.ring(moving.code))
 
@@ -79,7 +79,7 @@ fn set_up_users(name: Str) -> Customer {
 
 fn play_with_a_straggler(party: Party) {
   party.allow_last_whiff()
-  _ = party.depart_with_smuggler(party.names[2])
+  _ = party.depart_with(smuggler: party.names[2])
   party.pass_stops(4)
   party.tell(party.names[0], 1)
   for name in party.names[..2] { party.vote(name, seat("2B")) }

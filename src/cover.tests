@@ -75,7 +75,7 @@ test "with no accomplice, even the smuggler can't name a cover" {
   play(() => {
     party = Party(["Ann", "Bo", "Cy"])
     party.allow_last_whiff()
-    _ = party.depart_with_smuggler("Ann")
+    _ = party.depart_with(smuggler: "Ann")
     slide = each(some("1B"), none).map(label => seat(label))
     turn = Server.turns.take_turn(party.code, 0, 0, seat("1A"), slide, seat("4C"))
     expect party.host().send(turn) fails e

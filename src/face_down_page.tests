@@ -3,7 +3,6 @@ import test_tabs { BrowserTab, css }
 import server/scenarios { becomes_true }
 import ../share/bus { Reading, seat }
 import ./bell
-import ./boarding
 import ./main { play }
 import ./page { is_hidden, logbook_column, seat_button }
 import ./party { Party, cy_smuggles, ed_and_bo, five_aboard, smell_between }
@@ -131,16 +130,13 @@ test "a neighbor sees the same turn whether Ed is innocent, the accomplice or th
   set_time_limit(2m)
   play(() => {
     friends = five_aboard()
-    roles = [("1C", "4D"), ("1C", "3B"), ("3B", "4D"), ("3B", "4D")]
+    roles = [("Cy", "Bo"), ("Cy", "Ed"), ("Ed", "Bo"), ("Ed", "Bo")]
     var watched = List<List<Text>>()
     for i, (smuggler, accomplice) in roles {
       party = friends.on_another_bus()
-      for it in friends.view("Ann").passengers {
-        party.host().send(Server.boarding.assign_seat(party.code, it.id, it.seat))
-      }
-
+      for it in friends.view("Ann").passengers { party.assign_seat(it.name, it.seat.label()) }
       party.allow_accomplice()
-      _ = party.depart_with_plot(smuggler, smuggler, accomplice)
+      _ = party.depart_with(smuggler: smuggler, accomplice: accomplice)
       tab = party.peek("Ed")
       if i == 3 {
         tab.click("Slide to 2B")

@@ -69,7 +69,7 @@ test "an innocent regular has told the truth when the vote opens, even if the be
     party = Party(["Ann", "Bo"])
     party.host().send(Server.boarding.add_regular(party.code))
     party.allow_last_whiff()
-    _ = party.depart_with_smuggler("Ann")
+    _ = party.depart_with(smuggler: "Ann")
     party.pass_stops(3)
     party.take_turn("Bo")
     expect told(party) == [-1, -1, -1]

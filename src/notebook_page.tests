@@ -37,7 +37,7 @@ test "the marked seats follow your own nose and whoever you believe, and show up
 test "each seat that fits has a mark, even if it's taken, until the ticket is hidden" {
   play(() => {
     party = Party(["Ann", "Bo", "Cy"])
-    _ = party.depart_with_smuggler("Cy")
+    _ = party.depart_with(smuggler: "Cy")
     ann = party.peek("Ann")
     expect party.seating() == ["Ann 1A", "Bo 5D", "Cy 1D"]
     expect marked_seats(ann) == ["1D", "2C", "3B", "4A"]

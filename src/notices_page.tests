@@ -307,7 +307,7 @@ test "toasts from the lobby hide neither the bell nor a form" {
     party = five_aboard()
     ed = Phone(party, "Ed", :small)
     for _ in 0..3 { ed.tab.click("Copy link") }
-    _ = party.depart_with_plot(smuggler: "3B", fruit: "3C", accomplice: "4D")
+    _ = party.depart_with(smuggler: "Ed", fruit: "3C", accomplice: "Bo")
     for _ in 0..4 { play_stop(party) }
     play_all_but_ed(party)
     party.client("Bo").send(Server.bell.ring(party.code))

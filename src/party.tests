@@ -39,37 +39,41 @@ pub fn Party.add_regulars(self, count: Int) {
   for _ in 0..count { @host().send(Server.boarding.add_regular(@code)) }
 }
 
-pub fn Party.depart(self) { @host().send(Server.boarding.depart(@code)) }
-
-// Fixes the deal's two lots, so that the fruit starts under this person's own seat.
-pub fn Party.depart_with_smuggler(self, name: Str) -> Reply {
-  seen = @view(name)
-  Random.below.answer_next(seen.passengers.find(seen.me) else never)
-  Random.below.answer_next(seen.me.seat.neighbors().size)
-  reply = @host().post_call(Server.boarding.depart(@code))
-  expect @view(name).secrets.durian == Durian { smuggler_id: seen.me.id, trail: [seen.me.seat] }
-  reply
+pub fn Party.assign_seat(self, name: Str, label: Str) {
+  id = @view(@names[0]).passengers.first_where(it => it.name == name)?.id else never
+  @host().send(Server.boarding.assign_seat(@code, id, seat(label)))
 }
 
-// Fixes the deal's three lots, on a ride with an accomplice. Each is given as a seat's label.
-// `then` has the lots that follow them.
-pub fn Party.depart_with_plot(
+pub fn Party.depart(self) { @host().send(Server.boarding.depart(@code)) }
+
+// Starts the ride with the deal's lots fixed. The fruit starts under the smuggler's own seat,
+// unless it's given one beside that. `then` has any lots that follow the deal's.
+pub fn Party.depart_with(
   self,
   smuggler: Str,
-  fruit: Str,
-  accomplice: Str,
+  fruit: Str? = none,
+  accomplice: Str? = none,
   then: [Int] = [],
 ) -> Reply {
-  taken = @view(@names[0]).passengers.map(it => it.seat)
-  Random.below.answer_next(taken.find(seat(smuggler)) else never)
-  Random.below.answer_next(
-    (seat(smuggler).neighbors() + [seat(smuggler)]).find(seat(fruit)) else never
-  )
-  Random.below.answer_next(
-    taken.filter(it => it != seat(smuggler)).find(seat(accomplice)) else never
-  )
+  aboard = @view(@names[0]).passengers
+  place = aboard.find_where(it => it.name == smuggler) else never
+  (carrier, others) = (aboard[place], aboard.filter(it => it.name != smuggler))
+  start = fruit.map(label => seat(label)) else carrier.seat
+  partner = accomplice.map(name => others.find_where(it => it.name == name) else never)
+
+  Random.below.answer_next(place)
+  Random.below.answer_next((carrier.seat.neighbors() + [carrier.seat]).find(start) else never)
+  if partner is some(lot) { Random.below.answer_next(lot) }
   for lot in then { Random.below.answer_next(lot) }
-  @host().post_call(Server.boarding.depart(@code))
+  reply = @host().post_call(Server.boarding.depart(@code))
+
+  if not carrier.is_regular {
+    accomplice_id = partner.map(it => others[it].id)
+    expect @view(smuggler).secrets.durian
+      == Durian { smuggler_id: carrier.id, trail: [start], accomplice_id }
+  }
+
+  reply
 }
 
 // The same people board a new ride.
@@ -155,10 +159,7 @@ pub fn on_the_road() -> Party {
 // Ann is in 1A, Bo in 5D and Cy in 1D. Cy has the fruit, which is under 1C.
 pub fn cy_smuggles() -> Party {
   party = Party(["Ann", "Bo", "Cy"])
-  Random.below.answer_next(2)
-  Random.below.answer_next(0)
-  party.depart()
-  expect party.smuggler() == "Cy" and party.trail() == [seat("1C")]
+  _ = party.depart_with(smuggler: "Cy", fruit: "1C")
   party
 }
 
@@ -177,15 +178,15 @@ const everyone: List<Text> = ["Ann", "Bo", "Cy", "Di", "Ed"]
 const seats: List<Text> = ["2A", "4D", "1C", "5B", "3B"]
 const trail: List<Text> = ["3C", "2C", "2B", "3B", "3C"]
 
+fn stand_in(name: Str, replaced: Str) -> Text {
+  if name == replaced { "Auntie Mei" } else { name }
+}
+
 // Everyone is in their seat, and a regular is in that of anyone who is `replaced`.
 pub fn five_aboard(replaced: Str = "") -> Party {
   party = Party(everyone.filter(it => it != replaced).map(it => it[..]))
   party.add_regulars(5 - party.names.size)
-  for i, name in everyone {
-    id = if name == replaced { "regular:Auntie Mei" } else { party.id(name) }
-    party.host().send(Server.boarding.assign_seat(party.code, id, seat(seats[i])))
-  }
-
+  for i, name in everyone { party.assign_seat(stand_in(name, replaced), seats[i]) }
   party.allow_last_whiff()
   party.allow_accomplice()
   party
@@ -194,7 +195,8 @@ pub fn five_aboard(replaced: Str = "") -> Party {
 // Ed is the smuggler and Bo the accomplice, and the fruit is under 3C.
 pub fn ed_and_bo(replaced: Str = "") -> Party {
   party = five_aboard(replaced)
-  _ = party.depart_with_plot(smuggler: "3B", fruit: "3C", accomplice: "4D")
+  (ed, bo) = (stand_in("Ed", replaced), stand_in("Bo", replaced))
+  _ = party.depart_with(smuggler: ed, fruit: "3C", accomplice: bo)
   party
 }
 

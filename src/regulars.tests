@@ -165,7 +165,7 @@ test "an accomplice regular announces each cover's smell, or else the truth" wit
   play(() => {
     // Of her three free neighbors and her own seat, a lot of 3 keeps her in 4D.
     party = five_aboard(replaced: "Bo")
-    _ = party.depart_with_plot(smuggler: "3B", fruit: "3C", accomplice: "4D", then: [3])
+    _ = party.depart_with(smuggler: "Ed", fruit: "3C", accomplice: "Auntie Mei", then: [3])
     for stop, cover in [some("4C"), none, none, some("3A")] {
       if stop < 3 { Random.below.answer_next(3) }
       play_stop(party, cover)
@@ -224,7 +224,7 @@ test "innocent regulars announce what they smelled at each stop, wherever they'v
   play(() => {
     party = Party(["Ann"])
     for _ in 0..9 { party.host().send(Server.boarding.add_regular(party.code)) }
-    _ = party.depart_with_smuggler("Ann")
+    _ = party.depart_with(smuggler: "Ann")
     party.pass_stops(4)
     trail = party.trail()
     for regular in party.view("Ann").passengers[1..] {

@@ -49,15 +49,15 @@ test "nobody else can tell who the smuggler is" {
     party = finished.on_another_bus()
     (ann, bo) = (party.client("Ann"), party.client("Bo"))
     for (name, label) in [("Bo", "1B"), ("Cy", "5C"), ("Di", "5D")] {
-      ann.send(Server.boarding.assign_seat(party.code, party.id(name), seat(label)))
+      party.assign_seat(name, label)
     }
 
     party.allow_last_whiff()
     _ = worlds.secretly_either(
       owner: party.client("Cy"),
       outsiders: with_strangers([ann, bo]),
-      () => party.depart_with_smuggler("Cy"),
-      () => party.depart_with_smuggler("Di"),
+      () => party.depart_with(smuggler: "Cy"),
+      () => party.depart_with(smuggler: "Di"),
     )
 
     for stop in 0..stops_passed {
@@ -104,8 +104,8 @@ test "the innocents can't tell who the accomplice is, or anything about a cover"
     _ = worlds.secretly_either(
       owner: party.client("Ed"),
       outsiders: with_strangers([ann, cy]),
-      () => party.depart_with_plot(smuggler: "3B", fruit: "3C", accomplice: "4D"),
-      () => party.depart_with_plot(smuggler: "3B", fruit: "3C", accomplice: "5B"),
+      () => party.depart_with(smuggler: "Ed", fruit: "3C", accomplice: "Bo"),
+      () => party.depart_with(smuggler: "Ed", fruit: "3C", accomplice: "Di"),
     )
 
     for client in [ann, cy] {

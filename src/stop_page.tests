@@ -2,7 +2,6 @@ import test_tabs { css }
 import server/scenarios { becomes_true }
 import ../share/bus { Reading, seat }
 import ./bell
-import ./boarding
 import ./chat
 import ./main { play }
 import ./page { is_drawn_on, seat_button }
@@ -61,8 +60,8 @@ test "a ticket starts face down, and hiding it takes the fruit off the diagram" 
 // Ann, in 2B, has the fruit under her seat, and is the last to play at the first stop.
 fn with_ann_to_smuggle() -> Party {
   party = Party(["Ann", "Bo", "Cy"])
-  party.host().send(Server.boarding.assign_seat(party.code, party.id("Ann"), seat("2B")))
-  _ = party.depart_with_smuggler("Ann")
+  party.assign_seat("Ann", "2B")
+  _ = party.depart_with(smuggler: "Ann")
   for name in ["Bo", "Cy"] { party.take_turn(name) }
   party
 }

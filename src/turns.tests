@@ -59,7 +59,7 @@ test "the smuggler can only slide the fruit one seat, and nobody else can" {
 test "if the smuggler's turn has no slide, the fruit rolls one seat, once, wherever they play" {
   play(() => {
     party = Party(["Ann", "Bo", "Cy"])
-    _ = party.depart_with_smuggler("Ann")
+    _ = party.depart_with(smuggler: "Ann")
     for stop, next_seat in ["2B", "4C", "3A", "5A"] {
       order = if stop % 2 == 0 { ["Ann", "Bo", "Cy"] } else { ["Cy", "Bo", "Ann"] }
       turn = Server.turns.take_turn(party.code, stop, stop + 1, seat(next_seat), none)

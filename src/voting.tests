@@ -3,7 +3,6 @@ import server/scenarios
 import ../share/bus { seat }
 import ../share/passenger { Vote }
 import ./bell
-import ./boarding
 import ./main { play }
 import ./party { Party, is_about_a_third, joined, on_the_road }
 import ./ride { sample_ride }
@@ -78,8 +77,8 @@ test "a tie may go to any of the tied seats, and to no other" {
 
 // Ann has the fruit, and slides it to and fro, so that it ends under her seat, 3C.
 fn take_fruit_to_3c(party: Party) {
-  party.host().send(Server.boarding.assign_seat(party.code, party.id("Ann"), seat("3C")))
-  _ = party.depart_with_smuggler("Ann")
+  party.assign_seat("Ann", "3C")
+  _ = party.depart_with(smuggler: "Ann")
   seats = party.view("Ann").passengers.map(it => it.seat)
   for stop, label in ["3B", "3C", "3B", "3C"] {
     for place, client in party.clients {
