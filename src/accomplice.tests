@@ -4,7 +4,7 @@ import ../share/bus { seat }
 import ./boarding
 import ./main { play }
 import ./page { logbook_column }
-import ./party { Party, ed_and_bo, play_stop }
+import ./party { Party, ed_and_bo, play_scripted_stop }
 import ./standings
 
 with scenarios
@@ -96,7 +96,7 @@ test "the accomplice wins with the smuggler, and gains neither a getaway nor a n
     with test_tabs {
   play(() => {
     party = ed_and_bo()
-    for _ in 0..4 { play_stop(party) }
+    for _ in 0..4 { play_scripted_stop(party) }
     for (name, choice, suspect) in [("Ann", "3C", "Ed"), ("Bo", "3A", "Ed"), ("Cy", "3C", "Bo")] {
       party.vote(name, seat(choice), suspect: suspect)
     }

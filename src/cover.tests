@@ -2,7 +2,7 @@ import server/scenarios
 import ../share/bus { seat }
 import ./bell
 import ./main { play }
-import ./party { Party, ed_and_bo, play_stop, play_turn }
+import ./party { Party, ed_and_bo, play_scripted_stop, play_scripted_turn }
 import ./turns
 
 with scenarios
@@ -17,17 +17,17 @@ fn cover_now(party: Party) -> Text {
 test "a cover is shown once the bus gets there, and only while it's there" {
   play(() => {
     party = ed_and_bo()
-    play_turn(party, "Ed", cover: "4C")
+    play_scripted_turn(party, "Ed", cover: "4C")
     expect cover_now(party) == "none"
-    for name in party.names[..4] { play_turn(party, name) }
+    for name in party.names[..4] { play_scripted_turn(party, name) }
     expect cover_now(party) == "4C"
 
     for _ in 0..2 {
-      play_stop(party)
+      play_scripted_stop(party)
       expect cover_now(party) == "none"
     }
 
-    play_stop(party, cover: "3A")
+    play_scripted_stop(party, cover: "3A")
     expect cover_now(party) == "3A" and party.view("Bo").secrets.readings == [2, 1, 0, 1, 2]
   })
 }
@@ -35,9 +35,9 @@ test "a cover is shown once the bus gets there, and only while it's there" {
 test "there's no cover after a turn that the smuggler missed, but others' silence doesn't lose one" {
   play(() => {
     party = ed_and_bo()
-    play_stop(party, cover: "4C")
+    play_scripted_stop(party, cover: "4C")
     name = each("Ann", "Ed")
-    play_turn(party, name, cover: "2B")
+    play_scripted_turn(party, name, cover: "2B")
     party.client(name).send(Server.bell.ring(party.code))
     scenarios.wait(45s)
     party.client(name).send(Server.bell.drive_on(party.code))
@@ -49,7 +49,7 @@ test "a cover counts even if the fruit is left to roll" {
   play(() => {
     party = ed_and_bo()
     party.client("Ed").send(Server.turns.take_turn(party.code, 0, 0, seat("3B"), none, seat("4C")))
-    for name in party.names[..4] { play_turn(party, name) }
+    for name in party.names[..4] { play_scripted_turn(party, name) }
     expect cover_now(party) == "4C" and party.trail().size == 2
   })
 }
@@ -66,7 +66,7 @@ test "nobody but the smuggler may slide or name a cover, and they can still play
     expect client.send(Server.turns.take_turn(party.code, 0, 0, own_seat, none, seat("4C"))) fails e
       and e.message == "Only the smuggler can name a cover."
 
-    play_stop(party)
+    play_scripted_stop(party)
     expect party.view(name).stage == :at_stop(1) and cover_now(party) == "none"
   })
 }

@@ -3,7 +3,7 @@ import server/scenarios { becomes_true, kill, start }
 import ../share/bus { seat }
 import ./main { play }
 import ./page { logbook_column, marked_seats }
-import ./party { ed_and_bo, play_stop, play_turn }
+import ./party { ed_and_bo, play_scripted_stop, play_scripted_turn }
 
 with scenarios, test_tabs
 
@@ -28,7 +28,7 @@ test "the smuggler names a cover, which a hidden ticket keeps, and both see at t
     expect ed.has_text(css(".cover"), "You've named 4C for stop 2.")
     expect bo.texts(css(".cover")) == ["There's no cover at stop 1."]
 
-    for name in party.names[..4] { play_turn(party, name) }
+    for name in party.names[..4] { play_scripted_turn(party, name) }
     scenarios.wait(2s)
     for tab in [bo, ed] { expect tab.has_text(css(".cover"), "The cover is 4C.") }
     expect smells(bo) == ["1", "3"] and smells(ed) == ["2", "2"] and ed.value("Cover") == ""
@@ -47,7 +47,7 @@ test "the smuggler names a cover, which a hidden ticket keeps, and both see at t
 test "a cover's smell is from the seat that its reader is in, even once they've chosen another" {
   play(() => {
     party = ed_and_bo()
-    play_stop(party, cover: "4C")
+    play_scripted_stop(party, cover: "4C")
     party.take_turn("Bo", move_to: "1A")
     expect party.peek("Bo").texts(css(".cover"))
       == ["The cover is 4C. If the fruit were there, you'd smell 3 from 4D."]
@@ -57,9 +57,9 @@ test "a cover's smell is from the seat that its reader is in, even once they've 
 test "the accomplice lies about the Depot, and the search shows it, with every cover" {
   play(() => {
     party = ed_and_bo()
-    play_stop(party, cover: "4C")
-    for _ in 0..2 { play_stop(party) }
-    play_stop(party, cover: "3A")
+    play_scripted_stop(party, cover: "4C")
+    for _ in 0..2 { play_scripted_stop(party) }
+    play_scripted_stop(party, cover: "3A")
     (ann, bo) = (party.peek("Ann"), party.peek("Bo"))
     expect smells(bo) == ["2", "0"] and bo.has_text(css(".cover"), "The cover is 3A.")
 
@@ -98,7 +98,7 @@ test "the accomplice is shown each of four covers in turn, and the search lists 
     bo = party.peek("Bo")
     legs = [("4C", "3", "1"), ("2D", "2", "0"), ("4D", "4", "1"), ("3C", "2", "2")]
     for (cover, would_smell, really_smells) in legs {
-      play_stop(party, cover: cover)
+      play_scripted_stop(party, cover: cover)
       scenarios.wait(2s)
       expect bo.texts(css(".cover"))
         == ["The cover is {cover}. If the fruit were there, you'd smell {would_smell} from 4D."]

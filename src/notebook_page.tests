@@ -3,7 +3,7 @@ import server/scenarios
 import ../share/bus { all_seats }
 import ./main { play }
 import ./page { marked_seats }
-import ./party { Party, ed_and_bo, on_the_road, play_stop, smell_between }
+import ./party { Party, ed_and_bo, on_the_road, play_scripted_stop, smell_between }
 
 with scenarios, test_tabs
 
@@ -58,7 +58,7 @@ test "each seat that fits has a mark, even if it's taken, until the ticket is hi
 test "looking back at an earlier stop marks the seats that fitted there" {
   play(() => {
     party = ed_and_bo()
-    for _ in 0..2 { play_stop(party) }
+    for _ in 0..2 { play_scripted_stop(party) }
     ann = party.peek("Ann")
     expect ann.is_visible("Stop 3 of 4") and marked_seats(ann) == ["1A", "2B", "3A"]
 

@@ -5,7 +5,9 @@ import ../share/bus { seat }
 import ./bell
 import ./main { play }
 import ./page { logbook_column }
-import ./party { Party, cy_smuggles, ed_and_bo, five_aboard, play_stop, play_turn }
+import ./party {
+  Party, cy_smuggles, ed_and_bo, five_aboard, play_scripted_stop, play_scripted_turn,
+}
 
 with scenarios, test_tabs
 
@@ -211,7 +213,7 @@ fn play_all_but_ed(party: Party) {
     if party.view(name).stage == :voting {
       party.vote(name, seat("3C"))
     } else {
-      play_turn(party, name)
+      play_scripted_turn(party, name)
     }
   }
 }
@@ -269,7 +271,7 @@ fn Phone.find_form(self) {
 fn ride_through(screen: Screen, is_at_vote: Bool, is_face_up: Bool, mishaps: [Mishap]) {
   party = ed_and_bo()
   if is_at_vote {
-    for _ in 0..4 { play_stop(party) }
+    for _ in 0..4 { play_scripted_stop(party) }
   }
 
   play_all_but_ed(party)
@@ -308,7 +310,7 @@ test "toasts from the lobby hide neither the bell nor a form" {
     ed = Phone(party, "Ed", :small)
     for _ in 0..3 { ed.tab.click("Copy link") }
     _ = party.depart_with(smuggler: "Ed", fruit: "3C", accomplice: "Bo")
-    for _ in 0..4 { play_stop(party) }
+    for _ in 0..4 { play_scripted_stop(party) }
     play_all_but_ed(party)
     party.client("Bo").send(Server.bell.ring(party.code))
     wait(1s)

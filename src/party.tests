@@ -102,16 +102,33 @@ pub fn Party.innocents(self) -> List<Text> {
 
 pub fn Party.trail(self) -> List<Seat> { @view(@smuggler()).secrets.durian?.trail else [] }
 
-// Their turn at this stop. If they're the smuggler, it slides the fruit toward the front left.
-pub fn Party.turn(self, name: Str, announced: Reading = 0, move_to: Str? = none) -> ExportCall<()> {
+// Their turn at this stop. `slide_to` and `cover` are only sent if they're the smuggler, who
+// otherwise slides the fruit toward the front left.
+pub fn Party.turn(
+  self,
+  name: Str,
+  announced: Reading = 0,
+  move_to: Str? = none,
+  slide_to: Str? = none,
+  cover: Str? = none,
+) -> ExportCall<()> {
   seen = @view(name)
-  slide = seen.secrets.durian.map(it => it.seat().neighbors()[0])
   next_seat = move_to.map(label => seat(label)) else seen.me.seat
-  Server.turns.take_turn(@code, seen.me.turns.size, announced, next_seat, slide)
+  durian = seen.secrets.durian
+  slide = durian.map(it => slide_to.map(label => seat(label)) else it.seat().neighbors()[0])
+  named = if durian is none { none } else { cover.map(label => seat(label)) }
+  Server.turns.take_turn(@code, seen.me.turns.size, announced, next_seat, slide, named)
 }
 
-pub fn Party.take_turn(self, name: Str, announced: Reading = 0, move_to: Str? = none) {
-  @client(name).send(@turn(name, announced, move_to))
+pub fn Party.take_turn(
+  self,
+  name: Str,
+  announced: Reading = 0,
+  move_to: Str? = none,
+  slide_to: Str? = none,
+  cover: Str? = none,
+) {
+  @client(name).send(@turn(name, announced, move_to, slide_to, cover))
 }
 
 // Everyone stays put and announces 0, for this many stops.
@@ -201,18 +218,14 @@ pub fn ed_and_bo(replaced: Str = "") -> Party {
 }
 
 // They stay put and tell the truth. Ed slides the fruit along the trail, and names any cover.
-pub fn play_turn(party: Party, name: Str, cover: Str? = none) {
+pub fn play_scripted_turn(party: Party, name: Str, cover: Str? = none) {
   seen = party.view(name)
   stop = seen.me.turns.size
-  (announced, slide) =
-    (seen.secrets.readings[stop], seen.secrets.durian.map(_ => seat(trail[stop + 1])))
-  named = if name == "Ed" { cover.map(it => seat(it)) } else { none }
-  party.client(name)
-    .send(Server.turns.take_turn(party.code, stop, announced, seen.me.seat, slide, named))
+  party.take_turn(name, seen.secrets.readings[stop], slide_to: trail[stop + 1], cover: cover)
 }
 
-pub fn play_stop(party: Party, cover: Str? = none) {
-  for name in party.names { play_turn(party, name, cover) }
+pub fn play_scripted_stop(party: Party, cover: Str? = none) {
+  for name in party.names { play_scripted_turn(party, name, cover) }
 }
 
 // ## The tests' own arithmetic

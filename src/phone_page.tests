@@ -4,7 +4,7 @@ import ../share/bus { seat }
 import ./bell
 import ./main { play }
 import ./page { is_hidden }
-import ./party { Party, cy_smuggles, ed_and_bo, play_stop, play_turn }
+import ./party { Party, cy_smuggles, ed_and_bo, play_scripted_stop, play_scripted_turn }
 
 with scenarios, test_tabs
 
@@ -44,7 +44,7 @@ test "one button leads every role to their turn, hidden or face up, and goes onc
         expect becomes_true(2s, () => is_on_screen(tab, shortcut))
       }
 
-      play_turn(party, name)
+      play_scripted_turn(party, name)
       expect becomes_true(2s, () => not tab.is_visible(shortcut))
     }
   })
@@ -70,7 +70,7 @@ test "someone on a phone is led to the form, and plays there without a peek" {
 test "at the vote it leads to the form, and stays until the vote is cast, clear of the bell" {
   play(() => {
     party = ed_and_bo()
-    for _ in 0..4 { play_stop(party) }
+    for _ in 0..4 { play_scripted_stop(party) }
     tab = on_a_phone(party, "Bo")
     party.vote("Ann", seat("3C"))
     party.host().send(Server.bell.ring(party.code))
@@ -115,7 +115,7 @@ test "the logbook fits across a phone, with the Depot's column, long names and b
 test "a last whiff on the bus doesn't hide the votes for its seat" {
   play(() => {
     party = ed_and_bo()
-    for _ in 0..4 { play_stop(party) }
+    for _ in 0..4 { play_scripted_stop(party) }
     party.tell("Cy", 2)
     party.vote("Ann", seat("1C"))
     tab = on_a_phone(party, "Di")

@@ -6,7 +6,7 @@ import ./boarding
 import ./durian { Durian }
 import ./main { play }
 import ./page { logbook_column }
-import ./party { Party, ed_and_bo, five_aboard, play_stop, smell_between }
+import ./party { Party, ed_and_bo, five_aboard, play_scripted_stop, smell_between }
 import ./ride { sample_ride }
 
 // Bo has taken the fruit along 1A, 2A, 2B, 1B and 1C. Bo always said 0, and Cy really smelled 0.
@@ -168,7 +168,7 @@ test "an accomplice regular announces each cover's smell, or else the truth" wit
     _ = party.depart_with(smuggler: "Ed", fruit: "3C", accomplice: "Auntie Mei", then: [3])
     for stop, cover in [some("4C"), none, none, some("3A")] {
       if stop < 3 { Random.below.answer_next(3) }
-      play_stop(party, cover)
+      play_scripted_stop(party, cover)
     }
 
     mei = party.view("Ann").passengers[4]
@@ -186,7 +186,7 @@ test "a smuggling regular shows the accomplice a cover at each leg, and keeps to
     party = ed_and_bo(replaced: "Ed")
     var covers = List<Seat>()
     for leg in 1..=4 {
-      play_stop(party)
+      play_scripted_stop(party)
       seen = party.view("Bo")
       (cover, mei) = (seen.secrets.plot?.cover else panic("she names one"), seen.passengers[4])
       expect mei.announced_at(leg)

@@ -5,7 +5,7 @@ import server/scenarios { TestClient, anonymous }
 import server/two_worlds
 import ../share/bus { seat }
 import ./main { play }
-import ./party { Party, ed_and_bo, five_aboard, play_stop }
+import ./party { Party, ed_and_bo, five_aboard, play_scripted_stop }
 
 with scenarios
 
@@ -120,7 +120,7 @@ test "the innocents can't tell who the accomplice is, or anything about a cover"
       [none, some("1A"), none, none]
     }
 
-    for cover in covers { play_stop(party, cover) }
+    for cover in covers { play_scripted_stop(party, cover) }
     for name in ["Bo", "Cy"] { party.tell(name, 0) }
     for name in ["Bo", "Di", "Cy"] { party.vote(name, seat("3A"), suspect: "Ed") }
     cy.send(Server.bell.ring(party.code))
@@ -178,9 +178,8 @@ fn with_strangers(innocents: [TestClient]) -> List<TestClient> {
   innocents + [other.host(), anonymous()]
 }
 
-// They stay put. If they have the fruit, they slide it to the other one of 5C and 5D.
+// They stay put. Cy's fruit starts under 5C and Di's under 5D, and each slides it between the two.
 fn play_at_the_back(party: Party, name: Str, stop: Stop) {
-  seen = party.view(name)
-  slide = seen.secrets.durian.map(it => seat(if it.seat() == seat("5C") { "5D" } else { "5C" }))
-  party.client(name).send(Server.turns.take_turn(party.code, stop, 1, seen.me.seat, slide))
+  to_and_fro = if name == "Cy" { ["5D", "5C"] } else { ["5C", "5D"] }
+  party.take_turn(name, announced: 1, slide_to: to_and_fro[stop % 2])
 }

@@ -79,12 +79,8 @@ test "a tie may go to any of the tied seats, and to no other" {
 fn take_fruit_to_3c(party: Party) {
   party.assign_seat("Ann", "3C")
   _ = party.depart_with(smuggler: "Ann")
-  seats = party.view("Ann").passengers.map(it => it.seat)
-  for stop, label in ["3B", "3C", "3B", "3C"] {
-    for place, client in party.clients {
-      slide = if place == 0 { some(seat(label)) } else { none }
-      client.send(Server.turns.take_turn(party.code, stop, 0, seats[place], slide))
-    }
+  for label in ["3B", "3C", "3B", "3C"] {
+    for name in party.names { party.take_turn(name, slide_to: label) }
   }
 }
 
