@@ -31,7 +31,7 @@ test "a stranger can't play, vote or use the bell, at a moment when a passenger 
       party.take_turn("Ann")
     }
 
-    party.host().send(Server.bell.ring(party.code))
+    party.ring_bell("Ann")
     scenarios.wait(1m)
     attempts = [
       Server.turns.take_turn(party.code, 0, 0, seat("3B"), none),
@@ -70,7 +70,7 @@ fn set_up_users(name: Str) -> Customer {
   moving = party.on_another_bus()
   _ = moving.depart_with(smuggler: "{name}-cy")
   moving.take_turn(name)
-  moving.host().send(Server.bell.ring(moving.code))
+  moving.ring_bell(name)
 
   signed_out = joined("old-{name}")
   expect signed_out.post("/_calls/sign_out", "").status() == 204
@@ -83,8 +83,6 @@ fn play_with_a_straggler(party: Party) {
   party.pass_stops(4)
   party.tell(party.names[0], 1)
   for name in party.names[..2] { party.vote(name, seat("2B")) }
-  party.host().send(Server.bell.ring(party.code))
-  scenarios.wait(45s)
-  party.host().send(Server.bell.drive_on(party.code))
+  party.leave_stragglers(party.names[0])
   _ = party.host().send(Server.boarding.ride_again(party.code))
 }

@@ -73,7 +73,7 @@ test "however a newcomer spaces their name, no two names read the same" (spellin
     with scenarios {
   play(() => {
     party = Party(["Ann Lee"])
-    party.host().send(Server.boarding.add_regular(party.code))
+    party.add_regulars(1)
     for name in ["Ann Lee", "Auntie Mei", "You"] {
       reply = anonymous().post_call(Server.account.join(spelling.of_name(name), "a-password"))
       if reply.status() == 400 { continue }

@@ -2,7 +2,6 @@ import tasks
 import test_tabs { css }
 import server/scenarios { kill, start, wait }
 import ../share/bus { seat, steps }
-import ./boarding
 import ./main { play }
 import ./page { logbook_column }
 import ./party { Party, on_the_road }
@@ -12,27 +11,25 @@ with scenarios
 test "nobody is left behind before a bell has given them their time" {
   play(() => {
     party = on_the_road()
-    (ann, bo) = (party.client("Ann"), party.client("Bo"))
-    (ringing, driving_on) = (Server.bell.ring(party.code), Server.bell.drive_on(party.code))
-    expect ann.send(ringing) fails e and e.message == "The bus is waiting for you too."
+    expect party.ring_bell("Ann") fails e and e.message == "The bus is waiting for you too."
 
     party.take_turn("Ann")
     wait(1h)
-    expect ann.send(driving_on) fails e and e.message == "Ring the bell first, to warn the others."
-    ann.send(ringing)
+    expect party.drive_on("Ann") fails e and e.message == "Ring the bell first, to warn the others."
+    party.ring_bell("Ann")
     wait(44s)
-    expect ann.send(driving_on) fails e and e.message == "The others still have time."
+    expect party.drive_on("Ann") fails e and e.message == "The others still have time."
 
     // Neither a second ring nor a restart moves the deadline.
-    ann.send(ringing)
+    party.ring_bell("Ann")
     kill()
     start([])
     wait(1s)
-    expect bo.send(driving_on) fails e and e.message == "The bus is waiting for you too."
-    ann.send(driving_on)
+    expect party.drive_on("Bo") fails e and e.message == "The bus is waiting for you too."
+    party.drive_on("Ann")
 
     party.take_turn("Ann")
-    expect ann.send(driving_on) fails e and e.message.starts_with("Ring the bell first")
+    expect party.drive_on("Ann") fails e and e.message.starts_with("Ring the bell first")
   })
 }
 
@@ -48,20 +45,19 @@ fn four_at_the_vote(voters: [Str]) -> Party {
 test "if only half have voted, the bell gives five minutes, whatever happens next" with test_tabs {
   play(() => {
     party = four_at_the_vote(["Ann", "Bo"])
-    (ann, driving_on) = (party.host(), Server.bell.drive_on(party.code))
-    ann.send(Server.bell.ring(party.code))
+    party.ring_bell("Ann")
     wait(10s)
     party.vote("Cy", seat("2B"))
-    party.client("Cy").send(Server.bell.ring(party.code))
+    party.ring_bell("Cy")
     wait(35s)
-    expect ann.send(driving_on) fails e and e.message == "The others still have time."
+    expect party.drive_on("Ann") fails e and e.message == "The others still have time."
 
     kill()
     start([])
     wait(254s)
-    expect ann.send(driving_on) fails e and e.message == "The others still have time."
+    expect party.drive_on("Ann") fails e and e.message == "The others still have time."
     wait(1s)
-    ann.send(driving_on)
+    party.drive_on("Ann")
     expect logbook_column(party.open("Bo"), 6) == ["2B", "2B", "2B", "no vote"]
   })
 }
@@ -69,12 +65,11 @@ test "if only half have voted, the bell gives five minutes, whatever happens nex
 test "if more than half have voted, the bell gives 45 seconds" {
   play(() => {
     party = four_at_the_vote(["Ann", "Bo", "Cy"])
-    (ann, driving_on) = (party.host(), Server.bell.drive_on(party.code))
-    ann.send(Server.bell.ring(party.code))
+    party.ring_bell("Ann")
     wait(44s)
-    expect ann.send(driving_on) fails e and e.message == "The others still have time."
+    expect party.drive_on("Ann") fails e and e.message == "The others still have time."
     wait(1s)
-    ann.send(driving_on)
+    party.drive_on("Ann")
     expect party.view("Di").stage == :over(seat("2B"))
   })
 }
@@ -82,19 +77,19 @@ test "if more than half have voted, the bell gives 45 seconds" {
 test "the regulars' votes don't shorten the bell, and the last vote doesn't wait for it" {
   play(() => {
     party = Party(["Ann", "Bo"])
-    for _ in 0..3 { party.host().send(Server.boarding.add_regular(party.code)) }
+    party.add_regulars(3)
     (ann, seconds_left) = (party.host(), Server.bell.seconds_left(party.code))
     party.depart()
     party.pass_stops(1)
     party.take_turn("Ann")
-    ann.send(Server.bell.ring(party.code))
+    party.ring_bell("Ann")
     expect ann.send(seconds_left) == 45
 
     party.take_turn("Bo")
     party.pass_stops(2)
     party.vote("Ann", seat("2B"))
     expect party.view("Ann").passengers.count(it => it.vote is not none) == 4
-    ann.send(Server.bell.ring(party.code))
+    party.ring_bell("Ann")
     expect ann.send(seconds_left) == 300
     wait(1m)
     party.vote("Bo", seat("2B"))
@@ -106,22 +101,18 @@ test "a ride can be finished without its smuggler, and the fruit still slides at
   play(() => {
     party = on_the_road()
     present = party.innocents()
-    ringer = party.client(present[0])
     for leg in 0..5 {
       for name in present {
         if leg < 4 { party.take_turn(name) } else { party.vote(name, seat("2B")) }
       }
 
-      ringer.send(Server.bell.ring(party.code))
-      wait(45s)
-      ringer.send(Server.bell.drive_on(party.code))
+      party.leave_stragglers(present[0])
     }
 
     trail = party.trail()
     expect party.view("Ann").stage == :over(seat("2B")) and trail.size == 5
     for stop in 0..4 { expect steps(trail[stop], trail[stop + 1]) == 1 }
-    expect ringer.send(Server.bell.ring(party.code)) fails e
-      and e.message == "The bus isn't waiting for anyone."
+    expect party.ring_bell(present[0]) fails e and e.message == "The bus isn't waiting for anyone."
   })
 }
 
@@ -130,7 +121,7 @@ test "if two people drive on just as the last one plays, the bus goes one stop" 
     simulate(only: [], () => {
       party = on_the_road()
       for name in ["Ann", "Bo"] { party.take_turn(name) }
-      party.host().send(Server.bell.ring(party.code))
+      party.ring_bell("Ann")
       wait(45s)
       racing = [
         Server.bell.drive_on(party.code),

@@ -1,6 +1,5 @@
 import server/scenarios
 import ../share/bus { seat }
-import ./bell
 import ./main { play }
 import ./party { Party, ed_and_bo, play_scripted_stop, play_scripted_turn }
 import ./turns
@@ -38,9 +37,7 @@ test "there's no cover after a turn that the smuggler missed, but others' silenc
     play_scripted_stop(party, cover: "4C")
     name = each("Ann", "Ed")
     play_scripted_turn(party, name, cover: "2B")
-    party.client(name).send(Server.bell.ring(party.code))
-    scenarios.wait(45s)
-    party.client(name).send(Server.bell.drive_on(party.code))
+    party.leave_stragglers(name)
     expect cover_now(party) == if name == "Ed" { "2B" } else { "none" }
   })
 }

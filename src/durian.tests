@@ -36,7 +36,7 @@ test "a person and two regulars are each the smuggler as often" with scenarios {
     ann = Party(["Ann"])
     smugglers = List.filled_by(180, _ => {
       party = ann.on_another_bus()
-      for _ in 0..2 { party.host().send(Server.boarding.add_regular(party.code)) }
+      party.add_regulars(2)
       party.depart()
       party.pass_stops(4)
       party.vote("Ann", seat("2B"))

@@ -2,7 +2,6 @@
 import test_tabs { BrowserTab, css }
 import server/scenarios { becomes_true }
 import ../share/bus { Reading, seat }
-import ./bell
 import ./main { play }
 import ./page { is_hidden, logbook_column, seat_button }
 import ./party { Party, cy_smuggles, ed_and_bo, five_aboard, smell_between }
@@ -73,7 +72,7 @@ test "a reload clears the choices, and a face-down turn still answers the bell" 
   play(() => {
     party = cy_smuggles()
     for name in ["Bo", "Cy"] { party.take_turn(name) }
-    party.client("Bo").send(Server.bell.ring(party.code))
+    party.ring_bell("Bo")
     ann = party.open("Ann")
     ann.click("Announce 4")
     ann.type("Next seat", "2A")

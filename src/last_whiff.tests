@@ -2,7 +2,6 @@ import tasks
 import server/scenarios
 import ../share/bus { seat }
 import ./bell
-import ./boarding
 import ./main { play }
 import ./party { Party, after_stops, on_the_road, smell_between }
 import ./turns
@@ -53,11 +52,10 @@ test "a last whiff counts for nothing with the bell, and the search doesn't wait
   play(() => {
     party = after_stops(4)
     for name in ["Bo", "Cy"] { party.tell(name, 2) }
-    expect party.client("Cy").send(Server.bell.ring(party.code)) fails e
-      and e.message == "The bus is waiting for you too."
+    expect party.ring_bell("Cy") fails e and e.message == "The bus is waiting for you too."
 
     party.vote("Ann", seat("2B"))
-    party.host().send(Server.bell.ring(party.code))
+    party.ring_bell("Ann")
     expect party.host().send(Server.bell.seconds_left(party.code)) == 300
     for name in ["Bo", "Cy"] { party.vote(name, seat("2B")) }
     expect party.view("Ann").stage == :over(seat("2B")) and told(party) == [-1, 2, 2]
@@ -67,19 +65,13 @@ test "a last whiff counts for nothing with the bell, and the search doesn't wait
 test "an innocent regular has told the truth when the vote opens, even if the bell opens it" {
   play(() => {
     party = Party(["Ann", "Bo"])
-    party.host().send(Server.boarding.add_regular(party.code))
+    party.add_regulars(1)
     party.allow_last_whiff()
     _ = party.depart_with(smuggler: "Ann")
     party.pass_stops(3)
     party.take_turn("Bo")
     expect told(party) == [-1, -1, -1]
-    if each(false, true) {
-      party.take_turn("Ann")
-    } else {
-      party.client("Bo").send(Server.bell.ring(party.code))
-      scenarios.wait(45s)
-      party.client("Bo").send(Server.bell.drive_on(party.code))
-    }
+    if each(false, true) { party.take_turn("Ann") } else { party.leave_stragglers("Bo") }
 
     regular = party.view("Bo").passengers[2]
     party.tell("Ann", 4)

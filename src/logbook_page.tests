@@ -1,7 +1,6 @@
 import test_tabs { BrowserTab, css }
 import server/scenarios
 import ../share/bus { seat }
-import ./bell
 import ./main { play }
 import ./page { logbook_column }
 import ./party { on_the_road, smell_between }
@@ -52,9 +51,7 @@ test "a vote that was lost to the bell isn't shown as still to come" {
     party = on_the_road()
     party.pass_stops(4)
     party.vote("Ann", seat("2B"))
-    party.host().send(Server.bell.ring(party.code))
-    scenarios.wait(5m)
-    party.host().send(Server.bell.drive_on(party.code))
+    party.leave_stragglers("Ann", after: 5m)
     expect logbook_column(party.open("Bo"), 6) == ["2B", "no vote", "no vote"]
   })
 }
@@ -65,10 +62,10 @@ test "all along the route, the logbook waits for just those whom the bus is wait
     tab = party.open("Ann")
     for leg in 0..5 {
       if leg < 4 { party.take_turn("Ann") } else { party.vote("Ann", seat("2B")) }
-      party.host().send(Server.bell.ring(party.code))
+      party.ring_bell("Ann")
       scenarios.wait(if leg < 4 { 45s } else { 5m })
       expect gaps_by_row(tab) == [0, 1, 1]
-      party.host().send(Server.bell.drive_on(party.code))
+      party.drive_on("Ann")
       scenarios.wait(2s)
       expect gaps_by_row(tab) == List.filled(3, if leg < 4 { 1 } else { 0 })
     }

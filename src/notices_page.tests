@@ -2,7 +2,6 @@
 import test_tabs { BoundingBox, BrowserTab, css, open_blank_tab }
 import server/scenarios { becomes_true, wait }
 import ../share/bus { seat }
-import ./bell
 import ./main { play }
 import ./page { logbook_column }
 import ./party {
@@ -79,12 +78,6 @@ fn waiting_for_ann() -> Party {
   party
 }
 
-fn leave_the_last_behind(party: Party) {
-  party.client("Bo").send(Server.bell.ring(party.code))
-  wait(45s)
-  party.client("Bo").send(Server.bell.drive_on(party.code))
-}
-
 fn Phone.fail_to_take_turn(self) {
   @tab.set_network(:offline)
   for label in ["Announce 2", "Take my turn"] { @tab.click(label) }
@@ -98,7 +91,7 @@ test "a turn that couldn't be sent is forgotten at the next stop, whose button l
     party = waiting_for_ann()
     ann = Phone(party, "Ann", each(Screen.all))
     ann.fail_to_take_turn()
-    leave_the_last_behind(party)
+    party.leave_stragglers("Bo")
     ann.tab.set_network(:ok)
     expect becomes_true(20s, () => ann.tab.is_visible("Stop 2 of 4"))
     wait(1s)
@@ -127,7 +120,7 @@ test "a refusal that comes with the next stop is still shown" {
     party = waiting_for_ann()
     ann = Phone(party, "Ann", :small)
     ann.tab.set_network(:offline)
-    leave_the_last_behind(party)
+    party.leave_stragglers("Bo")
     for label in ["Announce 2", "Take my turn"] { ann.tab.click(label) }
     ann.tab.set_network(:ok)
     wait(20s)
@@ -145,7 +138,7 @@ test "a failure goes at the vote too, even if its owner had turned to something 
     for label in ["Announce 2", "Take my turn"] { ann.tab.click(label) }
     wait(2s)
     if each(true, false) { ann.tab.click("Take a peek") } else { ann.tab.hide() }
-    leave_the_last_behind(party)
+    party.leave_stragglers("Bo")
     ann.tab.set_network(:ok)
     ann.tab.show()
     expect becomes_true(20s, () => ann.tab.is_visible("Time to vote"))
@@ -161,7 +154,7 @@ test "a message that couldn't be sent has its error beside it, even at the next 
     ann.set_network(:offline)
     ann.type("Message", "Wait for me!")
     ann.click("Send")
-    leave_the_last_behind(party)
+    party.leave_stragglers("Bo")
     ann.set_network(:ok)
     expect becomes_true(20s, () => ann.is_visible("Stop 2 of 4"))
     wait(1s)
@@ -174,7 +167,7 @@ test "someone who hears the bell goes to their turn and takes it, dismissing not
   play(() => {
     party = waiting_for_ann()
     ann = Phone(party, "Ann", each(Screen.all))
-    party.client("Bo").send(Server.bell.ring(party.code))
+    party.ring_bell("Bo")
     wait(1s)
     for target in ["Go to your turn", "Announce 2", "Take my turn"] {
       expect ann.can_read(ding)
@@ -193,7 +186,7 @@ test "at the vote, the bell reaches the foot of the page, and leaves the way to 
     party.vote("Bo", seat("3C"))
     ann = Phone(party, "Ann", each(Screen.all))
     ann.tab.scroll_by(css(".logbook"), 0.0, 4000.0)
-    party.client("Bo").send(Server.bell.ring(party.code))
+    party.ring_bell("Bo")
     wait(1s)
     expect ann.can_read(ding)
     ann.scroll_to_top()
@@ -230,7 +223,7 @@ fn Phone.send_form(self) {
 
 fn Phone.suffer(self, mishap: Mishap, party: Party) {
   match mishap {
-    :bell => party.client("Bo").send(Server.bell.ring(party.code))
+    :bell => party.ring_bell("Bo")
     :outage => @tab.set_network(:offline, optional: true)
     :back_online => @tab.set_network(:ok)
     :failed_send => {
@@ -240,7 +233,7 @@ fn Phone.suffer(self, mishap: Mishap, party: Party) {
     }
     :late_send => if party.view("Ed").stage != :voting {
       @tab.set_network(:offline, optional: true)
-      leave_the_last_behind(party)
+      party.leave_stragglers("Bo")
       play_all_but_ed(party)
       @send_form()
       @tab.set_network(:ok)
@@ -312,7 +305,7 @@ test "toasts from the lobby hide neither the bell nor a form" {
     _ = party.depart_with(smuggler: "Ed", fruit: "3C", accomplice: "Bo")
     for _ in 0..4 { play_scripted_stop(party) }
     play_all_but_ed(party)
-    party.client("Bo").send(Server.bell.ring(party.code))
+    party.ring_bell("Bo")
     wait(1s)
     ed.tap_middle("Go to your vote")
     expect ed.tab.count(css(".toast")) == 3 and ed.can_read(ding) and ed.has_clear_form()

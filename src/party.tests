@@ -4,6 +4,7 @@ import test_tabs { BrowserTab }
 import server/scenarios { Reply, TestClient, anonymous, as_user }
 import ../share/bus { Reading, Seat, seat }
 import ./account
+import ./bell
 import ./boarding
 import ./durian { Durian }
 import ./rides { RideView }
@@ -144,6 +145,16 @@ pub fn Party.tell(self, name: Str, announced: Reading) {
 
 pub fn Party.vote(self, name: Str, choice: Seat, suspect: Str? = none) {
   @client(name).send(Server.turns.vote(@code, choice, suspect.map(it => @id(it))))
+}
+
+pub fn Party.ring_bell(self, name: Str) { @client(name).send(Server.bell.ring(@code)) }
+pub fn Party.drive_on(self, name: Str) { @client(name).send(Server.bell.drive_on(@code)) }
+
+// They ring the bell, wait, and go on without whoever hasn't played.
+pub fn Party.leave_stragglers(self, name: Str, after: Duration = 45s) {
+  @ring_bell(name)
+  scenarios.wait(after)
+  @drive_on(name)
 }
 
 // Plays a whole ride, in which everyone votes for the fruit's seat or for a bare one.

@@ -1,7 +1,6 @@
 import test_tabs { BrowserTab, css }
 import server/scenarios { becomes_true }
 import ../share/bus { seat }
-import ./bell
 import ./main { play }
 import ./page { is_hidden }
 import ./party { Party, cy_smuggles, ed_and_bo, play_scripted_stop, play_scripted_turn }
@@ -73,7 +72,7 @@ test "at the vote it leads to the form, and stays until the vote is cast, clear 
     for _ in 0..4 { play_scripted_stop(party) }
     tab = on_a_phone(party, "Bo")
     party.vote("Ann", seat("3C"))
-    party.host().send(Server.bell.ring(party.code))
+    party.ring_bell("Ann")
     scenarios.wait(2s)
     expect is_on_screen(tab, "Go to your vote")
     expect not tab.bounding_box(css(".toast")).overlaps(tab.bounding_box(shortcut))

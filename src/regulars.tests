@@ -2,7 +2,6 @@ import test_tabs { css }
 import server/scenarios
 import ../share/bus { all_seats, seat }
 import ../share/passenger { Turn }
-import ./boarding
 import ./durian { Durian }
 import ./main { play }
 import ./page { logbook_column }
@@ -210,7 +209,7 @@ test "an innocent regular tells the truth, and the smuggler's story may start an
 test "one person plays a whole ride with regulars, on a small bus or a full one" with scenarios {
   play(() => {
     party = Party(["Ann"])
-    for _ in 0..each(2, 3, 4, 9) { party.host().send(Server.boarding.add_regular(party.code)) }
+    party.add_regulars(each(2, 3, 4, 9))
     party.depart()
     party.pass_stops(4)
     expect party.view("Ann").passengers.all(it => it.turns.size == 4 and it.vote is none)
@@ -223,7 +222,7 @@ test "innocent regulars announce what they smelled at each stop, wherever they'v
     with scenarios {
   play(() => {
     party = Party(["Ann"])
-    for _ in 0..9 { party.host().send(Server.boarding.add_regular(party.code)) }
+    party.add_regulars(9)
     _ = party.depart_with(smuggler: "Ann")
     party.pass_stops(4)
     trail = party.trail()
@@ -240,12 +239,11 @@ test "innocent regulars announce what they smelled at each stop, wherever they'v
 test "the host fills the bus with regulars, and takes one off again" with scenarios, test_tabs {
   play(() => {
     party = Party(["Ann"])
-    adding = Server.boarding.add_regular(party.code)
-    for _ in 0..8 { party.host().send(adding) }
+    party.add_regulars(8)
     ann = party.open("Ann")
     ann.click("Add a regular")
     expect ann.is_visible("10 of 10") and ann.is_disabled("Add a regular")
-    expect party.host().send(adding) fails e and e.message == "That bus is full."
+    expect party.add_regulars(1) fails e and e.message == "That bus is full."
     ann.click("Take Uncle Raj off the bus")
     expect ann.count(css(".rider")) == 9
   })

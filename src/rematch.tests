@@ -27,8 +27,8 @@ test "a rematch keeps the regulars and the house rule, and is offered to the oth
     with test_tabs {
   play(() => {
     party = Party(["Ann", "Bo"])
-    party.host().send(Server.boarding.add_regular(party.code))
-    party.host().send(Server.boarding.set_last_whiff(party.code, true))
+    party.add_regulars(1)
+    party.allow_last_whiff()
     party.depart()
     party.pass_stops(4)
     for name in party.names { party.vote(name, seat("1A")) }

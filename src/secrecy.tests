@@ -32,7 +32,7 @@ test "nobody else can tell which way the smuggler has slid the fruit, or whether
       )
 
       party.take_turn(party.innocents()[0])
-      innocents[0].send(Server.bell.ring(party.code))
+      party.ring_bell(party.innocents()[0])
       for it in innocents { _ = it.send(Server.boarding.ride_again(finished.code)) }
     },
     except: ["POST /_calls/bell/drive_on"],
@@ -72,9 +72,7 @@ test "nobody else can tell who the smuggler is" {
 
     // The bus goes on without Bo and Di, and so without the smuggler in just one of the worlds.
     for name in ["Cy", "Ann"] { play_at_the_back(party, name, stops_passed) }
-    ann.send(Server.bell.ring(party.code))
-    scenarios.wait(45s)
-    ann.send(Server.bell.drive_on(party.code))
+    party.leave_stragglers("Ann")
 
     // The scene ends halfway through the second stop or the vote, with the bell counting down.
     for name in ["Cy", "Ann"] {
@@ -87,7 +85,7 @@ test "nobody else can tell who the smuggler is" {
       }
     }
 
-    party.client("Cy").send(Server.bell.ring(party.code))
+    party.ring_bell("Cy")
     for it in [ann, bo] { _ = it.send(Server.boarding.ride_again(finished.code)) }
   })
 }
@@ -123,7 +121,7 @@ test "the innocents can't tell who the accomplice is, or anything about a cover"
     for cover in covers { play_scripted_stop(party, cover) }
     for name in ["Bo", "Cy"] { party.tell(name, 0) }
     for name in ["Bo", "Di", "Cy"] { party.vote(name, seat("3A"), suspect: "Ed") }
-    cy.send(Server.bell.ring(party.code))
+    party.ring_bell("Cy")
     for it in [ann, cy] { _ = it.send(Server.boarding.ride_again(finished.code)) }
   })
 }
@@ -161,9 +159,7 @@ fn finished_ride(party: Party) -> Party {
   party.pass_stops(4)
   for name in party.names { party.tell(name, 0) }
   for name in party.names[..2] { party.vote(name, party.trail()[4]) }
-  party.clients[1].send(Server.bell.ring(party.code))
-  scenarios.wait(5m)
-  party.clients[1].send(Server.bell.drive_on(party.code))
+  party.leave_stragglers(party.names[1], after: 5m)
   party
 }
 

@@ -1,7 +1,6 @@
 import test_tabs { css }
 import server/scenarios { becomes_true }
 import ../share/bus { Reading, seat }
-import ./bell
 import ./chat
 import ./main { play }
 import ./page { is_drawn_on, seat_button }
@@ -116,7 +115,7 @@ test "whatever happens during a turn, its choices stay" (events: Events) {
         :hide => for label in ["Hide", "Take a peek"] { tab.click(label) }
         :read_rules => for label in ["How to play", "Got it"] { tab.click(label) }
         :message => bo.send(Server.chat.say(party.code, "Well?"))
-        :bell => bo.send(Server.bell.ring(party.code))
+        :bell => party.ring_bell("Bo")
       }
 
       scenarios.wait(2s)
@@ -128,11 +127,9 @@ test "whatever happens during a turn, its choices stay" (events: Events) {
 test "hidden choices are dropped if the bus goes on without their owner" {
   play(() => {
     party = with_ann_to_smuggle()
-    (tab, bo) = (party.peek("Ann"), party.client("Bo"))
+    tab = party.peek("Ann")
     for target in ["Announce 3", seat_button("4A"), "Slide to 2C", "Hide"] { tab.click(target) }
-    bo.send(Server.bell.ring(party.code))
-    scenarios.wait(45s)
-    bo.send(Server.bell.drive_on(party.code))
+    party.leave_stragglers("Bo")
     expect becomes_true(2s, () => tab.is_visible("Stop 2 of 4"))
     tab.click("Take a peek")
     expect tab.count(chosen) == 0 and tab.value("Next seat") == ""

@@ -2,7 +2,6 @@ import tasks
 import server/scenarios
 import ../share/bus { seat }
 import ../share/passenger { Vote }
-import ./bell
 import ./main { play }
 import ./party { Party, is_about_a_third, joined, on_the_road }
 import ./ride { sample_ride }
@@ -95,11 +94,7 @@ test "each of three tied seats is searched as often, though one has the fruit" w
       party = friends.on_another_bus()
       take_fruit_to_3c(party)
       for place, choice in tied { party.vote(party.names[place], choice) }
-      if is_ended_by_bell {
-        party.host().send(Server.bell.ring(party.code))
-        scenarios.wait(45s)
-        party.host().send(Server.bell.drive_on(party.code))
-      }
+      if is_ended_by_bell { party.leave_stragglers("Ann") }
 
       party.view("Bo").stage
     })
