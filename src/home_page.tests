@@ -3,6 +3,7 @@ import server/scenarios
 import ./main { play }
 import ./page { join_by_form }
 import ./party { Party, joined }
+import ./phone { Screen }
 
 with scenarios, test_tabs
 
@@ -51,7 +52,7 @@ test "the rules can be read from any screen" {
 
     expect ann.bounding_box(css("dialog h2")).y > 0.0
     expect ann.texts(css(".example .smell")).join("") == "23213432232112100100"
-    ann.resize(390, 800)
+    ann.resize(Screen.medium.width, Screen.medium.height)
     expect not ann.overflows_horizontally(css("dialog"))
     ann.click("Got it")
     expect not ann.is_visible("After four stops, vote.")

@@ -1,5 +1,5 @@
 // Notices on a phone, where there's little room for both them and a turn.
-import test_tabs { BoundingBox, BrowserTab, css, open_blank_tab }
+import test_tabs { css }
 import server/scenarios { becomes_true, wait }
 import ../share/bus { seat }
 import ./main { play }
@@ -7,70 +7,12 @@ import ./page { logbook_column }
 import ./party {
   Party, cy_smuggles, ed_and_bo, five_aboard, play_scripted_stop, play_scripted_turn,
 }
+import ./phone { Phone, Screen, any_notice }
 
 with scenarios, test_tabs
 
-table Screen | width: Int | height: Int {
-  small      | 360        | 640
-  medium     | 390        | 800
-  large      | 430        | 900
-}
-
 const unreachable = "The server can't be reached. Please try again."
 const ding = "Ding! The bus is waiting for you."
-
-// Everything that floats over the page.
-const any_notice = css("#notices > *, .notice, .toast")
-
-data Phone { tab: BrowserTab, screen: Screen }
-
-// Controls are taller on a touch screen. The first tab leaves that browser signed in.
-fn Phone.new(party: Party, name: Str, screen: Screen) -> Phone {
-  party.client(name).open_tab("/", browser: "phone").close()
-  tab = open_blank_tab(browser: "phone")
-  tab.add_touch_screen()
-  tab.resize(screen.width, screen.height)
-  tab.visit("/rides/{party.code}")
-  wait(1s)
-  Phone { tab, screen }
-}
-
-fn Phone.notice_boxes(self) -> List<BoundingBox> {
-  if @tab.is_visible(any_notice) { @tab.bounding_boxes(any_notice) } else { [] }
-}
-
-fn Phone.has_in_sight(self, box: BoundingBox) -> Bool {
-  box.y >= 0.0 and box.y + box.height <= F64(@screen.height)
-}
-
-// Whether all of a control is in sight, with no notice over it.
-fn Phone.is_clear(self, target: Str) -> Bool {
-  @tab.bounding_boxes(target)
-    .all(box => @has_in_sight(box) and not @notice_boxes().any(it => it.overlaps(box)))
-}
-
-// Whether a notice with this text is in sight, with no other over it.
-fn Phone.can_read(self, text: Str) -> Bool {
-  notice = css("#notices > *, .notice, .toast, .form-error", showing: text)
-  if not @tab.is_visible(notice) { return false }
-  box = @tab.bounding_box(notice)
-  @has_in_sight(box) and not @notice_boxes().any(it => it != box and it.overlaps(box))
-}
-
-// Unlike `click`, this doesn't look for a part of the control that's uncovered.
-fn Phone.tap_middle(self, target: Str) {
-  expect @is_clear(target)
-  box = @tab.bounding_box(target)
-  @tab.point_at(target, box.width / 2.0, box.height / 2.0)
-  @tab.pointer_down()
-  @tab.pointer_up()
-  wait(1s)
-}
-
-fn Phone.scroll_to_top(self) {
-  @tab.scroll_by(css(".logbook"), 0.0, -4000.0)
-  wait(1s)
-}
 
 fn waiting_for_ann() -> Party {
   party = cy_smuggles()

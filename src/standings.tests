@@ -4,6 +4,7 @@ import ../share/bus { seat }
 import ./boarding
 import ./main { play }
 import ./party { Party, on_the_road }
+import ./phone { Phone }
 
 with scenarios, test_tabs
 
@@ -45,8 +46,7 @@ test "the first screen counts a catch and a getaway, but not a ride that's under
       if escaped.smuggler() == "Ann" { "Won" } else { "Lost" },
       if culprit == "Ann" { "Lost" } else { "Won" },
     ]
-    ann.resize(390, 800)
-    expect not ann.overflows_horizontally(css(".standings"))
+    expect not Phone(caught, "Ann", address: "/").tab.overflows_horizontally(css(".standings"))
     expect Party(["Mal"]).host().send(Server.standings.among_friends()).is_empty()
   })
 }
