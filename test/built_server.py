@@ -8,6 +8,7 @@ import uuid
 from contextlib import contextmanager
 from http.cookiejar import CookieJar
 
+PROGRAM = os.environ["PROGRAM"]
 URL = os.environ["URL"].rstrip("/")
 
 
@@ -26,8 +27,8 @@ def wait_until_ready():
 
 
 @contextmanager
-def running_server():
-    server = subprocess.Popen([os.environ["PROGRAM"]])
+def running_server(**settings):
+    server = subprocess.Popen([PROGRAM], env={**os.environ, **settings})
     try:
         wait_until_ready()
         yield
