@@ -1,4 +1,5 @@
 @import "stet/look";
+@import "./notice_layout.css";
 
 /* The build works out the page's colors from this one, which is a durian's husk. */
 @palette { color: #4f7314; gray: warm }
@@ -76,38 +77,6 @@
 @media (min-width: 76rem) {
   .ride { grid-template: "sign sign sign" "bus ticket chatter" "bus controls chatter" 1fr / 24rem minmax(0, 1fr) 18rem }
 }
-
-/* The button that leads to a turn mustn't cover the chat. */
-.ride:has(#turn) { padding-bottom: 4.5rem }
-
-/* Notices and then toasts hang from the top of the screen. However many there are, they stop short
-   of the longest form at its foot, and the newest toast comes first. */
-:root { --notice-room: max(9.5rem, 100dvh - 37rem) }
-.toasts {
-  --toasts-inset: anchor(--notice-board bottom, 0px) 0 calc(100dvh - var(--notice-room));
-  flex-direction: column-reverse;
-  justify-content: start;
-  width: auto;
-  max-width: 29rem;
-  height: auto;
-  margin: 0 auto;
-  padding: 0 0.5rem;
-  overflow: hidden;
-  pointer-events: none;
-}
-.toast { flex: none; margin: 0.25rem 0 0; pointer-events: auto }
-
-/* A short screen has to fit a last whiff and a vote below that room. */
-@media (max-height: 46.5rem) {
-  .controls:has(#turn) { gap: 0.5rem }
-  .controls form { gap: 0.5rem; padding-block: 0.75rem }
-  .controls form h2 { font-size: 1rem }
-  .controls .choice { row-gap: 0.25rem }
-}
-
-/* The bell's countdown appears above the form. It has to push these up, and not the form off the
-   foot of the screen. */
-.bus-bay, .bell { overflow-anchor: none }
 
 .bus-bay { display: grid; gap: 0.75rem }
 .caption { color: var(--muted-foreground); font-size: 0.875rem; text-align: center }

@@ -1,5 +1,5 @@
 // Notices on a phone, where there's little room for both them and a turn.
-import test_tabs { css }
+import test_tabs { BoundingBox, css }
 import server/scenarios { becomes_true, wait }
 import ../share/bus { seat }
 import ./main { play }
@@ -238,6 +238,32 @@ test "the longest forms stay clear on the smallest screen, with several notices 
   mishaps: List<Mishap> = [:failed_send, :back_online, :bell, :outage]
   play(() => ride_through(:small, each(false, true), true, mishaps))
 }
+
+// If this fails, site/notice_layout.css says what to change.
+test "the longest forms fit below the notices' room, on a narrow screen of any height" {
+  set_time_limit(2m)
+  play(() => {
+    party = ed_and_bo()
+    for _ in 0..each(0, 4) { play_scripted_stop(party) }
+    play_all_but_ed(party)
+    ed = Phone(party, "Ed", :small)
+    ed.tab.click("Take a peek")
+    ed.tap_middle(css(".to-turn"))
+    gap_below_form = F64(Screen.small.height) - foot_of(ed.tab.bounding_box(css("#turn")))
+
+    // With a toast in it, their list reaches down to the end of the room.
+    party.ring_bell("Bo")
+    wait(1s)
+    for height in Screen.small.height..=Screen.large.height by 10 {
+      ed.tab.resize(Screen.small.width, height)
+      readings = ed.tab.bounding_boxes(css(".reading"))[0]
+      needed = foot_of(ed.tab.bounding_box(css("#turn"))) + gap_below_form - readings.y
+      expect needed <= F64(height) - foot_of(ed.tab.bounding_box(css(".toasts")))
+    }
+  })
+}
+
+fn foot_of(box: BoundingBox) -> F64 { box.y + box.height }
 
 test "toasts from the lobby hide neither the bell nor a form" {
   play(() => {

@@ -1,16 +1,4 @@
-/* It lies over the header, so one notice hides nothing of the game. */
-.notice-board {
-  position: fixed;
-  inset: 0 0.5rem auto;
-  z-index: 100;
-  max-width: 28rem;
-  max-height: calc(var(--notice-room) - 3rem);  /* The rest is for the bell's toast. */
-  margin-inline: auto;
-  overflow-y: auto;
-  anchor-name: --notice-board;
-}
-.newest-first { display: flex; flex-direction: column-reverse }
-
+/* How a notice looks. ../notice_layout.css says where it goes. */
 .notice {
   display: flex;
   align-items: center;

@@ -1,5 +1,5 @@
 // A ride's notices. Stet would put them at the foot of the screen, over the button that leads to a
-// turn, or in a form that may be out of sight.
+// turn, or in a form that may be out of sight. ../notice_layout.css shares out the room.
 import notices { Notice, Notices }
 import ../../share/route { Stage }
 import ./chat_panel { chat_form_id }
