@@ -36,7 +36,7 @@
 
 - A name has up to 16 characters. A new one can't be a regular's or "You", have two spaces in a row, or have both a Latin letter and a Cyrillic or Greek one, though an older account with such a name can sign in. The app sends no mail, and has no staff.
 - The invitation word has to match exactly, apart from spaces at either end, which don't count toward its 12 characters either. Without the word, nobody is told whether a name is taken.
-- One account can host 200 rides and send 1,000 messages in a day, by UTC, leaving out canceled rides and messages that a chat no longer keeps. It can try 60 codes in an hour, right or wrong, though a restart clears that count and joining a rematch isn't a try. A change beyond its day's 5,000 is refused with "You've saved 5,000 changes today. Please try again later.", so the others may have to ring the bell and go on without that person.
+- One account can host 200 rides and send 1,000 messages in a day, by UTC, leaving out canceled rides and messages that a chat no longer keeps. It can try 60 codes in an hour, right or wrong, though a restart clears that count and joining a rematch isn't a try. Its 5,000 changes include new passwords and those that leave a ride as it was, but not refused calls or a page's own retries, and a restart doesn't clear them. One more is refused with "You've saved 5,000 changes today. Please try again later."
 
 ### Boarding
 
