@@ -4,9 +4,9 @@ import server/scenarios { wait }
 import ./party { Party }
 
 pub table Screen | width: Int | height: Int {
-  small      | 360        | 640
-  medium     | 390        | 800
-  large      | 430        | 900
+  small          | 360        | 640
+  medium         | 390        | 800
+  large          | 430        | 900
 }
 
 // Everything that floats over the page.
